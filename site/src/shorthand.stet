@@ -1,0 +1,158 @@
+// Reads one line of a ticket. Every word has to fit, since a skipped word could be a skipped layer.
+//
+//     #214 Okafor, brown brogues
+//     keep L heel 6 cork
+//     B heel off 5 rubber on 3 + 2 rubber
+//     note collecting Friday
+import ./shoe { Layer, Part, Place, Shoes, height }
+import ./words { Meaning, Span, Wish, Word }
+
+// Work on one place. `work_span` runs from the first "off" or "on" to the line's last word.
+pub data Job {
+  place: Place,
+  removed: List<Layer>,
+  added: List<Layer>,
+  side_span: Span,
+  work_span: Span,
+  added_span: Span?,
+}
+
+pub fn Job.change(self) -> Int { height(@added) - height(@removed) }
+
+pub data Request { wish: Wish, place: Place, layer: Layer, span: Span }
+
+pub type Reason =
+  | no_side
+  | no_part
+  | no_work
+  | no_thickness
+  | unknown_word
+  | misplaced_word
+  | work_in_heading
+
+// Why a line can't be relied on, and the words to look at.
+pub data Doubt { reason: Reason, span: Span }
+
+pub type Line = blank | heading | note | job(Job) | request(Request) | doubtful(Doubt)
+
+pub fn is_heading(line: Str) -> Bool { line.trim_start().starts_with("#") }
+
+// `offset` is where the line starts in its ticket.
+pub fn read_line(text: Str, offset: Int) -> Line {
+  found = words.split(text, offset)
+  first = found.first() else return :blank
+  if is_heading(text) { return read_heading(found) }
+  if first.meaning == :note { return :note }
+
+  read_instruction(found) catch doubt { :doubtful(doubt) }
+}
+
+// A heading is free text, but work that has run on into one would go unchecked.
+fn read_heading(found: [Word]) -> Line {
+  start = found.find_where(word => word.meaning is :part(_)) else return :heading
+  has_wish = found[..start].any(word => word.meaning is :wish(_))
+  for at in start + 1..found.size {
+    follows_verb = found[at - 1].meaning is :comes_off | :goes_on
+    if found[at].meaning is :thickness(_) and (follows_verb or (has_wish and at == start + 1)) {
+      return :doubtful(Doubt { reason: :work_in_heading, span: span_of(found[start..]) })
+    }
+  }
+
+  :heading
+}
+
+fn span_of(found: [Word]) -> Span {
+  Span { start: found[0].span.start, end: found[found.size - 1].span.end }
+}
+
+fn read_instruction(found: [Word]) -> Line {
+  if found.first_where(word => word.meaning == :unknown) is some(word) {
+    fail Doubt { reason: :unknown_word, span: word.span }
+  }
+
+  var reader = Reader { found }
+  opening = reader.opening()
+  line: Line = if opening.wish is some(wish) {
+    :request(Request { wish, place: opening.place, layer: reader.layer(), span: span_of(found) })
+  } else {
+    :job(reader.job(opening))
+  }
+
+  if found.get(reader.at) is some(word) { fail Doubt { reason: :misplaced_word, span: word.span } }
+  line
+}
+
+type Reader { found: [Word], at: Int = 0 }
+
+// The words that begin a line, which may come in any order.
+type Opening { place: Place, side_span: Span, wish: Wish? }
+
+fn Reader.opening(edit self) -> Opening {
+  var side: (Shoes, Span)? = none, part: Part? = none, wish: Wish? = none
+  for word in @found {
+    match word.meaning {
+      :shoes(stated) if side is none => side = (stated, word.span)
+      :part(stated) if part is none => part = stated
+      :wish(stated) if wish is none => wish = stated
+      else => break
+    }
+
+    @at += 1
+  }
+
+  stray = @found[@at..].first_where(word => word.meaning is :shoes(_) | :part(_) | :wish(_))
+  if stray is some(word) { fail Doubt { reason: :misplaced_word, span: word.span } }
+
+  span = span_of(@found[..max(@at, 1)])
+  (shoes, side_span) = side else fail Doubt { reason: :no_side, span }
+  place = Place { shoes, part: part else fail Doubt { reason: :no_part, span } }
+  Opening { place, side_span, wish }
+}
+
+fn Reader.job(edit self, opening: Opening) -> Job {
+  start = @at
+  var removed = @layers_after(:comes_off)
+  added_start = @at + 1
+  added = @layers_after(:goes_on)
+  added_span = if added.is_empty() { none } else { some(span_of(@found[added_start..@at])) }
+  if removed.is_empty() { removed = @layers_after(:comes_off) }
+  if @at == start { fail Doubt { reason: :no_work, span: span_of(@found) } }
+
+  work_span = span_of(@found[start..@at])
+  Job { place: opening.place, removed, added, side_span: opening.side_span, work_span, added_span }
+}
+
+// Reads "off 6 cork + 5 rubber". There are no layers if the next word isn't the verb.
+fn Reader.layers_after(edit self, verb: Meaning) -> List<Layer> {
+  if not @skip(verb) { return [] }
+  var layers: List<Layer> = [@layer()]
+  while @skip(:plus) { layers.push(@layer()) }
+  layers
+}
+
+fn Reader.layer(edit self) -> Layer {
+  some(:thickness(thickness)) = @upcoming() else fail Doubt {
+    reason: :no_thickness,
+    span: span_of(@found[@at - 1..min(@at + 1, @found.size)]),
+  }
+
+  @at += 1
+  _ = @skip(:unit)
+
+  var layer = Layer { thickness }
+  if @upcoming() is some(:material(material)) {
+    layer.material = material
+    @at += 1
+  }
+
+  layer.is_lift = @skip(:lift)
+  layer
+}
+
+fn Reader.upcoming(self) -> Meaning? { @found.get(@at)?.meaning }
+
+fn Reader.skip(edit self, meaning: Meaning) -> Bool {
+  if @upcoming() != meaning { return false }
+  @at += 1
+  true
+}

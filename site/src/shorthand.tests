@@ -1,0 +1,82 @@
+fn job_in(text: Str) -> Job {
+  :job(job) = read_line(text, 0) else panic("the line isn't a job")
+  job
+}
+
+// The reason for the doubt, and the words that it points at.
+fn doubt_in(text: Str) -> (Reason, Text) {
+  :doubtful(doubt) = read_line(text, 0) else panic("the line was read")
+  (doubt.reason, text[doubt.span.start..doubt.span.end])
+}
+
+test "a job has its place, its layers and where its words are" {
+  job = job_in("L heel off 6 cork lift + 5 on 1.5 rubber")
+  expect job.place == Place { shoes: :left, part: :heel }
+  expect job.removed
+    == [Layer { thickness: 60, material: :cork, is_lift: true }, Layer { thickness: 50 }]
+  expect job.added == [Layer { thickness: 15, material: :rubber }]
+  expect job.change() == -95
+  expect job.side_span == Span { start: 0, end: 1 }
+  expect job.work_span == Span { start: 7, end: 40 }
+  expect job.added_span == Span { start: 30, end: 40 }
+}
+
+test "the counter staff's spellings all mean the same" {
+  job = job_in(
+    each(
+      "R heel off 5 on 6 rubber",
+      "  RIGHT HEEL: OFF 5, ON 6 RUBBER\r",
+      "hl rt off5mm on6mm rub",
+      "r\u{a0}heels on 6.0 rub; off 5",
+    )
+  )
+  expect job.place == Place { shoes: :right, part: :heel }
+  expect job.removed == [Layer { thickness: 50 }]
+  expect job.added == [Layer { thickness: 60, material: :rubber }]
+}
+
+test "a request's span counts from the start of the ticket" {
+  expect read_line("keep B full 8 eva", 100) == :request(Request {
+    wish: :keep,
+    place: Place { shoes: :both, part: :full },
+    layer: Layer { thickness: 80, material: :eva },
+    span: Span { start: 100, end: 117 },
+  })
+}
+
+expect read_line(" \t", 0) == :blank
+expect read_line("Note: L heel on 99", 0) == :note
+
+expect read_line(each("#12 Zoë, 3 inch heels", "#9 wants heels by 5", " # ready on 12 May"), 0)
+  == :heading
+
+expect doubt_in("heel off 5 on 5") == (:no_side, "heel")
+expect doubt_in("keep heel 6") == (:no_side, "keep heel")
+expect doubt_in("on 5") == (:no_side, "on")
+expect doubt_in("L off 5") == (:no_part, "L")
+expect doubt_in("L heel") == (:no_work, "L heel")
+expect doubt_in("L heel 5") == (:no_work, "L heel 5")
+expect doubt_in("L heel off lift on 5") == (:no_thickness, "off lift")
+expect doubt_in("L heel on 5 +") == (:no_thickness, "+")
+expect doubt_in("want L heel") == (:no_thickness, "heel")
+expect doubt_in("L héél on 5") == (:unknown_word, "héél")
+expect doubt_in("L heel on 1.25") == (:unknown_word, "1.25")
+expect doubt_in("L heel on -5") == (:unknown_word, "-")
+expect doubt_in("L heel on 5?") == (:unknown_word, "?")
+expect doubt_in("L heel on 4,5") == (:misplaced_word, "5")
+expect doubt_in("L R heel on 5") == (:misplaced_word, "R")
+expect doubt_in("L heel on 5, sole on 3") == (:misplaced_word, "sole")
+expect doubt_in("keep L heel 6 off 5") == (:misplaced_word, "off")
+expect doubt_in("#12 Ito L heel off 5 on 9") == (:work_in_heading, "heel off 5 on 9")
+expect doubt_in("#12 Ito keep L heel 6") == (:work_in_heading, "heel 6")
+
+const vocabulary: List<Text> = [
+  "L", "B", "heel", "keep", "off", "on", "+", "5", "mm", "cork", "lift", "é", "#",
+]
+
+test "any run of words can be read, and a doubt points at some of them" (picks: List<u8>) {
+  text = picks.map(pick => vocabulary[pick % vocabulary.size]).join(" ")
+  if read_line(text, 0) is :doubtful(doubt) {
+    expect not text[doubt.span.start..doubt.span.end].is_blank()
+  }
+}
