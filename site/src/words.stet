@@ -57,7 +57,7 @@ fn meaning_of(word: Str) -> Meaning {
 type Sort = gap | number | sign | other
 
 table sort_of(character: Char) -> Sort {
-  ' ' or '\t' or '\r' or '\u{a0}' or ',' or ';' or ':' => :gap
+  ' ' or '\t' or '\r' or '\n' or '\u{a0}' or ',' or ';' or ':' => :gap
   '0'..='9' or '.' => :number
   '+'              => :sign
   else             => :other

@@ -1,0 +1,61 @@
+// A ticket is the lines about one pair of shoes.
+import ./shorthand { Doubt, Job, Line, Request, is_heading, read_line }
+
+pub data Ticket { lines: List<Line> }
+
+pub fn read_ticket(text: Str) -> Ticket {
+  var lines = List<Line>(), offset = 0
+  for row in text.split_inclusive('\n') {
+    lines.push(read_line(row, offset))
+    offset += row.size
+  }
+
+  Ticket { lines }
+}
+
+pub fn Ticket.jobs(self) -> List<Job> {
+  @lines.filter_map(line => if line is :job(job) { some(job) } else { none })
+}
+
+pub fn Ticket.requests(self) -> List<Request> {
+  @lines.filter_map(line => if line is :request(request) { some(request) } else { none })
+}
+
+pub fn Ticket.doubts(self) -> List<Doubt> {
+  @lines.filter_map(line => if line is :doubtful(doubt) { some(doubt) } else { none })
+}
+
+// Cuts pasted text into tickets, with a new one at each heading.
+pub fn split_batch(text: Str) -> List<Text> {
+  var tickets: List<Text> = [""]
+  for row in text.lines() {
+    if is_heading(row) { tickets.push("") }
+    tickets[tickets.size - 1].add("{row}\n")
+  }
+
+  tickets.filter(ticket => not ticket.is_blank()).map(ticket => Text(ticket.trim()))
+}
+
+// A ticket with no heading is given one, or it would be read back as part of the ticket above.
+pub fn join_batch(tickets: [Text]) -> Text {
+  written = tickets.filter(ticket => not ticket.is_blank())
+  written
+    .map(ticket => if is_heading(ticket) { "{ticket.trim()}" } else { "#\n{ticket.trim()}" })
+    .join("\n\n")
+}
+
+// The "#214" that a ticket's heading starts with.
+pub fn number_of(text: Str) -> Text? {
+  heading = text.trim_start().cut('\n').0
+  number = try (try heading.strip_prefix("#")).words().list().first()
+  "#{number.trim_suffix(",").first_chars(12)}"
+}
+
+expect split_batch("L heel on 1\r\n\r\n#1 Ito\r\nnote a\r\n #2\n\nnote b\n\n")
+  == ["L heel on 1", "#1 Ito\nnote a", "#2\n\nnote b"]
+
+expect split_batch(" \n\n").is_empty()
+expect join_batch(["#1\nnote a\n", " ", "note b"]) == "#1\nnote a\n\n#\nnote b"
+expect number_of(each("#214 Okafor", "\n # 214, Okafor\nnote")) == "#214"
+expect number_of(each("", "#\nL heel on 5", "L heel on 5")) is none
+expect read_ticket("#1 Zoë\n\nheel on 5").doubts().map(doubt => doubt.span.start) == [9]
