@@ -1,0 +1,106 @@
+// Decides whether a pair will stand as intended.
+import ./pair { Pair }
+import ./shoe { Side, Spot, Zone, spots }
+
+// From 0 to 10 mm.
+pub type Tolerance = Int where 0 <= it <= 100
+
+pub data Tolerances {
+  level: Tolerance = 10,
+  forward: Tolerance = 20,
+  back: Tolerance = 30,
+  build_up: Tolerance = 5,
+}
+
+pub type Fault =
+  | stripped(Spot)       // A build-up comes off, and its height doesn't go back on.
+  | gap_missed(Zone)     // The shoes don't differ by what the customer asked for.
+  | height_missed(Spot)  // Both shoes have a build-up, and this one ends up at the wrong height.
+  | uneven(Zone)         // The shoes differ, and nobody asked for that.
+  | tipped(Side)
+
+// The most serious come first.
+fn possible_faults() -> List<Fault> {
+  claim every fault: Fault { result.has(fault) }
+
+  spots.map(spot => Fault.stripped(spot))
+    + Zone.all.map(zone => Fault.gap_missed(zone))
+    + spots.map(spot => Fault.height_missed(spot))
+    + Zone.all.map(zone => Fault.uneven(zone))
+    + Side.all.map(side => Fault.tipped(side))
+}
+
+pub fn faults_of(pair: Pair, limits: Tolerances) -> List<Fault> {
+  claim every fault: Fault { result.has(fault) == has_fault(pair, fault, limits) }
+
+  possible_faults().filter(fault => has_fault(pair, fault, limits))
+}
+
+fn has_fault(pair: Pair, fault: Fault, limits: Tolerances) -> Bool {
+  match fault {
+    :stripped(spot) => {
+      tally = pair.at(spot.side, spot.zone)
+      tally.lift_removed > 0 and -tally.drift() > leeway(tally.lift_removed, limits)
+    }
+    :gap_missed(zone) => {
+      asked = pair.asked_gap(zone)
+      asked != 0 and (pair.gap(zone) - asked).abs() > leeway(asked.abs(), limits)
+    }
+    :height_missed(spot) => {
+      // The gap between the shoes can't show a mistake that's made on both.
+      smaller = min(build_up(pair, :left, spot.zone), build_up(pair, :right, spot.zone))
+      smaller > 0 and pair.at(spot.side, spot.zone).drift().abs() > leeway(smaller, limits)
+    }
+    :uneven(zone) => pair.asked_gap(zone) == 0 and pair.gap(zone).abs() > limits.level
+    :tipped(side) => pair.tip(side) > limits.forward or -pair.tip(side) > limits.back
+  }
+}
+
+fn build_up(pair: Pair, side: Side, zone: Zone) -> Int {
+  max(pair.at(side, zone).had, pair.at(side, zone).asked)
+}
+
+// However loose the tolerance is set, it can't excuse more than half of a build-up.
+fn leeway(size: Int, limits: Tolerances) -> Int { min(limits.build_up, size / 2) }
+
+// What a customer can count on when a pair passes, written without looking at `has_fault`.
+pub spec fn stands_as_intended(pair: Pair, limits: Tolerances) -> Bool {
+  (every zone: Zone { has_intended_gap(pair, zone, limits) })
+    and (every side: Side { -limits.back <= pair.tip(side) <= limits.forward })
+    and (every side: Side {
+      every zone: Zone {
+        if pair.at(side, zone).lift_removed > 0 { pair.at(side, zone).drift() >= -limits.build_up }
+      }
+    })
+}
+
+spec fn has_intended_gap(pair: Pair, zone: Zone, limits: Tolerances) -> Bool {
+  (gap, asked) = (pair.gap(zone), pair.asked_gap(zone))
+  if asked == 0 { -limits.level <= gap <= limits.level } else { honours(gap, asked, limits) }
+}
+
+// The shoe that should be taller is, by at least half of what was asked and within the tolerance.
+pub spec fn honours(gap: Int, asked: Int, limits: Tolerances) -> Bool {
+  -limits.build_up <= gap - asked <= limits.build_up
+    and (if asked > 0 { 2 * gap >= asked } else { 2 * gap <= asked })
+}
+
+pub proof fn a_faultless_pair_stands(pair: Pair, limits: Tolerances) {
+  claim if faults_of(pair, limits).is_empty() { stands_as_intended(pair, limits) }
+
+  if not faults_of(pair, limits).is_empty() { return }
+  prove every zone: Zone { not has_fault(pair, :gap_missed(zone), limits) }
+  prove every zone: Zone { not has_fault(pair, :uneven(zone), limits) }
+  prove every side: Side { not has_fault(pair, :tipped(side), limits) }
+  prove every side: Side {
+    every zone: Zone { not has_fault(pair, :stripped(Spot { side, zone }), limits) }
+  }
+}
+
+pub proof fn exact_work_has_no_fault(pair: Pair, limits: Tolerances, fault: Fault) {
+  require every side: Side {
+    every zone: Zone { pair.at(side, zone).drift() == 0 }
+  }
+
+  claim not faults_of(pair, limits).has(fault)
+}
