@@ -1,0 +1,33 @@
+// Cuts a ticket's text into pieces at its marks. The page draws these pieces, and a fix rewords
+// the same ones, so the two can't disagree about which words are marked.
+import ./words { Span }
+
+pub type Kind = unread | build_up | uneven | tipped
+
+pub data Mark { span: Span, kind: Kind }
+
+// A piece that has no kind isn't marked.
+pub data Piece { span: Span, text: Text, kind: Kind? }
+
+// Where several marks are on the same words, the first of them is the one that shows.
+pub fn cut(text: Str, marks: [Mark]) -> List<Piece> {
+  claim result.flat_map(piece => piece.text.bytes.list()) == text.bytes
+  claim every piece in result {
+    if piece.kind is some(kind) { marks.has(Mark { span: piece.span, kind }) }
+  }
+
+  var pieces = List<Piece>(), done = 0
+  for mark in marks.sorted_by(mark => mark.span.start) {
+    if mark.span.start < done { continue }
+    pieces.push(piece_of(text, Span { start: done, end: mark.span.start }, none))
+    pieces.push(piece_of(text, mark.span, mark.kind))
+    done = mark.span.end
+  }
+
+  pieces.push(piece_of(text, Span { start: done, end: text.size }, none))
+  pieces
+}
+
+fn piece_of(text: Str, span: Span, kind: Kind?) -> Piece {
+  Piece { span, text: text[span.start..span.end], kind }
+}

@@ -1,0 +1,51 @@
+// Checks a ticket from its text, and gives the verdict.
+import ./blame
+import ./marks { Mark }
+import ./pair { Pair, measure }
+import ./stance { Fault, Tolerances, faults_of, stands_as_intended }
+import ./ticket { Ticket, read_ticket }
+
+pub table Verdict | label: Str {
+  passes          | "Ready to cut"
+  faulty          | "Don't cut"
+  unread          | "Ask the counter"
+  no_work         | "No work yet"
+}
+
+pub data Review { ticket: Ticket, pair: Pair, faults: List<Fault>, verdict: Verdict }
+
+pub fn review_of(text: Str, limits: Tolerances) -> Review {
+  claim result.ticket == read_ticket(text) and result.pair == measure(result.ticket)
+
+  // A line that's unreadable, or that states no side, is a doubtful one.
+  claim if result.verdict == :passes {
+    every line in result.ticket.lines { line is not :doubtful(_) }
+  }
+
+  claim if result.verdict == :passes { stands_as_intended(result.pair, limits) }
+
+  ticket = read_ticket(text)
+  pair = measure(ticket)
+
+  // Sums that leave a line out would raise false alarms, so those aren't judged.
+  if ticket.lines.any(line => line is :doubtful(_)) {
+    return Review { ticket, pair, faults: [], verdict: :unread }
+  }
+
+  faults = faults_of(pair, limits)
+  proof stance.a_faultless_pair_stands(pair, limits)
+  verdict: Verdict = if not faults.is_empty() {
+    :faulty
+  } else if ticket.jobs().is_empty() {
+    :no_work
+  } else {
+    :passes
+  }
+
+  Review { ticket, pair, faults, verdict }
+}
+
+pub fn Review.marks(self) -> List<Mark> {
+  @ticket.doubts().map(doubt => Mark { span: doubt.span, kind: :unread })
+    + @faults.flat_map(fault => blame.marks_for(fault, @ticket, @pair))
+}

@@ -1,0 +1,56 @@
+import ./drafts { Draft, line_from, ticket_from }
+import ./marks
+
+// The text, with each marked piece in brackets.
+fn marked_up(text: Str) -> Text {
+  pieces = marks.cut(text, review_of(text, Tolerances {}).marks())
+  pieces.map(piece => if piece.kind is none { piece.text } else { "[{piece.text}]" }).join("")
+}
+
+test "just the words that cause the trouble are marked" {
+  expected = each(
+    "B heel off 5 on 5",
+    "L heel off 6 on 6\nR heel [off 6 on 4]",
+    "B heel off 5 on 6\n[R] full [on 2]",
+    "B full off 4 on 5\nB heel [off 5 on 9]\nB sole off 3 on 3",
+    "B full on 4\nB heel [off 4]",
+    "keep L heel 6\nL heel [off 6 lift + 5 on 5]\nR heel off 5 on 5",
+    "[want L heel 6]\nB heel off 5 on 5",
+    "want L heel 6\nB heel [on 6 cork]",
+    "[want L heel 6]\n[R] heel [on 6 cork]",
+    "want L heel 6\nL heel [off 5 on 5]\nR heel off 5 on 5",
+    "#1 Zoë\n[heel] on 9\nL [heal] on 2\nR heel on 9",
+  )
+  expect marked_up(expected.replace("[", "").replace("]", "")) == expected
+}
+
+expect review_of(each("", "#1 Ito\nnote soon", "keep L heel 6"), Tolerances {}).verdict == :no_work
+
+test "a line without its side stops any ticket" (
+  before: List<Draft>,
+  line: Draft,
+  after: List<Draft>,
+  limits: Tolerances,
+) {
+  text = "{ticket_from(before)}\n{line_from(line)[2..]}\n{ticket_from(after)}"
+  expect review_of(text, limits).verdict == :unread
+}
+
+test "a stray word anywhere in a line stops any ticket" (
+  others: List<Draft>,
+  line: Draft,
+  at: u8,
+  limits: Tolerances,
+) {
+  var typed = line_from(line).words().list().map(word => Text(word))
+  typed.insert(at % (typed.size + 1), each("ish", "?", "½"))
+  expect review_of("{ticket_from(others)}\n{typed.join(" ")}", limits).verdict == :unread
+}
+
+test "every fault has words to show for it" (drafts: List<Draft>, limits: Tolerances) {
+  review = review_of(ticket_from(drafts), limits)
+  expect review.verdict != :unread
+  for fault in review.faults {
+    expect not blame.marks_for(fault, review.ticket, review.pair).is_empty()
+  }
+}
