@@ -1,0 +1,55 @@
+// The sheets in stock, and how to stack them to a thickness.
+import ./mm { Thickness }
+import ./shoe { Material }
+
+pub const max_sheets_in_stack = 3
+
+pub data Sheet { material: Material, thickness: Thickness }
+
+pub data Shelf { sheets: List<Sheet> }
+
+pub fn usual() -> Shelf {
+  var shelf = Shelf { sheets: [] }
+  shelf.restock(:rubber, [10, 18, 30, 40, 50, 60])
+  shelf.restock(:leather, [20, 30, 40, 50])
+  shelf.restock(:crepe, [30, 60, 80])
+  shelf.restock(:eva, [20, 40, 60, 100])
+  shelf.restock(:cork, [15, 30, 50])
+  shelf
+}
+
+pub fn Shelf.thicknesses(self, material: Material) -> List<Thickness> {
+  @sheets.filter(sheet => sheet.material == material).map(sheet => sheet.thickness).sorted()
+}
+
+// Replaces all the sheets of one material.
+pub fn Shelf.restock(edit self, material: Material, thicknesses: [Thickness]) {
+  @sheets.retain(sheet => sheet.material != material)
+  for thickness in thicknesses {
+    sheet = Sheet { material, thickness }
+    if not @sheets.has(sheet) { @sheets.push(sheet) }
+  }
+}
+
+// The stack of one material that comes closest to `target`, thickest sheet first. Of two that are
+// as close, the one with fewer glue lines wins, and then the one whose material is listed first.
+pub fn Shelf.nearest_stack(self, materials: [Material], target: Int) -> List<Sheet>? {
+  stacks = materials.flat_map(material => @stacks_of(material))
+  stacks.min_by(stack => ((total(stack) - target).abs(), stack.size))
+}
+
+fn Shelf.stacks_of(self, material: Material) -> List<List<Sheet>> {
+  var stacks: List<List<Sheet>> = [[]]
+  for thickness in @thicknesses(material).reversed() {
+    sheet = Sheet { material, thickness }
+    for stack in copy stacks {
+      for count in 1..=max_sheets_in_stack - stack.size {
+        stacks.push(stack + List.filled(count, sheet))
+      }
+    }
+  }
+
+  stacks[1..]
+}
+
+pub fn total(stack: [Sheet]) -> Int { stack.sum(sheet => Int(sheet.thickness)) }
