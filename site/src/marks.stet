@@ -31,3 +31,22 @@ pub fn cut(text: Str, marks: [Mark]) -> List<Piece> {
 fn piece_of(text: Str, span: Span, kind: Kind?) -> Piece {
   Piece { span, text: text[span.start..span.end], kind }
 }
+
+// New words for the piece at `span`.
+pub data Rewording { span: Span, words: Text }
+
+pub fn reword(pieces: [Piece], rewordings: [Rewording]) -> List<Text> {
+  claim changes_only_marked(pieces, result)
+
+  pieces.map(piece => match rewordings.first_where(it => it.span == piece.span) {
+    some(rewording) if piece.kind is not none => rewording.words
+    else => piece.text
+  })
+}
+
+pub spec fn changes_only_marked(pieces: [Piece], reworded: [Text]) -> Bool {
+  reworded.size == pieces.size
+    and (every at in 0..pieces.size {
+      if pieces[at].kind is none { reworded[at] == pieces[at].text }
+    })
+}

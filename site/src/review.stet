@@ -2,6 +2,7 @@
 import ./blame
 import ./marks { Mark }
 import ./pair { Pair, measure }
+import ./shoe { spots }
 import ./stance { Fault, Tolerances, faults_of, stands_as_intended }
 import ./ticket { Ticket, read_ticket }
 
@@ -48,4 +49,13 @@ pub fn review_of(text: Str, limits: Tolerances) -> Review {
 pub fn Review.marks(self) -> List<Mark> {
   @ticket.doubts().map(doubt => Mark { span: doubt.span, kind: :unread })
     + @faults.flat_map(fault => blame.marks_for(fault, @ticket, @pair))
+}
+
+// A new lift with no request behind it is more likely a forgotten "want" line than a slip, so it
+// mustn't be evened out either.
+pub fn Review.has_unasked_lift(self) -> Bool {
+  lifted = @ticket.jobs().filter(job => job.added.any(layer => layer.is_lift))
+  not @ticket.requests().any(request => request.wish == :want) and spots.any(spot => {
+    @pair.at(spot.side, spot.zone).drift() > 0 and lifted.any(job => job.place.covers(spot))
+  })
 }

@@ -1,0 +1,85 @@
+// Decides which proposals are offered. Each is written into the ticket, which is then read and
+// checked again from scratch, just as it will be if the cobbler accepts it.
+import ./marks { changes_only_marked }
+import ./pair { Pair, measure }
+import ./proposals { proposals_for }
+import ./review { review_of }
+import ./shelf { Sheet, Shelf }
+import ./sheet_plan { Proposal }
+import ./shoe { Side, Zone, spots }
+import ./stance { Tolerances, honours }
+import ./ticket { read_ticket }
+
+const max_offered = 2
+
+pub data Fix {
+  text: Text,          // The whole ticket, as it will be.
+  pieces: List<Text>,  // The same, piece for piece with the marked-up ticket.
+  sheets: List<Sheet>,
+  pair: Pair,
+  edits: Int,
+}
+
+pub fn fixes_for(text: Str, limits: Tolerances, shelf: Shelf) -> List<Fix> {
+  claim every fix in result { is_sound(fix, text, limits) }
+
+  review = review_of(text, limits)
+  if review.verdict != :faulty or review.has_unasked_lift() { return [] }
+
+  var fixes = proposals_for(text, review, shelf).filter_map(proposal => vet(proposal, text, limits))
+  fixes.sort_by(fix => (fix.edits, slack(fix.pair), total_drift(fix.pair)))
+
+  // A second choice is only worth reading if it's as simple as the first, or more exact.
+  best = fixes.first() else return []
+  worthwhile = fixes.filter(fix => fix.edits == best.edits or slack(fix.pair) < slack(best.pair))
+  worthwhile.first_items(max_offered)
+}
+
+spec fn is_sound(fix: Fix, text: Str, limits: Tolerances) -> Bool {
+  review_of(fix.text, limits).verdict == :passes
+    and keeps_asked_gaps(measure(read_ticket(text)), measure(read_ticket(fix.text)), limits)
+    and changes_only_marked(marks.cut(text, review_of(text, limits).marks()), fix.pieces)
+    and fix.text == fix.pieces.join("")
+}
+
+// Each difference that the customer asked for is there afterward, and no further off than it was.
+spec fn keeps_asked_gaps(before: Pair, after: Pair, limits: Tolerances) -> Bool {
+  every zone: Zone {
+    asked = before.asked_gap(zone)
+    if asked != 0 {
+      honours(after.gap(zone), asked, limits)
+        and (after.gap(zone) - asked).abs() <= (before.gap(zone) - asked).abs()
+    }
+  }
+}
+
+fn vet(proposal: Proposal, text: Str, limits: Tolerances) -> Fix? {
+  claim if result is some(fix) { is_sound(fix, text, limits) }
+
+  before = review_of(text, limits)
+  pieces = marks.reword(marks.cut(text, before.marks()), proposal.rewordings)
+  fixed = pieces.join("")
+  after = review_of(fixed, limits)
+  if after.verdict != :passes { return none }
+  if strays(before.pair, after.pair, :heel) or strays(before.pair, after.pair, :ball) {
+    return none
+  }
+
+  Fix { text: fixed, pieces, sheets: proposal.sheets, pair: after.pair, edits: proposal.edits }
+}
+
+fn strays(before: Pair, after: Pair, zone: Zone) -> Bool {
+  asked = before.asked_gap(zone)
+  if after.asked_gap(zone) != asked { return true }
+  asked != 0 and (after.gap(zone) - asked).abs() > (before.gap(zone) - asked).abs()
+}
+
+// How much of the tolerances a pair uses up. A gap between the shoes matters more than a tip.
+fn slack(pair: Pair) -> (Int, Int) {
+  gaps = Zone.all.sum(zone => (pair.gap(zone) - pair.asked_gap(zone)).abs())
+  (gaps, Side.all.sum(side => pair.tip(side).abs()))
+}
+
+fn total_drift(pair: Pair) -> Int {
+  spots.sum(spot => pair.at(spot.side, spot.zone).drift().abs())
+}

@@ -1,0 +1,84 @@
+import ./drafts { Draft, ticket_from }
+import ./shelf { usual }
+
+fn fixed(text: Str, limits: Tolerances = Tolerances {}, stock: Shelf = usual()) -> List<Text> {
+  fixes_for(text, limits, stock).map(fix => fix.text)
+}
+
+test "a thin heel gets a thicker sheet, or a slip under it" {
+  expect fixed("L heel off 6 on 6\nRt heel:  OFF 6mm, on 4 rubber, \nnote é") == [
+    "L heel off 6 on 6\nRt heel:  OFF 6mm, on 6 rubber, \nnote é",
+    "L heel off 6 on 6\nRt heel:  OFF 6mm, on 2 eva + 4 rubber, \nnote é",
+  ]
+}
+
+test "a stripped build-up goes back on, in its own material first" {
+  expect fixed("keep L heel 6 cork\nL heel off 6 lift + 5 on 5 rubber") == [
+    "keep L heel 6 cork\nL heel off 6 lift + 5 on 3 cork + 3 cork + 5 rubber",
+    "keep L heel 6 cork\nL heel off 6 lift + 5 on 6 eva + 5 rubber",
+  ]
+}
+
+test "the first choice is the one that a cobbler would make" {
+  (text, expected) = each(
+    ("B heel on 9 rubber off 5", "B heel on 5 rubber off 5"),
+    ("L sole off 4 leather", "L sole off 4 leather on 4 leather"),
+    ("L sole on 1.8 rubber", "B sole on 1.8 rubber"),
+    ("L heel off 5 on 9\nR heel off 5 on 8", "L heel off 5 on 5 rubber\nR heel off 5 on 5 rubber"),
+    ("B heel off 5 on 4 eva + 5 rubber", "B heel off 5 on 5 rubber"),
+    ("want L heel 6\nR heel on 6 eva", "want L heel 6\nL heel on 6 eva"),
+    ("want L heel 6\nB heel off 5 on 5", "want L heel 6\nL heel on 6 eva\nB heel off 5 on 5"),
+    (
+      "want L heel 6\nB heel off 5 on 6 eva + 5",
+      "want L heel 6\nB heel off 5 on 5\nL heel on 6 eva",
+    ),
+  )
+  expect fixed(text).first() == expected
+}
+
+test "nothing is offered that the shelf can't supply" {
+  stock = Shelf { sheets: [Sheet { material: :rubber, thickness: 100 }] }
+  expect fixed("L heel off 6 on 4 rubber\nR heel off 6 on 6", stock: stock).is_empty()
+}
+
+test "nothing is offered for a ticket that passes, or that can't be read" {
+  expect fixed(each("B heel off 5 on 6", "L heel off 6 on 4\nwnt R heel 2")).is_empty()
+}
+
+test "a lift isn't evened out just because its request was left off" {
+  expect fixed(each("L full on 6 eva lift", "keep L full 4\nL full off 4 lift on 6 eva lift"))
+    .is_empty()
+}
+
+test "a loose tolerance doesn't let a fix eat into a difference that was exact" {
+  stock = Shelf { sheets: [Sheet { material: :rubber, thickness: 50 }] }
+  text = "want L heel 6\nL heel off 5 on 16\nR heel off 5 on 10"
+
+  // Heels of 5 + 5 and 5 would pass too, but would differ by only 5 mm.
+  expect fixed(text, limits: Tolerances { build_up: 100 }, stock: stock)
+    == ["{text}\nB sole on 5 rubber"]
+}
+
+test "a fix uses sheets from the shelf, and leaves the requests and what comes off alone" (
+  drafts: List<Draft>,
+  limits: Tolerances,
+) {
+  text = ticket_from(drafts.first_items(5))
+  before = read_ticket(text)
+  for fix in fixes_for(text, limits, usual()) {
+    after = read_ticket(fix.text)
+    expect after.requests().map(it => (it.wish, it.place, it.layer))
+      == before.requests().map(it => (it.wish, it.place, it.layer))
+    expect after.jobs().flat_map(job => job.removed) == before.jobs().flat_map(job => job.removed)
+
+    typed = before.jobs().flat_map(job => job.added)
+    for layer in after.jobs().flat_map(job => job.added).filter(it => not typed.has(it)) {
+      sheet = Sheet {
+        material: layer.material else panic("a fix names its material"),
+        thickness: layer.thickness,
+      }
+
+      expect fix.sheets.has(sheet) and usual().sheets.has(sheet)
+    }
+  }
+}

@@ -1,0 +1,78 @@
+// Thinks of ways to reword a faulty ticket. None of them is trusted, since fixes.stet checks each.
+import ./marks { Rewording }
+import ./pair { Pair }
+import ./review { Review }
+import ./sheet_plan { Method, Plan, Proposal, Target }
+import ./shelf { Shelf }
+import ./shoe { Shoes, Side, spots }
+import ./shorthand { Job }
+import ./words { Span }
+
+// Where several do equally well, the one that a cobbler would think of first comes first.
+pub fn proposals_for(text: Str, review: Review, shelf: Shelf) -> List<Proposal> {
+  marked = review.marks().map(mark => mark.span)
+  misplaced = review.ticket.jobs().filter(job => marked.has(job.side_span))
+  distinct(
+    misplaced.flat_map(job => side_changes(job)) + sheet_changes(text, review, shelf, marked)
+  )
+}
+
+fn side_changes(job: Job) -> List<Proposal> {
+  // Narrowing a repair to one shoe would leave the other one worn.
+  if job.place.shoes == :both and job.removed.any(layer => not layer.is_lift) { return [] }
+
+  Shoes.all.filter(shoes => shoes != job.place.shoes).map(shoes => Proposal {
+    rewordings: [Rewording { span: job.side_span, words: shoes.letter }],
+    edits: 1,
+  })
+}
+
+fn sheet_changes(text: Str, review: Review, shelf: Shelf, marked: [Span]) -> List<Proposal> {
+  var jobs = review.ticket.jobs().filter(job => marked.has(job.work_span))
+  jobs.sort_by(job => spots.count(spot => job.place.covers(spot)))
+  orders = distinct([jobs, jobs.reversed()])
+
+  // The last marked words always end their line, so new lines can follow them.
+  anchor = marked.max_by(span => span.end) else return []
+
+  var found = List<Proposal>()
+  for method in methods_for(review.pair) {
+    for target in targets_for(review.pair) {
+      for order in orders {
+        var plan = Plan(text, review, shelf, method, target)
+        for job in order { plan.rework(job) }
+        found.push(plan.proposal)
+        plan.add_lines(anchor)
+        found.push(plan.proposal)
+      }
+    }
+  }
+
+  found
+}
+
+fn methods_for(pair: Pair) -> List<Method> {
+  tallies = spots.map(spot => pair.at(spot.side, spot.zone))
+  owes_build_up = tallies.any(it => it.asked > it.had or it.lift_removed > 0)
+  if owes_build_up { [:rebuild, :pack, :resize] } else { [:resize, :pack] }
+}
+
+// The pair can go to the asked heights, one shoe can follow the other, or all can follow one spot.
+fn targets_for(pair: Pair) -> List<Target> {
+  var targets: List<Target> = [Target { heel: 0, ball: 0 }]
+  for side in Side.all {
+    (heel, ball) = (pair.at(side, :heel).drift(), pair.at(side, :ball).drift())
+    targets += [Target { heel, ball }, Target { heel, ball: heel }, Target { heel: ball, ball }]
+  }
+
+  distinct(targets)
+}
+
+fn distinct<T: Equal + Copy>(items: [T]) -> List<T> {
+  var kept = List<T>()
+  for item in items {
+    if not kept.has(item) { kept.push(item) }
+  }
+
+  kept
+}

@@ -1,0 +1,156 @@
+// Works out which sheets, on which lines, would bring each spot to a chosen height.
+import ./marks { Rewording }
+import ./mm
+import ./review { Review }
+import ./shelf { Sheet, Shelf, total }
+import ./shoe { Layer, Material, Part, Place, Shoes, Spot, height, spots }
+import ./shorthand { Job }
+import ./words { Span }
+
+const wearing: List<Material> = [:rubber, :leather, :crepe]
+const packing: List<Material> = [:eva, :cork, :leather, :rubber, :crepe]
+
+pub type Method =
+  | resize   // Swap a layer for another thickness of the same material.
+  | rebuild  // Slip in sheets of whatever the build-up is made of.
+  | pack     // Slip in sheets of anything that fits.
+
+// How far from the asked height both heels, and both balls, should end up.
+pub data Target { heel: Int, ball: Int }
+
+pub data Proposal { rewordings: List<Rewording> = [], sheets: List<Sheet> = [], edits: Int = 0 }
+
+pub type Plan {
+  text: Str,
+  review: read Review,
+  shelf: read Shelf,
+  method: Method,
+  needs: Map<Spot, Int>,
+  pub readonly proposal: Proposal = Proposal {},
+}
+
+pub fn Plan.new(text: Str, review: Review, shelf: Shelf, method: Method, target: Target) -> Plan {
+  needs = Map.of(spots, spot => {
+    aim = if spot.zone == :heel { target.heel } else { target.ball }
+    (spot, aim - review.pair.at(spot.side, spot.zone).drift())
+  })
+
+  Plan { text, review, shelf, method, needs }
+}
+
+// Changes what goes on in one job, if that brings it closer to what's needed.
+pub fn Plan.rework(edit self, job: Job) {
+  need = @need(job.place)
+  at = if need < 0 or @method == :resize { layer_to_resize(job.added) } else { none }
+  (start, end) = if at is some(index) { (index, index + 1) } else { (0, 0) }
+  replaced = job.added[start..end]
+  wanted = height(replaced) + need
+
+  // A shoe is never left with nothing to walk on, so its only new layer can't be dropped.
+  stack: List<Sheet> = if wanted <= 0 and job.added.size > 1 {
+    []
+  } else {
+    @shelf.nearest_stack(@materials_for(job, replaced), wanted) else return
+  }
+
+  if not @record(job.place, stack, total(stack) - height(replaced)) { return }
+
+  layers = job.added[..start].list()
+    + layers_from(stack, replaced.any(layer => layer.is_lift))
+    + job.added[end..].list()
+  (before, after) = match job.added_span {
+    some(span) => (Text(@text[job.work_span.start..span.start]), @text[span.end..job.work_span.end])
+    none => ("{@words_at(job.work_span)} on ", "")
+  }
+
+  @proposal.rewordings.push(Rewording {
+    span: job.work_span,
+    words: "{before}{written(layers)}{after}",
+  })
+}
+
+// Writes a new line for each place that's still too low, after the marked words at `anchor`.
+pub fn Plan.add_lines(edit self, anchor: Span) {
+  var words =
+    @proposal.rewordings.first_where(it => it.span == anchor)?.words else @words_at(anchor)
+  for shoes in Shoes.all.reversed() {
+    for part in Part.all.reversed() {
+      place = Place { shoes, part }
+      if @need(place) <= 0 { continue }
+      stack = @shelf.nearest_stack(@filling_for(place), @need(place)) else continue
+      if @record(place, stack, total(stack)) {
+        words.add("\n{shoes.letter} {part.name} on {written(layers_from(stack, false))}")
+      }
+    }
+  }
+
+  @proposal.rewordings.retain(it => it.span != anchor)
+  @proposal.rewordings.push(Rewording { span: anchor, words })
+}
+
+// The most that a place can rise without any of its spots going too high.
+fn Plan.need(self, place: Place) -> Int {
+  @needs.filter((spot, _) => place.covers(spot)).values().min() else panic("a place covers a spot")
+}
+
+// Returns false, and does nothing, if the gain would leave the place no closer to what it needs.
+fn Plan.record(edit self, place: Place, stack: [Sheet], gain: Int) -> Bool {
+  if (@need(place) - gain).abs() >= @need(place).abs() { return false }
+  for spot in spots {
+    if place.covers(spot) { @needs.get_or_insert(spot, 0) -= gain }
+  }
+
+  @proposal.sheets.extend(stack)
+  @proposal.edits += 1
+  true
+}
+
+// A build-up or its packing gives way before the layer that takes the wear.
+fn layer_to_resize(layers: [Layer]) -> Int? {
+  layers.find_max_by(
+    layer => (layer.is_lift, layer.material is some(:cork | :eva), layer.thickness)
+  )
+}
+
+fn Plan.materials_for(self, job: Job, replaced: [Layer]) -> List<Material> {
+  if replaced.first() is some(layer) { return like(layer) }
+  if job.added.is_empty() and job.removed.last_where(layer => not layer.is_lift) is some(worn) {
+    return like(worn)
+  }
+
+  @filling_for(job.place)
+}
+
+fn like(layer: Layer) -> List<Material> {
+  if layer.material is some(material) { [material] } else { wearing }
+}
+
+fn Plan.filling_for(self, place: Place) -> List<Material> {
+  match @method {
+    :resize => wearing
+    :pack => packing
+    :rebuild => {
+      asked = @review.ticket.requests().filter(it => overlap(it.place, place)).map(it => it.layer)
+      removed =
+        @review.ticket.jobs().filter(it => overlap(it.place, place)).flat_map(it => it.removed)
+      (asked + removed.filter(layer => layer.is_lift)).filter_map(layer => layer.material)
+    }
+  }
+}
+
+fn overlap(a: Place, b: Place) -> Bool { spots.any(spot => a.covers(spot) and b.covers(spot)) }
+
+fn Plan.words_at(self, span: Span) -> Text { @text[span.start..span.end] }
+
+fn layers_from(stack: [Sheet], is_lift: Bool) -> List<Layer> {
+  stack.map(sheet => Layer { thickness: sheet.thickness, material: sheet.material, is_lift })
+}
+
+fn written(layers: [Layer]) -> Text {
+  layers
+    .map(layer => {
+      material = layer.material.map(it => " {it.name}") else ""
+      "{mm.plain(layer.thickness)}{material}{if layer.is_lift { " lift" } else { "" }}"
+    })
+    .join(" + ")
+}
