@@ -28,7 +28,7 @@ pub type Reason =
   | no_thickness
   | unknown_word
   | misplaced_word
-  | work_in_heading
+  | buried_work
 
 // Why a line can't be relied on, and the words to look at.
 pub data Doubt { reason: Reason, span: Span }
@@ -41,24 +41,24 @@ pub fn is_heading(line: Str) -> Bool { line.trim_start().starts_with("#") }
 pub fn read_line(text: Str, offset: Int) -> Line {
   found = words.split(text, offset)
   first = found.first() else return :blank
-  if is_heading(text) { return read_heading(found) }
-  if first.meaning == :note { return :note }
+  if is_heading(text) { return buried_work(found) else :heading }
+  if first.meaning == :note { return buried_work(found) else :note }
 
   read_instruction(found) catch doubt { :doubtful(doubt) }
 }
 
-// A heading is free text, but work that has run on into one would go unchecked.
-fn read_heading(found: [Word]) -> Line {
-  start = found.find_where(word => word.meaning is :part(_)) else return :heading
+// Headings and notes are free text, but shorthand that has run on into one would go unchecked.
+fn buried_work(found: [Word]) -> Line? {
+  start = try found.find_where(word => word.meaning is :part(_))
   has_wish = found[..start].any(word => word.meaning is :wish(_))
   for at in start + 1..found.size {
     follows_verb = found[at - 1].meaning is :comes_off | :goes_on
     if found[at].meaning is :thickness(_) and (follows_verb or (has_wish and at == start + 1)) {
-      return :doubtful(Doubt { reason: :work_in_heading, span: span_of(found[start..]) })
+      return :doubtful(Doubt { reason: :buried_work, span: span_of(found[start..]) })
     }
   }
 
-  :heading
+  none
 }
 
 fn span_of(found: [Word]) -> Span {

@@ -45,7 +45,7 @@ test "a request's span counts from the start of the ticket" {
 }
 
 expect read_line(" \t", 0) == :blank
-expect read_line("Note: L heel on 99", 0) == :note
+expect read_line("Note: L heel squeaks, ring at 5", 0) == :note
 
 expect read_line(each("#12 Zoë, 3 inch heels", "#9 wants heels by 5", " # ready on 12 May"), 0)
   == :heading
@@ -67,8 +67,9 @@ expect doubt_in("L heel on 4,5") == (:misplaced_word, "5")
 expect doubt_in("L R heel on 5") == (:misplaced_word, "R")
 expect doubt_in("L heel on 5, sole on 3") == (:misplaced_word, "sole")
 expect doubt_in("keep L heel 6 off 5") == (:misplaced_word, "off")
-expect doubt_in("#12 Ito L heel off 5 on 9") == (:work_in_heading, "heel off 5 on 9")
-expect doubt_in("#12 Ito keep L heel 6") == (:work_in_heading, "heel 6")
+expect doubt_in("#12 Ito L heel off 5 on 9") == (:buried_work, "heel off 5 on 9")
+expect doubt_in("#12 Ito keep L heel 6") == (:buried_work, "heel 6")
+expect doubt_in("Note: L heel on 99") == (:buried_work, "heel on 99")
 
 const vocabulary: List<Text> = [
   "L", "B", "heel", "keep", "off", "on", "+", "5", "mm", "cork", "lift", "é", "#",
