@@ -1,0 +1,116 @@
+// Puts a review into words, for the margin.
+import ./blame { kind_of }
+import ./marks { Kind }
+import ./mm
+import ./pair { Pair }
+import ./review { Review }
+import ./shoe { Side, Spot, Zone }
+import ./shorthand { Doubt }
+import ./stance { Fault }
+import ./ticket { Ticket }
+
+pub data Note { kind: Kind, text: Text }
+
+pub fn notes_on(text: Str, review: Review) -> List<Note> {
+  var notes = review.ticket.doubts().map(doubt => Note { kind: :unread, text: query(doubt, text) })
+  for fault in review.faults {
+    // A fault that's the same at heel and ball, or on both shoes, has one sentence for the two.
+    note = Note { kind: kind_of(fault), text: describe(fault, review.pair) }
+    if not notes.has(note) { notes.push(note) }
+  }
+
+  notes
+}
+
+fn query(doubt: Doubt, text: Str) -> Text {
+  words = "“{text[doubt.span.start..doubt.span.end]}”"
+  match doubt.reason {
+    :no_side => "{words} has no side. Is it L, R or B?"
+    :no_part => "{words} has no part. Is it heel, sole or full?"
+    :no_work => "{words} doesn't say what comes off or goes on."
+    :no_thickness => "{words} needs a thickness next, as in “off 6 lift” or “on 4 rubber”."
+    :unknown_word => "Can't read {words}."
+    :misplaced_word =>
+      "{words} is out of place. Write one side and one part to a line, with + between layers."
+    :buried_work => "{words} looks like shorthand. Give it a line of its own, or reword it."
+  }
+}
+
+fn describe(fault: Fault, pair: Pair) -> Text {
+  match fault {
+    :stripped(spot) => {
+      short = mm.plain(pair.at(spot.side, spot.zone).drift())
+      "Strips the build-up, and leaves the {spot_name(spot, pair)} {short} mm short."
+    }
+    :height_missed(spot) => {
+      drift = pair.at(spot.side, spot.zone).drift()
+      way = if drift > 0 { "higher" } else { "lower" }
+      "The {spot_name(spot, pair)} ends up {mm.plain(drift)} mm {way} than asked."
+    }
+    :gap_missed(zone) => {
+      (asked, gap) = (taller(pair.asked_gap(zone)), taller(pair.gap(zone)))
+      "Asked for {asked} {zone_name(zone, pair)}, but gets {gap}."
+    }
+    :uneven(zone) =>
+      "Leaves {taller(pair.gap(zone))} {zone_name(zone, pair)}, which nobody asked for."
+    :tipped(side) => {
+      shoes = if pair.tip(:left) == pair.tip(:right) {
+        "both shoes"
+      } else {
+        "the {side.name} shoe"
+      }
+
+      way = if pair.tip(side) > 0 { "forward" } else { "back" }
+      "Tips {shoes} {way} by {mm.plain(pair.tip(side))} mm."
+    }
+  }
+}
+
+// How a pair that passes will stand.
+pub fn outcome(pair: Pair) -> Text {
+  zones: List<Zone> = if differs_evenly(pair) { [:heel] } else { [:heel, :ball] }
+  parts = zones.map(zone => {
+    (gap, asked) = (pair.gap(zone), pair.asked_gap(zone))
+    stance = if gap == 0 { "level" } else { "with {taller(gap)}" }
+    reason = if gap != asked {
+      " (within tolerance)"
+    } else if asked != 0 {
+      " (as asked)"
+    } else {
+      ""
+    }
+
+    "{stance} {zone_name(zone, pair)}{reason}"
+  })
+
+  "Will stand {parts.join(", and ")}."
+}
+
+// The layers at a spot as the terms of a sum, such as "−6 −5 +5".
+pub fn terms_at(spot: Spot, ticket: Ticket) -> Text {
+  jobs = ticket.jobs().filter(job => job.place.covers(spot))
+  terms = jobs.flat_map(job => {
+    job.removed.map(layer => mm.signed(-layer.thickness))
+      + job.added.map(layer => mm.signed(layer.thickness))
+  })
+
+  terms.join(" ")
+}
+
+fn taller(gap: Int) -> Text {
+  if gap == 0 { return "a level pair" }
+  "the {if gap > 0 { "left" } else { "right" }} {mm.plain(gap)} mm taller"
+}
+
+fn spot_name(spot: Spot, pair: Pair) -> Text {
+  is_whole_shoe = pair.at(spot.side, :heel) == pair.at(spot.side, :ball)
+  "{spot.side.name} {if is_whole_shoe { "shoe" } else { spot.zone.name }}"
+}
+
+fn zone_name(zone: Zone, pair: Pair) -> Text {
+  if differs_evenly(pair) { "at heel and ball" } else { "at the {zone.name}" }
+}
+
+fn differs_evenly(pair: Pair) -> Bool {
+  pair.gap(:heel) == pair.gap(:ball) and pair.asked_gap(:heel) == pair.asked_gap(:ball)
+}

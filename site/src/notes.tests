@@ -1,0 +1,48 @@
+import ./pair { measure }
+import ./review { review_of }
+import ./stance { Tolerances }
+import ./ticket { read_ticket }
+
+fn said(text: Str) -> List<Text> {
+  notes_on(text, review_of(text, Tolerances {})).map(note => note.text)
+}
+
+expect said("R full on 2.5")
+  == ["Leaves the right 2.5 mm taller at heel and ball, which nobody asked for."]
+
+expect said("B sole on 4") == ["Tips both shoes back by 4 mm."]
+
+expect said("L sole off 3") == [
+  "Leaves the right 3 mm taller at the ball, which nobody asked for.",
+  "Tips the left shoe forward by 3 mm.",
+]
+
+expect said("keep R full 8\nR full off 8 lift on 5") == [
+  "Strips the build-up, and leaves the right shoe 3 mm short.",
+  "Asked for the right 8 mm taller at heel and ball, but gets the right 5 mm taller.",
+]
+
+expect said("want B heel 4\nB heel on 6") == [
+  "The left heel ends up 2 mm higher than asked.",
+  "The right heel ends up 2 mm higher than asked.",
+]
+
+expect said("#1 Zoë\nsole on 2\nL heal on 9")
+  == ["“sole” has no side. Is it L, R or B?", "Can't read “heal”."]
+
+test "a pair that passes is only called level if it is" {
+  (text, expected) = each(
+    ("B heel on 1", "Will stand level at heel and ball."),
+    ("R full on 1", "Will stand with the right 1 mm taller at heel and ball (within tolerance)."),
+    (
+      "keep L heel 6",
+      "Will stand with the left 6 mm taller at the heel (as asked), and level at the ball.",
+    ),
+  )
+  expect outcome(measure(read_ticket(text))) == expected
+}
+
+test "a sum has a term for each layer at its spot" {
+  ticket = read_ticket("B full off 4 on 3 + 1.5\nL heel on 2\nR sole on 9")
+  expect terms_at(Spot { side: :left, zone: :heel }, ticket) == "−4 +3 +1.5 +2"
+}
