@@ -1,0 +1,37 @@
+import test_tabs { css, open_tab }
+
+with test_tabs
+
+test "each shoe has its own sums" {
+  tab = open_tab("/")
+  tab.type(
+    "Ticket 1",
+    "#1\nkeep L heel 6\nwant L heel 1\nB heel off 5 on 4.5\nL heel off 6 lift\nR sole on 2",
+  )
+  expect tab.texts(css("#ticket-1 .left dt")) == ["heel", "ball"]
+  expect tab.texts(css("#ticket-1 .left dd")) == ["−5 +4.5 −6 = −6.5 had 6, wants 7", "0"]
+  expect tab.texts(css("#ticket-1 .right dd")) == ["−5 +4.5 = −0.5", "+2 = +2"]
+  expect tab.texts(css("#ticket-1 .left text")) == ["L"]
+}
+
+test "a profile stands at its height, with an outline where it was meant to" {
+  tab = open_tab("/")
+  tab.type("Ticket 1", "#1\nwant R full 8\nR full on 2")
+  expect tab.attribute(css("#ticket-1 .right .standing"), "transform") == "translate(0 -3) skewY(0)"
+  expect tab.attribute(css("#ticket-1 .right .intended"), "transform")
+    == "translate(0 -12) skewY(0)"
+  expect tab.attribute(css("#ticket-1 .right .build-up:first-child"), "height") == "3"
+  expect tab.count(css("#ticket-1 .left .intended")) == 0
+}
+
+test "a tall build-up shrinks the scale of both shoes" {
+  tab = open_tab("/")
+  tab.type("Ticket 1", "#1\nL full on 64\nR full on 16")
+  expect tab.attribute(css("#ticket-1 .left .standing"), "transform") == "translate(0 -16) skewY(0)"
+  expect tab.attribute(css("#ticket-1 .right .standing"), "transform") == "translate(0 -4) skewY(0)"
+}
+
+test "a raised heel points the toe down" {
+  rise = Rise { heel: 70.0, ball: 0.0 }
+  expect (at(rise, heel_x), at(rise, ball_x), tilt(rise).round()) == (70.0, 0.0, 45.0)
+}
