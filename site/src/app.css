@@ -1,23 +1,3 @@
 .page { --gutter: max(1rem, 2vw, (100vw - 88rem) / 2); }
-
-.masthead {
-  position: sticky;
-  top: 0;
-  z-index: 2;
-  display: flex;
-  align-items: center;
-  justify-content: space-between;
-  gap: 1rem;
-  height: 3.75rem;
-  padding: 0 var(--gutter) 4px;
-  color: #f8ebc8;
-  background:
-    repeating-linear-gradient(90deg, #b98d55 0 7px, transparent 7px 12px) 0 calc(100% - 4px) / 100% 1px no-repeat,
-    var(--hide);
-}
-
-hgroup { display: flex; flex-direction: row; align-items: baseline; gap: 0.9rem; white-space: nowrap; }
-h1 { margin: 0; font-size: 1.55rem; }
-hgroup p { margin: 0; color: #d9c19a; }
-
-main { container-type: inline-size; padding: 0 var(--gutter); }
+main { outline: none; container-type: inline-size; padding: 0 var(--gutter); }
+.new-ticket { margin: 1.1rem 0; }

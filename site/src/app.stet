@@ -1,18 +1,40 @@
-import ./sample
-import ./ticket { split_batch }
+import icons { Icon }
+import widgets/toasts
+import ./bench
+import ./masthead { Masthead }
+import ./paste_dialog { PasteDialog }
 import ./ticket_row { TicketRow }
 
-var tickets = split_batch(sample.batch)
-
 view Page() {
-  <div class="page">
-    <header class="masthead">
-      <hgroup><h1>"Stand True"</h1><p>"The cobbler's ticket checker"</p></hgroup>
-    </header>
-    <main>
-      for at, text in @tickets key at {
-        <TicketRow text={text} position={at + 1} on.type={@tickets[at] = value}/>
+  var is_pasting = false
+  var pasted = ""
+
+  <div class="page" on.keydown={undo_by_key(event)}>
+    <Masthead on.paste_tickets={@is_pasting = true}/>
+    <main tabindex="-1">
+      for at, slip in bench.slips { <TicketRow slip={slip} position={at + 1}/> }
+      if bench.slips.is_empty() {
+        <p class="empty">"The bench is clear. Paste the day's tickets, or type one in."</p>
       }
+      <button class="new-ticket" on.click={bench.start_ticket()}>
+        <Icon name={icons.plus}/>"New ticket"
+      </button>
     </main>
+    if @is_pasting {
+      <PasteDialog pasted={edit @pasted} on.close={@is_pasting = false}/>
+    }
+    <toasts.ToastList/>
   </div>
+}
+
+// This takes over from a ticket's own undo, which would know nothing of an accepted fix.
+fn undo_by_key(key: KeyEvent) {
+  if key.alt or not (key.ctrl or key.meta) { return }
+  match key.key {
+    "z" | "Z" if not key.shift => bench.step_back()
+    "z" | "Z" | "y" | "Y" => bench.step_forward()
+    else => return
+  }
+
+  key.prevent_default()
 }

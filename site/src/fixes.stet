@@ -11,6 +11,7 @@ import ./stance { Tolerances, honours }
 import ./ticket { read_ticket }
 
 const max_offered = 2
+const noticeable_height = 20
 
 pub data Fix {
   text: Text,          // The whole ticket, as it will be.
@@ -27,11 +28,13 @@ pub fn fixes_for(text: Str, limits: Tolerances, shelf: Shelf) -> List<Fix> {
   if review.verdict != :faulty or review.has_unasked_lift() { return [] }
 
   var fixes = proposals_for(text, review, shelf).filter_map(proposal => vet(proposal, text, limits))
-  fixes.sort_by(fix => (fix.edits, slack(fix.pair), total_drift(fix.pair)))
+  fixes.sort_by(
+    fix => (moves_whole_pair(fix.pair), fix.edits, slack(fix.pair), total_drift(fix.pair))
+  )
 
   // A second choice is only worth reading if it's as simple as the first, or more exact.
   best = fixes.first() else return []
-  worthwhile = fixes.filter(fix => fix.edits == best.edits or slack(fix.pair) < slack(best.pair))
+  worthwhile = fixes.filter(fix => fix.edits <= best.edits or slack(fix.pair) < slack(best.pair))
   worthwhile.first_items(max_offered)
 }
 
@@ -79,6 +82,9 @@ fn slack(pair: Pair) -> (Int, Int) {
   gaps = Zone.all.sum(zone => (pair.gap(zone) - pair.asked_gap(zone)).abs())
   (gaps, Side.all.sum(side => pair.tip(side).abs()))
 }
+
+// Matching every other spot to a large mistake does pass, but it's a last resort.
+fn moves_whole_pair(pair: Pair) -> Bool { total_drift(pair) > noticeable_height * spots.size }
 
 fn total_drift(pair: Pair) -> Int {
   spots.sum(spot => pair.at(spot.side, spot.zone).drift().abs())

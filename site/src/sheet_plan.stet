@@ -105,11 +105,9 @@ fn Plan.record(edit self, place: Place, stack: [Sheet], gain: Int) -> Bool {
   true
 }
 
-// A build-up or its packing gives way before the layer that takes the wear.
+// A build-up or its packing gives way before the layer that takes the wear, which is written last.
 fn layer_to_resize(layers: [Layer]) -> Int? {
-  layers.find_max_by(
-    layer => (layer.is_lift, layer.material is some(:cork | :eva), layer.thickness)
-  )
+  layers.find_min_by(layer => (not layer.is_lift, layer.material is not some(:cork | :eva)))
 }
 
 fn Plan.materials_for(self, job: Job, replaced: [Layer]) -> List<Material> {

@@ -5,6 +5,7 @@
   padding: 1.1rem 0;
   border-bottom: 1px dashed var(--stitch);
   scroll-margin-top: 4rem;
+  outline: none;
 }
 
 .tag { display: flex; align-self: start; filter: drop-shadow(0 1px 1.5px rgb(60 35 10 / 0.35)); }
@@ -20,7 +21,7 @@
   clip-path: polygon(0 1.1rem, 1.1rem 0, 100% 0, 100% 100%, 1.1rem 100%, 0 calc(100% - 1.1rem));
 }
 
-footer { display: flex; align-items: center; padding: 0 0.8rem 0.5rem 0.4rem; }
+footer { display: flex; min-height: 2.4rem; align-items: center; padding: 0 0.8rem 0.5rem 0.4rem; }
 
 .stamp {
   margin-left: auto;

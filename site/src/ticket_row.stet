@@ -1,45 +1,88 @@
 // One ticket, with its margin beside it.
+import icons { Icon }
+import ./bench
+import ./day { Slip }
+import ./fix_list { FixList }
 import ./marked_field { MarkedField }
-import ./marks
-import ./notes { notes_on }
+import ./marks { Piece }
+import ./notes { notes_on, outcome }
 import ./profile { Profile }
-import ./review { review_of }
+import ./review { Review, review_of }
 import ./shoe { Side }
 import ./stance { Tolerances }
 
-pub view TicketRow(text: Str, position: Int, on.type: Text) {
-  live review = review_of(text, Tolerances {})
-  live pieces = marks.cut(text, @review.marks())
+pub view TicketRow(slip: Slip, position: Int) {
+  live review = review_of(slip.text, Tolerances {})
+  live pieces = marks.cut(slip.text, @review.marks())
 
-  <article id="ticket-{position}" class="ticket-row verdict-{@review.verdict.name}">
-    <div class="tag">
-      <div class="stub"></div>
-      <div class="tag-body">
-        <MarkedField
-          aria-label="Ticket {position}"
-          text={text}
-          lines={@review.ticket.lines}
-          pieces={@pieces}
-          on.type={on.type(value)}
-        />
-        <footer><span class="stamp">{@review.verdict.label}</span></footer>
-      </div>
-    </div>
-    <div class="margin">
-      <div class="profiles">
-        for side in Side.all { <Profile review={@review} side={side}/> }
-      </div>
-      <ul class="notes">
-        for at, note in notes_on(text, @review) key at {
-          <li class="kind-{note.kind.name}">{note.text}</li>
-        }
-        if @review.verdict == :passes { <li>{notes.outcome(@review.pair)}</li> }
-      </ul>
-      if @review.verdict == :unread {
-        <p class="aside">
-          "The sums leave out each marked line, so this pair hasn't been checked."
-        </p>
-      }
-    </div>
+  <article id="ticket-{position}" class="ticket-row verdict-{@review.verdict.name}" tabindex="-1">
+    <Tag slip={slip} position={position} review={@review} pieces={@pieces}/>
+    <Margin slip={slip} position={position} review={@review} pieces={@pieces}/>
   </article>
+}
+
+view Tag(slip: Slip, position: Int, review: Review, pieces: [Piece]) {
+  <div class="tag">
+    <div class="stub"></div>
+    <div class="tag-body">
+      <MarkedField
+        id="field-{slip.id}"
+        aria-label="Ticket {position}"
+        text={slip.text}
+        lines={review.ticket.lines}
+        pieces={pieces}
+        on.type={bench.retype(slip.id, value)}
+      />
+      <footer>
+        <button
+          class="ghost small icon muted"
+          title="Remove this ticket"
+          aria-label="Remove ticket {position}"
+          on.click={bench.remove(slip.id)}
+        >
+          <Icon name={icons.trash}/>
+        </button>
+        if slip.before_fix is not none {
+          <button
+            class="ghost small"
+            aria-label="Undo fix on ticket {position}"
+            on.click={bench.undo_fix(slip.id)}
+          >
+            <Icon name={icons.undo_2}/>"Undo fix"
+          </button>
+        }
+        <span class="stamp" role="status">{review.verdict.label}</span>
+      </footer>
+    </div>
+  </div>
+}
+
+view Margin(slip: Slip, position: Int, review: Review, pieces: [Piece]) {
+  <div class="margin">
+    <div class="profiles">
+      for side in Side.all { <Profile review={review} side={side}/> }
+    </div>
+    <ul class="notes">
+      for at, note in notes_on(slip.text, review) key at {
+        <li class="kind-{note.kind.name}">{note.text}</li>
+      }
+      if review.verdict == :passes { <li>{outcome(review.pair)}</li> }
+    </ul>
+    match review.verdict {
+      :passes => {}
+      :no_work => <p class="aside">"Add a line of work, such as “B heel off 5 on 5 rubber”."</p>
+      :unread => <p class="aside">
+        "The sums leave out each marked line, so this pair hasn't been checked."
+      </p>
+      :faulty if review.has_unasked_lift() => <p class="aside">
+        "The customer may have asked for this lift, so no fix is offered. If so, add a “want” line."
+      </p>
+      :faulty => <FixList
+        text={slip.text}
+        pieces={pieces}
+        position={position}
+        on.accept={bench.accept(slip, value)}
+      />
+    }
+  </div>
 }

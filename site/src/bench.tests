@@ -1,0 +1,117 @@
+import test_tabs { css, open_tab, wait }
+
+with test_tabs
+
+const thin_heel = "#2  Zoë \nlt HEEL off 6, on 6\nrt HEEL: off 6mm, on 4 rubber,\n\nnote 4 rubber\n"
+
+const mended_heel =
+  "#2  Zoë \nlt HEEL off 6, on 6\nrt HEEL: off 6mm, on 6 rubber,\n\nnote 4 rubber\n"
+
+test "the first fix for each of the sample's mistakes says which sheets and which words" {
+  tab = open_tab("/")
+  expect tab.texts(css(".fix:first-child small")) == [
+    "From the shelf: 3 + 3 mm cork",
+    "From the shelf: 6 mm rubber",
+    "Reword it, with no new sheet",
+    "Reword it, with no new sheet",
+    "From the shelf: 10 mm eva",
+  ]
+  expect tab.texts(css(".fix:first-child del")) == ["4", "4 lthr + 5 rub", "right", "10 eva +"]
+  expect tab.texts(css(".fix:first-child ins"))
+    == ["3 cork + 3 cork +", "6", "5 rubber", "L", "R full on 10 eva"]
+}
+
+test "accepting a fix changes only the marked words, and can be undone and redone" {
+  tab = open_tab("/")
+  tab.type("Ticket 2", thin_heel)
+  tab.click("Accept fix 1 for ticket 2")
+  expect tab.value("Ticket 2") == mended_heel
+  expect tab.texts(css("#ticket-2 .stamp")) == ["Ready to cut"]
+
+  tab.click("Undo")
+  expect tab.value("Ticket 2") == thin_heel
+  tab.click("Redo")
+  expect tab.value("Ticket 2") == mended_heel and tab.is_disabled("Redo")
+  tab.press_in("Ticket 2", "ctrl+z")
+  expect tab.value("Ticket 2") == thin_heel
+  tab.press("ctrl+shift+z")
+  expect tab.value("Ticket 2") == mended_heel
+}
+
+test "one ticket's fix can be undone without losing a later one" {
+  tab = open_tab("/")
+  original = tab.value("Ticket 1")
+  tab.click("Accept fix 2 for ticket 1")
+  expect tab.value("Ticket 1") == original.replace("lift + 5 on", "lift + 5 on 6 eva +")
+  tab.click("Accept fix 1 for ticket 2")
+  tab.click("Undo fix on ticket 1")
+  expect tab.value("Ticket 1") == original
+  expect tab.texts(css("#ticket-2 .stamp")) == ["Ready to cut"]
+}
+
+test "typing is undone a burst at a time, and then the fix before it" {
+  tab = open_tab("/")
+  tab.type("Ticket 2", thin_heel)
+  tab.click("Accept fix 1 for ticket 2")
+  tab.type("Ticket 2", "#2 a")
+  tab.type("Ticket 2", "#2 ab")
+  expect not tab.is_visible("Undo fix on ticket 2")
+  wait(3s)
+  tab.type("Ticket 2", "#2 abc")
+  for expected in ["#2 ab", mended_heel, thin_heel] {
+    tab.click("Undo")
+    expect tab.value("Ticket 2") == expected
+  }
+}
+
+test "a heading that's typed into a ticket starts a new one, which takes the caret" {
+  tab = open_tab("/")
+  original = tab.value("Ticket 1")
+  tab.type("Ticket 1", "{original}\n#")
+  expect (tab.value("Ticket 1"), tab.value("Ticket 2")) == (original, "#")
+  expect tab.is_focused("Ticket 2") and tab.value("Ticket 3").starts_with("#212")
+  tab.click("Undo")
+  expect tab.count(css("article")) == 10
+}
+
+test "tickets can be removed, started by hand and copied out" {
+  tab = open_tab("/")
+  for _ in 0..10 { tab.click("Remove ticket 1") }
+  expect tab.is_visible("The bench is clear. Paste the day's tickets, or type one in.")
+  tab.click("Undo")
+  expect tab.value("Ticket 1").starts_with("#220")
+
+  tab.click("New ticket")
+  expect tab.is_focused("Ticket 2") and tab.is_visible("No work yet")
+  tab.type("Ticket 2", "#9\nB heel on 1")
+  tab.click("Copy all")
+  expect tab.copied() == "{tab.value("Ticket 1")}\n\n#9\nB heel on 1"
+}
+
+test "the bench outlasts a reload, and a fix can still be undone" {
+  tab = open_tab("/")
+  tab.type("Ticket 2", thin_heel)
+  tab.click("Accept fix 1 for ticket 2")
+  tab.reload()
+  expect tab.value("Ticket 2") == mended_heel
+  tab.click("Undo fix on ticket 2")
+  expect tab.value("Ticket 2") == thin_heel
+}
+
+test "Undo in one tab can't erase what another has done" {
+  (first, second) = (open_tab("/"), open_tab("/"))
+  first.type("Ticket 1", "#1 first")
+  second.type("Ticket 2", "#2 second")
+  expect (first.value("Ticket 1"), first.value("Ticket 2")) == ("#1 first", "#2 second")
+  expect first.is_disabled("Undo")
+  second.click("Undo")
+  expect second.value("Ticket 1") == "#1 first"
+}
+
+test "tickets can still be checked when the browser won't save them" {
+  tab = open_tab("/")
+  tab.set_storage_full(true)
+  tab.type("Ticket 2", thin_heel)
+  tab.click("Accept fix 1 for ticket 2")
+  expect tab.value("Ticket 2") == mended_heel
+}

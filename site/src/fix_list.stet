@@ -1,0 +1,44 @@
+// The fixes on offer for a faulty ticket.
+import ./fixes { fixes_for }
+import ./marks { Piece }
+import ./revisions { Revision, revisions_of, title_of }
+import ./shelf
+import ./stance { Tolerances }
+
+pub view FixList(text: Str, pieces: [Piece], position: Int, on.accept: Text) {
+  live offered = fixes_for(text, Tolerances {}, shelf.usual())
+
+  <div class="fixes">
+    for at, fix in @offered key at {
+      <div class="fix">
+        <div>
+          <small>{title_of(fix)}</small>
+          for row, revision in revisions_of(fix, text, pieces) key row {
+            <RevisedLine revision={revision}/>
+          }
+        </div>
+        <button
+          class="small"
+          aria-label="Accept fix {at + 1} for ticket {position}"
+          on.click={on.accept(fix.text)}
+        >
+          "Accept"
+        </button>
+      </div>
+    }
+    if @offered.is_empty() {
+      <small>
+        "No fix was found with the sheets on your shelf. Correct the marked words by hand."
+      </small>
+    }
+  </div>
+}
+
+view RevisedLine(revision: Revision) {
+  <p>
+    "{revision.lead} "
+    if not revision.removed.is_empty() { <del>{revision.removed}</del> " " }
+    if not revision.added.is_empty() { <ins>{revision.added}</ins> " " }
+    {revision.rest}
+  </p>
+}

@@ -1,0 +1,31 @@
+import test_tabs { css, open_tab }
+
+with test_tabs
+
+const field = "Tickets, as the counter typed them"
+
+test "a pasted batch replaces the bench, until that's undone" {
+  tab = open_tab("/")
+  tab.click("Paste tickets")
+  expect tab.is_disabled("Replace the bench") and tab.is_disabled("Add to the bench")
+  tab.type(field, "#1 Ito\nB heel off 5 on 5\n#2 Roy\nsole on 2\n")
+  expect tab.has_text(css("dialog"), "Found 2 tickets.")
+  tab.click("Replace the bench")
+  expect tab.texts(css(".stamp")) == ["Ready to cut", "Ask the counter"]
+  tab.click("Undo")
+  expect tab.count(css("article")) == 10
+}
+
+test "a batch survives the dialog being closed, and is only added once" {
+  tab = open_tab("/")
+  tab.click("Paste tickets")
+  tab.click("Use the sample batch")
+  tab.press("escape")
+  expect tab.count(css("article")) == 10
+
+  tab.click("Paste tickets")
+  tab.click("Add to the bench")
+  expect tab.count(css("article")) == 20 and tab.value("Ticket 11").starts_with("#211")
+  tab.click("Paste tickets")
+  expect tab.value(field) == ""
+}

@@ -1,0 +1,48 @@
+// Describes a fix, so that the cobbler sees just what it will do before he accepts it.
+import ./fixes { Fix }
+import ./marks { Piece }
+import ./mm
+
+// One line of the ticket, with the words that go and the words that come.
+pub data Revision { lead: Text = "", removed: Text = "", added: Text, rest: Text = "" }
+
+pub fn title_of(fix: Fix) -> Text {
+  if fix.sheets.is_empty() { return "Reword it, with no new sheet" }
+
+  // Two shoes that get the same sheet are each listed, since that's two pieces to cut.
+  groups = fix.sheets.group_by(sheet => sheet.material).map((material, sheets) => {
+    "{sheets.map(sheet => mm.plain(sheet.thickness)).join(" + ")} mm {material.name}"
+  })
+
+  "From the shelf: {groups.join(" and ")}"
+}
+
+pub fn revisions_of(fix: Fix, text: Str, pieces: [Piece]) -> List<Revision> {
+  var found = List<Revision>()
+  for at, piece in pieces {
+    if fix.pieces[at] == piece.text { continue }
+    rows = fix.pieces[at].lines()
+    line_start = (text[..piece.span.start].find_last('\n') else -1) + 1
+    lead = text[line_start..piece.span.start]
+    rest = text[piece.span.end..].cut('\n').0
+    if rows[0] != piece.text {
+      found.push(compare("{lead}{piece.text}{rest}", "{lead}{rows[0]}{rest}"))
+    }
+
+    found += rows[1..].map(row => Revision { added: row })
+  }
+
+  found
+}
+
+fn compare(before: Str, after: Str) -> Revision {
+  (old_words, new_words) = (before.words().list(), after.words().list())
+  lead = old_words.common_prefix(new_words).size
+  rest = old_words[lead..].common_suffix(new_words[lead..]).size
+  Revision {
+    lead: old_words[..lead].join(" "),
+    removed: old_words[lead..old_words.size - rest].join(" "),
+    added: new_words[lead..new_words.size - rest].join(" "),
+    rest: old_words.last_items(rest).join(" "),
+  }
+}
