@@ -18,6 +18,15 @@
   --unread: light-dark(#545a66, #b9c0cc);
 }
 
+.underlined {
+  padding: 0.15em 0;
+  border-radius: 2px;
+  background: color-mix(in srgb, var(--kind) 13%, transparent);
+  text-decoration: underline var(--kind-line) var(--kind) var(--kind-weight, 2px);
+  text-decoration-skip-ink: none;
+  text-underline-offset: 0.3em;
+}
+
 /* Each kind of mark has a line of its own as well as a colour. */
 .kind-build_up { --kind: var(--lost); --kind-line: double; --kind-weight: 1.5px; }
 .kind-uneven { --kind: light-dark(#b45600, #ffb057); --kind-line: solid; }

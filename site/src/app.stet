@@ -3,6 +3,7 @@ import widgets/toasts
 import ./bench
 import ./masthead { Masthead }
 import ./paste_dialog { PasteDialog }
+import ./sidebar { Sidebar }
 import ./ticket_row { TicketRow }
 
 view Page() {
@@ -20,6 +21,7 @@ view Page() {
         <Icon name={icons.plus}/>"New ticket"
       </button>
     </main>
+    <Sidebar/>
     if @is_pasting {
       <PasteDialog pasted={edit @pasted} on.close={@is_pasting = false}/>
     }

@@ -2,11 +2,10 @@
 import ./fixes { fixes_for }
 import ./marks { Piece }
 import ./revisions { Revision, revisions_of, title_of }
-import ./shelf
-import ./stance { Tolerances }
+import ./workshop
 
 pub view FixList(text: Str, pieces: [Piece], position: Int, on.accept: Text) {
-  live offered = fixes_for(text, Tolerances {}, shelf.usual())
+  live offered = fixes_for(text, workshop.tolerances, workshop.stock)
 
   <div class="fixes">
     for at, fix in @offered key at {

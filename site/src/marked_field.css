@@ -6,7 +6,7 @@
   margin: 0;
   padding: 0.6rem 0.9rem;
   border: 0;
-  font: 0.95rem/1.85rem var(--font-typed);
+  font: 0.9rem/1.8rem var(--font-typed);
   font-variant-ligatures: none;
   letter-spacing: 0;
   white-space: pre-wrap;
@@ -37,15 +37,7 @@ textarea::selection { color: transparent; background: color-mix(in srgb, var(--a
 .ink-note { color: var(--muted-foreground); }
 .ink-request { color: var(--asked); }
 
-mark {
-  padding: 0.15em 0;
-  border-radius: 2px;
-  color: transparent;
-  background: color-mix(in srgb, var(--kind) 13%, transparent);
-  text-decoration: underline var(--kind-line) var(--kind) var(--kind-weight, 2px);
-  text-decoration-skip-ink: none;
-  text-underline-offset: 0.3em;
-}
+mark { color: transparent; }
 
 /* A phone zooms in on a field whose text is any smaller. */
 @media (pointer: coarse) {

@@ -8,7 +8,7 @@ pub view MarkedField(text: Str, lines: [Line], pieces: [Piece], on.type: Text, .
     <div class="marks" aria-hidden="true">
       for at, piece in pieces key at {
         if piece.kind is some(kind) {
-          <mark class="kind-{kind.name}">{piece.text}</mark>
+          <mark class="underlined kind-{kind.name}">{piece.text}</mark>
         } else {
           <span>{piece.text}</span>
         }

@@ -6,6 +6,8 @@
   align-items: center;
   justify-content: space-between;
   gap: 1rem;
+  box-sizing: border-box;
+  width: 100%;
   height: 3.75rem;
   padding: 0 var(--gutter) 4px;
   color: #f8ebc8;

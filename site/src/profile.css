@@ -1,5 +1,5 @@
 .profile { display: flex; align-items: center; gap: 0 0.5rem; margin: 0; }
-svg { flex: none; width: 7rem; }
+svg { flex: none; width: clamp(5.5rem, 22cqw - 6.6rem, 7.5rem); }
 text { fill: var(--muted-foreground); font: 700 16px var(--font-heading); text-anchor: end; }
 
 .upper { fill: light-dark(#b9783f, #a96c38); stroke: #5d3519; stroke-linejoin: round; }
@@ -26,6 +26,10 @@ dt, dd { margin: 0; }
 small { display: block; color: var(--asked); font-size: 0.75rem; line-height: 1.1; }
 .astray { color: var(--lost); }
 
-@container (width < 32rem) or (46rem <= width < 58rem) {
+@container (width < 54rem) {
+  svg { width: 7rem; }
+}
+
+@container (width < 32rem) or (46rem <= width < 54rem) {
   .profile { flex-direction: column; align-items: start; }
 }

@@ -1,12 +1,15 @@
 // The sheets in stock, and how to stack them to a thickness.
+import json { Json }
 import ./mm { Thickness }
 import ./shoe { Material }
 
 pub const max_sheets_in_stack = 3
 
 pub data Sheet { material: Material, thickness: Thickness }
+pub Sheet is Json
 
 pub data Shelf { sheets: List<Sheet> }
+pub Shelf is Json
 
 pub fn usual() -> Shelf {
   var shelf = Shelf { sheets: [] }

@@ -1,4 +1,5 @@
 // The places on a pair of shoes, and the layers that are found there.
+import json { Json }
 import ./mm { Thickness }
 
 pub type Side = left | right
@@ -50,6 +51,8 @@ pub table Material | label: Str {
   eva              | "EVA"
   cork             | "Cork"
 }
+
+pub Material is Json
 
 // A lift is a layer that belongs to a customer's build-up.
 pub data Layer { thickness: Thickness, material: Material? = none, is_lift: Bool = false }

@@ -1,4 +1,5 @@
 // Decides whether a pair will stand as intended.
+import json { Json }
 import ./pair { Pair }
 import ./shoe { Side, Spot, Zone, spots }
 
@@ -11,6 +12,8 @@ pub data Tolerances {
   back: Tolerance = 30,
   build_up: Tolerance = 5,
 }
+
+pub Tolerances is Json
 
 pub type Fault =
   | stripped(Spot)       // A build-up comes off, and its height doesn't go back on.

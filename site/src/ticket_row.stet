@@ -9,10 +9,10 @@ import ./notes { notes_on, outcome }
 import ./profile { Profile }
 import ./review { Review, review_of }
 import ./shoe { Side }
-import ./stance { Tolerances }
+import ./workshop
 
 pub view TicketRow(slip: Slip, position: Int) {
-  live review = review_of(slip.text, Tolerances {})
+  live review = review_of(slip.text, workshop.tolerances)
   live pieces = marks.cut(slip.text, @review.marks())
 
   <article id="ticket-{position}" class="ticket-row verdict-{@review.verdict.name}" tabindex="-1">

@@ -1,0 +1,34 @@
+// The legend and the settings, which stay in sight beside the tickets.
+import widgets/tabs
+import ./legend { Legend }
+import ./settings { ShelfPanel, TolerancePanel }
+
+table Panel  | label: Str {
+  legend     | "Legend"
+  shelf      | "Shelf"
+  tolerances | "Tolerances"
+}
+
+pub view Sidebar() {
+  var shown = Panel.legend
+
+  // A shelf field keeps its keys, so that Ctrl+Z there doesn't undo work on a ticket.
+  <aside id="sidebar" on.keydown={if event.in_text_field { event.stop_propagation() }}>
+    <tabs.Tabs
+      id="panels"
+      aria-label="Legend and settings"
+      items={Panel.all}
+      selected={@shown}
+      on.select={@shown = value}
+    >
+      view label(panel) { {panel.label} }
+    </tabs.Tabs>
+    <tabs.Panel id="panels">
+      match @shown {
+        :legend => <Legend/>
+        :shelf => <ShelfPanel/>
+        :tolerances => <TolerancePanel/>
+      }
+    </tabs.Panel>
+  </aside>
+}

@@ -1,0 +1,55 @@
+import test_tabs { css, open_tab }
+
+with test_tabs
+
+test "each slider loosens its own check, until it's reset" {
+  (slider, text) = each(
+    ("Left against right", "L full on 4.5"),
+    ("Tipping forward", "B heel on 4.5"),
+    ("Tipping back", "B sole on 4.5"),
+    ("A customer's build-up", "want L full 10\nL full on 5.5"),
+  )
+
+  tab = open_tab("/")
+  tab.type("Ticket 1", text)
+  tab.click("Tolerances")
+  tab.type(slider, "44")
+  expect tab.texts(css("#ticket-1 .stamp")) == ["Don't cut"]
+  tab.type(slider, "45")
+  expect tab.has_text(css("label", showing: slider), "4.5 mm")
+  tab.reload()
+  expect tab.texts(css("#ticket-1 .stamp")) == ["Ready to cut"]
+
+  tab.click("Tolerances")
+  tab.click("Reset tolerances")
+  expect tab.texts(css("output")) == ["1 mm", "2 mm", "3 mm", "0.5 mm"]
+  expect tab.texts(css("#ticket-1 .stamp")) == ["Don't cut"]
+}
+
+test "the fixes follow the shelf" {
+  tab = open_tab("/")
+  first_fix = css("#ticket-1 .fix:first-child small")
+  tab.click("Shelf")
+  tab.type("Cork sheets", "6 mm")
+  tab.press("enter")
+  expect tab.texts(css(".cork .chip")) == ["1.5 ×", "3 ×", "5 ×", "6 ×"]
+  expect tab.texts(first_fix) == ["From the shelf: 6 mm cork"]
+
+  tab.click(css(".cork .chip-remove[aria-label*='6']"))
+  expect tab.texts(first_fix) == ["From the shelf: 3 + 3 mm cork"]
+}
+
+test "a sheet that isn't a thickness is refused, with the reason" {
+  tab = open_tab("/")
+  tab.click("Shelf")
+  tab.type("Cork sheets", "thick")
+  tab.press("enter")
+  expect tab.texts(css(".cork .chip")) == ["1.5 ×", "3 ×", "5 ×"]
+  expect tab.is_visible("“thick” isn't a thickness from 0.1 to 99.9 mm, in tenths.")
+}
+
+test "the legend's examples make a ticket that passes" {
+  tab = open_tab("/")
+  tab.type("Ticket 1", tab.texts(css(".example")).join("\n"))
+  expect tab.texts(css("#ticket-1 .stamp")) == ["Ready to cut"]
+}
