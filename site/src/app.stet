@@ -2,6 +2,7 @@ import icons { Icon }
 import widgets/toasts
 import ./bench
 import ./masthead { Masthead }
+import ./overview { Overview }
 import ./paste_dialog { PasteDialog }
 import ./sidebar { Sidebar }
 import ./ticket_row { TicketRow }
@@ -13,6 +14,7 @@ view Page() {
   <div class="page" on.keydown={undo_by_key(event)}>
     <Masthead on.paste_tickets={@is_pasting = true}/>
     <main tabindex="-1">
+      if not bench.slips.is_empty() { <Overview/> }
       for at, slip in bench.slips { <TicketRow slip={slip} position={at + 1}/> }
       if bench.slips.is_empty() {
         <p class="empty">"The bench is clear. Paste the day's tickets, or type one in."</p>

@@ -1,0 +1,5 @@
+.cutting { width: 46rem; max-width: calc(100vw - 2rem); }
+
+@media print {
+  .row { display: none; }
+}

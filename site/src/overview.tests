@@ -1,0 +1,35 @@
+import test_tabs { css, open_tab }
+
+with test_tabs
+
+test "the count and the chips follow the tickets, until the whole sample is ready" {
+  tab = open_tab("/")
+  expect tab.is_visible("3 of 10 pairs ready to cut")
+  expect tab.texts(css("nav .verdict-passes")) == ["#213", "#217", "#220"]
+  expect tab.texts(css("nav .verdict-unread")) == ["#215", "#218"]
+
+  for position in [1, 2, 4, 6, 9] { tab.click("Accept fix 1 for ticket {position}") }
+  expect tab.is_visible("8 of 10 pairs ready to cut")
+  expect tab.texts(css("#ticket-9 .notes li"))
+    == ["Will stand with the right 10 mm taller at heel and ball (as asked)."]
+
+  tab.type("Ticket 5", tab.value("Ticket 5").replace("heel", "B heel"))
+  tab.type("Ticket 8", tab.value("Ticket 8").replace("heal", "heel").replace("thin", "1"))
+  expect tab.is_visible("10 of 10 pairs ready to cut") and tab.count(css("mark")) == 0
+}
+
+test "the cutting list has a piece for each shoe, from just the tickets that pass" {
+  tab = open_tab("/")
+  tab.type(
+    "Ticket 1",
+    "#1\nL heel off 6 on 6 rubber\nR sole off 7 on 3.5 cork + 3.5 cork\nL full on 1",
+  )
+  tab.click("Cutting list")
+  expect tab.texts(css("td")).filter(cell => not cell.is_empty()) == [
+    "Rubber, 1.8 mm", "0", "2", "0", "#217",
+    "Rubber, 6 mm", "5", "0", "0", "#1, #217, #220",
+    "Crepe, 6 mm", "0", "0", "2", "#213",
+    "Cork, 3.5 mm not on the shelf", "0", "2", "0", "#1",
+    "Any sheet, 1 mm", "0", "0", "1", "#1",
+  ]
+}
