@@ -36,6 +36,10 @@ test "the first choice is the one that a cobbler would make" {
   expect fixed(text).first() == expected
 }
 
+test "a fix doesn't cut the other shoe down to make up for a lost build-up" {
+  expect fixed("keep L full 2\nL full off 2", stock: Shelf { sheets: [] }).is_empty()
+}
+
 test "nothing is offered that the shelf can't supply" {
   stock = Shelf { sheets: [Sheet { material: :rubber, thickness: 100 }] }
   expect fixed("L heel off 6 on 4 rubber\nR heel off 6 on 6", stock: stock).is_empty()

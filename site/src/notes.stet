@@ -4,7 +4,7 @@ import ./marks { Kind }
 import ./mm
 import ./pair { Pair }
 import ./review { Review }
-import ./shoe { Side, Spot, Zone }
+import ./shoe { Side, Spot, Zone, spots }
 import ./shorthand { Doubt }
 import ./stance { Fault }
 import ./ticket { Ticket }
@@ -83,7 +83,22 @@ pub fn outcome(pair: Pair) -> Text {
     "{stance} {zone_name(zone, pair)}{reason}"
   })
 
-  "Will stand {parts.join(", and ")}."
+  "Will stand {parts.join(", and ")}.{shared_drift(pair)}"
+}
+
+// A pair that rises or sinks as a whole still stands true, but the cobbler should know about it.
+fn shared_drift(pair: Pair) -> Text {
+  drifts = spots.map(spot => pair.at(spot.side, spot.zone).drift()).sorted()
+  (lowest, highest) = (drifts[0], drifts[drifts.size - 1])
+  if lowest > 0 {
+    return " The whole pair also rises by {mm.plain(lowest)} mm."
+  }
+
+  if highest < 0 {
+    return " The whole pair also sinks by {mm.plain(highest)} mm."
+  }
+
+  ""
 }
 
 // The layers at a spot as the terms of a sum, such as "−6 −5 +5".

@@ -32,6 +32,11 @@ expect said("#1 Zoë\nsole on 2\nL heal on 9")
 
 test "a pair that passes is only called level if it is" {
   (text, expected) = each(
+    ("B full off 6", "Will stand level at heel and ball. The whole pair also sinks by 6 mm."),
+    (
+      "B full on 2\nB heel on 1",
+      "Will stand level at heel and ball. The whole pair also rises by 2 mm.",
+    ),
     ("B heel on 1", "Will stand level at heel and ball."),
     ("R full on 1", "Will stand with the right 1 mm taller at heel and ball (within tolerance)."),
     (

@@ -21,10 +21,13 @@ fn side_changes(job: Job) -> List<Proposal> {
   // Narrowing a repair to one shoe would leave the other one worn.
   if job.place.shoes == :both and job.removed.any(layer => not layer.is_lift) { return [] }
 
-  Shoes.all.filter(shoes => shoes != job.place.shoes).map(shoes => Proposal {
-    rewordings: [Rewording { span: job.side_span, words: shoes.letter }],
-    edits: 1,
-  })
+  // A sound shoe is never cut down to match one that's been left too low.
+  Shoes.all
+    .filter(shoes => shoes != job.place.shoes and (shoes != :both or job.change() >= 0))
+    .map(shoes => Proposal {
+      rewordings: [Rewording { span: job.side_span, words: shoes.letter }],
+      edits: 1,
+    })
 }
 
 fn sheet_changes(text: Str, review: Review, shelf: Shelf, marked: [Span]) -> List<Proposal> {
