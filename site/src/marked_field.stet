@@ -25,7 +25,7 @@ pub view MarkedField(text: Str, lines: [Line], pieces: [Piece], on.type: Text, .
   </div>
 }
 
-fn ink_for(line: Line?) -> Literal {
+fn ink_for(line: read Line?) -> Literal {
   match line {
     some(:heading) => "ink-heading"
     some(:note) => "ink-note"

@@ -24,6 +24,9 @@ pub fn review_of(text: Str, limits: Tolerances) -> Review {
   }
 
   claim if result.verdict == :passes { stands_as_intended(result.pair, limits) }
+  claim (result.verdict == :unread) == (any line in result.ticket.lines { line is :doubtful(_) })
+  claim if result.verdict == :faulty { not faults_of(result.pair, limits).is_empty() }
+  claim if result.verdict == :no_work { result.ticket.jobs().is_empty() }
 
   ticket = read_ticket(text)
   pair = measure(ticket)

@@ -39,12 +39,34 @@ pub fn is_heading(line: Str) -> Bool { line.trim_start().starts_with("#") }
 
 // `offset` is where the line starts in its ticket.
 pub fn read_line(text: Str, offset: Int) -> Line {
+  claim is_spelled_out(result, words.split(text, offset))
+  claim if result is :heading { is_heading(text) }
+
   found = words.split(text, offset)
   first = found.first() else return :blank
   if is_heading(text) { return buried_work(found) else :heading }
   if first.meaning == :note { return buried_work(found) else :note }
 
   read_instruction(found) catch doubt { :doubtful(doubt) }
+}
+
+// A side is never assumed, and an unknown word is never skipped.
+spec fn is_spelled_out(line: Line, found: [Word]) -> Bool {
+  match line {
+    :job(job) => states_side(found, job.place) and is_all_known(found)
+    :request(request) => states_side(found, request.place) and is_all_known(found)
+    :blank => found.is_empty()
+    :note => found.first()?.meaning == :note
+    :heading | :doubtful(_) => true
+  }
+}
+
+spec fn states_side(found: [Word], place: Place) -> Bool {
+  any word in found { word.meaning == :shoes(place.shoes) }
+}
+
+spec fn is_all_known(found: [Word]) -> Bool {
+  every word in found { word.meaning != :unknown }
 }
 
 // Headings and notes are free text, but shorthand that has run on into one would go unchecked.
@@ -66,6 +88,10 @@ fn span_of(found: [Word]) -> Span {
 }
 
 fn read_instruction(found: [Word]) -> Line {
+  claim if succeeds {
+    (result is :job(_) | :request(_)) and is_spelled_out(result, found)
+  }
+
   if found.first_where(word => word.meaning == :unknown) is some(word) {
     fail Doubt { reason: :unknown_word, span: word.span }
   }
@@ -88,8 +114,14 @@ type Reader { found: [Word], at: Int = 0 }
 type Opening { place: Place, side_span: Span, wish: Wish? }
 
 fn Reader.opening(edit self) -> Opening {
+  claim if succeeds { states_side(old @found, result.place) }
+
   var side: (Shoes, Span)? = none, part: Part? = none, wish: Wish? = none
   for word in @found {
+    invariant if side is some((stated, _)) {
+      any seen in @found { seen.meaning == :shoes(stated) }
+    }
+
     match word.meaning {
       :shoes(stated) if side is none => side = (stated, word.span)
       :part(stated) if part is none => part = stated
@@ -110,6 +142,8 @@ fn Reader.opening(edit self) -> Opening {
 }
 
 fn Reader.job(edit self, opening: Opening) -> Job {
+  claim if succeeds { result.place == opening.place }
+
   start = @at
   var removed = @layers_after(:comes_off)
   added_start = @at + 1
