@@ -33,3 +33,21 @@ test "the marks, the notes and the stamp follow the text as it's corrected" {
   expect tab.texts(css("#ticket-5 .notes li")) == ["Will stand level at heel and ball."]
   expect tab.texts(css("#ticket-5 .stamp")) == ["Ready to cut"]
 }
+
+test "a field's layers line up, and nothing spills, at any width" {
+  set_time_limit(120s)
+  tab = open_tab("/")
+  tab.type("Ticket 1", "#1 {"long ".repeat(30)}\nL heel on {"1 cork + ".repeat(12)}1\n")
+  for width in [340, 800, 1000, 1400] {
+    tab.resize(width, 800)
+    expect not tab.overflows_horizontally(css("html"))
+    field = tab.bounding_box("Ticket 1")
+    expect tab.bounding_box(css("#ticket-1 .marks")) == field
+    expect tab.bounding_box(css("#ticket-1 .ink")) == field
+  }
+}
+
+test "random use doesn't break the page" {
+  set_time_limit(120s)
+  open_tab("/").run_random_steps(60)
+}

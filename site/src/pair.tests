@@ -1,3 +1,4 @@
+import ./drafts { Draft, ticket_from }
 import ./ticket { read_ticket }
 
 test "each line counts at just the spots that it covers" {
@@ -13,4 +14,23 @@ test "a kept build-up is there already, a wanted one is to come, and a dropped o
   expect (pair.left_heel.had, pair.left_heel.asked, pair.left_heel.drift()) == (60, 80, -20)
   expect (pair.right_ball.had, pair.right_ball.asked, pair.right_ball.drift()) == (30, 0, 30)
   expect (pair.gap(:ball), pair.asked_gap(:ball)) == (30, 60)
+}
+
+// Works out a spot's change from the generated values, without reading any text.
+fn modelled_change(draft: Draft, side: Side, zone: Zone) -> Int {
+  (place, millimetres) = match draft {
+    :swap(at, removed, added, _) => (at, Int(added) - removed)
+    :add(at, added) => (at, Int(added))
+    :strip(at, removed) => (at, -Int(removed))
+    :ask(at, _, _) => (at, 0)
+  }
+
+  is_on_shoe = place.shoes == :both or place.shoes.name == side.name
+  is_in_zone = place.part == :full or (place.part == :heel) == (zone == :heel)
+  if is_on_shoe and is_in_zone { millimetres * 10 } else { 0 }
+}
+
+test "the sums agree with a plain model" (drafts: List<Draft>, side: Side, zone: Zone) {
+  pair = measure(read_ticket(ticket_from(drafts)))
+  expect pair.at(side, zone).change == drafts.sum(draft => modelled_change(draft, side, zone))
 }
