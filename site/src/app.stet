@@ -11,7 +11,14 @@ view Page() {
   var is_pasting = false
   var pasted = ""
 
-  <div class="page" on.keydown={undo_by_key(event)}>
+  fn paste_on_page(paste: TextEvent) {
+    if paste.in_text_field or @is_pasting or paste.text.is_blank() { return }
+    paste.prevent_default()
+    @pasted = paste.text
+    @is_pasting = true
+  }
+
+  <div class="page" on.keydown={undo_by_key(event)} on.paste={paste_on_page(event)}>
     <Masthead on.paste_tickets={@is_pasting = true}/>
     <main tabindex="-1">
       if not bench.slips.is_empty() { <Overview/> }

@@ -29,3 +29,11 @@ test "a batch survives the dialog being closed, and is only added once" {
   tab.click("Paste tickets")
   expect tab.value(field) == ""
 }
+
+test "a paste on the page opens the dialog, but one in a ticket stays there" {
+  tab = open_tab("/")
+  tab.paste("Ticket 1", " soon")
+  expect tab.count(css("dialog")) == 0
+  tab.paste("Cutting list", "#1\nB heel on 1")
+  expect tab.value(field) == "#1\nB heel on 1"
+}
