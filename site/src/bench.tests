@@ -19,6 +19,16 @@ test "the first fix for each of the sample's mistakes says which sheets and whic
   expect tab.texts(css(".fix:first-child del")) == ["4", "4 lthr + 5 rub", "right", "10 eva +"]
   expect tab.texts(css(".fix:first-child ins"))
     == ["3 cork + 3 cork +", "6", "5 rubber", "L", "R full on 10 eva"]
+  expect tab.texts(css("#ticket-9 .fix:first-child p"))
+    == ["B full off 6 on 10 eva + 6 rubber", "new line: R full on 10 eva"]
+}
+
+test "a ticket with no fix says why" {
+  tab = open_tab("/")
+  tab.type("Ticket 1", "L full on 6 eva lift")
+  expect tab.has_text(css("#ticket-1"), "may have asked for this lift")
+  tab.type("Ticket 1", "L heel off 90")
+  expect tab.has_text(css("#ticket-1"), "No fix was found")
 }
 
 test "accepting a fix changes only the marked words, and can be undone and redone" {

@@ -14,5 +14,6 @@
 button { flex: none; }
 small { color: var(--muted-foreground); font-size: 0.78rem; }
 p { margin: 0; font: 0.78rem/1.35 var(--font-typed); }
+i { color: var(--muted-foreground); font-family: var(--font-sans); }
 del { color: var(--lost); }
 ins { border-radius: 2px; color: var(--ready); background: var(--success-soft); font-weight: 700; text-decoration: none; }

@@ -35,6 +35,7 @@ pub view FixList(text: Str, pieces: [Piece], position: Int, on.accept: Text) {
 
 view RevisedLine(revision: Revision) {
   <p>
+    if revision.is_new_line { <i>"new line:"</i> }
     "{revision.lead} "
     if not revision.removed.is_empty() { <del>{revision.removed}</del> " " }
     if not revision.added.is_empty() { <ins>{revision.added}</ins> " " }

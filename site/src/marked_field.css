@@ -26,6 +26,7 @@ textarea {
   resize: none;
   border-radius: 0 6px 6px 0;
   background: none;
+  outline: none;
   box-shadow: none;
   caret-color: var(--foreground);
 }

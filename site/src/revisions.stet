@@ -4,7 +4,13 @@ import ./marks { Piece }
 import ./mm
 
 // One line of the ticket, with the words that go and the words that come.
-pub data Revision { lead: Text = "", removed: Text = "", added: Text, rest: Text = "" }
+pub data Revision {
+  lead: Text = "",
+  removed: Text = "",
+  added: Text,
+  rest: Text = "",
+  is_new_line: Bool = false,
+}
 
 pub fn title_of(fix: Fix) -> Text {
   if fix.sheets.is_empty() { return "Reword it, with no new sheet" }
@@ -29,7 +35,7 @@ pub fn revisions_of(fix: Fix, text: Str, pieces: [Piece]) -> List<Revision> {
       found.push(compare("{lead}{piece.text}{rest}", "{lead}{rows[0]}{rest}"))
     }
 
-    found += rows[1..].map(row => Revision { added: row })
+    found += rows[1..].map(row => Revision { added: row, is_new_line: true })
   }
 
   found

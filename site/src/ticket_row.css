@@ -11,6 +11,8 @@
 .tag { display: flex; align-self: start; filter: drop-shadow(0 1px 1.5px rgb(60 35 10 / 0.35)); }
 .tag-body { flex: 1; min-width: 0; border-radius: 0 6px 6px 0; background: var(--manila); }
 
+.tag-body:has(:global(textarea):focus) { outline: 2px solid var(--ring); outline-offset: -2px; }
+
 /* The end of a luggage tag, with its eyelet. */
 .stub {
   width: 2rem;
