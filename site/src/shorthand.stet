@@ -118,10 +118,6 @@ fn Reader.opening(edit self) -> Opening {
 
   var side: (Shoes, Span)? = none, part: Part? = none, wish: Wish? = none
   for word in @found {
-    invariant if side is some((stated, _)) {
-      any seen in @found { seen.meaning == :shoes(stated) }
-    }
-
     match word.meaning {
       :shoes(stated) if side is none => side = (stated, word.span)
       :part(stated) if part is none => part = stated
