@@ -72,10 +72,12 @@ spec fn is_all_known(found: [Word]) -> Bool {
 // Headings and notes are free text, but shorthand that has run on into one would go unchecked.
 fn buried_work(found: [Word]) -> Line? {
   start = try found.find_where(word => word.meaning is :part(_))
-  has_wish = found[..start].any(word => word.meaning is :wish(_))
   for at in start + 1..found.size {
-    follows_verb = found[at - 1].meaning is :comes_off | :goes_on
-    if found[at].meaning is :thickness(_) and (follows_verb or (has_wish and at == start + 1)) {
+    if found[at].meaning is not :thickness(_) { continue }
+    is_job = found[at - 1].meaning is :comes_off | :goes_on
+    follows_opening = found[at - 1].meaning is :shoes(_) | :part(_) | :wish(_)
+    is_request = follows_opening and found[..at].any(word => word.meaning is :wish(_))
+    if is_job or is_request {
       return :doubtful(Doubt { reason: :buried_work, span: span_of(found[start..]) })
     }
   }

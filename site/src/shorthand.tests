@@ -69,6 +69,7 @@ expect doubt_in("L heel on 5, sole on 3") == (:misplaced_word, "sole")
 expect doubt_in("keep L heel 6 off 5") == (:misplaced_word, "off")
 expect doubt_in("#12 Ito L heel off 5 on 9") == (:buried_work, "heel off 5 on 9")
 expect doubt_in("#12 Ito keep L heel 6") == (:buried_work, "heel 6")
+expect doubt_in("note L heel keep 6") == (:buried_work, "heel keep 6")
 expect doubt_in("Note: L heel on 99") == (:buried_work, "heel on 99")
 
 const vocabulary: List<Text> = [
