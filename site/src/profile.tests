@@ -1,4 +1,6 @@
 import test_tabs { css, open_tab }
+import ./pair { measure }
+import ./ticket { read_ticket }
 
 with test_tabs
 
@@ -34,4 +36,19 @@ test "a tall build-up shrinks the scale of both shoes" {
 test "a raised heel points the toe down" {
   rise = Rise { heel: 70.0, ball: 0.0 }
   expect (at(rise, heel_x), at(rise, ball_x), tilt(rise).round()) == (70.0, 0.0, 45.0)
+}
+
+test "the heel and the ball are each drawn from their own heights" {
+  pair = measure(read_ticket("want L heel 8\nL heel on 4\nL sole on 2"))
+  expect posture_of(pair, :left) == Posture {
+    standing: Rise { heel: 6.0, ball: 3.0 },
+    asked: Rise { heel: 12.0, ball: 0.0 },
+    build_up: Rise { heel: 6.0, ball: 0.0 },
+  }
+}
+
+test "a total is red when it isn't what was asked for" {
+  tab = open_tab("/")
+  tab.type("Ticket 1", "want L full 8\nL heel on 8\nR sole on 2")
+  expect tab.texts(css("#ticket-1 .astray")) == ["0", "+2"]
 }

@@ -39,6 +39,15 @@ test "the fixes follow the shelf" {
   expect tab.texts(first_fix) == ["From the shelf: 3 + 3 mm cork"]
 }
 
+test "the fixes follow the tolerances" {
+  tab = open_tab("/")
+  tab.type("Ticket 1", "want L heel 1.2")
+  expect tab.texts(css("#ticket-1 ins")) == ["L heel on 1 rubber"]
+  tab.click("Tolerances")
+  tab.type("A customer's build-up", "1")
+  expect tab.has_text(css("#ticket-1"), "No fix was found")
+}
+
 test "a sheet that isn't a thickness is refused, with the reason" {
   tab = open_tab("/")
   tab.click("Shelf")
