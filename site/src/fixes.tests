@@ -63,6 +63,22 @@ test "a loose tolerance doesn't let a fix eat into a difference that was exact" 
     == ["{text}\nB sole on 5 rubber"]
 }
 
+test "nothing is offered when a lift comes off a shoe that has none" {
+  work = each("B heel off 6 lift + 5 on 5 rubber", "R heel off 6 lift + 5 on 6 eva + 5 rubber")
+  expect fixed("keep L heel 6 cork\n{work}") == []
+}
+
+test "a lift with no keep line is still replaced" {
+  expect fixed("L heel off 6 lift + 5 on 5 rubber\nR heel off 5 on 5 rubber").first()
+    == "L heel off 6 lift + 5 on 6 eva + 5 rubber\nR heel off 5 on 5 rubber"
+}
+
+test "a fix doesn't take a lift off the other shoe" {
+  offered = fixed("R full off 10 eva lift on 4 crepe + 8 cork")
+  expect not offered.is_empty()
+  expect offered.filter(text => not text.starts_with("R full off 10 eva lift")) == []
+}
+
 test "a fix uses sheets from the shelf, and leaves the requests and what comes off alone" (
   drafts: List<Draft>,
   limits: Tolerances,

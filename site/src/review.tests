@@ -54,3 +54,22 @@ test "every fault has words to show for it" (drafts: List<Draft>, limits: Tolera
     expect not blame.marks_for(fault, review.ticket, review.pair).is_empty()
   }
 }
+
+test "a lift that comes off where the ticket has none is a question for the counter" {
+  expected = each(
+    "keep L heel 6 cork\nB heel [off 6 lift + 5 on 5 rubber]",
+    "keep L heel 6 cork\nR heel [off 6 lift + 5 on 6 eva + 5 rubber]",
+    "drop L heel 4\nL full [off 4 lift]\nR heel on 9",
+    "keep L heel 6\nwant R heel 6\nL heel off 6 lift on 6\nR heel [off 2 lift on 8]",
+  )
+
+  text = expected.replace("[", "").replace("]", "")
+  expect review_of(text, Tolerances {}).verdict.label == "Ask the counter"
+  expect marked_up(text) == expected
+}
+
+test "a lift may come off where it's kept, or on a ticket that lists none" {
+  request = each("keep L heel 6 cork", "", "want R sole 1\nR sole on 1")
+  text = "{request}\nL heel off 6 lift + 5 on 6 eva + 5 rubber"
+  expect review_of(text, Tolerances {}).verdict == :passes
+}
