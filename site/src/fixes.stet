@@ -23,6 +23,7 @@ pub data Fix {
 
 pub fn fixes_for(text: Str, limits: Tolerances, shelf: Shelf) -> List<Fix> {
   claim every fix in result { is_sound(fix, text, limits) }
+  claim if review_of(text, limits).verdict != :faulty { result.is_empty() }
 
   review = review_of(text, limits)
   if review.verdict != :faulty or review.has_unasked_lift() { return [] }
@@ -41,6 +42,7 @@ pub fn fixes_for(text: Str, limits: Tolerances, shelf: Shelf) -> List<Fix> {
 spec fn is_sound(fix: Fix, text: Str, limits: Tolerances) -> Bool {
   review_of(fix.text, limits).verdict == :passes
     and keeps_asked_gaps(measure(read_ticket(text)), measure(read_ticket(fix.text)), limits)
+    and invents_no_lift(measure(read_ticket(text)), measure(read_ticket(fix.text)))
     and changes_only_marked(marks.cut(text, review_of(text, limits).marks()), fix.pieces)
     and fix.text == fix.pieces.join("")
 }
@@ -52,6 +54,17 @@ spec fn keeps_asked_gaps(before: Pair, after: Pair, limits: Tolerances) -> Bool 
     if asked != 0 {
       honours(after.gap(zone), asked, limits)
         and (after.gap(zone) - asked).abs() <= (before.gap(zone) - asked).abs()
+    }
+  }
+}
+
+// More lift comes off than before only where the shoe came in with a build-up.
+spec fn invents_no_lift(before: Pair, after: Pair) -> Bool {
+  every side: Side {
+    every zone: Zone {
+      if after.at(side, zone).lift_removed > before.at(side, zone).lift_removed {
+        before.at(side, zone).had > 0
+      }
     }
   }
 }

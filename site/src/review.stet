@@ -2,7 +2,7 @@
 import ./blame
 import ./marks { Mark }
 import ./pair { Pair, measure }
-import ./shoe { spots }
+import ./shoe { Spot, spots }
 import ./stance { Fault, Tolerances, faults_of, stands_as_intended }
 import ./ticket { Ticket, read_ticket }
 
@@ -24,6 +24,7 @@ pub fn review_of(text: Str, limits: Tolerances) -> Review {
   }
 
   claim if result.verdict == :passes { stands_as_intended(result.pair, limits) }
+  claim if result.verdict is :passes | :faulty { removes_only_listed_lifts(result.ticket) }
   claim (result.verdict == :unread) == (any line in result.ticket.lines { line is :doubtful(_) })
   claim if result.verdict == :faulty { not faults_of(result.pair, limits).is_empty() }
   claim if result.verdict == :no_work { result.ticket.jobs().is_empty() }
@@ -47,6 +48,19 @@ pub fn review_of(text: Str, limits: Tolerances) -> Review {
   }
 
   Review { ticket, pair, faults, verdict }
+}
+
+// Once a ticket says where the pair has build-ups, a lift comes off nowhere else.
+spec fn removes_only_listed_lifts(ticket: Ticket) -> Bool {
+  listed = ticket.requests().filter(request => request.wish != :want)
+  listed.is_empty()
+    or (every job in ticket.jobs() {
+      every spot: Spot {
+        if job.place.covers(spot) and (any layer in job.removed { layer.is_lift }) {
+          any request in listed { request.place.covers(spot) }
+        }
+      }
+    })
 }
 
 pub fn Review.marks(self) -> List<Mark> {
