@@ -35,5 +35,5 @@
 
 .verdict-passes { --verdict: var(--ready); }
 .verdict-faulty { --verdict: var(--lost); }
-.verdict-unread { --verdict: var(--unread); }
+.verdict-unread, .verdict-queried { --verdict: var(--unread); }
 .verdict-no_work { --verdict: var(--muted-foreground); }

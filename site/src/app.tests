@@ -34,6 +34,17 @@ test "the marks, the notes and the stamp follow the text as it's corrected" {
   expect tab.texts(css("#ticket-5 .stamp")) == ["Ready to cut"]
 }
 
+test "a lift that isn't there is underlined and queried, with no fixes" {
+  tab = open_tab("/")
+  tab.type("Ticket 1", "#1\nkeep L heel 6 cork\nB heel off 6 lift + 5 on 5 rubber")
+  expect tab.texts(css("#ticket-1 .stamp")) == ["Ask the counter"]
+  expect tab.texts(css("#ticket-1 mark.kind-unread")) == ["off 6 lift + 5 on 5 rubber"]
+  expect tab.texts(css("#ticket-1 .notes li")) == [
+    "“off 6 lift + 5 on 5 rubber” takes a lift off the right heel, where no “keep” or “drop” line has one.",
+  ]
+  expect tab.count(css("#ticket-1 .fix")) == 0 and tab.is_visible("#1: Ask the counter")
+}
+
 test "a field's layers line up, and nothing spills, at any width" {
   set_time_limit(120s)
   tab = open_tab("/")

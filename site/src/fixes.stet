@@ -6,7 +6,7 @@ import ./proposals { proposals_for }
 import ./review { review_of }
 import ./shelf { Sheet, Shelf }
 import ./sheet_plan { Proposal }
-import ./shoe { Side, Zone, spots }
+import ./shoe { Side, Spot, Zone, spots }
 import ./stance { Tolerances, honours }
 import ./ticket { read_ticket }
 
@@ -77,11 +77,17 @@ fn vet(proposal: Proposal, text: Str, limits: Tolerances) -> Fix? {
   fixed = pieces.join("")
   after = review_of(fixed, limits)
   if after.verdict != :passes { return none }
+  if spots.any(spot => spreads_removal(before.pair, after.pair, spot)) { return none }
   if strays(before.pair, after.pair, :heel) or strays(before.pair, after.pair, :ball) {
     return none
   }
 
   Fix { text: fixed, pieces, sheets: proposal.sheets, pair: after.pair, edits: proposal.edits }
+}
+
+fn spreads_removal(before: Pair, after: Pair, spot: Spot) -> Bool {
+  was = before.at(spot.side, spot.zone)
+  was.had <= 0 and after.at(spot.side, spot.zone).lift_removed > was.lift_removed
 }
 
 fn strays(before: Pair, after: Pair, zone: Zone) -> Bool {

@@ -5,7 +5,7 @@ table meaning(kind: Kind) -> Str {
   :uneven   => "One shoe taller by accident"
   :tipped   => "Tipped forward or back"
   :build_up => "A build-up stripped or missed"
-  :unread   => "Unreadable, or no side stated"
+  :unread   => "Unreadable, no side, or a lift in doubt"
 }
 
 pub view Legend() {

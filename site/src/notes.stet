@@ -5,7 +5,7 @@ import ./mm
 import ./pair { Pair }
 import ./review { Review }
 import ./shoe { Side, Spot, Zone, spots }
-import ./shorthand { Doubt }
+import ./shorthand { Doubt, Job }
 import ./stance { Fault }
 import ./ticket { Ticket }
 
@@ -13,6 +13,10 @@ pub data Note { kind: Kind, text: Text }
 
 pub fn notes_on(text: Str, review: Review) -> List<Note> {
   var notes = review.ticket.doubts().map(doubt => Note { kind: :unread, text: query(doubt, text) })
+  for job in review.queried_jobs() {
+    notes.push(Note { kind: :unread, text: query_lift(job, review.ticket, text) })
+  }
+
   for fault in review.faults {
     // A fault that's the same at heel and ball, or on both shoes, has one sentence for the two.
     note = Note { kind: kind_of(fault), text: describe(fault, review.pair) }
@@ -34,6 +38,12 @@ fn query(doubt: Doubt, text: Str) -> Text {
       "{words} is out of place. Write one side and one part to a line, with + between layers."
     :buried_work => "{words} looks like shorthand. Give it a line of its own, or reword it."
   }
+}
+
+fn query_lift(job: Job, ticket: Ticket, text: Str) -> Text {
+  words = text[job.work_span.start..job.work_span.end]
+  places = ticket.stray_lifts(job).map(spot => "the {spot.side.name} {spot.zone.name}")
+  "“{words}” takes a lift off {places.join(" and ")}, where no “keep” or “drop” line has one."
 }
 
 fn describe(fault: Fault, pair: Pair) -> Text {

@@ -49,7 +49,7 @@ view Chip(ticket: Checked, position: Int) {
     match verdict {
       :passes => <Icon name={icons.check}/>
       :faulty => <Icon name={icons.triangle_alert}/>
-      :unread => <Icon name={icons.circle_question_mark}/>
+      :unread | :queried => <Icon name={icons.circle_question_mark}/>
       :no_work => <Icon name={icons.minus}/>
     }
     {ticket.name}

@@ -3,6 +3,7 @@ import ./blame
 import ./marks { Mark }
 import ./pair { Pair, measure }
 import ./shoe { Spot, spots }
+import ./shorthand { Job }
 import ./stance { Fault, Tolerances, faults_of, stands_as_intended }
 import ./ticket { Ticket, read_ticket }
 
@@ -10,6 +11,7 @@ pub table Verdict | label: Str {
   passes          | "Ready to cut"
   faulty          | "Don't cut"
   unread          | "Ask the counter"
+  queried         | "Ask the counter"
   no_work         | "No work yet"
 }
 
@@ -35,6 +37,11 @@ pub fn review_of(text: Str, limits: Tolerances) -> Review {
   // Sums that leave a line out would raise false alarms, so those aren't judged.
   if ticket.lines.any(line => line is :doubtful(_)) {
     return Review { ticket, pair, faults: [], verdict: :unread }
+  }
+
+  // Nor are sums that take off a lift which may not be there.
+  if not ticket.queried_jobs().is_empty() {
+    return Review { ticket, pair, faults: [], verdict: :queried }
   }
 
   faults = faults_of(pair, limits)
@@ -63,8 +70,14 @@ spec fn removes_only_listed_lifts(ticket: Ticket) -> Bool {
     })
 }
 
+// A lift isn't queried until every line reads, since an unread one could be its "keep".
+pub fn Review.queried_jobs(self) -> List<Job> {
+  if @verdict == :queried { @ticket.queried_jobs() } else { [] }
+}
+
 pub fn Review.marks(self) -> List<Mark> {
   @ticket.doubts().map(doubt => Mark { span: doubt.span, kind: :unread })
+    + @queried_jobs().map(job => Mark { span: job.work_span, kind: :unread })
     + @faults.flat_map(fault => blame.marks_for(fault, @ticket, @pair))
 }
 

@@ -19,6 +19,7 @@ test "just the words that cause the trouble are marked" {
     "want L heel 6\nB heel [on 6 cork]",
     "[want L heel 6]\n[R] heel [on 6 cork]",
     "want L heel 6\nL heel [off 5 on 5]\nR heel off 5 on 5",
+    "keep L heel 6\nkeep R [heal] 6\nB heel off 6 lift on 6",
     "#1 Zoë\n[heel] on 9\nL [heal] on 2\nR heel on 9",
   )
   expect marked_up(expected.replace("[", "").replace("]", "")) == expected

@@ -1,4 +1,5 @@
 // A ticket is the lines about one pair of shoes.
+import ./shoe { Spot, spots }
 import ./shorthand { Doubt, Job, Line, Request, is_heading, read_line }
 
 pub data Ticket { lines: List<Line> }
@@ -23,6 +24,18 @@ pub fn Ticket.requests(self) -> List<Request> {
 
 pub fn Ticket.doubts(self) -> List<Doubt> {
   @lines.filter_map(line => if line is :doubtful(doubt) { some(doubt) } else { none })
+}
+
+// Where a job takes a lift off, though the "keep" and "drop" lines put all the build-ups elsewhere.
+pub fn Ticket.stray_lifts(self, job: Job) -> List<Spot> {
+  if not job.removed.any(layer => layer.is_lift) { return [] }
+  listed = @requests().filter(request => request.wish != :want)
+  if listed.is_empty() { return [] }
+  spots.filter(spot => job.place.covers(spot) and not listed.any(it => it.place.covers(spot)))
+}
+
+pub fn Ticket.queried_jobs(self) -> List<Job> {
+  @jobs().filter(job => not @stray_lifts(job).is_empty())
 }
 
 // Cuts pasted text into tickets, with a new one at each heading.

@@ -40,7 +40,8 @@ footer { display: flex; min-height: 2.4rem; align-items: center; padding: 0 0.8r
 
 .margin { display: grid; gap: 0.6rem; align-content: start; }
 .profiles { display: grid; grid-template-columns: 1fr 1fr; gap: 0.75rem; }
-.verdict-unread .profiles :global(svg) { filter: grayscale(1); opacity: 0.4; }
+.verdict-unread .profiles :global(svg),
+.verdict-queried .profiles :global(svg) { filter: grayscale(1); opacity: 0.4; }
 .aside { margin: 0; color: var(--muted-foreground); font-size: 0.82rem; }
 .notes { display: grid; gap: 0.15rem; margin: 0; padding: 0; list-style: none; }
 

@@ -74,6 +74,9 @@ view Margin(slip: Slip, position: Int, review: Review, pieces: [Piece]) {
       :unread => <p class="aside">
         "The sums leave out each marked line, so this pair hasn't been checked."
       </p>
+      :queried => <p class="aside">
+        "Ask where the pair has its lifts. Then correct the marked line, or add a “keep” or “drop” line."
+      </p>
       :faulty if review.has_unasked_lift() => <p class="aside">
         "The customer may have asked for this lift, so no fix is offered. If so, add a “want” line."
       </p>
