@@ -79,6 +79,29 @@ test "a fix doesn't take a lift off the other shoe" {
   expect offered.filter(text => not text.starts_with("R full off 10 eva lift")) == []
 }
 
+test "a difference isn't evened out when a note or a heading may be asking for it" {
+  text = each(
+    "L full on 6 eva\nnote customer wants left 6mm higher",
+    "#1 Smith wants left 6mm higher\nL full on 6 eva",
+  )
+  expect review_of(text, Tolerances {}).verdict == :faulty
+  expect fixed(text) == []
+  expect review_of("{text}\nwant L full 6", Tolerances {}).verdict == :passes
+}
+
+test "a side is a whole word, and an initial in a heading isn't one" {
+  remark =
+    each("#2 R. Wright", "#2 L Holt", "note bright, cleft, leftover", "note Noël, Noe\u{308}l")
+  expect fixed("{remark}\nL full on 6 eva").first() == "{remark}\nB full on 6 eva"
+}
+
+test "a side in a note doesn't stop a fix that keeps the difference, or that a request backs" {
+  expect fixed("B heel off 5 on 9 rubber\nnote left toe scuffed").first()
+    == "B heel off 5 on 5 rubber\nnote left toe scuffed"
+  expect fixed("want L heel 6\nR heel on 6 eva\nnote left leg").first()
+    == "want L heel 6\nL heel on 6 eva\nnote left leg"
+}
+
 test "a fix uses sheets from the shelf, and leaves the requests and what comes off alone" (
   drafts: List<Draft>,
   limits: Tolerances,

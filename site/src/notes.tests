@@ -30,6 +30,14 @@ expect said("want B heel 4\nB heel on 6") == [
 expect said("#1 Zoë\nsole on 2\nL heal on 9")
   == ["“sole” has no side. Is it L, R or B?", "Can't read “heal”."]
 
+test "an uneven pair's margin points to the words that may be asking for it" {
+  expect said("#1 Smith, rt hip\nL full on 6 eva\nnote paid\nnote wants left 6mm higher\n") == [
+    "Leaves the left 6 mm taller at heel and ball.",
+    "A side is named in “#1 Smith, rt hip” and “note wants left 6mm higher”. If the customer asked for a difference, add a “want” line.",
+  ]
+  expect said("B sole on 4\nnote left toe scuffed") == ["Tips both shoes back by 4 mm."]
+}
+
 test "a pair that passes is only called level if it is" {
   (text, expected) = each(
     ("B full off 6", "Will stand level at heel and ball. The whole pair also sinks by 6 mm."),
