@@ -1,4 +1,4 @@
-import ./drafts { Draft, ticket_from }
+import ./drafts { Draft, line_from, ticket_from }
 import ./shelf { usual }
 
 fn fixed(text: Str, limits: Tolerances = Tolerances {}, stock: Shelf = usual()) -> List<Text> {
@@ -123,5 +123,35 @@ test "a fix uses sheets from the shelf, and leaves the requests and what comes o
 
       expect fix.sheets.has(sheet) and usual().sheets.has(sheet)
     }
+  }
+}
+
+type Spelling = lower | upper | capital
+
+const side_words: List<Text> = ["left", "right", "lt", "rt", "l", "r"]
+const word_breaks: List<Text> = [" ", "(", ")", "/", "-", ".", ",", "!", "'", "’", "—", "_", "6"]
+
+test "however a remark names a side, no fix changes the difference between the shoes" (
+  drafts: List<Draft>,
+  spelling: Spelling,
+  breaks: (u8, u8),
+  is_heading: Bool,
+  limits: Tolerances,
+) {
+  word = side_words[each(0..side_words.size)]
+  typed: Text = match spelling {
+    :lower => word
+    :upper => word.upper_ascii()
+    :capital => "{word[..1].upper_ascii()}{word[1..]}"
+  }
+
+  opening = if is_heading and word.size > 1 { "#2 Ito" } else { "note raise" }
+  (lead, tail) = (breaks.0 % word_breaks.size, breaks.1 % word_breaks.size)
+  work = drafts.filter(draft => draft is not :ask(_, _, _)).first_items(3).map(line_from)
+  text = "{opening} it{word_breaks[lead]}{typed}{word_breaks[tail]}up\n{work.join("\n")}"
+  before = measure(read_ticket(text))
+  for fix in fixes_for(text, limits, usual()) {
+    after = measure(read_ticket(fix.text))
+    expect (after.gap(:heel), after.gap(:ball)) == (before.gap(:heel), before.gap(:ball))
   }
 }
