@@ -27,6 +27,13 @@ test "a ticket with no fix says why" {
   tab = open_tab("/")
   tab.type("Ticket 1", "L full on 6 eva lift")
   expect tab.has_text(css("#ticket-1"), "may have asked for this lift")
+  tab.type("Ticket 1", "L full on 6 eva\nnote customer wants left 6mm higher")
+  expect tab.texts(css("#ticket-1 :is(.stamp, .notes li, .aside, .fixes)")) == [
+    "Don't cut",
+    "Leaves the left 6 mm taller at heel and ball.",
+    "A side is named in “note customer wants left 6mm higher”. If the customer asked for a difference, add a “want” line.",
+    "No fix is offered, since it could even out what the customer wants.",
+  ]
   tab.type("Ticket 1", "L heel off 90")
   expect tab.has_text(css("#ticket-1"), "No fix was found")
 }

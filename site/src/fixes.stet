@@ -3,12 +3,12 @@
 import ./marks { changes_only_marked }
 import ./pair { Pair, measure }
 import ./proposals { proposals_for }
-import ./review { review_of }
+import ./review { Review, review_of }
 import ./shelf { Sheet, Shelf }
 import ./sheet_plan { Proposal }
 import ./shoe { Side, Spot, Zone, spots }
 import ./stance { Tolerances, honours }
-import ./ticket { read_ticket }
+import ./ticket { Ticket, read_ticket }
 
 const max_offered = 2
 const noticeable_height = 20
@@ -42,6 +42,7 @@ pub fn fixes_for(text: Str, limits: Tolerances, shelf: Shelf) -> List<Fix> {
 spec fn is_sound(fix: Fix, text: Str, limits: Tolerances) -> Bool {
   review_of(fix.text, limits).verdict == :passes
     and keeps_asked_gaps(measure(read_ticket(text)), measure(read_ticket(fix.text)), limits)
+    and keeps_hinted_gaps(read_ticket(text), read_ticket(fix.text))
     and invents_no_lift(measure(read_ticket(text)), measure(read_ticket(fix.text)))
     and changes_only_marked(marks.cut(text, review_of(text, limits).marks()), fix.pieces)
     and fix.text == fix.pieces.join("")
@@ -55,6 +56,13 @@ spec fn keeps_asked_gaps(before: Pair, after: Pair, limits: Tolerances) -> Bool 
       honours(after.gap(zone), asked, limits)
         and (after.gap(zone) - asked).abs() <= (before.gap(zone) - asked).abs()
     }
+  }
+}
+
+// Where only a remark could say what the customer wants, the difference stays exactly as it was.
+spec fn keeps_hinted_gaps(before: Ticket, after: Ticket) -> Bool {
+  if before.requests().is_empty() and not before.side_remarks.is_empty() {
+    every zone: Zone { measure(after).gap(zone) == measure(before).gap(zone) }
   }
 }
 
@@ -78,9 +86,7 @@ fn vet(proposal: Proposal, text: Str, limits: Tolerances) -> Fix? {
   after = review_of(fixed, limits)
   if after.verdict != :passes { return none }
   if spots.any(spot => spreads_removal(before.pair, after.pair, spot)) { return none }
-  if strays(before.pair, after.pair, :heel) or strays(before.pair, after.pair, :ball) {
-    return none
-  }
+  if strays(before, after.pair, :heel) or strays(before, after.pair, :ball) { return none }
 
   Fix { text: fixed, pieces, sheets: proposal.sheets, pair: after.pair, edits: proposal.edits }
 }
@@ -90,7 +96,10 @@ fn spreads_removal(before: Pair, after: Pair, spot: Spot) -> Bool {
   was.had <= 0 and after.at(spot.side, spot.zone).lift_removed > was.lift_removed
 }
 
-fn strays(before: Pair, after: Pair, zone: Zone) -> Bool {
+fn strays(review: Review, after: Pair, zone: Zone) -> Bool {
+  before = review.pair
+  if review.ticket.may_hide_a_wish() and after.gap(zone) != before.gap(zone) { return true }
+
   asked = before.asked_gap(zone)
   if after.asked_gap(zone) != asked { return true }
   asked != 0 and (after.gap(zone) - asked).abs() > (before.gap(zone) - asked).abs()

@@ -19,8 +19,12 @@ pub fn notes_on(text: Str, review: Review) -> List<Note> {
 
   for fault in review.faults {
     // A fault that's the same at heel and ball, or on both shoes, has one sentence for the two.
-    note = Note { kind: kind_of(fault), text: describe(fault, review.pair) }
+    note = Note { kind: kind_of(fault), text: describe(fault, review) }
     if not notes.has(note) { notes.push(note) }
+  }
+
+  if review.may_be_uneven_by_wish() {
+    notes.push(Note { kind: :uneven, text: query_remarks(review.ticket) })
   }
 
   notes
@@ -46,7 +50,13 @@ fn query_lift(job: Job, ticket: Ticket, text: Str) -> Text {
   "“{words}” takes a lift off {places.join(" and ")}, where no “keep” or “drop” line has one."
 }
 
-fn describe(fault: Fault, pair: Pair) -> Text {
+fn query_remarks(ticket: Ticket) -> Text {
+  remarks = ticket.side_remarks.map(remark => "“{remark}”").join(" and ")
+  "A side is named in {remarks}. If the customer asked for a difference, add a “want” line."
+}
+
+fn describe(fault: Fault, review: Review) -> Text {
+  pair = review.pair
   match fault {
     :stripped(spot) => {
       short = mm.plain(pair.at(spot.side, spot.zone).drift())
@@ -61,8 +71,10 @@ fn describe(fault: Fault, pair: Pair) -> Text {
       (asked, gap) = (taller(pair.asked_gap(zone)), taller(pair.gap(zone)))
       "Asked for {asked} {zone_name(zone, pair)}, but gets {gap}."
     }
-    :uneven(zone) =>
-      "Leaves {taller(pair.gap(zone))} {zone_name(zone, pair)}, which nobody asked for."
+    :uneven(zone) => {
+      unasked = if review.ticket.may_hide_a_wish() { "" } else { ", which nobody asked for" }
+      "Leaves {taller(pair.gap(zone))} {zone_name(zone, pair)}{unasked}."
+    }
     :tipped(side) => {
       shoes = if pair.tip(:left) == pair.tip(:right) {
         "both shoes"

@@ -89,3 +89,7 @@ pub fn Review.has_unasked_lift(self) -> Bool {
     @pair.at(spot.side, spot.zone).drift() > 0 and lifted.any(job => job.place.covers(spot))
   })
 }
+
+pub fn Review.may_be_uneven_by_wish(self) -> Bool {
+  @ticket.may_hide_a_wish() and @faults.any(fault => fault is :uneven(_))
+}

@@ -1,17 +1,20 @@
 // A ticket is the lines about one pair of shoes.
 import ./shoe { Spot, spots }
-import ./shorthand { Doubt, Job, Line, Request, is_heading, read_line }
+import ./shorthand { Doubt, Job, Line, Request, is_heading, is_remark_on_a_side, read_line }
 
-pub data Ticket { lines: List<Line> }
+// `side_remarks` are the heading and the notes that name a side, as they were typed.
+pub data Ticket { lines: List<Line>, side_remarks: List<Text> }
 
 pub fn read_ticket(text: Str) -> Ticket {
-  var lines = List<Line>(), offset = 0
+  var lines = List<Line>(), side_remarks = List<Text>(), offset = 0
   for row in text.split_inclusive('\n') {
-    lines.push(read_line(row, offset))
+    line = read_line(row, offset)
+    if is_remark_on_a_side(line, row) { side_remarks.push(row.trim()) }
+    lines.push(line)
     offset += row.size
   }
 
-  Ticket { lines }
+  Ticket { lines, side_remarks }
 }
 
 pub fn Ticket.jobs(self) -> List<Job> {
@@ -24,6 +27,11 @@ pub fn Ticket.requests(self) -> List<Request> {
 
 pub fn Ticket.doubts(self) -> List<Doubt> {
   @lines.filter_map(line => if line is :doubtful(doubt) { some(doubt) } else { none })
+}
+
+// With no request to go by, a remark about one shoe could be the customer asking for a difference.
+pub fn Ticket.may_hide_a_wish(self) -> Bool {
+  not @side_remarks.is_empty() and @requests().is_empty()
 }
 
 // Where a job takes a lift off, though the "keep" and "drop" lines put all the build-ups elsewhere.

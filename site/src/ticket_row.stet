@@ -77,6 +77,9 @@ view Margin(slip: Slip, position: Int, review: Review, pieces: [Piece]) {
       :queried => <p class="aside">
         "Ask where the pair has its lifts. Then correct the marked line, or add a “keep” or “drop” line."
       </p>
+      :faulty if review.may_be_uneven_by_wish() => <p class="aside">
+        "No fix is offered, since it could even out what the customer wants."
+      </p>
       :faulty if review.has_unasked_lift() => <p class="aside">
         "The customer may have asked for this lift, so no fix is offered. If so, add a “want” line."
       </p>

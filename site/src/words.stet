@@ -1,4 +1,5 @@
 // Cuts a line into words, and says what each one means.
+import unicode
 import ./mm { Thickness }
 import ./shoe { Material, Part, Shoes }
 
@@ -82,4 +83,10 @@ pub fn split(line: Str, offset: Int) -> List<Word> {
   }
 
   found
+}
+
+// The whole words of free text, in lower case. Anything but a letter or its accent ends one.
+pub fn prose_words(text: Str) -> List<Text> {
+  parts = unicode.split_where(text, it => it.is_digit() or not unicode.is_word_char(it))
+  parts.filter(part => not part.is_empty()).map(part => part.lower_ascii())
 }
