@@ -1,6 +1,9 @@
 // Writes tickets from generated values, since random text would hardly ever read.
 import ./shoe { Material, Place }
+import ./stance { Tolerances }
 import ./words { Wish }
+
+pub const loosest = Tolerances { level: 100, forward: 100, back: 100, build_up: 100 }
 
 pub type Millimetres = Int where 1 <= it <= 8
 

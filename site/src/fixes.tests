@@ -1,4 +1,4 @@
-import ./drafts { Draft, line_from, ticket_from }
+import ./drafts { Draft, line_from, loosest, ticket_from }
 import ./shelf { usual }
 
 fn fixed(text: Str, limits: Tolerances = Tolerances {}, stock: Shelf = usual()) -> List<Text> {
@@ -100,6 +100,12 @@ test "a side in a note doesn't stop a fix that keeps the difference, or that a r
     == "B heel off 5 on 5 rubber\nnote left toe scuffed"
   expect fixed("want L heel 6\nR heel on 6 eva\nnote left leg").first()
     == "want L heel 6\nL heel on 6 eva\nnote left leg"
+}
+
+test "a dropped lift that stays on gets a line to take it off" {
+  text = "drop L heel 4\nB heel off 6 on 6 rubber"
+  expect fixed(text, limits: each(Tolerances {}, loosest))
+    == ["drop L heel 4\nL heel off 4 lift\nB heel off 6 on 6 rubber"]
 }
 
 test "a fix uses sheets from the shelf, and leaves the requests and what comes off alone" (

@@ -1,4 +1,4 @@
-import ./drafts { Draft, line_from, ticket_from }
+import ./drafts { Draft, line_from, loosest, ticket_from }
 import ./marks
 
 // The text, with each marked piece in brackets.
@@ -73,4 +73,24 @@ test "a lift may come off where it's kept, or on a ticket that lists none" {
   request = each("keep L heel 6 cork", "", "want R sole 1\nR sole on 1")
   text = "{request}\nL heel off 6 lift + 5 on 6 eva + 5 rubber"
   expect review_of(text, Tolerances {}).verdict == :passes
+}
+
+test "a dropped build-up that stays on stops the ticket, at any tolerances" {
+  text = each(
+    "drop L full 8\nR full on 8 crepe",
+    "drop L heel 4\nB heel off 6 on 6 rubber",
+    "drop L heel 4\nB sole on 4 rubber\nR heel on 4 rubber\nB heel off 6 on 6 rubber",
+    "drop L full 4\nL full off 3.9 lift\nB full on 2",
+    "drop L heel 4\nL heel off 6 on 4.1",
+  )
+  expect review_of(text, each(Tolerances {}, loosest)).verdict == :faulty
+}
+
+test "a drop is carried out by taking the lift off, or by losing half its height" {
+  text = each(
+    "drop L heel 4\nL heel off 4 cork",
+    "drop L full 2\nL full off 2 lift\nB full on 1.8 rubber",
+  )
+  expect review_of(text, Tolerances {}).verdict == :passes
+  expect review_of("drop L heel 4\nL heel off 6 on 4", loosest).verdict == :passes
 }

@@ -1,9 +1,9 @@
+import ./drafts { loosest }
 import ./pair { measure }
 import ./ticket { read_ticket }
 
 const left_heel = Spot { side: :left, zone: :heel }
 const left_ball = Spot { side: :left, zone: :ball }
-const loosest = Tolerances { level: 100, forward: 100, back: 100, build_up: 100 }
 
 fn faults_in(text: Str, limits: Tolerances = Tolerances {}) -> List<Fault> {
   faults_of(measure(read_ticket(text)), limits)
