@@ -6,6 +6,7 @@ import ./ticket { Ticket }
 pub data Tally {
   had: Int,           // The build-up that the shoe came in with.
   asked: Int,         // The build-up that the customer wants to leave with.
+  dropped: Int,       // How much of what it came in with is to go.
   change: Int,        // What goes on, less what comes off.
   lift_removed: Int,  // How much of what comes off is build-up.
 }
@@ -55,6 +56,9 @@ fn tally(ticket: Ticket, spot: Spot) -> Tally {
   Tally {
     had: height(requests.filter(request => request.wish != :want).map(request => request.layer)),
     asked: height(requests.filter(request => request.wish != :drop).map(request => request.layer)),
+    dropped: height(
+      requests.filter(request => request.wish == :drop).map(request => request.layer)
+    ),
     change: jobs.sum(job => job.change()),
     lift_removed: jobs.sum(job => height(job.removed.filter(layer => layer.is_lift))),
   }

@@ -3,7 +3,7 @@ import ./ticket { read_ticket }
 
 test "each line counts at just the spots that it covers" {
   pair = measure(read_ticket("B full off 4 on 5\nL heel off 3 lift + 2 on 1.5\nR sole on 2"))
-  expect pair.left_heel == Tally { had: 0, asked: 0, change: -25, lift_removed: 30 }
+  expect pair.left_heel == Tally { had: 0, asked: 0, dropped: 0, change: -25, lift_removed: 30 }
   expect (pair.left_ball.change, pair.right_heel.change, pair.right_ball.change) == (10, 10, 30)
   expect (pair.gap(:heel), pair.gap(:ball)) == (-35, -20)
   expect (pair.tip(:left), pair.tip(:right)) == (-35, -20)
@@ -13,6 +13,7 @@ test "a kept build-up is there already, a wanted one is to come, and a dropped o
   pair = measure(read_ticket("keep L full 6\nwant L heel 2\ndrop R sole 3"))
   expect (pair.left_heel.had, pair.left_heel.asked, pair.left_heel.drift()) == (60, 80, -20)
   expect (pair.right_ball.had, pair.right_ball.asked, pair.right_ball.drift()) == (30, 0, 30)
+  expect (pair.left_heel.dropped, pair.right_heel.dropped, pair.right_ball.dropped) == (0, 0, 30)
   expect (pair.gap(:ball), pair.asked_gap(:ball)) == (30, 60)
 }
 

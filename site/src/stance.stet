@@ -1,6 +1,6 @@
 // Decides whether a pair will stand as intended.
 import json { Json }
-import ./pair { Pair }
+import ./pair { Pair, Tally }
 import ./shoe { Side, Spot, Zone, spots }
 
 // From 0 to 10 mm.
@@ -75,6 +75,13 @@ pub spec fn stands_as_intended(pair: Pair, limits: Tolerances) -> Bool {
         if pair.at(side, zone).lift_removed > 0 { pair.at(side, zone).drift() >= -limits.build_up }
       }
     })
+    and (every side: Side {
+      every zone: Zone { is_drop_carried_out(pair.at(side, zone)) }
+    })
+}
+
+spec fn is_drop_carried_out(tally: Tally) -> Bool {
+  tally.lift_removed >= tally.dropped or 2 * (tally.standing() - tally.asked) <= tally.dropped
 }
 
 spec fn has_intended_gap(pair: Pair, zone: Zone, limits: Tolerances) -> Bool {
