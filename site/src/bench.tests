@@ -55,6 +55,21 @@ test "accepting a fix changes only the marked words, and can be undone and redon
   expect tab.value("Ticket 2") == mended_heel
 }
 
+test "a dropped lift is taken off by a new line, which Undo fix removes" {
+  text = "drop L heel 4\nB heel off 6 on 6 rubber"
+  tab = open_tab("/")
+  tab.type("Ticket 1", text)
+  expect tab.texts(css("#ticket-1 mark.kind-build_up")) == ["drop L heel 4"]
+  expect tab.is_visible("The build-up stays on the left heel, though the customer wants it gone.")
+  expect tab.texts(css("#ticket-1 .fix p")) == ["new line: L heel off 4 lift"]
+
+  tab.click("Accept fix 1 for ticket 1")
+  expect tab.value("Ticket 1") == "drop L heel 4\nL heel off 4 lift\nB heel off 6 on 6 rubber"
+  expect tab.texts(css("#ticket-1 .stamp")) == ["Ready to cut"]
+  tab.click("Undo fix on ticket 1")
+  expect tab.value("Ticket 1") == text
+}
+
 test "one ticket's fix can be undone without losing a later one" {
   tab = open_tab("/")
   original = tab.value("Ticket 1")

@@ -9,7 +9,7 @@ import ./words { Span }
 
 pub fn kind_of(fault: Fault) -> Kind {
   match fault {
-    :stripped(_) | :gap_missed(_) | :height_missed(_) => :build_up
+    :stripped(_) | :left_on(_) | :gap_missed(_) | :height_missed(_) => :build_up
     :uneven(_) => :uneven
     :tipped(_) => :tipped
   }
@@ -34,8 +34,9 @@ fn spans_at(suspects: [Spot], fault: Fault, ticket: Ticket, pair: Pair) -> List<
     spans += jobs.filter(job => has_no_partner(job, ticket)).map(job => job.side_span)
   }
 
-  // Where no work is to blame, the mistake is a request that nobody has acted on.
-  neglected = suspects.filter(spot => not jobs.any(job => job.place.covers(spot)))
+  // Where no work is to blame, the mistake is a request that nobody has acted on. A build-up
+  // that stays on always is one.
+  neglected = suspects.filter(spot => (fault is :left_on(_)) or not jobs.any(job => job.place.covers(spot)))
   for request in ticket.requests() {
     if request.wish != :keep and neglected.any(spot => request.place.covers(spot)) {
       spans.push(request.span)
@@ -47,7 +48,7 @@ fn spans_at(suspects: [Spot], fault: Fault, ticket: Ticket, pair: Pair) -> List<
 
 fn compared_spots(fault: Fault) -> List<Spot> {
   match fault {
-    :stripped(spot) | :height_missed(spot) => [spot]
+    :stripped(spot) | :left_on(spot) | :height_missed(spot) => [spot]
     :gap_missed(zone) | :uneven(zone) => Side.all.map(side => Spot { side, zone })
     :tipped(side) => Zone.all.map(zone => Spot { side, zone })
   }

@@ -29,9 +29,10 @@ pub fn fixes_for(text: Str, limits: Tolerances, shelf: Shelf) -> List<Fix> {
   if review.verdict != :faulty or review.has_unasked_lift() { return [] }
 
   var fixes = proposals_for(text, review, shelf).filter_map(proposal => vet(proposal, text, limits))
-  fixes.sort_by(
-    fix => (moves_whole_pair(fix.pair), fix.edits, slack(fix.pair), total_drift(fix.pair))
-  )
+  fixes.sort_by(fix => {
+    drawbacks = (works_around_lift(review, fix.pair), moves_whole_pair(fix.pair))
+    (drawbacks, fix.edits, slack(fix.pair), total_drift(fix.pair))
+  })
 
   // A second choice is only worth reading if it's as simple as the first, or more exact.
   best = fixes.first() else return []
@@ -109,6 +110,17 @@ fn strays(review: Review, after: Pair, zone: Zone) -> Bool {
 fn slack(pair: Pair) -> (Int, Int) {
   gaps = Zone.all.sum(zone => (pair.gap(zone) - pair.asked_gap(zone)).abs())
   (gaps, Side.all.sum(side => pair.tip(side).abs()))
+}
+
+// A thinner sheet can lose a dropped lift's height, but it's better to take the lift off. That's
+// unless a layer of its thickness comes off already, which may be the lift by another name.
+fn works_around_lift(before: Review, after: Pair) -> Bool {
+  spots.filter(spot => before.faults.has(:left_on(spot))).any(spot => {
+    tally = after.at(spot.side, spot.zone)
+    removed =
+      before.ticket.jobs().filter(job => job.place.covers(spot)).flat_map(job => job.removed)
+    tally.lift_removed < tally.dropped and not removed.any(it => it.thickness == tally.dropped)
+  })
 }
 
 // Matching every other spot to a large mistake does pass, but it's a last resort.

@@ -108,7 +108,48 @@ test "a dropped lift that stays on gets a line to take it off" {
     == ["drop L heel 4\nL heel off 4 lift\nB heel off 6 on 6 rubber"]
 }
 
-test "a fix uses sheets from the shelf, and leaves the requests and what comes off alone" (
+test "the new line takes off just what's left of the lift, and comes before any way round it" {
+  (request, work, expected) = each(
+    ("drop B full 4", "B heel off 6 on 6", "B full off 4 lift\nB heel off 6 on 6"),
+    ("drop L full 4", "L heel off 4 lift", "L sole off 4 lift\nL heel off 4 lift"),
+    ("drop L heel 4", "L heel off 1 lift", "L heel off 3 lift\nL heel off 1 lift"),
+    ("drop L heel 4", "keep L heel 2", "L heel off 4 lift\nkeep L heel 2"),
+    ("drop L heel 4", "drop R heel 6", "L heel off 4 lift\ndrop R heel 6\nR heel off 6 lift"),
+    (
+      "drop L heel 4",
+      "L heel off 6 on 5\nR heel off 6 on 5",
+      "L heel off 4 lift\nL heel off 6 on 6 rubber\nR heel off 6 on 6 rubber",
+    ),
+  )
+  expect fixed("{request}\n{work}").first() == "{request}\n{expected}"
+}
+
+test "a lift that comes off by another name isn't taken off again to make up for a thick heel" {
+  expect fixed("drop L heel 4\nL heel off 4 cork\nB heel off 5 on 9 rubber")
+    == ["drop L heel 4\nL heel off 4 cork\nB heel off 5 on 5 rubber"]
+}
+
+// What came off still does. Any other line that removes is just the rest of a lift that stayed on.
+fn only_adds_dropped_lifts(before: Ticket, after: Ticket) -> Bool {
+  var typed = before.jobs().map(job => job.removed).filter(layers => not layers.is_empty())
+  for job in after.jobs().filter(it => not it.removed.is_empty()) {
+    if typed.first() == job.removed {
+      typed.remove(0)
+      continue
+    }
+
+    [layer] = job.removed else return false
+    if not layer.is_lift or not job.added.is_empty() { return false }
+    for spot in spots.filter(it => job.place.covers(it)) {
+      tally = measure(before).at(spot.side, spot.zone)
+      if tally.lift_removed + layer.thickness != tally.dropped { return false }
+    }
+  }
+
+  typed.is_empty()
+}
+
+test "a fix uses sheets from the shelf, keeps the requests, and only takes off a dropped lift" (
   drafts: List<Draft>,
   limits: Tolerances,
 ) {
@@ -118,7 +159,7 @@ test "a fix uses sheets from the shelf, and leaves the requests and what comes o
     after = read_ticket(fix.text)
     expect after.requests().map(it => (it.wish, it.place, it.layer))
       == before.requests().map(it => (it.wish, it.place, it.layer))
-    expect after.jobs().flat_map(job => job.removed) == before.jobs().flat_map(job => job.removed)
+    expect only_adds_dropped_lifts(before, after)
 
     typed = before.jobs().flat_map(job => job.added)
     for layer in after.jobs().flat_map(job => job.added).filter(it => not typed.has(it)) {

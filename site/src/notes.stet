@@ -46,8 +46,8 @@ fn query(doubt: Doubt, text: Str) -> Text {
 
 fn query_lift(job: Job, ticket: Ticket, text: Str) -> Text {
   words = text[job.work_span.start..job.work_span.end]
-  places = ticket.stray_lifts(job).map(spot => "the {spot.side.name} {spot.zone.name}")
-  "“{words}” takes a lift off {places.join(" and ")}, where no “keep” or “drop” line has one."
+  places = list_of(ticket.stray_lifts(job))
+  "“{words}” takes a lift off the {places}, where no “keep” or “drop” line has one."
 }
 
 fn query_remarks(ticket: Ticket) -> Text {
@@ -61,6 +61,10 @@ fn describe(fault: Fault, review: Review) -> Text {
     :stripped(spot) => {
       short = mm.plain(pair.at(spot.side, spot.zone).drift())
       "Strips the build-up, and leaves the {spot_name(spot, pair)} {short} mm short."
+    }
+    :left_on(_) => {
+      places = list_of(spots.filter(spot => review.faults.has(:left_on(spot))))
+      "The build-up stays on the {places}, though the customer wants it gone."
     }
     :height_missed(spot) => {
       drift = pair.at(spot.side, spot.zone).drift()
@@ -137,6 +141,19 @@ pub fn terms_at(spot: Spot, ticket: Ticket) -> Text {
 fn taller(gap: Int) -> Text {
   if gap == 0 { return "a level pair" }
   "the {if gap > 0 { "left" } else { "right" }} {mm.plain(gap)} mm taller"
+}
+
+// Words to follow "the", such as "left heel and ball" or "heel of each shoe".
+fn list_of(places: [Spot]) -> Text {
+  (left, right) = (zones_on(:left, places), zones_on(:right, places))
+  if left == right { return "{left} of each shoe" }
+  if right.is_empty() { return "left {left}" }
+  if left.is_empty() { return "right {right}" }
+  "left {left} and the right {right}"
+}
+
+fn zones_on(side: Side, places: [Spot]) -> Text {
+  places.filter(spot => spot.side == side).map(spot => spot.zone.name).join(" and ")
 }
 
 fn spot_name(spot: Spot, pair: Pair) -> Text {

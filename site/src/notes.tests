@@ -27,6 +27,9 @@ expect said("want B heel 4\nB heel on 6") == [
   "The right heel ends up 2 mm higher than asked.",
 ]
 
+expect said("drop L full 8\nR full on 8 crepe")
+  == ["The build-up stays on the left heel and ball, though the customer wants it gone."]
+
 expect said("#1 Zoë\nsole on 2\nL heal on 9")
   == ["“sole” has no side. Is it L, R or B?", "Can't read “heal”."]
 

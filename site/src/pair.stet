@@ -9,12 +9,17 @@ pub data Tally {
   dropped: Int,       // How much of what it came in with is to go.
   change: Int,        // What goes on, less what comes off.
   lift_removed: Int,  // How much of what comes off is build-up.
-}
+} where 0 <= dropped
 
 pub fn Tally.standing(self) -> Int { @had + @change }
 
 // How far above the height that was asked for this spot ends up.
 pub fn Tally.drift(self) -> Int { @standing() - @asked }
+
+// How much of a dropped build-up still has to come off. None does once half its height has gone.
+pub fn Tally.left_on(self) -> Int {
+  if @lift_removed >= @dropped or 2 * @drift() <= @dropped { 0 } else { @dropped - @lift_removed }
+}
 
 pub data Pair { left_heel: Tally, left_ball: Tally, right_heel: Tally, right_ball: Tally }
 

@@ -1,6 +1,6 @@
 // Thinks of ways to reword a faulty ticket. None of them is trusted, since fixes.stet checks each.
 import ./marks { Rewording }
-import ./pair { Pair }
+import ./pair { Pair, Tally }
 import ./review { Review }
 import ./sheet_plan { Method, Plan, Proposal, Target }
 import ./shelf { Shelf }
@@ -12,9 +12,12 @@ import ./words { Span }
 pub fn proposals_for(text: Str, review: Review, shelf: Shelf) -> List<Proposal> {
   marked = review.marks().map(mark => mark.span)
   misplaced = review.ticket.jobs().filter(job => marked.has(job.side_span))
-  distinct(
-    misplaced.flat_map(job => side_changes(job)) + sheet_changes(text, review, shelf, marked)
-  )
+  var found = misplaced.flat_map(job => side_changes(job))
+  if review.faults.any(fault => fault is :left_on(_)) {
+    found += sheet_changes(text, review, shelf, marked, removes_lifts: true)
+  }
+
+  distinct(found + sheet_changes(text, review, shelf, marked))
 }
 
 fn side_changes(job: Job) -> List<Proposal> {
@@ -30,7 +33,7 @@ fn side_changes(job: Job) -> List<Proposal> {
     })
 }
 
-fn sheet_changes(text: Str, review: Review, shelf: Shelf, marked: [Span]) -> List<Proposal> {
+fn sheet_changes(text: Str, review: Review, shelf: Shelf, marked: [Span], removes_lifts: Bool = false) -> List<Proposal> {
   var jobs = review.ticket.jobs().filter(job => marked.has(job.work_span))
   jobs.sort_by(job => spots.count(spot => job.place.covers(spot)))
   orders = distinct([jobs, jobs.reversed()])
@@ -43,6 +46,7 @@ fn sheet_changes(text: Str, review: Review, shelf: Shelf, marked: [Span]) -> Lis
     for target in targets_for(review.pair) {
       for order in orders {
         var plan = Plan(text, review, shelf, method, target)
+        if removes_lifts { plan.remove_lifts() }
         for job in order { plan.rework(job) }
         found.push(plan.proposal)
         plan.add_lines(anchor)
@@ -64,12 +68,15 @@ fn methods_for(pair: Pair) -> List<Method> {
 fn targets_for(pair: Pair) -> List<Target> {
   var targets: List<Target> = [Target { heel: 0, ball: 0 }]
   for side in Side.all {
-    (heel, ball) = (pair.at(side, :heel).drift(), pair.at(side, :ball).drift())
+    (heel, ball) = (drift_to_follow(pair.at(side, :heel)), drift_to_follow(pair.at(side, :ball)))
     targets += [Target { heel, ball }, Target { heel, ball: heel }, Target { heel: ball, ball }]
   }
 
   distinct(targets)
 }
+
+// Nothing is raised to match a lift that should go.
+fn drift_to_follow(tally: Tally) -> Int { tally.drift() - tally.left_on() }
 
 fn distinct<T: Equal + Copy>(items: [T]) -> List<T> {
   var kept = List<T>()

@@ -1,6 +1,6 @@
 // Works out which sheets, on which lines, would bring each spot to a chosen height.
 import ./marks { Rewording }
-import ./mm
+import ./mm { Thickness }
 import ./review { Review }
 import ./shelf { Sheet, Shelf, total }
 import ./shoe { Layer, Material, Part, Place, Shoes, Spot, height, spots }
@@ -71,21 +71,43 @@ pub fn Plan.rework(edit self, job: Job) {
 
 // Writes a new line for each place that's still too low, after the marked words at `anchor`.
 pub fn Plan.add_lines(edit self, anchor: Span) {
-  var words =
-    @proposal.rewordings.first_where(it => it.span == anchor)?.words else @words_at(anchor)
-  for shoes in Shoes.all.reversed() {
-    for part in Part.all.reversed() {
-      place = Place { shoes, part }
-      if @need(place) <= 0 { continue }
-      stack = @shelf.nearest_stack(@filling_for(place), @need(place)) else continue
-      if @record(place, stack, total(stack)) {
-        words.add("\n{shoes.letter} {part.name} on {written(layers_from(stack, false))}")
-      }
+  for place in places_widest_first() {
+    if @need(place) <= 0 { continue }
+    stack = @shelf.nearest_stack(@filling_for(place), @need(place)) else continue
+    if @record(place, stack, total(stack)) {
+      @write_line(anchor, place, "on {written(layers_from(stack, false))}")
     }
   }
+}
 
+// Writes a line to take off each dropped build-up that stays on, after its marked "drop" line.
+pub fn Plan.remove_lifts(edit self) {
+  var left_on = Map.of(spots, spot => (spot, @review.pair.at(spot.side, spot.zone).left_on()))
+  drops = @review.ticket.requests().filter(request => request.wish == :drop)
+  for place in places_widest_first() {
+    covered = spots.filter(spot => place.covers(spot))
+    size = left_on.get(covered[0]) else continue
+    thickness = Thickness.of(size) else continue
+    if covered.any(spot => left_on.get(spot) != size) { continue }
+
+    request = drops.last_where(it => overlap(it.place, place)) else panic("a drop has its line")
+    @write_line(request.span, place, "off {written([Layer { thickness, is_lift: true }])}")
+    @raise(place, -thickness)
+    left_on.retain((spot, _) => not place.covers(spot))
+  }
+}
+
+fn places_widest_first() -> List<Place> {
+  Shoes.all.reversed().flat_map(shoes => Part.all.reversed().map(part => Place { shoes, part }))
+}
+
+fn Plan.write_line(edit self, anchor: Span, place: Place, work: Str) {
+  words = @proposal.rewordings.first_where(it => it.span == anchor)?.words else @words_at(anchor)
   @proposal.rewordings.retain(it => it.span != anchor)
-  @proposal.rewordings.push(Rewording { span: anchor, words })
+  @proposal.rewordings.push(Rewording {
+    span: anchor,
+    words: "{words}\n{place.shoes.letter} {place.part.name} {work}",
+  })
 }
 
 // The most that a place can rise without any of its spots going too high.
@@ -96,13 +118,17 @@ fn Plan.need(self, place: Place) -> Int {
 // Returns false, and does nothing, if the gain would leave the place no closer to what it needs.
 fn Plan.record(edit self, place: Place, stack: [Sheet], gain: Int) -> Bool {
   if (@need(place) - gain).abs() >= @need(place).abs() { return false }
+  @raise(place, gain)
+  @proposal.sheets.extend(stack)
+  true
+}
+
+fn Plan.raise(edit self, place: Place, gain: Int) {
   for spot in spots {
     if place.covers(spot) { @needs.get_or_insert(spot, 0) -= gain }
   }
 
-  @proposal.sheets.extend(stack)
   @proposal.edits += 1
-  true
 }
 
 // A build-up or its packing gives way before the layer that takes the wear, which is written last.

@@ -17,6 +17,7 @@ pub Tolerances is Json
 
 pub type Fault =
   | stripped(Spot)       // A build-up comes off, and its height doesn't go back on.
+  | left_on(Spot)        // A build-up that the customer dropped stays on.
   | gap_missed(Zone)     // The shoes don't differ by what the customer asked for.
   | height_missed(Spot)  // Both shoes have a build-up, and this one ends up at the wrong height.
   | uneven(Zone)         // The shoes differ, and nobody asked for that.
@@ -27,6 +28,7 @@ fn possible_faults() -> List<Fault> {
   claim every fault: Fault { result.has(fault) }
 
   spots.map(spot => Fault.stripped(spot))
+    + spots.map(spot => Fault.left_on(spot))
     + Zone.all.map(zone => Fault.gap_missed(zone))
     + spots.map(spot => Fault.height_missed(spot))
     + Zone.all.map(zone => Fault.uneven(zone))
@@ -45,6 +47,7 @@ fn has_fault(pair: Pair, fault: Fault, limits: Tolerances) -> Bool {
       tally = pair.at(spot.side, spot.zone)
       tally.lift_removed > 0 and -tally.drift() > leeway(tally.lift_removed, limits)
     }
+    :left_on(spot) => pair.at(spot.side, spot.zone).left_on() > 0
     :gap_missed(zone) => {
       asked = pair.asked_gap(zone)
       asked != 0 and (pair.gap(zone) - asked).abs() > leeway(asked.abs(), limits)
@@ -104,6 +107,10 @@ pub proof fn a_faultless_pair_stands(pair: Pair, limits: Tolerances) {
   prove every side: Side { not has_fault(pair, :tipped(side), limits) }
   prove every side: Side {
     every zone: Zone { not has_fault(pair, :stripped(Spot { side, zone }), limits) }
+  }
+
+  prove every side: Side {
+    every zone: Zone { not has_fault(pair, :left_on(Spot { side, zone }), limits) }
   }
 }
 

@@ -29,7 +29,8 @@ test "a build-up that comes off has to go back on, unless the customer dropped i
     == [:stripped(left_heel), :gap_missed(:heel), :tipped(:left)]
   expect faults_in("keep L heel 6\nL heel off 6 lift on 4 + 2 cork") == []
   expect faults_in("drop L heel 6\nL heel off 6 lift") == []
-  expect faults_in("drop L heel 6\nB heel off 5 on 5") == [:uneven(:heel), :tipped(:left)]
+  expect faults_in("drop L heel 6\nB heel off 5 on 5")
+    == [:left_on(left_heel), :uneven(:heel), :tipped(:left)]
 }
 
 test "cutting the other shoe down doesn't replace a build-up" {
