@@ -129,6 +129,13 @@ test "a lift that comes off by another name isn't taken off again to make up for
     == ["drop L heel 4\nL heel off 4 cork\nB heel off 5 on 5 rubber"]
 }
 
+test "a bare heel or ball is offered a sheet" {
+  limits = each(Tolerances {}, loosest)
+  expect fixed("B full off 6", limits: limits).first() == "B full off 6 on 6 rubber"
+  expect fixed("B heel off 5\nB sole off 4", limits: limits).first()
+    == "B heel off 5 on 5 rubber\nB sole off 4 on 4 rubber"
+}
+
 // What came off still does. Any other line that removes is just the rest of a lift that stayed on.
 fn only_adds_dropped_lifts(before: Ticket, after: Ticket) -> Bool {
   var typed = before.jobs().map(job => job.removed).filter(layers => not layers.is_empty())

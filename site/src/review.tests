@@ -94,3 +94,21 @@ test "a drop is carried out by taking the lift off, or by losing half its height
   expect review_of(text, Tolerances {}).verdict == :passes
   expect review_of("drop L heel 4\nL heel off 6 on 4", loosest).verdict == :passes
 }
+
+test "a bare heel or ball stops the ticket at any tolerances, and what comes off is marked" {
+  expected = each(
+    "B full [off 6]",
+    "B heel [off 5]\nB sole [off 4]",
+    "B full [off 1]\nB heel on 1",
+    "drop L heel 4\nL heel [off 4.1 cork]",
+  )
+
+  text = expected.replace("[", "").replace("]", "")
+  expect review_of(text, each(Tolerances {}, loosest)).verdict == :faulty
+  expect marked_up(text) == expected
+}
+
+test "another line may cover what one has taken off" {
+  expect review_of("B full off 6\nB heel on 6 rubber\nB sole on 6 rubber", Tolerances {}).verdict
+    == :passes
+}
