@@ -36,7 +36,8 @@ fn spans_at(suspects: [Spot], fault: Fault, ticket: Ticket, pair: Pair) -> List<
 
   // Where no work is to blame, the mistake is a request that nobody has acted on. A build-up
   // that stays on always is one.
-  neglected = suspects.filter(spot => (fault is :left_on(_)) or not jobs.any(job => job.place.covers(spot)))
+  neglected =
+    suspects.filter(spot => (fault is :left_on(_)) or not jobs.any(job => job.place.covers(spot)))
   for request in ticket.requests() {
     if request.wish != :keep and neglected.any(spot => request.place.covers(spot)) {
       spans.push(request.span)

@@ -10,6 +10,7 @@ pub type Millimetres = Int where 1 <= it <= 8
 pub type Draft =
   | swap(Place, Millimetres, Millimetres, Material)
   | add(Place, Millimetres)
+  | peel(Place, Millimetres)
   | strip(Place, Millimetres)
   | ask(Place, Wish, Millimetres)
 
@@ -22,6 +23,7 @@ pub fn line_from(draft: Draft) -> Text {
     :swap(place, removed, added, material) =>
       "{name(place)} off {removed} on {added} {material.name}"
     :add(place, added) => "{name(place)} on {added}"
+    :peel(place, removed) => "{name(place)} off {removed}"
     :strip(place, removed) => "{name(place)} off {removed} lift"
     :ask(place, wish, size) => "{name(place)} {wish.name} {size}"
   }

@@ -157,7 +157,9 @@ fn zones_on(side: Side, places: [Spot]) -> Text {
 }
 
 fn spot_name(spot: Spot, pair: Pair) -> Text {
-  is_whole_shoe = pair.at(spot.side, :heel) == pair.at(spot.side, :ball)
+  (heel, ball) = (pair.at(spot.side, :heel), pair.at(spot.side, :ball))
+  is_whole_shoe = (heel.had, heel.asked, heel.change, heel.lift_removed)
+    == (ball.had, ball.asked, ball.change, ball.lift_removed)
   "{spot.side.name} {if is_whole_shoe { "shoe" } else { spot.zone.name }}"
 }
 

@@ -7,9 +7,10 @@ pub data Tally {
   had: Int,           // The build-up that the shoe came in with.
   asked: Int,         // The build-up that the customer wants to leave with.
   dropped: Int,       // How much of what it came in with is to go.
+  added: Int,         // What goes on.
   change: Int,        // What goes on, less what comes off.
   lift_removed: Int,  // How much of what comes off is build-up.
-} where 0 <= dropped
+} where 0 <= dropped and had - asked <= dropped and 0 <= added and 0 <= lift_removed
 
 pub fn Tally.standing(self) -> Int { @had + @change }
 
@@ -64,6 +65,7 @@ fn tally(ticket: Ticket, spot: Spot) -> Tally {
     dropped: height(
       requests.filter(request => request.wish == :drop).map(request => request.layer)
     ),
+    added: jobs.sum(job => height(job.added)),
     change: jobs.sum(job => job.change()),
     lift_removed: jobs.sum(job => height(job.removed.filter(layer => layer.is_lift))),
   }

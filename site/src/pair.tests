@@ -1,9 +1,11 @@
 import ./drafts { Draft, ticket_from }
+import ./shoe { Place }
 import ./ticket { read_ticket }
 
 test "each line counts at just the spots that it covers" {
   pair = measure(read_ticket("B full off 4 on 5\nL heel off 3 lift + 2 on 1.5\nR sole on 2"))
-  expect pair.left_heel == Tally { had: 0, asked: 0, dropped: 0, change: -25, lift_removed: 30 }
+  expect pair.left_heel
+    == Tally { had: 0, asked: 0, dropped: 0, added: 65, change: -25, lift_removed: 30 }
   expect (pair.left_ball.change, pair.right_heel.change, pair.right_ball.change) == (10, 10, 30)
   expect (pair.gap(:heel), pair.gap(:ball)) == (-35, -20)
   expect (pair.tip(:left), pair.tip(:right)) == (-35, -20)
@@ -17,21 +19,42 @@ test "a kept build-up is there already, a wanted one is to come, and a dropped o
   expect (pair.gap(:ball), pair.asked_gap(:ball)) == (30, 60)
 }
 
-// Works out a spot's change from the generated values, without reading any text.
-fn modelled_change(draft: Draft, side: Side, zone: Zone) -> Int {
-  (place, millimetres) = match draft {
-    :swap(at, removed, added, _) => (at, Int(added) - removed)
-    :add(at, added) => (at, Int(added))
-    :strip(at, removed) => (at, -Int(removed))
-    :ask(at, _, _) => (at, 0)
+// Works out a spot's figures from the generated values, without reading any text.
+fn modelled_tally(drafts: [Draft], side: Side, zone: Zone) -> Tally {
+  var kept = 0, wanted = 0, dropped = 0, added = 0, worn = 0, lift = 0
+  for draft in drafts {
+    match draft {
+      :swap(place, off, size, _) if is_at(place, side, zone) => {
+        worn += off * 10
+        added += size * 10
+      }
+      :add(place, size) if is_at(place, side, zone) => added += size * 10
+      :peel(place, size) if is_at(place, side, zone) => worn += size * 10
+      :strip(place, size) if is_at(place, side, zone) => lift += size * 10
+      :ask(place, :keep, size) if is_at(place, side, zone) => kept += size * 10
+      :ask(place, :want, size) if is_at(place, side, zone) => wanted += size * 10
+      :ask(place, :drop, size) if is_at(place, side, zone) => dropped += size * 10
+      else => {}
+    }
   }
 
+  Tally {
+    had: kept + dropped,
+    asked: kept + wanted,
+    dropped,
+    added,
+    change: added - worn - lift,
+    lift_removed: lift,
+  }
+}
+
+fn is_at(place: Place, side: Side, zone: Zone) -> Bool {
   is_on_shoe = place.shoes == :both or place.shoes.name == side.name
   is_in_zone = place.part == :full or (place.part == :heel) == (zone == :heel)
-  if is_on_shoe and is_in_zone { millimetres * 10 } else { 0 }
+  is_on_shoe and is_in_zone
 }
 
 test "the sums agree with a plain model" (drafts: List<Draft>, side: Side, zone: Zone) {
   pair = measure(read_ticket(ticket_from(drafts)))
-  expect pair.at(side, zone).change == drafts.sum(draft => modelled_change(draft, side, zone))
+  expect pair.at(side, zone) == modelled_tally(drafts, side, zone)
 }

@@ -33,7 +33,13 @@ fn side_changes(job: Job) -> List<Proposal> {
     })
 }
 
-fn sheet_changes(text: Str, review: Review, shelf: Shelf, marked: [Span], removes_lifts: Bool = false) -> List<Proposal> {
+fn sheet_changes(
+  text: Str,
+  review: Review,
+  shelf: Shelf,
+  marked: [Span],
+  removes_lifts: Bool = false,
+) -> List<Proposal> {
   var jobs = review.ticket.jobs().filter(job => marked.has(job.work_span))
   jobs.sort_by(job => spots.count(spot => job.place.covers(spot)))
   orders = distinct([jobs, jobs.reversed()])

@@ -81,10 +81,18 @@ pub spec fn stands_as_intended(pair: Pair, limits: Tolerances) -> Bool {
     and (every side: Side {
       every zone: Zone { is_drop_carried_out(pair.at(side, zone)) }
     })
+    and (every side: Side {
+      every zone: Zone { has_tread(pair.at(side, zone)) }
+    })
 }
 
 spec fn is_drop_carried_out(tally: Tally) -> Bool {
   tally.lift_removed >= tally.dropped or 2 * (tally.standing() - tally.asked) <= tally.dropped
+}
+
+// Something goes on, or else the spot loses no more than its lift and what was dropped.
+spec fn has_tread(tally: Tally) -> Bool {
+  tally.added > 0 or tally.standing() >= tally.had - tally.lift_removed - tally.dropped
 }
 
 spec fn has_intended_gap(pair: Pair, zone: Zone, limits: Tolerances) -> Bool {
