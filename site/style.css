@@ -29,6 +29,7 @@
 
 /* Each kind of mark has a line of its own as well as a colour. */
 .kind-build_up { --kind: var(--lost); --kind-line: double; --kind-weight: 1.5px; }
+.kind-bare { --kind: light-dark(#0b6b6b, #6fd6d0); --kind-line: dashed; }
 .kind-uneven { --kind: light-dark(#b45600, #ffb057); --kind-line: solid; }
 .kind-tipped { --kind: light-dark(#7a3bb5, #cfa4ff); --kind-line: wavy; --kind-weight: 1.5px; }
 .kind-unread { --kind: var(--unread); --kind-line: dotted; --kind-weight: 3px; }

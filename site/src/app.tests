@@ -45,6 +45,15 @@ test "a lift that isn't there is underlined and queried, with no fixes" {
   expect tab.count(css("#ticket-1 .fix")) == 0 and tab.is_visible("#1: Ask the counter")
 }
 
+test "a bare shoe is underlined, and offered a sheet" {
+  tab = open_tab("/")
+  tab.type("Ticket 1", "B full off 6")
+  expect tab.texts(css("#ticket-1 .stamp")) == ["Don't cut"]
+  expect tab.texts(css("#ticket-1 mark.kind-bare")) == ["off 6"]
+  expect tab.has_text(css("#ticket-1 .notes"), "left bare")
+  expect tab.texts(css("#ticket-1 .fix p")) == ["B full off 6 on 6 rubber"]
+}
+
 test "a field's layers line up, and nothing spills, at any width" {
   set_time_limit(120s)
   tab = open_tab("/")

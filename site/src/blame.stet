@@ -10,12 +10,20 @@ import ./words { Span }
 pub fn kind_of(fault: Fault) -> Kind {
   match fault {
     :stripped(_) | :left_on(_) | :gap_missed(_) | :height_missed(_) => :build_up
+    :bare(_) => :bare
     :uneven(_) => :uneven
     :tipped(_) => :tipped
   }
 }
 
 pub fn marks_for(fault: Fault, ticket: Ticket, pair: Pair) -> List<Mark> {
+  // A lift that comes off isn't what leaves a spot bare.
+  if fault is :bare(spot) {
+    jobs =
+      ticket.jobs().filter(job => job.place.covers(spot) and job.removed.any(it => not it.is_lift))
+    return jobs.map(job => Mark { span: job.work_span, kind: :bare })
+  }
+
   // Work at a spot that ends up at the right height is only blamed if nothing else can be.
   compared = compared_spots(fault)
   astray = compared.filter(spot => pair.at(spot.side, spot.zone).drift() != 0)
@@ -49,7 +57,7 @@ fn spans_at(suspects: [Spot], fault: Fault, ticket: Ticket, pair: Pair) -> List<
 
 fn compared_spots(fault: Fault) -> List<Spot> {
   match fault {
-    :stripped(spot) | :left_on(spot) | :height_missed(spot) => [spot]
+    :stripped(spot) | :left_on(spot) | :height_missed(spot) | :bare(spot) => [spot]
     :gap_missed(zone) | :uneven(zone) => Side.all.map(side => Spot { side, zone })
     :tipped(side) => Zone.all.map(zone => Spot { side, zone })
   }

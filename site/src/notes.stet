@@ -71,6 +71,10 @@ fn describe(fault: Fault, review: Review) -> Text {
       way = if drift > 0 { "higher" } else { "lower" }
       "The {spot_name(spot, pair)} ends up {mm.plain(drift)} mm {way} than asked."
     }
+    :bare(_) => {
+      places = list_of(spots.filter(spot => review.faults.has(:bare(spot))))
+      "The {places} would be left bare, with nothing to walk on."
+    }
     :gap_missed(zone) => {
       (asked, gap) = (taller(pair.asked_gap(zone)), taller(pair.gap(zone)))
       "Asked for {asked} {zone_name(zone, pair)}, but gets {gap}."

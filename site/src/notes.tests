@@ -12,7 +12,14 @@ expect said("R full on 2.5")
 
 expect said("B sole on 4") == ["Tips both shoes back by 4 mm."]
 
+expect said(each("B full off 6", "B heel off 5\nB sole off 4"))
+  == ["The heel and ball of each shoe would be left bare, with nothing to walk on."]
+
+expect said("B full off 1\nL sole on 1")
+  == ["The left heel and the right heel and ball would be left bare, with nothing to walk on."]
+
 expect said("L sole off 3") == [
+  "The left ball would be left bare, with nothing to walk on.",
   "Leaves the right 3 mm taller at the ball, which nobody asked for.",
   "Tips the left shoe forward by 3 mm.",
 ]
@@ -43,7 +50,7 @@ test "an uneven pair's margin points to the words that may be asking for it" {
 
 test "a pair that passes is only called level if it is" {
   (text, expected) = each(
-    ("B full off 6", "Will stand level at heel and ball. The whole pair also sinks by 6 mm."),
+    ("B full off 9 on 3", "Will stand level at heel and ball. The whole pair also sinks by 6 mm."),
     (
       "B full on 2\nB heel on 1",
       "Will stand level at heel and ball. The whole pair also rises by 2 mm.",

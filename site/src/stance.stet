@@ -20,6 +20,7 @@ pub type Fault =
   | left_on(Spot)        // A build-up that the customer dropped stays on.
   | gap_missed(Zone)     // The shoes don't differ by what the customer asked for.
   | height_missed(Spot)  // Both shoes have a build-up, and this one ends up at the wrong height.
+  | bare(Spot)           // The layer that takes the wear comes off, and nothing goes on.
   | uneven(Zone)         // The shoes differ, and nobody asked for that.
   | tipped(Side)
 
@@ -31,6 +32,7 @@ fn possible_faults() -> List<Fault> {
     + spots.map(spot => Fault.left_on(spot))
     + Zone.all.map(zone => Fault.gap_missed(zone))
     + spots.map(spot => Fault.height_missed(spot))
+    + spots.map(spot => Fault.bare(spot))
     + Zone.all.map(zone => Fault.uneven(zone))
     + Side.all.map(side => Fault.tipped(side))
 }
@@ -56,6 +58,10 @@ fn has_fault(pair: Pair, fault: Fault, limits: Tolerances) -> Bool {
       // The gap between the shoes can't show a mistake that's made on both.
       smaller = min(build_up(pair, :left, spot.zone), build_up(pair, :right, spot.zone))
       smaller > 0 and pair.at(spot.side, spot.zone).drift().abs() > leeway(smaller, limits)
+    }
+    :bare(spot) => {
+      tally = pair.at(spot.side, spot.zone)
+      tally.added == 0 and -tally.change - tally.lift_removed > tally.dropped
     }
     :uneven(zone) => pair.asked_gap(zone) == 0 and pair.gap(zone).abs() > limits.level
     :tipped(side) => pair.tip(side) > limits.forward or -pair.tip(side) > limits.back
@@ -119,6 +125,10 @@ pub proof fn a_faultless_pair_stands(pair: Pair, limits: Tolerances) {
 
   prove every side: Side {
     every zone: Zone { not has_fault(pair, :left_on(Spot { side, zone }), limits) }
+  }
+
+  prove every side: Side {
+    every zone: Zone { not has_fault(pair, :bare(Spot { side, zone }), limits) }
   }
 }
 
