@@ -136,6 +136,11 @@ test "a bare heel or ball is offered a sheet" {
     == "B heel off 5 on 5 rubber\nB sole off 4 on 4 rubber"
 }
 
+test "a fix to two lines is offered once" {
+  expect fixed("L heel off 5 on 9\nR heel off 5 on 8")
+    == ["L heel off 5 on 5 rubber\nR heel off 5 on 5 rubber"]
+}
+
 // What came off still does. Any other line that removes is just the rest of a lift that stayed on.
 fn only_adds_dropped_lifts(before: Ticket, after: Ticket) -> Bool {
   var typed = before.jobs().map(job => job.removed).filter(layers => not layers.is_empty())
