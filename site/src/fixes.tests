@@ -141,6 +141,11 @@ test "a fix to two lines is offered once" {
     == ["L heel off 5 on 5 rubber\nR heel off 5 on 5 rubber"]
 }
 
+test "the fixes on offer all differ" (drafts: List<Draft>) {
+  offered = fixed(ticket_from(drafts.first_items(3)))
+  expect Set.of(offered).size == offered.size
+}
+
 // What came off still does. Any other line that removes is just the rest of a lift that stayed on.
 fn only_adds_dropped_lifts(before: Ticket, after: Ticket) -> Bool {
   var typed = before.jobs().map(job => job.removed).filter(layers => not layers.is_empty())
