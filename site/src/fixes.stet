@@ -10,7 +10,6 @@ import ./shoe { Side, Spot, Zone, spots }
 import ./stance { Tolerances, honours }
 import ./ticket { Ticket, read_ticket }
 
-const max_offered = 2
 const noticeable_height = 20
 
 pub data Fix {
@@ -37,7 +36,8 @@ pub fn fixes_for(text: Str, limits: Tolerances, shelf: Shelf) -> List<Fix> {
   // A second choice is only worth reading if it's as simple as the first, or more exact.
   best = fixes.first() else return []
   worthwhile = fixes.filter(fix => fix.edits <= best.edits or slack(fix.pair) < slack(best.pair))
-  worthwhile.first_items(max_offered)
+  second = worthwhile.first_where(fix => fix.text != best.text) else return [best]
+  [best, second]
 }
 
 spec fn is_sound(fix: Fix, text: Str, limits: Tolerances) -> Bool {

@@ -137,8 +137,10 @@ test "a bare heel or ball is offered a sheet" {
 }
 
 test "a fix to two lines is offered once" {
-  expect fixed("L heel off 5 on 9\nR heel off 5 on 8")
-    == ["L heel off 5 on 5 rubber\nR heel off 5 on 5 rubber"]
+  expect fixed("L heel off 5 on 9\nR heel off 5 on 8") == [
+    "L heel off 5 on 5 rubber\nR heel off 5 on 5 rubber",
+    "L heel off 5 on 8 crepe\nR heel off 5 on 8\nB sole on 3 rubber",
+  ]
 }
 
 test "the fixes on offer all differ" (drafts: List<Draft>) {
