@@ -1,4 +1,4 @@
-import test_tabs { css, open_tab }
+import test_tabs { BoundingBox, css, open_tab, role }
 
 with test_tabs
 
@@ -32,4 +32,25 @@ test "the cutting list has a piece for each shoe, from just the tickets that pas
     "Cork, 3.5 mm not on the shelf", "0", "2", "0", "#1",
     "Any sheet, 1 mm", "0", "0", "1", "#1",
   ]
+}
+
+test "the cutting list shows the whole of its warning, on a desk and on a phone" {
+  set_time_limit(120s)
+  tab = open_tab("/")
+  tab.type("Ticket 1", "B heel off 5 on 5.5 rubber")
+  tab.click("Cutting list")
+  for width in [1440, 390] {
+    tab.resize(width, 900)
+    expect tab.texts(css("td .warning")) == ["not on the shelf"]
+    cell = tab.bounding_box(css("td:has(.warning)"))
+    expect is_inside(tab.bounding_box(css("td .warning")), cell)
+    expect is_inside(cell, tab.bounding_box(role(:dialog)))
+  }
+}
+
+fn is_inside(inner: BoundingBox, outer: BoundingBox) -> Bool {
+  outer.x <= inner.x
+    and inner.x + inner.width <= outer.x + outer.width
+    and outer.y <= inner.y
+    and inner.y + inner.height <= outer.y + outer.height
 }
