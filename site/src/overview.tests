@@ -48,6 +48,24 @@ test "the cutting list shows the whole of its warning, on a desk and on a phone"
   }
 }
 
+test "nothing in a busy day's cutting list is cut off, at any width" {
+  set_time_limit(120s)
+  tab = open_tab("/")
+  tickets = List.filled_by(14, at => "#{1000 + at}\nB full off 99 on 88.8 leather + 10.{at % 10}")
+  tab.type("Ticket 1", "")
+  tab.paste("Ticket 1", tickets.join("\n"))
+  tab.click("Cutting list")
+  expect tab.count(css("td .warning")) == 10
+  for width in [1440, 800, 660, 390, 340] {
+    tab.resize(width, 900)
+    expect not tab.overflows_horizontally(css("dialog, dialog :has(table), dialog td"))
+    cells = tab.bounding_boxes(css("td:has(.warning)"))
+    for at, warning in tab.bounding_boxes(css("td .warning")) {
+      expect is_inside(warning, cells[at])
+    }
+  }
+}
+
 fn is_inside(inner: BoundingBox, outer: BoundingBox) -> Bool {
   outer.x <= inner.x
     and inner.x + inner.width <= outer.x + outer.width
