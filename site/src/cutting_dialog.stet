@@ -13,11 +13,11 @@ pub CutRow is fields.Fields
 pub view CuttingDialog(tickets: [Checked], on.close) {
   live rows = cuts_for(tickets).map(cut => row_for(cut, workshop.stock))
   live columns = [
-    column("sheet", "Sheet", sortable: false),
-    column("heels", "Heels", numeric: true),
-    column("soles", "Half soles", numeric: true),
-    column("full", "Full soles", numeric: true),
-    column("tickets", "Tickets", sortable: false),
+    column("sheet", "Sheet", sortable: false, cell_class: "wrap"),
+    column("heels", "Heels", width: 88, numeric: true),
+    column("soles", "Half soles", width: 112, numeric: true),
+    column("full", "Full soles", width: 112, numeric: true),
+    column("tickets", "Tickets", sortable: false, cell_class: "wrap"),
   ]
   live table = data_table.table(@rows, row => row.sheet, @columns, is_paged: false)
 

@@ -58,7 +58,7 @@ test "nothing in a busy day's cutting list is cut off, at any width" {
   expect tab.count(css("td .warning")) == 10
   for width in [1440, 800, 660, 390, 340] {
     tab.resize(width, 900)
-    expect not tab.overflows_horizontally(css("dialog, dialog :has(table), dialog td"))
+    expect not tab.overflows_horizontally(css("dialog, dialog .stack :has(table), td, th"))
     cells = tab.bounding_boxes(css("td:has(.warning)"))
     for at, warning in tab.bounding_boxes(css("td .warning")) {
       expect is_inside(warning, cells[at])
