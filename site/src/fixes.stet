@@ -27,7 +27,16 @@ pub fn fixes_for(text: Str, limits: Tolerances, shelf: Shelf) -> List<Fix> {
   review = review_of(text, limits)
   if review.verdict != :faulty or review.has_unasked_lift() { return [] }
 
-  var fixes = proposals_for(text, review, shelf).filter_map(proposal => vet(proposal, text, limits))
+  fixes = proposals_for(text, review, shelf).filter_map(proposal => vet(proposal, text, limits))
+  shortlist(fixes, review)
+}
+
+// The best fix, and at most one other.
+fn shortlist(take fixes: List<Fix>, review: Review) -> List<Fix> {
+  claim every fix in result {
+    any given in old fixes { identical(fix, given) }
+  }
+
   fixes.sort_by(fix => {
     drawbacks = (works_around_lift(review, fix.pair), moves_whole_pair(fix.pair))
     (drawbacks, fix.edits, slack(fix.pair), total_drift(fix.pair))
@@ -41,6 +50,7 @@ pub fn fixes_for(text: Str, limits: Tolerances, shelf: Shelf) -> List<Fix> {
 }
 
 spec fn is_sound(fix: Fix, text: Str, limits: Tolerances) -> Bool {
+  opaque
   review_of(fix.text, limits).verdict == :passes
     and keeps_asked_gaps(measure(read_ticket(text)), measure(read_ticket(fix.text)), limits)
     and keeps_hinted_gaps(read_ticket(text), read_ticket(fix.text))
@@ -81,6 +91,7 @@ spec fn invents_no_lift(before: Pair, after: Pair) -> Bool {
 fn vet(proposal: Proposal, text: Str, limits: Tolerances) -> Fix? {
   claim if result is some(fix) { is_sound(fix, text, limits) }
 
+  proof unfold is_sound
   before = review_of(text, limits)
   pieces = marks.reword(marks.cut(text, before.marks()), proposal.rewordings)
   fixed = pieces.join("")

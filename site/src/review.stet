@@ -5,7 +5,7 @@ import ./pair { Pair, measure }
 import ./shoe { Spot, spots }
 import ./shorthand { Job }
 import ./stance { Fault, Tolerances, faults_of, stands_as_intended }
-import ./ticket { Ticket, read_ticket }
+import ./ticket { Ticket, read_ticket, removes_only_listed_lifts }
 
 pub table Verdict | label: Str {
   passes          | "Ready to cut"
@@ -28,6 +28,7 @@ pub fn review_of(text: Str, limits: Tolerances) -> Review {
   claim if result.verdict == :passes { stands_as_intended(result.pair, limits) }
   claim if result.verdict is :passes | :faulty { removes_only_listed_lifts(result.ticket) }
   claim (result.verdict == :unread) == (any line in result.ticket.lines { line is :doubtful(_) })
+  claim if result.verdict == :queried { not removes_only_listed_lifts(result.ticket) }
   claim if result.verdict == :faulty { not faults_of(result.pair, limits).is_empty() }
   claim if result.verdict == :no_work { result.ticket.jobs().is_empty() }
 
@@ -55,19 +56,6 @@ pub fn review_of(text: Str, limits: Tolerances) -> Review {
   }
 
   Review { ticket, pair, faults, verdict }
-}
-
-// Once a ticket says where the pair has build-ups, a lift comes off nowhere else.
-spec fn removes_only_listed_lifts(ticket: Ticket) -> Bool {
-  listed = ticket.requests().filter(request => request.wish != :want)
-  listed.is_empty()
-    or (every job in ticket.jobs() {
-      every spot: Spot {
-        if job.place.covers(spot) and (any layer in job.removed { layer.is_lift }) {
-          any request in listed { request.place.covers(spot) }
-        }
-      }
-    })
 }
 
 // A lift isn't queried until every line reads, since an unread one could be its "keep".

@@ -43,7 +43,26 @@ pub fn Ticket.stray_lifts(self, job: Job) -> List<Spot> {
 }
 
 pub fn Ticket.queried_jobs(self) -> List<Job> {
+  claim if result.is_empty() { removes_only_listed_lifts(self) }
+  claim if not result.is_empty() { not removes_only_listed_lifts(self) } by {
+    prove @jobs().has(result[0]) and not @stray_lifts(result[0]).is_empty()
+    prove result[0].place.covers(@stray_lifts(result[0])[0])
+  }
+
   @jobs().filter(job => not @stray_lifts(job).is_empty())
+}
+
+// Once a ticket says where the pair has build-ups, a lift comes off nowhere else.
+pub spec fn removes_only_listed_lifts(ticket: Ticket) -> Bool {
+  listed = ticket.requests().filter(request => request.wish != :want)
+  listed.is_empty()
+    or (every job in ticket.jobs() {
+      every spot: Spot {
+        if job.place.covers(spot) and (any layer in job.removed { layer.is_lift }) {
+          any request in listed { request.place.covers(spot) }
+        }
+      }
+    })
 }
 
 // Cuts pasted text into tickets, with a new one at each heading.
