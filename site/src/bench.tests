@@ -23,6 +23,11 @@ test "the first fix for each of the sample's mistakes says which sheets and whic
     == ["B full off 6 on 10 eva + 6 rubber", "new line: R full on 10 eva"]
 }
 
+test "the sample's second fixes are other sheets, or other places for them" {
+  expect open_tab("/").texts(css(".fix + .fix ins"))
+    == ["6 eva +", "2 eva +", "B sole on 5 rubber", "R full on 5 rubber + 5 rubber"]
+}
+
 test "a ticket with no fix says why" {
   tab = open_tab("/")
   tab.type("Ticket 1", "L full on 6 eva lift")

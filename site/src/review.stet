@@ -2,7 +2,7 @@
 import ./blame
 import ./marks { Mark }
 import ./pair { Pair, measure }
-import ./shoe { Spot, spots }
+import ./shoe { spots }
 import ./shorthand { Job }
 import ./stance { Fault, Tolerances, faults_of, stands_as_intended }
 import ./ticket { Ticket, read_ticket, removes_only_listed_lifts }

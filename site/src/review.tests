@@ -1,5 +1,6 @@
 import ./drafts { Draft, line_from, loosest, ticket_from }
 import ./marks
+import ./shoe { Spot }
 
 // The text, with each marked piece in brackets.
 fn marked_up(text: Str) -> Text {
@@ -111,4 +112,10 @@ test "a bare heel or ball stops the ticket at any tolerances, and what comes off
 test "another line may cover what one has taken off" {
   expect review_of("B full off 6\nB heel on 6 rubber\nB sole on 6 rubber", Tolerances {}).verdict
     == :passes
+}
+
+test "a lift's own line isn't blamed for a bare heel" {
+  review = review_of("drop L heel 4\nL heel off 4 lift\nL heel off 5", loosest)
+  found = blame.marks_for(:bare(Spot { side: :left, zone: :heel }), review.ticket, review.pair)
+  expect found.map(mark => mark.span) == [review.ticket.jobs()[1].work_span]
 }
