@@ -46,7 +46,6 @@ pub fn Ticket.queried_jobs(self) -> List<Job> {
   claim if result.is_empty() { removes_only_listed_lifts(self) }
   claim if not result.is_empty() { not removes_only_listed_lifts(self) } by {
     prove @jobs().has(result[0]) and not @stray_lifts(result[0]).is_empty()
-    prove result[0].place.covers(@stray_lifts(result[0])[0])
   }
 
   @jobs().filter(job => not @stray_lifts(job).is_empty())
