@@ -42,8 +42,8 @@ fn spans_at(suspects: [Spot], fault: Fault, ticket: Ticket, pair: Pair) -> List<
     spans += jobs.filter(job => has_no_partner(job, ticket)).map(job => job.side_span)
   }
 
-  // Where no work is to blame, the mistake is a request that nobody has acted on. A build-up
-  // that stays on always is one.
+  // Where no work is to blame, the mistake is a request that nobody has acted on. The request
+  // for a build-up that stays on is always marked, so that a fix can add its line there.
   neglected =
     suspects.filter(spot => (fault is :left_on(_)) or not jobs.any(job => job.place.covers(spot)))
   for request in ticket.requests() {

@@ -1,5 +1,6 @@
 import ./drafts { Draft, line_from, loosest, ticket_from }
 import ./shelf { usual }
+import ./shoe { height }
 
 fn fixed(text: Str, limits: Tolerances = Tolerances {}, stock: Shelf = usual()) -> List<Text> {
   fixes_for(text, limits, stock).map(fix => fix.text)
@@ -148,24 +149,16 @@ test "the fixes on offer all differ" (drafts: List<Draft>) {
   expect Set.of(offered).size == offered.size
 }
 
-// What came off still does. Any other line that removes is just the rest of a lift that stayed on.
-fn only_adds_dropped_lifts(before: Ticket, after: Ticket) -> Bool {
-  var typed = before.jobs().map(job => job.removed).filter(layers => not layers.is_empty())
-  for job in after.jobs().filter(it => not it.removed.is_empty()) {
-    if typed.first() == job.removed {
-      typed.remove(0)
-      continue
-    }
-
-    [layer] = job.removed else return false
-    if not layer.is_lift or not job.added.is_empty() { return false }
-    for spot in spots.filter(it => job.place.covers(it)) {
-      tally = measure(before).at(spot.side, spot.zone)
-      if tally.lift_removed + layer.thickness != tally.dropped { return false }
-    }
+// A fix's text in two parts: the lines that were there before, and the lines that it adds.
+fn old_and_new_lines(fix: Fix, text: Str, limits: Tolerances) -> (Ticket, Ticket) {
+  var old_lines = "", new_lines = ""
+  for at, piece in marks.cut(text, review_of(text, limits).marks()) {
+    (first, rest) = fix.pieces[at].cut('\n')
+    old_lines.add(if piece.kind is none { fix.pieces[at][..] } else { first })
+    if piece.kind is not none and rest is some(lines) { new_lines.add("{lines}\n") }
   }
 
-  typed.is_empty()
+  (read_ticket(old_lines), read_ticket(new_lines))
 }
 
 test "a fix uses sheets from the shelf, keeps the requests, and only takes off a dropped lift" (
@@ -178,7 +171,15 @@ test "a fix uses sheets from the shelf, keeps the requests, and only takes off a
     after = read_ticket(fix.text)
     expect after.requests().map(it => (it.wish, it.place, it.layer))
       == before.requests().map(it => (it.wish, it.place, it.layer))
-    expect only_adds_dropped_lifts(before, after)
+
+    (old_lines, new_lines) = old_and_new_lines(fix, text, limits)
+    expect old_lines.jobs().map(job => job.removed) == before.jobs().map(job => job.removed)
+    for spot in spots {
+      tally = measure(before).at(spot.side, spot.zone)
+      removed = new_lines.jobs().filter(job => job.place.covers(spot)).flat_map(job => job.removed)
+      expect removed.all(layer => layer.is_lift)
+      expect removed.is_empty() or height(removed) == tally.dropped - tally.lift_removed
+    }
 
     typed = before.jobs().flat_map(job => job.added)
     for layer in after.jobs().flat_map(job => job.added).filter(it => not typed.has(it)) {
