@@ -1,18 +1,43 @@
 // Writes tickets from generated values, since random text would hardly ever read.
-import ./shoe { Material, Place }
+import ./mm { Thickness }
+import ./shoe { Layer, Material, Place }
 import ./stance { Tolerances }
 import ./words { Wish }
 
 pub const loosest = Tolerances { level: 100, forward: 100, back: 100, build_up: 100 }
 
 pub type Millimetres = Int where 1 <= it <= 8
+pub type Tenths = Int where 1 <= it <= 80
+
+// Most sizes are small, and many are whole, so that lines often cancel out or can be mended.
+pub type Gauge = whole(Millimetres) | fine(Tenths) | wide(Thickness)
+
+pub fn Gauge.thickness(self) -> Thickness {
+  match self {
+    :whole(millimetres) => millimetres * 10
+    :fine(tenths) => tenths
+    :wide(thickness) => thickness
+  }
+}
+
+// Only one layer in three is a lift, since a lift often rules out every fix.
+pub type Ply = plain(Gauge) | named(Gauge, Material) | lift(Gauge, Material?)
+
+pub fn Ply.layer(self) -> Layer {
+  match self {
+    :plain(gauge) => Layer { thickness: gauge.thickness() }
+    :named(gauge, material) => Layer { thickness: gauge.thickness(), material }
+    :lift(gauge, material) => Layer { thickness: gauge.thickness(), material, is_lift: true }
+  }
+}
+
+pub type Plies = List<Ply> where 1 <= it.size <= 4
 
 pub type Draft =
-  | swap(Place, Millimetres, Millimetres, Material)
-  | add(Place, Millimetres)
-  | peel(Place, Millimetres)
-  | strip(Place, Millimetres)
-  | ask(Place, Wish, Millimetres)
+  | swap(place: Place, removed: Plies, added: Plies, is_on_first: Bool)
+  | add(Place, Plies)
+  | peel(Place, Plies)
+  | ask(Place, Wish, Ply)
 
 pub fn ticket_from(drafts: [Draft]) -> Text {
   "#1 Zoë\n" + drafts.map(draft => line_from(draft)).join("\n")
@@ -20,13 +45,26 @@ pub fn ticket_from(drafts: [Draft]) -> Text {
 
 pub fn line_from(draft: Draft) -> Text {
   match draft {
-    :swap(place, removed, added, material) =>
-      "{name(place)} off {removed} on {added} {material.name}"
-    :add(place, added) => "{name(place)} on {added}"
-    :peel(place, removed) => "{name(place)} off {removed}"
-    :strip(place, removed) => "{name(place)} off {removed} lift"
-    :ask(place, wish, size) => "{name(place)} {wish.name} {size}"
+    :swap(place, removed, added, false) => "{name(place)} off {typed(removed)} on {typed(added)}"
+    :swap(place, removed, added, true) => "{name(place)} on {typed(added)} off {typed(removed)}"
+    :add(place, added) => "{name(place)} on {typed(added)}"
+    :peel(place, removed) => "{name(place)} off {typed(removed)}"
+    :ask(place, wish, ply) => "{name(place)} {wish.name} {typed([ply])}"
   }
 }
 
 fn name(place: Place) -> Text { "{place.shoes.letter} {place.part.name}" }
+
+// This doesn't use the program's own way of writing a layer, so that the two check each other.
+fn typed(plies: [Ply]) -> Text {
+  plies
+    .map(ply => {
+      layer = ply.layer()
+      var words = "{layer.thickness / 10}"
+      if layer.thickness % 10 != 0 { words.add(".{layer.thickness % 10}") }
+      if layer.material is some(material) { words.add(" {material.name}") }
+      if layer.is_lift { words.add(" lift") }
+      words
+    })
+    .join(" + ")
+}

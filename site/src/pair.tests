@@ -1,4 +1,4 @@
-import ./drafts { Draft, ticket_from }
+import ./drafts { Draft, Ply, ticket_from }
 import ./shoe { Place }
 import ./ticket { read_ticket }
 
@@ -21,19 +21,18 @@ test "a kept build-up is there already, a wanted one is to come, and a dropped o
 
 // Works out a spot's figures from the generated values, without reading any text.
 fn modelled_tally(drafts: [Draft], side: Side, zone: Zone) -> Tally {
-  var kept = 0, wanted = 0, dropped = 0, added = 0, worn = 0, lift = 0
+  var kept = 0, wanted = 0, dropped = 0, going_on = List<Ply>(), coming_off = List<Ply>()
   for draft in drafts {
     match draft {
-      :swap(place, off, size, _) if is_at(place, side, zone) => {
-        worn += off * 10
-        added += size * 10
+      :swap(place, removed, added, _) if is_at(place, side, zone) => {
+        coming_off += removed
+        going_on += added
       }
-      :add(place, size) if is_at(place, side, zone) => added += size * 10
-      :peel(place, size) if is_at(place, side, zone) => worn += size * 10
-      :strip(place, size) if is_at(place, side, zone) => lift += size * 10
-      :ask(place, :keep, size) if is_at(place, side, zone) => kept += size * 10
-      :ask(place, :want, size) if is_at(place, side, zone) => wanted += size * 10
-      :ask(place, :drop, size) if is_at(place, side, zone) => dropped += size * 10
+      :add(place, added) if is_at(place, side, zone) => going_on += added
+      :peel(place, removed) if is_at(place, side, zone) => coming_off += removed
+      :ask(place, :keep, ply) if is_at(place, side, zone) => kept += size_of(ply)
+      :ask(place, :want, ply) if is_at(place, side, zone) => wanted += size_of(ply)
+      :ask(place, :drop, ply) if is_at(place, side, zone) => dropped += size_of(ply)
       else => {}
     }
   }
@@ -42,11 +41,13 @@ fn modelled_tally(drafts: [Draft], side: Side, zone: Zone) -> Tally {
     had: kept + dropped,
     asked: kept + wanted,
     dropped,
-    added,
-    change: added - worn - lift,
-    lift_removed: lift,
+    added: going_on.sum(size_of),
+    change: going_on.sum(size_of) - coming_off.sum(size_of),
+    lift_removed: coming_off.filter(ply => ply is :lift(_, _)).sum(size_of),
   }
 }
+
+fn size_of(ply: Ply) -> Int { ply.layer().thickness }
 
 fn is_at(place: Place, side: Side, zone: Zone) -> Bool {
   is_on_shoe = place.shoes == :both or place.shoes.name == side.name

@@ -1,3 +1,5 @@
+import ./drafts { Draft, Ply, line_from }
+
 fn job_in(text: Str) -> Job {
   :job(job) = read_line(text, 0) else panic("the line isn't a job")
   job
@@ -81,4 +83,23 @@ test "any run of words can be read, and a doubt points at some of them" (picks: 
   if read_line(text, 0) is :doubtful(doubt) {
     expect not text[doubt.span.start..doubt.span.end].is_blank()
   }
+}
+
+fn layers_of(plies: [Ply]) -> List<Layer> { plies.map(ply => ply.layer()) }
+
+test "a drawn line is read as just the place and the layers that were drawn" (draft: Draft) {
+  text = line_from(draft)
+  expected: (Place, List<Layer>, List<Layer>) = match draft {
+    :swap(place, removed, added, _) => (place, layers_of(removed), layers_of(added))
+    :add(place, added) => (place, [], layers_of(added))
+    :peel(place, removed) => (place, layers_of(removed), [])
+    :ask(place, wish, ply) => {
+      span = Span { start: 0, end: text.size }
+      expect read_line(text, 0) == :request(Request { wish, place, layer: ply.layer(), span })
+      return
+    }
+  }
+
+  job = job_in(text)
+  expect (job.place, job.removed, job.added) == expected
 }
