@@ -37,22 +37,31 @@ pub fn Shelf.restock(edit self, material: Material, thicknesses: [Thickness]) {
 // The stack of one material that comes closest to `target`, thickest sheet first. Of two that are
 // as close, the one with fewer glue lines wins, and then the one whose material is listed first.
 pub fn Shelf.nearest_stack(self, materials: [Material], target: Int) -> List<Sheet>? {
-  stacks = materials.flat_map(material => @stacks_of(material))
+  stacks = materials.filter_map(material => @nearest_stack_of(material, target))
   stacks.min_by(stack => ((total(stack) - target).abs(), stack.size))
 }
 
-fn Shelf.stacks_of(self, material: Material) -> List<List<Sheet>> {
-  var stacks: List<List<Sheet>> = [[]]
+// A large shelf has too many stacks to list, so this keeps only those with room for another sheet.
+fn Shelf.nearest_stack_of(self, material: Material, target: Int) -> List<Sheet>? {
+  var bases: List<List<Sheet>> = [[]]
+  var best: List<Sheet>? = none, best_rank = (Int.max_value(), 0)
   for thickness in @thicknesses(material).reversed() {
     sheet = Sheet { material, thickness }
-    for stack in copy stacks {
-      for count in 1..=max_sheets_in_stack - stack.size {
-        stacks.push(stack + List.filled(count, sheet))
+    for at in 0..bases.size {
+      for count in 1..=max_sheets_in_stack - bases[at].size {
+        size = bases[at].size + count
+        rank = ((total(bases[at]) + count * thickness - target).abs(), size)
+        if rank < best_rank {
+          best = bases[at] + List.filled(count, sheet)
+          best_rank = rank
+        }
+
+        if size < max_sheets_in_stack { bases.push(bases[at] + List.filled(count, sheet)) }
       }
     }
   }
 
-  stacks[1..]
+  best
 }
 
 pub fn total(stack: [Sheet]) -> Int { stack.sum(sheet => Int(sheet.thickness)) }

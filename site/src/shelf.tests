@@ -34,3 +34,9 @@ test "a stack is from the shelf, and no one, two or three sheets come closer" (
     }
   }
 }
+
+test "a shelf with hundreds of thicknesses is still searched in good time" {
+  var shelf = usual()
+  shelf.restock(:eva, List.filled_by(400, at => Thickness(2 * at + 1)))
+  expect shelf.nearest_stack([:eva], 2001).map(stack => total(stack)) == 2001
+}
