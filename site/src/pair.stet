@@ -1,6 +1,8 @@
 // Adds a ticket up, at the heel and the ball of each shoe.
-import ./shoe { Side, Spot, Zone, height }
+import ./shoe { Place, Side, Spot, Zone, height }
+import ./shorthand { Line }
 import ./ticket { Ticket }
+import ./words { Wish }
 
 // The figures for one spot. Heights are measured from that shoe as it would be with no build-up.
 pub data Tally {
@@ -48,6 +50,8 @@ pub fn measure(ticket: Ticket) -> Pair {
     every zone: Zone { result.at(side, zone) == tally(ticket, Spot { side, zone }) }
   }
 
+  claim is_sum_of(result, ticket.lines)
+
   Pair {
     left_heel: tally(ticket, Spot { side: :left, zone: :heel }),
     left_ball: tally(ticket, Spot { side: :left, zone: :ball }),
@@ -57,16 +61,109 @@ pub fn measure(ticket: Ticket) -> Pair {
 }
 
 fn tally(ticket: Ticket, spot: Spot) -> Tally {
-  jobs = ticket.jobs().filter(job => job.place.covers(spot))
-  requests = ticket.requests().filter(request => request.place.covers(spot))
-  Tally {
-    had: height(requests.filter(request => request.wish != :want).map(request => request.layer)),
-    asked: height(requests.filter(request => request.wish != :drop).map(request => request.layer)),
-    dropped: height(
-      requests.filter(request => request.wish == :drop).map(request => request.layer)
-    ),
-    added: jobs.sum(job => height(job.added)),
-    change: jobs.sum(job => job.change()),
-    lift_removed: jobs.sum(job => height(job.removed.filter(layer => layer.is_lift))),
+  claim adds_up(result, ticket.lines, spot)
+
+  var kept = 0, wanted = 0, dropped = 0, added = 0, removed = 0, lift_removed = 0
+  for line in ticket.lines {
+    match line {
+      :job(job) if job.place.covers(spot) => {
+        added += height(job.added)
+        removed += height(job.removed)
+        lift_removed += height(job.removed.filter(layer => layer.is_lift))
+      }
+      :request(request) if request.place.covers(spot) => match request.wish {
+        :keep => kept += request.layer.thickness
+        :want => wanted += request.layer.thickness
+        :drop => dropped += request.layer.thickness
+      }
+      else => {}
+    }
   }
+
+  Tally {
+    had: kept + dropped,
+    asked: kept + wanted,
+    dropped,
+    added,
+    change: added - removed,
+    lift_removed,
+  }
+}
+
+// What each figure means, in terms of a ticket's lines. The sums below call none of the code above.
+pub spec fn is_sum_of(pair: Pair, lines: [Line]) -> Bool {
+  opaque
+  every side: Side {
+    every zone: Zone {
+      (spot, figures) = (Spot { side, zone }, pair.at(side, zone))
+      (left, right) = (Spot { side: :left, zone }, Spot { side: :right, zone })
+      (heel, ball) = (Spot { side, zone: :heel }, Spot { side, zone: :ball })
+      adds_up(figures, lines, spot)
+        and figures.standing() == final_height(lines, spot)
+        and figures.drift() == excess(lines, spot)
+        and pair.gap(zone) == final_height(lines, left) - final_height(lines, right)
+        and pair.asked_gap(zone) == asked_height(lines, left) - asked_height(lines, right)
+        and pair.tip(side) == excess(lines, heel) - excess(lines, ball)
+    }
+  }
+}
+
+spec fn adds_up(figures: Tally, lines: [Line], spot: Spot) -> Bool {
+  figures.had == first_height(lines, spot)
+    and figures.asked == asked_height(lines, spot)
+    and figures.dropped == requested(lines, spot, :drop)
+    and figures.added == put_on(lines, spot)
+    and figures.change == put_on(lines, spot) - taken_off(lines, spot)
+    and figures.lift_removed == lift_taken_off(lines, spot)
+}
+
+spec fn first_height(lines: [Line], spot: Spot) -> Int {
+  requested(lines, spot, :keep) + requested(lines, spot, :drop)
+}
+
+spec fn asked_height(lines: [Line], spot: Spot) -> Int {
+  requested(lines, spot, :keep) + requested(lines, spot, :want)
+}
+
+spec fn final_height(lines: [Line], spot: Spot) -> Int {
+  first_height(lines, spot) - taken_off(lines, spot) + put_on(lines, spot)
+}
+
+spec fn excess(lines: [Line], spot: Spot) -> Int {
+  final_height(lines, spot) - asked_height(lines, spot)
+}
+
+spec fn requested(lines: [Line], spot: Spot, wish: Wish) -> Int {
+  lines.sum(line => match line {
+    :request(request) if request.wish == wish and takes_in(request.place, spot) =>
+      Int(request.layer.thickness)
+    else => 0
+  })
+}
+
+spec fn put_on(lines: [Line], spot: Spot) -> Int {
+  lines.sum(line => match line {
+    :job(job) if takes_in(job.place, spot) => job.added.sum(layer => Int(layer.thickness))
+    else => 0
+  })
+}
+
+spec fn taken_off(lines: [Line], spot: Spot) -> Int {
+  lines.sum(line => match line {
+    :job(job) if takes_in(job.place, spot) => job.removed.sum(layer => Int(layer.thickness))
+    else => 0
+  })
+}
+
+spec fn lift_taken_off(lines: [Line], spot: Spot) -> Int {
+  lines.sum(line => match line {
+    :job(job) if takes_in(job.place, spot) =>
+      job.removed.filter(layer => layer.is_lift).sum(layer => Int(layer.thickness))
+    else => 0
+  })
+}
+
+spec fn takes_in(place: Place, spot: Spot) -> Bool {
+  (place.shoes == :both or (place.shoes == :left) == (spot.side == :left))
+    and (place.part == :full or (place.part == :heel) == (spot.zone == :heel))
 }

@@ -1,7 +1,7 @@
 // Checks a ticket from its text, and gives the verdict.
 import ./blame
 import ./marks { Mark }
-import ./pair { Pair, measure }
+import ./pair { Pair, is_sum_of, measure }
 import ./shoe { spots }
 import ./shorthand { Job }
 import ./stance { Fault, Tolerances, faults_of, stands_as_intended }
@@ -19,6 +19,7 @@ pub data Review { ticket: Ticket, pair: Pair, faults: List<Fault>, verdict: Verd
 
 pub fn review_of(text: Str, limits: Tolerances) -> Review {
   claim result.ticket == read_ticket(text) and result.pair == measure(result.ticket)
+  claim is_sum_of(result.pair, result.ticket.lines)
 
   // A line that's unreadable, or that states no side, is a doubtful one.
   claim if result.verdict == :passes {
