@@ -119,3 +119,12 @@ test "a lift's own line isn't blamed for a bare heel" {
   found = blame.marks_for(:bare(Spot { side: :left, zone: :heel }), review.ticket, review.pair)
   expect found.map(mark => mark.span) == [review.ticket.jobs()[1].work_span]
 }
+
+test "a build-up that both shoes have can't be lost or overdone, at any tolerances" {
+  text = each(
+    "keep B full 6\nB full off 12 on 6 rubber",
+    "keep B full 6\nB full off 6 on 12 rubber",
+    "keep L full 6\nwant R full 6\nL full off 12 on 6 rubber",
+  )
+  expect review_of(text, each(Tolerances {}, loosest)).verdict == :faulty
+}

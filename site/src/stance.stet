@@ -90,6 +90,18 @@ pub spec fn stands_as_intended(pair: Pair, limits: Tolerances) -> Bool {
     and (every side: Side {
       every zone: Zone { has_tread(pair.at(side, zone)) }
     })
+    and (every side: Side {
+      every zone: Zone { keeps_shared_build_up(pair, side, zone, limits) }
+    })
+}
+
+// A loss on both shoes doesn't show in the gap. So where both have a build-up, or are to have one,
+// each is held to its own height.
+spec fn keeps_shared_build_up(pair: Pair, side: Side, zone: Zone, limits: Tolerances) -> Bool {
+  (left, right, tally) = (pair.at(:left, zone), pair.at(:right, zone), pair.at(side, zone))
+  if (left.had > 0 or left.asked > 0) and (right.had > 0 or right.asked > 0) {
+    -limits.build_up <= tally.standing() - tally.asked <= limits.build_up
+  }
 }
 
 spec fn is_drop_carried_out(tally: Tally) -> Bool {
@@ -129,6 +141,12 @@ pub proof fn a_faultless_pair_stands(pair: Pair, limits: Tolerances) {
 
   prove every side: Side {
     every zone: Zone { not has_fault(pair, :bare(Spot { side, zone }), limits) }
+  }
+
+  prove every side: Side {
+    every zone: Zone {
+      not has_fault(pair, :height_missed(Spot { side, zone }), limits)
+    }
   }
 }
 
