@@ -128,3 +128,13 @@ test "a build-up that both shoes have can't be lost or overdone, at any toleranc
   )
   expect review_of(text, each(Tolerances {}, loosest)).verdict == :faulty
 }
+
+test "the part of a lift that's dropped doesn't excuse losing the part that's kept" {
+  text = each(
+    "keep B full 2\ndrop B full 4\nB full off 6 lift",
+    "keep B full 2\ndrop B full 4\nB full off 10.1 on 5",
+    "keep L full 2\ndrop L full 4\nL full off 6 lift\nR full off 4 on 2",
+  )
+  expect review_of(text, each(Tolerances { build_up: 20 }, loosest)).verdict == :faulty
+  expect review_of("keep B full 2\ndrop B full 4\nB full off 5 lift", loosest).verdict == :passes
+}

@@ -47,7 +47,13 @@ fn has_fault(pair: Pair, fault: Fault, limits: Tolerances) -> Bool {
   match fault {
     :stripped(spot) => {
       tally = pair.at(spot.side, spot.zone)
-      tally.lift_removed > 0 and -tally.drift() > leeway(tally.lift_removed, limits)
+      at_stake = if tally.asked > 0 {
+        min(tally.asked, tally.lift_removed)
+      } else {
+        tally.lift_removed
+      }
+
+      at_stake > 0 and -tally.drift() > leeway(at_stake, limits)
     }
     :left_on(spot) => pair.at(spot.side, spot.zone).left_on() > 0
     :gap_missed(zone) => {
@@ -68,8 +74,10 @@ fn has_fault(pair: Pair, fault: Fault, limits: Tolerances) -> Bool {
   }
 }
 
+// The build-up that's to be there afterward, or else the one that's to go.
 fn build_up(pair: Pair, side: Side, zone: Zone) -> Int {
-  max(pair.at(side, zone).had, pair.at(side, zone).asked)
+  tally = pair.at(side, zone)
+  if tally.asked > 0 { tally.asked } else { tally.had }
 }
 
 // However loose the tolerance is set, it can't excuse more than half of a build-up.
@@ -79,29 +87,39 @@ fn leeway(size: Int, limits: Tolerances) -> Int { min(limits.build_up, size / 2)
 pub spec fn stands_as_intended(pair: Pair, limits: Tolerances) -> Bool {
   (every zone: Zone { has_intended_gap(pair, zone, limits) })
     and (every side: Side { -limits.back <= pair.tip(side) <= limits.forward })
-    and (every side: Side {
-      every zone: Zone {
-        if pair.at(side, zone).lift_removed > 0 { pair.at(side, zone).drift() >= -limits.build_up }
-      }
-    })
-    and (every side: Side {
-      every zone: Zone { is_drop_carried_out(pair.at(side, zone)) }
-    })
-    and (every side: Side {
-      every zone: Zone { has_tread(pair.at(side, zone)) }
-    })
-    and (every side: Side {
-      every zone: Zone { keeps_shared_build_up(pair, side, zone, limits) }
-    })
+    and (every spot: Spot { is_sound_at(pair, spot, limits) })
+}
+
+spec fn is_sound_at(pair: Pair, spot: Spot, limits: Tolerances) -> Bool {
+  tally = pair.at(spot.side, spot.zone)
+  is_lift_replaced(tally, limits)
+    and keeps_shared_build_up(pair, spot, limits)
+    and is_drop_carried_out(tally)
+    and has_tread(tally)
+}
+
+// Where a lift comes off, at least half of it goes back, and half of what was asked for is there.
+spec fn is_lift_replaced(tally: Tally, limits: Tolerances) -> Bool {
+  short = tally.asked - tally.standing()
+  if tally.lift_removed > 0 {
+    short <= limits.build_up
+      and 2 * short <= tally.lift_removed
+      and (if tally.asked > 0 { 2 * tally.standing() >= tally.asked })
+  }
 }
 
 // A loss on both shoes doesn't show in the gap. So where both have a build-up, or are to have one,
-// each is held to its own height.
-spec fn keeps_shared_build_up(pair: Pair, side: Side, zone: Zone, limits: Tolerances) -> Bool {
-  (left, right, tally) = (pair.at(:left, zone), pair.at(:right, zone), pair.at(side, zone))
+// each is held to its own height, and is out by no more than half of either build-up.
+spec fn keeps_shared_build_up(pair: Pair, spot: Spot, limits: Tolerances) -> Bool {
+  (left, right) = (pair.at(:left, spot.zone), pair.at(:right, spot.zone))
+  error = pair.at(spot.side, spot.zone).drift().abs()
   if (left.had > 0 or left.asked > 0) and (right.had > 0 or right.asked > 0) {
-    -limits.build_up <= tally.standing() - tally.asked <= limits.build_up
+    error <= limits.build_up and is_within_half(error, left) and is_within_half(error, right)
   }
+}
+
+spec fn is_within_half(error: Int, tally: Tally) -> Bool {
+  2 * error <= tally.asked or (tally.asked <= 0 and 2 * error <= tally.had)
 }
 
 spec fn is_drop_carried_out(tally: Tally) -> Bool {
@@ -131,23 +149,16 @@ pub proof fn a_faultless_pair_stands(pair: Pair, limits: Tolerances) {
   prove every zone: Zone { not has_fault(pair, :gap_missed(zone), limits) }
   prove every zone: Zone { not has_fault(pair, :uneven(zone), limits) }
   prove every side: Side { not has_fault(pair, :tipped(side), limits) }
-  prove every side: Side {
-    every zone: Zone { not has_fault(pair, :stripped(Spot { side, zone }), limits) }
-  }
+  prove every spot: Spot { is_sound_at(pair, spot, limits) } by { faults_at(pair, spot, limits) }
+}
 
-  prove every side: Side {
-    every zone: Zone { not has_fault(pair, :left_on(Spot { side, zone }), limits) }
-  }
-
-  prove every side: Side {
-    every zone: Zone { not has_fault(pair, :bare(Spot { side, zone }), limits) }
-  }
-
-  prove every side: Side {
-    every zone: Zone {
-      not has_fault(pair, :height_missed(Spot { side, zone }), limits)
-    }
-  }
+proof fn faults_at(pair: Pair, spot: Spot, limits: Tolerances) {
+  spec tally = pair.at(spot.side, spot.zone)
+  claim has_fault(pair, :stripped(spot), limits) == not is_lift_replaced(tally, limits)
+  claim has_fault(pair, :height_missed(spot), limits)
+    == not keeps_shared_build_up(pair, spot, limits)
+  claim has_fault(pair, :left_on(spot), limits) == not is_drop_carried_out(tally)
+  claim has_fault(pair, :bare(spot), limits) == not has_tread(tally)
 }
 
 pub proof fn exact_work_has_no_fault(pair: Pair, limits: Tolerances, fault: Fault) {
