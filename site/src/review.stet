@@ -27,6 +27,7 @@ pub fn review_of(text: Str, limits: Tolerances) -> Review {
   }
 
   claim if result.verdict == :passes { stands_as_intended(result.pair, limits) }
+  claim if result.verdict == :faulty { not stands_as_intended(result.pair, limits) }
   claim if result.verdict is :passes | :faulty { removes_only_listed_lifts(result.ticket) }
   claim (result.verdict == :unread) == (any line in result.ticket.lines { line is :doubtful(_) })
   claim if result.verdict == :queried { not removes_only_listed_lifts(result.ticket) }
@@ -48,6 +49,7 @@ pub fn review_of(text: Str, limits: Tolerances) -> Review {
 
   faults = faults_of(pair, limits)
   proof stance.a_faultless_pair_stands(pair, limits)
+  proof stance.a_pair_that_stands_is_faultless(pair, limits)
   verdict: Verdict = if not faults.is_empty() {
     :faulty
   } else if ticket.jobs().is_empty() {

@@ -136,10 +136,10 @@ spec fn has_intended_gap(pair: Pair, zone: Zone, limits: Tolerances) -> Bool {
   if asked == 0 { -limits.level <= gap <= limits.level } else { honours(gap, asked, limits) }
 }
 
-// The shoe that should be taller is, by at least half of what was asked and within the tolerance.
+// The shoe that should be taller is, by what was asked, to within half of that and the tolerance.
 pub spec fn honours(gap: Int, asked: Int, limits: Tolerances) -> Bool {
   -limits.build_up <= gap - asked <= limits.build_up
-    and (if asked > 0 { 2 * gap >= asked } else { 2 * gap <= asked })
+    and (if asked > 0 { asked <= 2 * gap <= 3 * asked } else { 3 * asked <= 2 * gap <= asked })
 }
 
 pub proof fn a_faultless_pair_stands(pair: Pair, limits: Tolerances) {
@@ -150,6 +150,20 @@ pub proof fn a_faultless_pair_stands(pair: Pair, limits: Tolerances) {
   prove every zone: Zone { not has_fault(pair, :uneven(zone), limits) }
   prove every side: Side { not has_fault(pair, :tipped(side), limits) }
   prove every spot: Spot { is_sound_at(pair, spot, limits) } by { faults_at(pair, spot, limits) }
+}
+
+pub proof fn a_pair_that_stands_is_faultless(pair: Pair, limits: Tolerances) {
+  claim if not faults_of(pair, limits).is_empty() { not stands_as_intended(pair, limits) }
+
+  fault = faults_of(pair, limits).first() else return
+  prove has_fault(pair, fault, limits)
+  match fault {
+    :gap_missed(zone) | :uneven(zone) => { prove not has_intended_gap(pair, zone, limits) }
+    :tipped(side) => { prove not (-limits.back <= pair.tip(side) <= limits.forward) }
+    :stripped(spot) | :left_on(spot) | :height_missed(spot) | :bare(spot) => {
+      prove not is_sound_at(pair, spot, limits) by { faults_at(pair, spot, limits) }
+    }
+  }
 }
 
 proof fn faults_at(pair: Pair, spot: Spot, limits: Tolerances) {
