@@ -5,7 +5,7 @@ import ./pair { Pair, is_sum_of, measure }
 import ./shoe { spots }
 import ./shorthand { Job }
 import ./stance { Fault, Tolerances, faults_of, stands_as_intended }
-import ./ticket { Ticket, read_ticket, removes_only_listed_lifts }
+import ./ticket { Ticket, has_every_row, is_all_legible, read_ticket, removes_only_listed_lifts }
 
 pub table Verdict | label: Str {
   passes          | "Ready to cut"
@@ -19,6 +19,7 @@ pub data Review { ticket: Ticket, pair: Pair, faults: List<Fault>, verdict: Verd
 
 pub fn review_of(text: Str, limits: Tolerances) -> Review {
   claim result.ticket == read_ticket(text) and result.pair == measure(result.ticket)
+  claim has_every_row(result.ticket, text)
   claim is_sum_of(result.pair, result.ticket.lines)
 
   // A line that's unreadable, or that states no side, is a doubtful one.
@@ -26,6 +27,7 @@ pub fn review_of(text: Str, limits: Tolerances) -> Review {
     every line in result.ticket.lines { line is not :doubtful(_) }
   }
 
+  claim if result.verdict != :unread { is_all_legible(text) }
   claim if result.verdict == :passes { stands_as_intended(result.pair, limits) }
   claim if result.verdict == :faulty { not stands_as_intended(result.pair, limits) }
   claim if result.verdict is :passes | :faulty { removes_only_listed_lifts(result.ticket) }

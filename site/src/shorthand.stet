@@ -41,6 +41,7 @@ pub fn is_heading(line: Str) -> Bool { line.trim_start().starts_with("#") }
 pub fn read_line(text: Str, offset: Int) -> Line {
   claim is_spelled_out(result, words.split(text, offset))
   claim if result is :heading { is_heading(text) }
+  claim is_legible(text, offset) or result is :doubtful(_)
 
   found = words.split(text, offset)
   first = found.first() else return :blank
@@ -59,6 +60,16 @@ spec fn is_spelled_out(line: Line, found: [Word]) -> Bool {
     :note => found.first()?.meaning == :note
     :heading | :doubtful(_) => true
   }
+}
+
+// A row is blank, a heading or a note, or else its words are all known and one of them is a side.
+pub spec fn is_legible(text: Str, offset: Int) -> Bool {
+  opaque
+  found = words.split(text, offset)
+  found.is_empty()
+    or is_heading(text)
+    or found[0].meaning == :note
+    or (is_all_known(found) and (any word in found { word.meaning is :shoes(_) }))
 }
 
 spec fn states_side(found: [Word], place: Place) -> Bool {

@@ -1,11 +1,16 @@
 // A ticket is the lines about one pair of shoes.
 import ./shoe { Spot, spots }
-import ./shorthand { Doubt, Job, Line, Request, is_heading, is_remark_on_a_side, read_line }
+import ./shorthand {
+  Doubt, Job, Line, Request, is_heading, is_legible, is_remark_on_a_side, read_line,
+}
 
 // `side_remarks` are the heading and the notes that name a side, as they were typed.
 pub data Ticket { lines: List<Line>, side_remarks: List<Text> }
 
 pub fn read_ticket(text: Str) -> Ticket {
+  claim has_every_row(result, text)
+  claim is_all_legible(text) or (any line in result.lines { line is :doubtful(_) })
+
   var lines = List<Line>(), side_remarks = List<Text>(), offset = 0
   for row in text.split_inclusive('\n') {
     line = read_line(row, offset)
@@ -16,6 +21,26 @@ pub fn read_ticket(text: Str) -> Ticket {
 
   Ticket { lines, side_remarks }
 }
+
+// Each row that was typed is read, once and in its place, and none that names a side is overlooked.
+pub spec fn has_every_row(ticket: Ticket, text: Str) -> Bool {
+  opaque
+  rows = text.split_inclusive('\n')
+  ticket.lines.size == rows.size
+    and (every at, row in rows { ticket.lines[at] == read_line(row, start_of(rows, at)) })
+    and (every at, row in rows {
+      if is_remark_on_a_side(ticket.lines[at], row) { not ticket.side_remarks.is_empty() }
+    })
+}
+
+// In terms of the text alone, no row has an unknown word or leaves out its side.
+pub spec fn is_all_legible(text: Str) -> Bool {
+  opaque
+  rows = text.split_inclusive('\n')
+  every at, row in rows { is_legible(row, start_of(rows, at)) }
+}
+
+spec fn start_of(rows: [Str], at: Int) -> Int { rows[..at].sum(row => row.size) }
 
 pub fn Ticket.jobs(self) -> List<Job> {
   @lines.filter_map(line => if line is :job(job) { some(job) } else { none })
