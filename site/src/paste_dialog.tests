@@ -37,3 +37,11 @@ test "a paste on the page opens the dialog, but one in a ticket stays there" {
   tab.paste("Cutting list", "#1\nB heel on 1")
   expect tab.value(field) == "#1\nB heel on 1"
 }
+
+test "a pasted line after a lone carriage return is checked, and not taken for the heading" {
+  tab = open_tab("/")
+  tab.paste("Cutting list", "#1 Ito\rwnt L heel 6\nB heel off 5 on 5")
+  tab.click("Replace the bench")
+  expect tab.texts(css(".stamp")) == ["Ask the counter"]
+  expect tab.texts(css("mark")) == ["wnt"]
+}

@@ -92,7 +92,9 @@ pub spec fn removes_only_listed_lifts(ticket: Ticket) -> Bool {
 // Cuts pasted text into tickets, with a new one at each heading.
 pub fn split_batch(text: Str) -> List<Text> {
   var tickets: List<Text> = [""]
-  for row in text.lines() {
+
+  // A field shows a lone carriage return as a line break, so it has to be read as one.
+  for row in text.replace("\r\n", "\n").replace("\r", "\n").lines() {
     if is_heading(row) { tickets.push("") }
     tickets[tickets.size - 1].add("{row}\n")
   }
