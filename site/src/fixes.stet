@@ -52,11 +52,22 @@ fn shortlist(take fixes: List<Fix>, review: Review) -> List<Fix> {
 spec fn is_sound(fix: Fix, text: Str, limits: Tolerances) -> Bool {
   opaque
   review_of(fix.text, limits).verdict == :passes
+    and keeps_requests(read_ticket(text), read_ticket(fix.text))
     and keeps_asked_gaps(measure(read_ticket(text)), measure(read_ticket(fix.text)), limits)
     and keeps_hinted_gaps(read_ticket(text), read_ticket(fix.text))
     and invents_no_lift(measure(read_ticket(text)), measure(read_ticket(fix.text)))
     and changes_only_marked(marks.cut(text, review_of(text, limits).marks()), fix.pieces)
     and fix.text == fix.pieces.join("")
+}
+
+// A request's words may be marked, but no fix adds, drops or alters a request.
+spec fn keeps_requests(before: Ticket, after: Ticket) -> Bool {
+  opaque
+  (were, are) = (before.requests(), after.requests())
+  are.size == were.size
+    and (every at, was in were {
+      are[at].wish == was.wish and are[at].place == was.place and are[at].layer == was.layer
+    })
 }
 
 // Each difference that the customer asked for is there afterward, and no further off than it was.
@@ -97,10 +108,18 @@ fn vet(proposal: Proposal, text: Str, limits: Tolerances) -> Fix? {
   fixed = pieces.join("")
   after = review_of(fixed, limits)
   if after.verdict != :passes { return none }
+  if not has_same_requests(before.ticket, after.ticket) { return none }
   if spots.any(spot => spreads_removal(before.pair, after.pair, spot)) { return none }
   if strays(before, after.pair, :heel) or strays(before, after.pair, :ball) { return none }
 
   Fix { text: fixed, pieces, sheets: proposal.sheets, pair: after.pair, edits: proposal.edits }
+}
+
+fn has_same_requests(before: Ticket, after: Ticket) -> Bool {
+  claim if result { keeps_requests(before, after) }
+
+  before.requests().map(it => (it.wish, it.place, it.layer))
+    == after.requests().map(it => (it.wish, it.place, it.layer))
 }
 
 fn spreads_removal(before: Pair, after: Pair, spot: Spot) -> Bool {

@@ -1,4 +1,5 @@
 import ./drafts { Draft, line_from, loosest, ticket_from }
+import ./marks { Rewording }
 import ./shelf { usual }
 import ./shoe { height }
 
@@ -221,4 +222,29 @@ test "however a remark names a side, no fix changes the difference between the s
     after = measure(read_ticket(fix.text))
     expect (after.gap(:heel), after.gap(:ball)) == (before.gap(:heel), before.gap(:ball))
   }
+}
+
+// What a proposal comes to, if it gets through, that puts new words in place of some marked ones.
+fn vetted(text: Str, marked: Str, words: Str) -> Text? {
+  pieces = marks.cut(text, review_of(text, Tolerances {}).marks())
+  piece = pieces.first_where(it => it.kind is not none and it.text == marked)
+    else panic("those words aren't marked")
+  proposal = Proposal { rewordings: [Rewording { span: piece.span, words }] }
+  vet(proposal, text, Tolerances {})?.text
+}
+
+test "a proposal that passes by changing a request is turned down" {
+  work = "B heel off 6 on 6 rubber"
+  text = "drop L heel 4\n{work}"
+  honest = "drop L heel 4\nL heel off 4 lift"
+  expect vetted(text, "drop L heel 4", honest) == "{honest}\n{work}"
+
+  words = each(
+    "",
+    "drop L heel 2\nL heel off 2 lift",
+    "drop R heel 4\nR heel off 4 cork",
+    "{honest}\nkeep B full 3",
+  )
+  expect review_of("{words}\n{work}", Tolerances {}).verdict == :passes
+  expect vetted(text, "drop L heel 4", words) is none
 }

@@ -43,10 +43,14 @@ pub spec fn is_all_legible(text: Str) -> Bool {
 spec fn start_of(rows: [Str], at: Int) -> Int { rows[..at].sum(row => row.size) }
 
 pub fn Ticket.jobs(self) -> List<Job> {
+  claim every job: Job { result.has(job) == @lines.has(:job(job)) }
+
   @lines.filter_map(line => if line is :job(job) { some(job) } else { none })
 }
 
 pub fn Ticket.requests(self) -> List<Request> {
+  claim every request: Request { result.has(request) == @lines.has(:request(request)) }
+
   @lines.filter_map(line => if line is :request(request) { some(request) } else { none })
 }
 
