@@ -6,7 +6,7 @@ import ./proposals { proposals_for }
 import ./review { Review, review_of }
 import ./shelf { Sheet, Shelf }
 import ./sheet_plan { Proposal }
-import ./shoe { Side, Spot, Zone, spots }
+import ./shoe { Layer, Side, Spot, Zone, spots }
 import ./stance { Tolerances, honours }
 import ./ticket { Ticket, read_ticket }
 
@@ -21,13 +21,14 @@ pub data Fix {
 }
 
 pub fn fixes_for(text: Str, limits: Tolerances, shelf: Shelf) -> List<Fix> {
-  claim every fix in result { is_sound(fix, text, limits) }
+  claim every fix in result { is_sound(fix, text, limits, shelf) }
   claim if review_of(text, limits).verdict != :faulty { result.is_empty() }
 
   review = review_of(text, limits)
   if review.verdict != :faulty or review.has_unasked_lift() { return [] }
 
-  fixes = proposals_for(text, review, shelf).filter_map(proposal => vet(proposal, text, limits))
+  fixes =
+    proposals_for(text, review, shelf).filter_map(proposal => vet(proposal, text, limits, shelf))
   shortlist(fixes, review)
 }
 
@@ -49,13 +50,14 @@ fn shortlist(take fixes: List<Fix>, review: Review) -> List<Fix> {
   [best, second]
 }
 
-spec fn is_sound(fix: Fix, text: Str, limits: Tolerances) -> Bool {
+spec fn is_sound(fix: Fix, text: Str, limits: Tolerances, shelf: Shelf) -> Bool {
   opaque
   review_of(fix.text, limits).verdict == :passes
     and keeps_requests(read_ticket(text), read_ticket(fix.text))
     and keeps_asked_gaps(measure(read_ticket(text)), measure(read_ticket(fix.text)), limits)
     and keeps_hinted_gaps(read_ticket(text), read_ticket(fix.text))
     and invents_no_lift(measure(read_ticket(text)), measure(read_ticket(fix.text)))
+    and is_from_shelf(fix.sheets, read_ticket(text), read_ticket(fix.text), shelf)
     and changes_only_marked(marks.cut(text, review_of(text, limits).marks()), fix.pieces)
     and fix.text == fix.pieces.join("")
 }
@@ -99,8 +101,27 @@ spec fn invents_no_lift(before: Pair, after: Pair) -> Bool {
   }
 }
 
-fn vet(proposal: Proposal, text: Str, limits: Tolerances) -> Fix? {
-  claim if result is some(fix) { is_sound(fix, text, limits) }
+// The sheets that a fix names are on the shelf, and each goes on. No other layer is written to go
+// on more often than it was.
+spec fn is_from_shelf(named: [Sheet], before: Ticket, after: Ticket, shelf: Shelf) -> Bool {
+  opaque
+  (typed, fixed) =
+    (before.jobs().flat_map(job => job.added), after.jobs().flat_map(job => job.added))
+  (every sheet in named {
+    shelf.sheets.has(sheet) and (any layer in fixed { is_cut_from(layer, sheet) })
+  })
+    and (every layer in fixed {
+      fixed.count(it => it == layer) <= typed.count(it => it == layer)
+        or (any sheet in named { is_cut_from(layer, sheet) })
+    })
+}
+
+spec fn is_cut_from(layer: Layer, sheet: Sheet) -> Bool {
+  layer.thickness == sheet.thickness and layer.material == some(sheet.material)
+}
+
+fn vet(proposal: Proposal, text: Str, limits: Tolerances, shelf: Shelf) -> Fix? {
+  claim if result is some(fix) { is_sound(fix, text, limits, shelf) }
 
   proof unfold is_sound
   before = review_of(text, limits)
@@ -109,6 +130,7 @@ fn vet(proposal: Proposal, text: Str, limits: Tolerances) -> Fix? {
   after = review_of(fixed, limits)
   if after.verdict != :passes { return none }
   if not has_same_requests(before.ticket, after.ticket) { return none }
+  if not can_supply(shelf, proposal.sheets, before.ticket, after.ticket) { return none }
   if spots.any(spot => spreads_removal(before.pair, after.pair, spot)) { return none }
   if strays(before, after.pair, :heel) or strays(before, after.pair, :ball) { return none }
 
@@ -120,6 +142,18 @@ fn has_same_requests(before: Ticket, after: Ticket) -> Bool {
 
   before.requests().map(it => (it.wish, it.place, it.layer))
     == after.requests().map(it => (it.wish, it.place, it.layer))
+}
+
+fn can_supply(shelf: Shelf, named: [Sheet], before: Ticket, after: Ticket) -> Bool {
+  claim if result { is_from_shelf(named, before, after, shelf) }
+
+  typed = before.jobs().flat_map(job => job.added)
+  fixed = after.jobs().flat_map(job => job.added)
+  named.all(sheet => shelf.sheets.has(sheet) and fixed.any(layer => sheet.makes(layer)))
+    and fixed.all(layer => {
+      named.any(sheet => sheet.makes(layer))
+        or fixed.count(it => it == layer) <= typed.count(it => it == layer)
+    })
 }
 
 fn spreads_removal(before: Pair, after: Pair, spot: Spot) -> Bool {

@@ -1,7 +1,7 @@
 import ./drafts { Draft, line_from, loosest, ticket_from }
 import ./marks { Rewording }
 import ./shelf { usual }
-import ./shoe { height }
+import ./shoe { Material, height }
 
 fn fixed(text: Str, limits: Tolerances = Tolerances {}, stock: Shelf = usual()) -> List<Text> {
   fixes_for(text, limits, stock).map(fix => fix.text)
@@ -225,12 +225,12 @@ test "however a remark names a side, no fix changes the difference between the s
 }
 
 // What a proposal comes to, if it gets through, that puts new words in place of some marked ones.
-fn vetted(text: Str, marked: Str, words: Str) -> Text? {
+fn vetted(text: Str, marked: Str, words: Str, sheets: [Sheet] = []) -> Text? {
   pieces = marks.cut(text, review_of(text, Tolerances {}).marks())
   piece = pieces.first_where(it => it.kind is not none and it.text == marked)
     else panic("those words aren't marked")
-  proposal = Proposal { rewordings: [Rewording { span: piece.span, words }] }
-  vet(proposal, text, Tolerances {})?.text
+  proposal = Proposal { rewordings: [Rewording { span: piece.span, words }], sheets }
+  vet(proposal, text, Tolerances {}, usual())?.text
 }
 
 test "a proposal that passes by changing a request is turned down" {
@@ -248,3 +248,26 @@ test "a proposal that passes by changing a request is turned down" {
   expect review_of("{words}\n{work}", Tolerances {}).verdict == :passes
   expect vetted(text, "drop L heel 4", words) is none
 }
+
+test "a proposal is turned down unless it names just the sheets it uses, and they're in stock" {
+  lead = "L heel off 6 on 6\nR heel"
+  (marked, text) = ("off 6 on 2.9 eva", "{lead} off 6 on 2.9 eva")
+  (rubber, crepe, cork) = (six_of(:rubber), six_of(:crepe), six_of(:cork))
+  expect vetted(text, marked, "off 6 on 6 rubber", sheets: [rubber]) == "{lead} off 6 on 6 rubber"
+
+  cases: List<(Text, List<Sheet>)> = [
+    ("6 cork", [cork]),
+    ("6 cork", [rubber]),
+    ("6 rubber", []),
+    ("6 rubber", [rubber, crepe]),
+    ("6", []),
+    ("2.9 eva + 2.9 eva", []),
+  ]
+
+  for (layers, sheets) in cases {
+    expect review_of("{lead} off 6 on {layers}", Tolerances {}).verdict == :passes
+    expect vetted(text, marked, "off 6 on {layers}", sheets: sheets) is none
+  }
+}
+
+fn six_of(material: Material) -> Sheet { Sheet { material, thickness: 60 } }

@@ -1,12 +1,16 @@
 // The sheets in stock, and how to stack them to a thickness.
 import json { Json }
 import ./mm { Thickness }
-import ./shoe { Material }
+import ./shoe { Layer, Material }
 
 pub const max_sheets_in_stack = 3
 
 pub data Sheet { material: Material, thickness: Thickness }
 pub Sheet is Json
+
+pub fn Sheet.makes(self, layer: Layer) -> Bool {
+  layer.material == @material and layer.thickness == @thickness
+}
 
 pub data Shelf { sheets: List<Sheet> }
 pub Shelf is Json
