@@ -1,5 +1,6 @@
-// Writes tickets from generated values, since random text would hardly ever read.
+// Writes tickets and shelves from generated values, since random text would hardly ever read.
 import ./mm { Thickness }
+import ./shelf { Shelf }
 import ./shoe { Layer, Material, Place }
 import ./stance { Tolerances }
 import ./words { Wish }
@@ -67,4 +68,15 @@ fn typed(plies: [Ply]) -> Text {
       words
     })
     .join(" + ")
+}
+
+pub type Stock = List<(Material, Gauge)> where it.size <= 30
+
+pub fn shelf_from(stock: Stock) -> Shelf {
+  var stocked = Shelf { sheets: [] }
+  for material in Material.all {
+    stocked.restock(material, stock.filter(it => it.0 == material).map(it => it.1.thickness()))
+  }
+
+  stocked
 }

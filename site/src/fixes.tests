@@ -1,4 +1,4 @@
-import ./drafts { Draft, line_from, loosest, ticket_from }
+import ./drafts { Draft, Stock, line_from, loosest, shelf_from, ticket_from }
 import ./marks { Rewording }
 import ./shelf { usual }
 import ./shoe { Material, height }
@@ -145,8 +145,8 @@ test "a fix to two lines is offered once" {
   ]
 }
 
-test "the fixes on offer all differ" (drafts: List<Draft>) {
-  offered = fixed(ticket_from(drafts.first_items(3)))
+test "the fixes on offer all differ" (drafts: List<Draft>, drawn: Stock) {
+  offered = fixed(ticket_from(drafts.first_items(3)), stock: each(usual(), shelf_from(drawn)))
   expect Set.of(offered).size == offered.size
 }
 
@@ -165,10 +165,12 @@ fn old_and_new_lines(fix: Fix, text: Str, limits: Tolerances) -> (Ticket, Ticket
 test "a fix uses sheets from the shelf, keeps the requests, and only takes off a dropped lift" (
   drafts: List<Draft>,
   limits: Tolerances,
+  drawn: Stock,
 ) {
+  stock = each(usual(), shelf_from(drawn))
   text = ticket_from(drafts.first_items(5))
   before = read_ticket(text)
-  for fix in fixes_for(text, limits, usual()) {
+  for fix in fixes_for(text, limits, stock) {
     after = read_ticket(fix.text)
     expect after.requests().map(it => (it.wish, it.place, it.layer))
       == before.requests().map(it => (it.wish, it.place, it.layer))
@@ -189,9 +191,31 @@ test "a fix uses sheets from the shelf, keeps the requests, and only takes off a
         thickness: layer.thickness,
       }
 
-      expect fix.sheets.has(sheet) and usual().sheets.has(sheet)
+      expect fix.sheets.has(sheet) and stock.sheets.has(sheet)
     }
   }
+}
+
+// `vet` drops a bad proposal without a word, so a slip in the search would only cost a fix.
+test "no proposal has to be dropped for its sheets or for touching a request" (
+  drafts: List<Draft>,
+  limits: Tolerances,
+  drawn: Stock,
+) {
+  stock = each(usual(), shelf_from(drawn))
+  text = ticket_from(drafts.first_items(5))
+  before = review_of(text, limits)
+  if before.verdict != :faulty { return }
+
+  for proposal in proposals_for(text, before, stock) {
+    reworded = marks.reword(marks.cut(text, before.marks()), proposal.rewordings).join("")
+    expect request_rows(reworded) == request_rows(text)
+    expect can_supply(stock, proposal.sheets, before.ticket, read_ticket(reworded))
+  }
+}
+
+fn request_rows(text: Str) -> List<Str> {
+  text.lines().filter(row => row.contains("keep") or row.contains("want") or row.contains("drop"))
 }
 
 type Spelling = lower | upper | capital
@@ -205,7 +229,9 @@ test "however a remark names a side, no fix changes the difference between the s
   breaks: (u8, u8),
   is_heading: Bool,
   limits: Tolerances,
+  drawn: Stock,
 ) {
+  stock = each(usual(), shelf_from(drawn))
   word = side_words[each(0..side_words.size)]
   typed: Text = match spelling {
     :lower => word
@@ -218,7 +244,7 @@ test "however a remark names a side, no fix changes the difference between the s
   work = drafts.filter(draft => draft is not :ask(_, _, _)).first_items(3).map(line_from)
   text = "{opening} it{word_breaks[lead]}{typed}{word_breaks[tail]}up\n{work.join("\n")}"
   before = measure(read_ticket(text))
-  for fix in fixes_for(text, limits, usual()) {
+  for fix in fixes_for(text, limits, stock) {
     after = measure(read_ticket(fix.text))
     expect (after.gap(:heel), after.gap(:ball)) == (before.gap(:heel), before.gap(:ball))
   }

@@ -1,0 +1,61 @@
+// Most drawn tickets are past mending, and offering nothing would keep every claim about fixes. So
+// these tickets are right but for one slip, and have to be mended.
+import ./drafts { Draft, Gauge, Ply, Stock, shelf_from, ticket_from }
+import ./fixes { fixes_for }
+import ./review { review_of }
+import ./shoe { Material, Place }
+import ./stance { Tolerances }
+
+const strictest = Tolerances { level: 0, forward: 0, back: 0, build_up: 0 }
+
+type Repair = renew | replace_lift | raise | lower
+
+data SoundWork { repair: Repair, place: Place, upper: Gauge, lower: Gauge, material: Material }
+
+fn SoundWork.drafts(self) -> List<Draft> {
+  (lift, packing, tread) =
+    (Ply.lift(@upper, @material), Ply.named(@upper, @material), Ply.plain(@lower))
+  match @repair {
+    :renew => [:swap(@place, [tread, packing], [packing, tread], true)]
+    :replace_lift => [
+      :ask(@place, :keep, packing),
+      :swap(@place, [lift, tread], [packing, tread], false),
+    ]
+    :raise => [:ask(@place, :want, packing), :swap(@place, [tread], [lift, tread], false)]
+    :lower => [:ask(@place, :drop, packing), :peel(@place, [lift])]
+  }
+}
+
+test "a wrong sheet is caught, and is mended if the right one is on the shelf" (
+  others: List<SoundWork>,
+  place: Place,
+  material: Material,
+  right: Gauge,
+  wrong: Gauge,
+  drawn: Stock,
+) {
+  sound = others.first_items(3).flat_map(work => work.drafts())
+  meant =
+    ticket_from(sound + [Draft.swap(place, [:plain(right)], [:named(right, material)], false)])
+  typed =
+    ticket_from(sound + [Draft.swap(place, [:plain(right)], [:named(wrong, material)], false)])
+  expect review_of(meant, strictest).verdict == :passes
+
+  // A pair that rises or sinks as a whole may pass.
+  if typed == meant or place == Place { shoes: :both, part: :full } { return }
+
+  review = review_of(typed, strictest)
+  expect review.verdict == :faulty
+
+  jobs = review.ticket.jobs()
+  marked = jobs.filter(job => review.marks().any(mark => mark.span == job.work_span))
+  expect marked.last() == jobs.last()
+
+  // The search reworks each marked line in turn, so it can miss the fix if a sound one is marked
+  // too.
+  if marked.size > 1 { return }
+
+  var stock = shelf_from(drawn)
+  stock.restock(material, stock.thicknesses(material) + [right.thickness()])
+  expect not fixes_for(typed, strictest, stock).is_empty()
+}
