@@ -3,7 +3,7 @@
 import ./marks { changes_only_marked }
 import ./pair { Pair, measure }
 import ./proposals { proposals_for }
-import ./review { Review, review_of }
+import ./review { Review, adds_unasked_lift, review_of }
 import ./shelf { Sheet, Shelf }
 import ./sheet_plan { Proposal }
 import ./shoe { Layer, Side, Spot, Zone, spots }
@@ -23,6 +23,7 @@ pub data Fix {
 pub fn fixes_for(text: Str, limits: Tolerances, shelf: Shelf) -> List<Fix> {
   claim every fix in result { is_sound(fix, text, limits, shelf) }
   claim if review_of(text, limits).verdict != :faulty { result.is_empty() }
+  claim if adds_unasked_lift(read_ticket(text), measure(read_ticket(text))) { result.is_empty() }
 
   review = review_of(text, limits)
   if review.verdict != :faulty or review.has_unasked_lift() { return [] }
