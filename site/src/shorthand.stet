@@ -40,6 +40,7 @@ pub fn is_heading(line: Str) -> Bool { line.trim_start().starts_with("#") }
 // `offset` is where the line starts in its ticket.
 pub fn read_line(text: Str, offset: Int) -> Line {
   claim is_spelled_out(result, words.split(text, offset))
+  claim has_every_thickness(result, words.split(text, offset))
   claim if result is :heading { is_heading(text) }
   claim is_legible(text, offset) or result is :doubtful(_)
 
@@ -80,6 +81,22 @@ spec fn is_all_known(found: [Word]) -> Bool {
   every word in found { word.meaning != :unknown }
 }
 
+// The layers that are read come to just as much as the thicknesses that were typed.
+spec fn has_every_thickness(line: Line, found: [Word]) -> Bool {
+  opaque
+  match line {
+    :job(job) => read_total(job.removed) + read_total(job.added) == typed_total(found)
+    :request(request) => request.layer.thickness == typed_total(found)
+    else => true
+  }
+}
+
+spec fn read_total(layers: [Layer]) -> Int { layers.sum(layer => Int(layer.thickness)) }
+
+spec fn typed_total(found: [Word]) -> Int {
+  found.sum(word => if word.meaning is :thickness(thickness) { Int(thickness) } else { 0 })
+}
+
 // Headings and notes are free text, but shorthand that has run on into one would go unchecked.
 fn buried_work(found: [Word]) -> Line? {
   start = try found.find_where(word => word.meaning is :part(_))
@@ -115,6 +132,8 @@ fn read_instruction(found: [Word]) -> Line {
     (result is :job(_) | :request(_)) and is_spelled_out(result, found)
   }
 
+  claim if succeeds { has_every_thickness(result, found) }
+
   if found.first_where(word => word.meaning == :unknown) is some(word) {
     fail Doubt { reason: :unknown_word, span: word.span }
   }
@@ -132,12 +151,22 @@ fn read_instruction(found: [Word]) -> Line {
 }
 
 type Reader { found: [Word], at: Int = 0 }
+  claim 0 <= @at <= @found.size
+
+// The reader has moved on through the same words, past thicknesses that come to `total`.
+spec fn has_read(before: Reader, after: Reader, total: Int) -> Bool {
+  identical(after.found, before.found)
+    and typed_total(after.found[..after.at]) == typed_total(before.found[..before.at]) + total
+}
 
 // The words that begin a line, which may come in any order.
 type Opening { place: Place, side_span: Span, wish: Wish? }
 
 fn Reader.opening(edit self) -> Opening {
-  claim if succeeds { states_side(old @found, result.place) }
+  require @at == 0
+  claim if succeeds {
+    states_side(old @found, result.place) and has_read(old self, self, 0)
+  }
 
   var side: (Shoes, Span)? = none, part: Part? = none, wish: Wish? = none
   for word in @found {
@@ -162,6 +191,9 @@ fn Reader.opening(edit self) -> Opening {
 
 fn Reader.job(edit self, opening: Opening) -> Job {
   claim if succeeds { result.place == opening.place }
+  claim if succeeds {
+    has_read(old self, self, read_total(result.removed) + read_total(result.added))
+  }
 
   start = @at
   var removed = @layers_after(:comes_off)
@@ -177,6 +209,9 @@ fn Reader.job(edit self, opening: Opening) -> Job {
 
 // Reads "off 6 cork + 5 rubber". There are no layers if the next word isn't the verb.
 fn Reader.layers_after(edit self, verb: Meaning) -> List<Layer> {
+  require verb is :comes_off | :goes_on
+  claim if succeeds { has_read(old self, self, read_total(result)) }
+
   if not @skip(verb) { return [] }
   var layers: List<Layer> = [@layer()]
   while @skip(:plus) { layers.push(@layer()) }
@@ -184,6 +219,8 @@ fn Reader.layers_after(edit self, verb: Meaning) -> List<Layer> {
 }
 
 fn Reader.layer(edit self) -> Layer {
+  claim if succeeds { has_read(old self, self, result.thickness) }
+
   some(:thickness(thickness)) = @upcoming() else fail Doubt {
     reason: :no_thickness,
     span: span_of(@found[@at - 1..min(@at + 1, @found.size)]),
