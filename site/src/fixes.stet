@@ -151,7 +151,7 @@ fn can_supply(shelf: Shelf, named: [Sheet], before: Ticket, after: Ticket) -> Bo
   typed = before.jobs().flat_map(job => job.added)
   fixed = after.jobs().flat_map(job => job.added)
   named.all(sheet => shelf.sheets.has(sheet) and fixed.any(layer => sheet.makes(layer)))
-    and fixed.all(layer => {
+    and Set.of(fixed).all(layer => {
       named.any(sheet => sheet.makes(layer))
         or fixed.count(it => it == layer) <= typed.count(it => it == layer)
     })
