@@ -42,6 +42,17 @@ test "a fix doesn't cut the other shoe down to make up for a lost build-up" {
   expect fixed("keep L full 2\nL full off 2", stock: Shelf { sheets: [] }).is_empty()
 }
 
+test "a repair to both shoes isn't narrowed to one, though that would pass" {
+  (request, work) = ("want L heel 6", "heel off 5 on 6 eva + 5")
+  expect review_of("{request}\nL {work}", Tolerances {}).verdict == :passes
+  expect fixed("{request}\nB {work}", stock: Shelf { sheets: [] }) == []
+}
+
+test "a lift that's resized is still called a lift" {
+  expect fixed("want L heel 8\nL heel on 12 eva lift").first()
+    == "want L heel 8\nL heel on 4 eva lift + 4 eva lift"
+}
+
 test "nothing is offered that the shelf can't supply" {
   stock = Shelf { sheets: [Sheet { material: :rubber, thickness: 100 }] }
   expect fixed("L heel off 6 on 4 rubber\nR heel off 6 on 6", stock: stock).is_empty()

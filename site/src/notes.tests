@@ -69,3 +69,8 @@ test "a sum has a term for each layer at its spot" {
   ticket = read_ticket("B full off 4 on 3 + 1.5\nL heel on 2\nR sole on 9")
   expect terms_at(Spot { side: :left, zone: :heel }, ticket) == "−4 +3 +1.5 +2"
 }
+
+test "a sum has a term for each layer that comes off, lift or not" {
+  ticket = read_ticket("L heel off 6 lift + 0.5 + 5 on 6 cork lift + 5.5")
+  expect terms_at(Spot { side: :left, zone: :heel }, ticket) == "−6 −0.5 −5 +6 +5.5"
+}
