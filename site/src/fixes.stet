@@ -124,7 +124,6 @@ spec fn is_cut_from(layer: Layer, sheet: Sheet) -> Bool {
 fn vet(proposal: Proposal, text: Str, limits: Tolerances, shelf: Shelf) -> Fix? {
   claim if result is some(fix) { is_sound(fix, text, limits, shelf) }
 
-  proof unfold is_sound
   before = review_of(text, limits)
   pieces = marks.reword(marks.cut(text, before.marks()), proposal.rewordings)
   fixed = pieces.join("")

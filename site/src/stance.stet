@@ -156,7 +156,6 @@ pub proof fn a_pair_that_stands_is_faultless(pair: Pair, limits: Tolerances) {
   claim if not faults_of(pair, limits).is_empty() { not stands_as_intended(pair, limits) }
 
   fault = faults_of(pair, limits).first() else return
-  prove has_fault(pair, fault, limits)
   match fault {
     :gap_missed(zone) | :uneven(zone) => { prove not has_intended_gap(pair, zone, limits) }
     :tipped(side) => { prove not (-limits.back <= pair.tip(side) <= limits.forward) }

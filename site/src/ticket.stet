@@ -73,9 +73,7 @@ pub fn Ticket.stray_lifts(self, job: Job) -> List<Spot> {
 
 pub fn Ticket.queried_jobs(self) -> List<Job> {
   claim if result.is_empty() { removes_only_listed_lifts(self) }
-  claim if not result.is_empty() { not removes_only_listed_lifts(self) } by {
-    prove @jobs().has(result[0]) and not @stray_lifts(result[0]).is_empty()
-  }
+  claim if not result.is_empty() { not removes_only_listed_lifts(self) }
 
   @jobs().filter(job => not @stray_lifts(job).is_empty())
 }
