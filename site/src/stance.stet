@@ -98,7 +98,7 @@ spec fn is_sound_at(pair: Pair, spot: Spot, limits: Tolerances) -> Bool {
     and has_tread(tally)
 }
 
-// Where a lift comes off, at least half of it goes back, and half of what was asked for is there.
+// Where a lift comes off, the spot is short by at most half of it, and half of what was asked for.
 spec fn is_lift_replaced(tally: Tally, limits: Tolerances) -> Bool {
   short = tally.asked - tally.standing()
   if tally.lift_removed > 0 {
