@@ -138,3 +138,16 @@ test "the part of a lift that's dropped doesn't excuse losing the part that's ke
   expect review_of(text, each(Tolerances { build_up: 20 }, loosest)).verdict == :faulty
   expect review_of("keep B full 2\ndrop B full 4\nB full off 5 lift", loosest).verdict == :passes
 }
+
+test "a request in a heading or a note isn't hidden by the punctuation round it" {
+  expected = each(
+    "#1 Ito (want L [heel 6])\nB heel off 5 on 5",
+    "#want L [heel 6]\nB heel off 5 on 5",
+    "note want L [heel 6].\nB heel off 5 on 5",
+    "#1 Ito (want L [full 6])\nL full on 6 eva",
+  )
+
+  text = expected.replace("[", "").replace("]", "")
+  expect review_of(text, Tolerances {}).verdict == :unread
+  expect marked_up(text) == expected
+}
