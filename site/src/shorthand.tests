@@ -103,3 +103,19 @@ test "a drawn line is read as just the place and the layers that were drawn" (dr
   job = job_in(text)
   expect (job.place, job.removed, job.added) == expected
 }
+
+const punctuation: List<Text> = [
+  " ", ",", ".", "...", "(", ")", "\"", "'", "“", "’", "-", "—", "/", "#", "*", "_", "!", "?", "+",
+  "\u{2009}", "\u{200b}",
+]
+
+test "any line of shorthand is queried in a remark, whatever marks are round its words" (
+  draft: Draft,
+  picks: (u8, u8, u8),
+) {
+  before = punctuation[picks.0 % punctuation.size]
+  between = punctuation[picks.1 % punctuation.size]
+  after = punctuation[picks.2 % punctuation.size]
+  buried = "{before}{line_from(draft).replace(" ", between)}{after}"
+  expect doubt_in("{each("#", "#12 Zoë", "note paid")}{buried}").0 == :buried_work
+}
