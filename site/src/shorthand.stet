@@ -46,8 +46,8 @@ pub fn read_line(text: Str, offset: Int) -> Line {
 
   found = words.split(text, offset)
   first = found.first() else return :blank
-  if is_heading(text) { return buried_work(found) else :heading }
-  if first.meaning == :note { return buried_work(found) else :note }
+  if is_heading(text) { return buried_work(text, offset) else :heading }
+  if first.meaning == :note { return buried_work(text, offset) else :note }
 
   read_instruction(found) catch doubt { :doubtful(doubt) }
 }
@@ -98,7 +98,8 @@ spec fn typed_total(found: [Word]) -> Int {
 }
 
 // Headings and notes are free text, but shorthand that has run on into one would go unchecked.
-fn buried_work(found: [Word]) -> Line? {
+fn buried_work(text: Str, offset: Int) -> Line? {
+  found = words.split_remark(text, offset)
   start = try found.find_where(word => word.meaning is :part(_))
   for at in start + 1..found.size {
     if found[at].meaning is not :thickness(_) { continue }

@@ -85,6 +85,24 @@ pub fn split(line: Str, offset: Int) -> List<Word> {
   found
 }
 
+// In a heading or a note, punctuation only parts the words, unless it's a decimal point.
+pub fn split_remark(line: Str, offset: Int) -> List<Word> {
+  var spaced = ""
+  for character in line.chars {
+    if unicode.is_word_char(character) or is_decimal_point(line, spaced.size) {
+      spaced.push_char(character)
+    } else {
+      spaced.add(" ".repeat(character.utf8_size()))
+    }
+  }
+
+  split(spaced, offset)
+}
+
+fn is_decimal_point(line: Str, at: Int) -> Bool {
+  0 < at < line.size - 1 and line[at] == '.' and line[at - 1].is_digit() and line[at + 1].is_digit()
+}
+
 // The whole words of free text, in lower case. Anything but a letter or its accent ends one.
 pub fn prose_words(text: Str) -> List<Text> {
   parts = unicode.split_where(text, it => it.is_digit() or not unicode.is_word_char(it))
