@@ -152,3 +152,12 @@ test "tickets can still be checked when the browser won't save them" {
   tab.click("Accept fix 1 for ticket 2")
   expect tab.value("Ticket 2") == mended_heel
 }
+
+test "a line after an odd line break isn't taken for part of the heading" {
+  tab = open_tab("/")
+  ending = each(`\r`, `\u000b`, `\u2028`)
+  text = "#1 Ito{ending}wnt L heel 6\\nB heel off 5 on 5"
+  tab.store(:local, "day", `{"slips": [{"id": 1, "text": "` + text + `"}], "next_id": 2}`)
+  expect tab.texts(css(".stamp")) == ["Ask the counter"]
+  expect tab.texts(css("mark")) == ["wnt L heel 6"]
+}
