@@ -6,6 +6,11 @@ table Ending | text: Str {
   unix       | "\n"
   windows    | "\r\n"
   old_mac    | "\r"
+  soft_break | "\u{b}"
+  page_break | "\u{c}"
+  next_line  | "\u{85}"
+  line       | "\u{2028}"
+  paragraph  | "\u{2029}"
 }
 
 fn row_text(row: Row, at: Int) -> Text {
@@ -32,4 +37,16 @@ test "every pasted line lands on its own ticket, as a line of its own" (rows: Li
   })
 
   expect found == expected
+}
+
+test "an unreadable line is doubted, however the lines round it end" (
+  before: List<(Row, Ending)>,
+  after: List<(Row, Ending)>,
+) {
+  var text = ""
+  for at, (row, ending) in before { text.add("{row_text(row, at)}{ending.text}") }
+  text.add(each("wnt 1", "heel 5", "?"))
+  for at, (row, ending) in after { text.add("{ending.text}{row_text(row, at)}") }
+
+  expect not read_ticket(text).doubts().is_empty()
 }
