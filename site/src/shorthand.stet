@@ -4,6 +4,7 @@
 //     keep L heel 6 cork
 //     B heel off 5 rubber on 3 + 2 rubber
 //     note collecting Friday
+import unicode
 import ./shoe { Layer, Part, Place, Shoes, height }
 import ./words { Meaning, Span, Wish, Word }
 
@@ -29,6 +30,7 @@ pub type Reason =
   | unknown_word
   | misplaced_word
   | buried_work
+  | hidden_line
 
 // Why a line can't be relied on, and the words to look at.
 pub data Doubt { reason: Reason, span: Span }
@@ -36,6 +38,11 @@ pub data Doubt { reason: Reason, span: Span }
 pub type Line = blank | heading | note | job(Job) | request(Request) | doubtful(Doubt)
 
 pub fn is_heading(line: Str) -> Bool { line.trim_start().starts_with("#") }
+
+// Word processors and old files have line breaks of their own.
+pub fn is_line_break(character: Char) -> Bool {
+  character is '\n' | '\r' | '\u{b}' | '\u{c}' | '\u{85}' | '\u{2028}' | '\u{2029}'
+}
 
 // `offset` is where the line starts in its ticket.
 pub fn read_line(text: Str, offset: Int) -> Line {
@@ -46,6 +53,7 @@ pub fn read_line(text: Str, offset: Int) -> Line {
 
   found = words.split(text, offset)
   first = found.first() else return :blank
+  if hidden_line(text, offset) is some(doubt) { return :doubtful(doubt) }
   if is_heading(text) { return buried_work(text, offset) else :heading }
   if first.meaning == :note { return buried_work(text, offset) else :note }
 
@@ -95,6 +103,16 @@ spec fn read_total(layers: [Layer]) -> Int { layers.sum(layer => Int(layer.thick
 
 spec fn typed_total(found: [Word]) -> Int {
   found.sum(word => if word.meaning is :thickness(thickness) { Int(thickness) } else { 0 })
+}
+
+// A ticket's rows end in LF, so whatever follows another kind of break would be read with this one.
+fn hidden_line(text: Str, offset: Int) -> Doubt? {
+  (_, from_break) = unicode.split_prefix_where(text.trim_start(), it => not is_line_break(it))
+  (_, rest) = unicode.split_prefix_where(from_break, it => it.is_space())
+  if rest.is_empty() { return none }
+
+  start = offset + text.size - rest.size
+  Doubt { reason: :hidden_line, span: Span { start, end: start + rest.trim_end().size } }
 }
 
 // Headings and notes are free text, but shorthand that has run on into one would go unchecked.

@@ -1,7 +1,8 @@
 // A ticket is the lines about one pair of shoes.
+import unicode
 import ./shoe { Spot, spots }
 import ./shorthand {
-  Doubt, Job, Line, Request, is_heading, is_legible, is_remark_on_a_side, read_line,
+  Doubt, Job, Line, Request, is_heading, is_legible, is_line_break, is_remark_on_a_side, read_line,
 }
 
 // `side_remarks` are the heading and the notes that name a side, as they were typed.
@@ -94,9 +95,7 @@ pub spec fn removes_only_listed_lifts(ticket: Ticket) -> Bool {
 // Cuts pasted text into tickets, with a new one at each heading.
 pub fn split_batch(text: Str) -> List<Text> {
   var tickets: List<Text> = [""]
-
-  // A field shows a lone carriage return as a line break, so it has to be read as one.
-  for row in text.replace("\r\n", "\n").replace("\r", "\n").lines() {
+  for row in unicode.split_where(text.replace("\r\n", "\n"), is_line_break) {
     if is_heading(row) { tickets.push("") }
     tickets[tickets.size - 1].add("{row}\n")
   }
