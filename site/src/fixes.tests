@@ -308,3 +308,21 @@ test "a proposal is turned down unless it names just the sheets it uses, and the
 }
 
 fn six_of(material: Material) -> Sheet { Sheet { material, thickness: 60 } }
+
+test "a new lift isn't evened out when thinner soles go on, or when another build-up is wanted" {
+  text = each(
+    "B full off 10 on 4 rubber\nL full on 6 eva lift",
+    "L heel off 8 on 3 cork lift + 5 rubber\nR heel off 8 on 5 rubber",
+    "want L heel 6\nL heel on 6 eva lift\nL sole on 3 cork lift",
+  )
+  expect review_of(text, Tolerances {}).verdict == :faulty
+  expect fixed(text) == []
+}
+
+test "a lift that's only put back, or that's on the wrong shoe, doesn't hold back a fix" {
+  sound = "keep L heel 6\nL heel off 6 lift + 5 on 6 eva lift + 5"
+  expect fixed("{sound}\nR heel off 5 on 3 rubber").first()
+    == "{sound}\nR heel off 5 on 2 eva + 3 rubber"
+  expect fixed("want L heel 6\nR heel on 6 eva lift").first()
+    == "want L heel 6\nL heel on 6 eva lift"
+}
