@@ -12,6 +12,7 @@ pub data Tally {
   added: Int,         // What goes on.
   change: Int,        // What goes on, less what comes off.
   lift_removed: Int,  // How much of what comes off is build-up.
+  lift_added: Int,    // How much of what goes on is build-up.
 } where 0 <= dropped and had - asked <= dropped and 0 <= added and 0 <= lift_removed
 
 pub fn Tally.standing(self) -> Int { @had + @change }
@@ -63,13 +64,14 @@ pub fn measure(ticket: Ticket) -> Pair {
 fn tally(ticket: Ticket, spot: Spot) -> Tally {
   claim adds_up(result, ticket.lines, spot)
 
-  var kept = 0, wanted = 0, dropped = 0, added = 0, removed = 0, lift_removed = 0
+  var kept = 0, wanted = 0, dropped = 0, added = 0, removed = 0, lift_removed = 0, lift_added = 0
   for line in ticket.lines {
     match line {
       :job(job) if job.place.covers(spot) => {
         added += height(job.added)
         removed += height(job.removed)
         lift_removed += height(job.removed.filter(layer => layer.is_lift))
+        lift_added += height(job.added.filter(layer => layer.is_lift))
       }
       :request(request) if request.place.covers(spot) => match request.wish {
         :keep => kept += request.layer.thickness
@@ -87,6 +89,7 @@ fn tally(ticket: Ticket, spot: Spot) -> Tally {
     added,
     change: added - removed,
     lift_removed,
+    lift_added,
   }
 }
 
@@ -115,6 +118,7 @@ spec fn adds_up(figures: Tally, lines: [Line], spot: Spot) -> Bool {
     and figures.added == put_on(lines, spot)
     and figures.change == put_on(lines, spot) - taken_off(lines, spot)
     and figures.lift_removed == lift_taken_off(lines, spot)
+    and figures.lift_added == lift_put_on(lines, spot)
 }
 
 spec fn first_height(lines: [Line], spot: Spot) -> Int {
@@ -159,6 +163,14 @@ spec fn lift_taken_off(lines: [Line], spot: Spot) -> Int {
   lines.sum(line => match line {
     :job(job) if takes_in(job.place, spot) =>
       job.removed.filter(layer => layer.is_lift).sum(layer => Int(layer.thickness))
+    else => 0
+  })
+}
+
+spec fn lift_put_on(lines: [Line], spot: Spot) -> Int {
+  lines.sum(line => match line {
+    :job(job) if takes_in(job.place, spot) =>
+      job.added.filter(layer => layer.is_lift).sum(layer => Int(layer.thickness))
     else => 0
   })
 }

@@ -4,8 +4,16 @@ import ./ticket { read_ticket }
 
 test "each line counts at just the spots that it covers" {
   pair = measure(read_ticket("B full off 4 on 5\nL heel off 3 lift + 2 on 1.5\nR sole on 2"))
-  expect pair.left_heel
-    == Tally { had: 0, asked: 0, dropped: 0, added: 65, change: -25, lift_removed: 30 }
+  expect pair.left_heel == Tally {
+    had: 0,
+    asked: 0,
+    dropped: 0,
+    added: 65,
+    change: -25,
+    lift_removed: 30,
+    lift_added: 0,
+  }
+
   expect (pair.left_ball.change, pair.right_heel.change, pair.right_ball.change) == (10, 10, 30)
   expect (pair.gap(:heel), pair.gap(:ball)) == (-35, -20)
   expect (pair.tip(:left), pair.tip(:right)) == (-35, -20)
@@ -44,6 +52,7 @@ fn modelled_tally(drafts: [Draft], side: Side, zone: Zone) -> Tally {
     added: going_on.sum(size_of),
     change: going_on.sum(size_of) - coming_off.sum(size_of),
     lift_removed: coming_off.filter(ply => ply is :lift(_, _)).sum(size_of),
+    lift_added: going_on.filter(ply => ply is :lift(_, _)).sum(size_of),
   }
 }
 

@@ -2,7 +2,7 @@
 import ./blame
 import ./marks { Mark }
 import ./pair { Pair, is_sum_of, measure }
-import ./shoe { Spot, spots }
+import ./shoe { Spot, Zone, reaches, spots }
 import ./shorthand { Job }
 import ./stance { Fault, Tolerances, faults_of, stands_as_intended }
 import ./ticket { Ticket, has_every_row, is_all_legible, read_ticket, removes_only_listed_lifts }
@@ -77,7 +77,7 @@ pub fn Review.marks(self) -> List<Mark> {
 // A new lift with no request behind it is more likely a forgotten "want" line than a slip, so it
 // mustn't be evened out either.
 pub fn Review.has_unasked_lift(self) -> Bool {
-  claim if not result { not adds_unasked_lift(@ticket, @pair) }
+  claim result == adds_unasked_lift(@ticket, @pair)
 
   lifted = @ticket.jobs().filter(job => job.added.any(layer => layer.is_lift))
   not @ticket.requests().any(request => request.wish == :want) and spots.any(spot => {
@@ -85,16 +85,20 @@ pub fn Review.has_unasked_lift(self) -> Bool {
   })
 }
 
-// A lift goes on at a spot that ends up too high, and there's no "want" line.
+// No "want" line is about the heels, or none about the balls. Yet a lift goes on one that ends up
+// too high, or a new lift leaves one further above the other than was asked.
 pub spec fn adds_unasked_lift(ticket: Ticket, pair: Pair) -> Bool {
   opaque
-  (every request in ticket.requests() { request.wish != :want })
-    and (any job in ticket.jobs() {
-      (any layer in job.added { layer.is_lift })
-        and (any spot: Spot {
-          job.place.covers(spot) and pair.at(spot.side, spot.zone).drift() > 0
-        })
+  any zone: Zone {
+    (left, right) = (pair.at(:left, zone), pair.at(:right, zone))
+    (every request in ticket.requests() {
+      request.wish != :want or not reaches(request.place.part, zone)
     })
+      and ((left.lift_added > 0 and left.standing() > left.asked)
+        or (right.lift_added > 0 and right.standing() > right.asked)
+        or (left.lift_added > left.lift_removed and pair.gap(zone) > pair.asked_gap(zone))
+        or (right.lift_added > right.lift_removed and pair.gap(zone) < pair.asked_gap(zone)))
+  }
 }
 
 pub fn Review.may_be_uneven_by_wish(self) -> Bool {
