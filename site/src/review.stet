@@ -1,8 +1,8 @@
 // Checks a ticket from its text, and gives the verdict.
 import ./blame
 import ./marks { Mark }
-import ./pair { Pair, is_sum_of, measure }
-import ./shoe { Spot, Zone, reaches, spots }
+import ./pair { Pair, Tally, is_sum_of, measure }
+import ./shoe { Zone, reaches }
 import ./shorthand { Job }
 import ./stance { Fault, Tolerances, faults_of, stands_as_intended }
 import ./ticket { Ticket, has_every_row, is_all_legible, read_ticket, removes_only_listed_lifts }
@@ -79,10 +79,21 @@ pub fn Review.marks(self) -> List<Mark> {
 pub fn Review.has_unasked_lift(self) -> Bool {
   claim result == adds_unasked_lift(@ticket, @pair)
 
-  lifted = @ticket.jobs().filter(job => job.added.any(layer => layer.is_lift))
-  not @ticket.requests().any(request => request.wish == :want) and spots.any(spot => {
-    @pair.at(spot.side, spot.zone).drift() > 0 and lifted.any(job => job.place.covers(spot))
-  })
+  is_unasked_at(self, :heel) or is_unasked_at(self, :ball)
+}
+
+// A "want" line for either shoe counts, since then the lift has just been given the wrong side.
+fn is_unasked_at(review: Review, zone: Zone) -> Bool {
+  requests = review.ticket.requests()
+  if requests.any(it => it.wish == :want and reaches(it.place.part, zone)) { return false }
+
+  (left, right) = (review.pair.at(:left, zone), review.pair.at(:right, zone))
+  is_raised_by_lift(left, right) or is_raised_by_lift(right, left)
+}
+
+fn is_raised_by_lift(tally: Tally, other_shoe: Tally) -> Bool {
+  (tally.lift_added > 0 and tally.drift() > 0)
+    or (tally.lift_added > tally.lift_removed and tally.drift() > other_shoe.drift())
 }
 
 // No "want" line is about the heels, or none about the balls. Yet a lift goes on one that ends up
