@@ -151,3 +151,12 @@ test "a request in a heading or a note isn't hidden by the punctuation round it"
   expect review_of(text, Tolerances {}).verdict == :unread
   expect marked_up(text) == expected
 }
+
+test "a dropped lift doesn't excuse the tread that comes off with it" {
+  text = each(
+    "drop B full 10\nB full off 10 lift + 5 rubber",
+    "drop L heel 6\nL heel off 6 lift\nL heel off 1 rubber",
+  )
+  expect review_of(text, loosest).verdict == :faulty
+  expect review_of(text, each(Tolerances {}, loosest)).faults.any(fault => fault is :bare(_))
+}
