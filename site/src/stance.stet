@@ -126,9 +126,10 @@ spec fn is_drop_carried_out(tally: Tally) -> Bool {
   tally.lift_removed >= tally.dropped or 2 * (tally.standing() - tally.asked) <= tally.dropped
 }
 
-// Something goes on, or else the spot loses no more than its lift and what was dropped.
+// Something goes on, or else all that the spot loses is lift, or could be what was dropped.
 spec fn has_tread(tally: Tally) -> Bool {
-  tally.added > 0 or tally.standing() >= tally.had - tally.lift_removed - tally.dropped
+  lost = tally.had - tally.standing()
+  tally.added > 0 or lost <= tally.lift_removed or lost <= tally.dropped
 }
 
 spec fn has_intended_gap(pair: Pair, zone: Zone, limits: Tolerances) -> Bool {
