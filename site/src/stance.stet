@@ -67,7 +67,7 @@ fn has_fault(pair: Pair, fault: Fault, limits: Tolerances) -> Bool {
     }
     :bare(spot) => {
       tally = pair.at(spot.side, spot.zone)
-      tally.added == 0 and -tally.change - tally.lift_removed > tally.dropped
+      tally.added == 0 and -tally.change > max(tally.lift_removed, tally.dropped)
     }
     :uneven(zone) => pair.asked_gap(zone) == 0 and pair.gap(zone).abs() > limits.level
     :tipped(side) => pair.tip(side) > limits.forward or -pair.tip(side) > limits.back
