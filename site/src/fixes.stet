@@ -59,6 +59,7 @@ spec fn is_sound(fix: Fix, text: Str, limits: Tolerances, shelf: Shelf) -> Bool 
     and keeps_hinted_gaps(read_ticket(text), read_ticket(fix.text))
     and invents_no_lift(measure(read_ticket(text)), measure(read_ticket(fix.text)))
     and is_from_shelf(fix.sheets, read_ticket(text), read_ticket(fix.text), shelf)
+    and cuts_no_more_unstocked(read_ticket(text), read_ticket(fix.text), shelf)
     and changes_only_marked(marks.cut(text, review_of(text, limits).marks()), fix.pieces)
     and fix.text == fix.pieces.join("")
 }
@@ -119,6 +120,17 @@ spec fn is_from_shelf(named: [Sheet], before: Ticket, after: Ticket, shelf: Shel
 
 spec fn is_cut_from(layer: Layer, sheet: Sheet) -> Bool {
   layer.thickness == sheet.thickness and layer.material == some(sheet.material)
+}
+
+// A layer that no sheet on the shelf will make goes on no more shoes than it did.
+spec fn cuts_no_more_unstocked(before: Ticket, after: Ticket, shelf: Shelf) -> Bool {
+  opaque
+  every layer in after.jobs().flat_map(job => job.added) {
+    after.pieces_of(layer) <= before.pieces_of(layer)
+      or (any sheet in shelf.sheets {
+        is_cut_from(layer, sheet) or (layer.material is none and layer.thickness == sheet.thickness)
+      })
+  }
 }
 
 fn vet(proposal: Proposal, text: Str, limits: Tolerances, shelf: Shelf) -> Fix? {

@@ -1,6 +1,6 @@
 // A ticket is the lines about one pair of shoes.
 import unicode
-import ./shoe { Spot, spots }
+import ./shoe { Layer, Spot, spots }
 import ./shorthand {
   Doubt, Job, Line, Request, is_heading, is_legible, is_line_break, is_remark_on_a_side, read_line,
 }
@@ -57,6 +57,15 @@ pub fn Ticket.requests(self) -> List<Request> {
 
 pub fn Ticket.doubts(self) -> List<Doubt> {
   @lines.filter_map(line => if line is :doubtful(doubt) { some(doubt) } else { none })
+}
+
+// How many times a layer has to be cut, which is once for each shoe that it goes on.
+pub fn Ticket.pieces_of(self, layer: Layer) -> Int {
+  @lines.sum(line => match line {
+    :job(job) if job.place.shoes == :both => 2 * job.added.count(it => it == layer)
+    :job(job) => job.added.count(it => it == layer)
+    else => 0
+  })
 }
 
 // With no request to go by, a remark about one shoe could be the customer asking for a difference.
@@ -121,6 +130,7 @@ pub fn number_of(text: Str) -> Text? {
 expect split_batch("L heel on 1\r\n\r\n#1 Ito\r\nnote a\r\n #2\n\nnote b\n\n")
   == ["L heel on 1", "#1 Ito\nnote a", "#2\n\nnote b"]
 
+expect read_ticket("B heel on 2 + 2\nL sole off 2 on 2 + 3").pieces_of(Layer { thickness: 20 }) == 5
 expect split_batch(" \n\n").is_empty()
 expect join_batch(["#1\nnote a\n", " ", "note b"]) == "#1\nnote a\n\n#\nnote b"
 expect number_of(each("#214 Okafor", "\n # 214, Okafor\nnote")) == "#214"
