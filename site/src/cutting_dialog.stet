@@ -50,8 +50,6 @@ fn row_for(cut: Cut, stock: Shelf) -> CutRow {
     soles: cut.pieces.count(part => part == :sole),
     full: cut.pieces.count(part => part == :full),
     tickets: cut.tickets.join(", "),
-    is_stocked: stock.sheets.any(sheet => {
-      sheet.thickness == cut.thickness and (cut.material is none or cut.material == sheet.material)
-    }),
+    is_stocked: stock.has_sheet(cut.material, cut.thickness),
   }
 }

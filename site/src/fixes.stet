@@ -143,6 +143,7 @@ fn vet(proposal: Proposal, text: Str, limits: Tolerances, shelf: Shelf) -> Fix? 
   if after.verdict != :passes { return none }
   if not has_same_requests(before.ticket, after.ticket) { return none }
   if not can_supply(shelf, proposal.sheets, before.ticket, after.ticket) { return none }
+  if needs_more_unstocked(shelf, before.ticket, after.ticket) { return none }
   if spots.any(spot => spreads_removal(before.pair, after.pair, spot)) { return none }
   if strays(before, after.pair, :heel) or strays(before, after.pair, :ball) { return none }
 
@@ -166,6 +167,15 @@ fn can_supply(shelf: Shelf, named: [Sheet], before: Ticket, after: Ticket) -> Bo
       named.any(sheet => sheet.makes(layer))
         or fixed.count(it => it == layer) <= typed.count(it => it == layer)
     })
+}
+
+fn needs_more_unstocked(shelf: Shelf, before: Ticket, after: Ticket) -> Bool {
+  claim if not result { cuts_no_more_unstocked(before, after, shelf) }
+
+  Set.of(after.jobs().flat_map(job => job.added)).any(layer => {
+    not shelf.has_sheet(layer.material, layer.thickness)
+      and after.pieces_of(layer) > before.pieces_of(layer)
+  })
 }
 
 fn spreads_removal(before: Pair, after: Pair, spot: Spot) -> Bool {

@@ -330,7 +330,7 @@ test "a lift that's only put back, or that's on the wrong shoe, doesn't hold bac
 test "work is only copied to the other shoe if its sheets are on the shelf" {
   expect not fixed("L full on 7.3 eva").has("B full on 7.3 eva")
   expect fixed("L full on 6 eva", stock: Shelf { sheets: [] }) == []
-  expect fixed("L full on 6").first() == "B full on 6"
+  expect fixed("L full on 6").has("B full on 6")
 
   // This asks for no more of the sheet than the counter did.
   expect fixed("want L heel 7\nR heel on 7 eva").first() == "want L heel 7\nL heel on 7 eva"

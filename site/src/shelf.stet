@@ -29,6 +29,13 @@ pub fn Shelf.thicknesses(self, material: Material) -> List<Thickness> {
   @sheets.filter(sheet => sheet.material == material).map(sheet => sheet.thickness).sorted()
 }
 
+// Where no material is named, any will do.
+pub fn Shelf.has_sheet(self, material: Material?, thickness: Thickness) -> Bool {
+  @sheets.any(sheet => {
+    sheet.thickness == thickness and (material is none or material == sheet.material)
+  })
+}
+
 // Replaces all the sheets of one material.
 pub fn Shelf.restock(edit self, material: Material, thicknesses: [Thickness]) {
   @sheets.retain(sheet => sheet.material != material)
