@@ -335,3 +335,10 @@ test "work is only copied to the other shoe if its sheets are on the shelf" {
   // This asks for no more of the sheet than the counter did.
   expect fixed("want L heel 7\nR heel on 7 eva").first() == "want L heel 7\nL heel on 7 eva"
 }
+
+test "a bare heel isn't given only cork to walk on" {
+  lead = "keep L heel 6 cork\nL heel off 6 lift"
+  offered = fixed("{lead}\nB heel off 5 rubber")
+  expect not offered.has("{lead} on 6 rubber + 5 rubber\nB heel off 5 rubber\nR heel on 5 cork")
+  expect offered.has("{lead} on 3 cork + 3 cork\nB heel off 5 rubber on 5 rubber")
+}
