@@ -1,7 +1,7 @@
-import ./drafts { Draft, Stock, line_from, loosest, shelf_from, ticket_from }
+import ./drafts { Draft, Gauge, Ply, Stock, line_from, loosest, shelf_from, ticket_from }
 import ./marks { Rewording }
 import ./shelf { usual }
-import ./shoe { Material, height }
+import ./shoe { Material, Place, height }
 
 fn fixed(text: Str, limits: Tolerances = Tolerances {}, stock: Shelf = usual()) -> List<Text> {
   fixes_for(text, limits, stock).map(fix => fix.text)
@@ -341,4 +341,21 @@ test "a bare heel isn't given only cork to walk on" {
   offered = fixed("{lead}\nB heel off 5 rubber")
   expect not offered.has("{lead} on 6 rubber + 5 rubber\nB heel off 5 rubber\nR heel on 5 cork")
   expect offered.has("{lead} on 3 cork + 3 cork\nB heel off 5 rubber on 5 rubber")
+}
+
+test "where a tread comes off and leaves a place bare, every fix gives it a tread" (
+  others: List<Draft>,
+  place: Place,
+  gauge: Gauge,
+  limits: Tolerances,
+) {
+  tread = each(Ply.plain(gauge), Ply.named(gauge, :leather))
+  text = ticket_from(others.first_items(2).list() + [Draft.peel(place, [tread])])
+  faults = review_of(text, limits).faults
+  for fix in fixes_for(text, limits, usual()) {
+    for spot in spots.filter(it => place.covers(it) and faults.has(:bare(it))) {
+      jobs = read_ticket(fix.text).jobs().filter(job => job.place.covers(spot))
+      expect jobs.flat_map(job => job.added).any(it => it.material is not some(:cork | :eva))
+    }
+  }
 }
