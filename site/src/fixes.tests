@@ -341,6 +341,7 @@ test "a bare heel isn't given only cork to walk on" {
   offered = fixed("{lead}\nB heel off 5 rubber")
   expect not offered.has("{lead} on 6 rubber + 5 rubber\nB heel off 5 rubber\nR heel on 5 cork")
   expect offered.has("{lead} on 3 cork + 3 cork\nB heel off 5 rubber on 5 rubber")
+  expect fixed("B full off 6 eva").first() == "B full off 6 eva on 6 eva"
 }
 
 test "where a tread comes off and leaves a place bare, every fix gives it a tread" (

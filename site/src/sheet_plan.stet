@@ -133,7 +133,7 @@ fn Plan.raise(edit self, place: Place, gain: Int) {
 
 // A build-up or its packing gives way before the layer that takes the wear, which is written last.
 fn layer_to_resize(layers: [Layer]) -> Int? {
-  layers.find_min_by(layer => (not layer.is_lift, layer.material is not some(:cork | :eva)))
+  layers.find_min_by(layer => (not layer.is_lift, not layer.is_packing()))
 }
 
 fn Plan.materials_for(self, job: Job, replaced: [Layer]) -> List<Material> {

@@ -57,4 +57,6 @@ pub Material is Json
 // A lift is a layer that belongs to a customer's build-up.
 pub data Layer { thickness: Thickness, material: Material? = none, is_lift: Bool = false }
 
+pub fn Layer.is_packing(self) -> Bool { @material is some(:cork | :eva) }
+
 pub fn height(layers: [Layer]) -> Int { layers.sum(layer => Int(layer.thickness)) }
