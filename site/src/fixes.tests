@@ -360,3 +360,12 @@ test "where a tread comes off and leaves a place bare, every fix gives it a trea
     }
   }
 }
+
+test "one wrong sheet is mended by itself, though sound lines are marked too" {
+  sound = "want L heel 6\nwant B full 4\nL heel on 6 eva\nB full on 4 eva"
+  var small = Shelf { sheets: [] }
+  small.restock(:eva, [40, 60])
+  small.restock(:crepe, [30, 60])
+  expect fixed("{sound}\nB heel off 3 on 6 crepe", stock: each(small, usual())).first()
+    == "{sound}\nB heel off 3 on 3 crepe"
+}
