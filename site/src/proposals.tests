@@ -51,9 +51,6 @@ test "a wrong sheet is caught, and is mended if the right one is on the shelf" (
   marked = jobs.filter(job => review.marks().any(mark => mark.span == job.work_span))
   expect marked.last() == jobs.last()
 
-  // The search reworks each marked line in turn, and can miss the fix if a sound one is marked.
-  if marked.size > 1 { return }
-
   var stock = shelf_from(drawn)
   stock.restock(material, stock.thicknesses(material) + [right.thickness()])
   expect not fixes_for(typed, strictest, stock).is_empty()
