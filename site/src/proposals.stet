@@ -17,7 +17,8 @@ pub fn proposals_for(text: Str, review: Review, shelf: Shelf) -> List<Proposal> 
     found += sheet_changes(text, review, shelf, marked, removes_lifts: true)
   }
 
-  distinct(found + sheet_changes(text, review, shelf, marked))
+  found += sheet_changes(text, review, shelf, marked)
+  distinct(found + lone_changes(text, review, shelf, marked))
 }
 
 fn side_changes(job: Job) -> List<Proposal> {
@@ -62,6 +63,21 @@ fn sheet_changes(
   }
 
   found
+}
+
+// Sound lines may be marked along with a slip, so this finds the line that does best by itself.
+fn lone_changes(text: Str, review: Review, shelf: Shelf, marked: [Span]) -> List<Proposal> {
+  jobs = review.ticket.jobs().filter(job => marked.has(job.work_span))
+  targets_for(review.pair).filter_map(target => {
+    tries = jobs.map(job => {
+      var plan = Plan(text, review, shelf, :resize, target)
+      plan.rework(job)
+      (plan.distance_left(), plan.proposal)
+    })
+
+    best = try tries.find_min_by(((distance, _)) => distance)
+    some(tries[best].1)
+  })
 }
 
 fn methods_for(pair: Pair) -> List<Method> {

@@ -97,6 +97,9 @@ pub fn Plan.remove_lifts(edit self) {
   }
 }
 
+// How far all the spots still are from the target.
+pub fn Plan.distance_left(self) -> Int { @needs.values().sum(need => need.abs()) }
+
 fn places_widest_first() -> List<Place> {
   Shoes.all.reversed().flat_map(shoes => Part.all.reversed().map(part => Place { shoes, part }))
 }
