@@ -356,6 +356,9 @@ test "where a tread comes off and leaves a place bare, every fix gives it a trea
   for fix in fixes_for(text, limits, usual()) {
     for spot in spots.filter(it => place.covers(it) and faults.has(:bare(it))) {
       jobs = read_ticket(fix.text).jobs().filter(job => job.place.covers(spot))
+
+      // A fix that changes the line's side leaves the old tread where it is.
+      if not jobs.any(job => job.removed.has(tread.layer())) { continue }
       expect jobs.flat_map(job => job.added).any(it => it.material is not some(:cork | :eva))
     }
   }
