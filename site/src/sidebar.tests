@@ -62,3 +62,11 @@ test "the legend's examples make a ticket that passes" {
   tab.type("Ticket 1", tab.texts(css(".example")).join("\n"))
   expect tab.texts(css("#ticket-1 .stamp")) == ["Ready to cut"]
 }
+
+test "typing a sheet that's already on the shelf doesn't add another" {
+  tab = open_tab("/")
+  tab.click("Shelf")
+  tab.type("Cork sheets", "3")
+  tab.press("enter")
+  expect tab.texts(css(".cork .chip")) == ["1.5 ×", "3 ×", "5 ×"]
+}
