@@ -70,3 +70,17 @@ test "typing a sheet that's already on the shelf doesn't add another" {
   tab.press("enter")
   expect tab.texts(css(".cork .chip")) == ["1.5 ×", "3 ×", "5 ×"]
 }
+
+test "the shelf has just the thicknesses that were typed, however often" {
+  tab = open_tab("/")
+  tab.click("Shelf")
+  var expected: List<Int> = [3, 6, 8]
+  for millimetres in 1..=12 {
+    if not expected.has(millimetres) { expected.push(millimetres) }
+    for _ in 0..2 {
+      tab.type("Crepe sheets", "{millimetres}")
+      tab.press("enter")
+      expect tab.texts(css(".crepe .chip")) == expected.sorted().map(it => "{it} ×")
+    }
+  }
+}
