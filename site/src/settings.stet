@@ -72,7 +72,12 @@ pub view ShelfPanel() {
 view SheetsOf(material: Material) {
   var typed = ""
   var refused: Text? = none
-  live offered = options_for(common_thicknesses).filter(option => option.label.starts_with(@typed))
+  live stocked = options_for(workshop.stock.thicknesses(material))
+
+  // Enter takes the first option that isn't stocked, which for a second "3" would be 3.5.
+  live is_repeat = @stocked.any(option => option.label == @typed)
+  live offered =
+    options_for(common_thicknesses).filter(it => not @is_repeat and it.label.starts_with(@typed))
 
   fn restock(chosen: [Option]) {
     @refused = chosen.first_where(option => thickness_of(option) is none)?.label
@@ -84,7 +89,7 @@ view SheetsOf(material: Material) {
     <MultiSelect
       aria-label="{material.label} sheets"
       allows_custom={true}
-      chosen={options_for(workshop.stock.thicknesses(material))}
+      chosen={@stocked}
       options={@offered}
       on.search={@typed = value}
       on.change={restock(value)}
