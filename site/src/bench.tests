@@ -1,4 +1,4 @@
-import test_tabs { css, open_tab, wait }
+import test_tabs { BrowserTab, css, open_tab, wait }
 
 with test_tabs
 
@@ -160,4 +160,24 @@ test "a line after an odd line break isn't taken for part of the heading" {
   tab.store(:local, "day", `{"slips": [{"id": 1, "text": "` + text + `"}], "next_id": 2}`)
   expect tab.texts(css(".stamp")) == ["Ask the counter"]
   expect tab.texts(css("mark")) == ["wnt L heel 6"]
+}
+
+// Puts the caret on a new, empty line of the first ticket, with `row` lines above it.
+fn open_line(tab: BrowserTab, row: Int) {
+  // The simulated browser has no caret, and asking about layout moves the test to Chromium.
+  _ = tab.bounding_box("Ticket 1")
+  tab.press_in("Ticket 1", "ctrl+Home")
+  keys: List<Text> = if row == 0 { ["enter", "up"] } else { ["End", "enter"] }
+  for _ in 1..row { tab.press("down") }
+  for key in keys { tab.press(key) }
+}
+
+test "a heading that's typed above another isn't finished in the other's" {
+  set_time_limit(120s)
+  tab = open_tab("/")
+  original = tab.value("Ticket 1")
+  open_line(tab, 0)
+  tab.press("#")
+  tab.press("9")
+  expect (tab.value("Ticket 1"), tab.value("Ticket 2")) == ("#9", original)
 }
