@@ -181,3 +181,17 @@ test "a heading that's typed above another isn't finished in the other's" {
   tab.press("9")
   expect (tab.value("Ticket 1"), tab.value("Ticket 2")) == ("#9", original)
 }
+
+test "wherever a ticket is split by typing, the next key follows the last" {
+  set_time_limit(120s)
+  rows: List<Text> = ["#1 Zoë", "keep L heel 6", "B heel off 5 on 5"]
+  tab = open_tab("/")
+  for (at, first_key) in [(0, "k"), (0, "#"), (1, "#"), (2, "#"), (3, "#")] {
+    tab.type("Ticket 1", rows.join("\n"))
+    open_line(tab, at)
+    tab.press(first_key)
+    tab.press("9")
+    expect "{tab.value("Ticket 1")}\n{tab.value("Ticket 2")}"
+      == (rows[..at].list() + ["{first_key}9"] + rows[at..].list()).join("\n")
+  }
+}
