@@ -1,7 +1,7 @@
 // The tickets on the bench. Every change to them goes through here, is saved, and can be undone.
 import storage
 import extra/undo { History }
-import ./day { Day, Slip }
+import ./day { Caret, Day, Slip }
 import ./sample
 import ./ticket { split_batch }
 
@@ -24,7 +24,7 @@ pub fn retype(id: Int, text: Str) {
   if not is_still_typing_in(id) { @history.record(day) }
   @last_typed = (id, Clock.now())
 
-  if day.retype(at, text) is some(started) { go_to_heading(started) }
+  if day.retype(at, text) is some(caret) { go_to(caret) }
   @today.set(day)
 }
 
@@ -32,9 +32,9 @@ fn is_still_typing_in(id: Int) -> Bool {
   @last_typed is some((last_id, time)) and last_id == id and Clock.now() - time < typing_pause
 }
 
-fn go_to_heading(slip: Slip) {
-  Window.focus("field-{slip.id}")
-  Window.place_caret("field-{slip.id}", slip.text.cut('\n').0)
+fn go_to(caret: Caret) {
+  Window.focus("field-{caret.slip_id}")
+  Window.place_caret("field-{caret.slip_id}", caret.text_before)
 }
 
 // A fix was made for the text that `seen` has, so it's dropped if the ticket has changed since.
@@ -52,7 +52,7 @@ pub fn add(tickets: [Text]) { step((edit day) => day.insert(day.slips.size, tick
 
 pub fn start_ticket() {
   add(["#"])
-  if @slips.last() is some(slip) { go_to_heading(slip) }
+  if @slips.last() is some(slip) { go_to(Caret { slip_id: slip.id, text_before: slip.text }) }
 }
 
 pub fn replace_all(tickets: [Text]) {

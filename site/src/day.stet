@@ -45,16 +45,25 @@ pub fn Day.insert(edit self, at: Int, tickets: [Text]) {
 
 pub fn Day.find(self, id: Int) -> Int? { @slips.find_where(slip => slip.id == id) }
 
+pub data Caret { slip_id: Int, text_before: Text }
+
 // A second heading starts a ticket of its own at once, so that two pairs are never added together.
-// Returns the last ticket that was started in that way.
-pub fn Day.retype(edit self, at: Int, text: Str) -> Slip? {
+// Returns where the typing carries on, if the ticket was split.
+pub fn Day.retype(edit self, at: Int, text: Str) -> Caret? {
   tickets = split_batch(text)
   if tickets.size <= 1 {
     @slips[at] = Slip { id: @slips[at].id, text }
     return none
   }
 
+  passed = split_batch(through_change(@slips[at].text, text))
   @slips[at] = Slip { id: @slips[at].id, text: tickets[0] }
   @insert(at + 1, tickets[1..])
-  @slips[at + tickets.size - 1]
+  Caret { slip_id: @slips[at + max(passed.size - 1, 0)].id, text_before: passed.last() else "" }
+}
+
+// The new text, as far as the end of what was typed or pasted.
+fn through_change(before: Str, after: Str) -> Text {
+  start = before.common_prefix(after).size
+  after[..after.size - before[start..].common_suffix(after[start..]).size]
 }
