@@ -195,3 +195,17 @@ test "wherever a ticket is split by typing, the next key follows the last" {
       == (rows[..at].list() + ["{first_key}9"] + rows[at..].list()).join("\n")
   }
 }
+
+// Another tab corrects the second ticket while this one is frozen, and so doesn't hear of it.
+fn correct_unheard(tab: BrowserTab) {
+  saved = tab.stored(:local, "day") else panic("nothing has been saved yet")
+  tab.store(:local, "day", saved.replace("off 6 on 4 rubber", "off 6 on 6 crepe"), is_heard: false)
+}
+
+test "a fix is dropped if another tab has corrected its ticket meanwhile" {
+  tab = open_tab("/")
+  tab.type("Ticket 1", "#1")
+  correct_unheard(tab)
+  tab.click("Accept fix 1 for ticket 2")
+  expect tab.value("Ticket 2").ends_with("off 6 on 6 crepe")
+}
