@@ -209,3 +209,29 @@ test "a fix is dropped if another tab has corrected its ticket meanwhile" {
   tab.click("Accept fix 1 for ticket 2")
   expect tab.value("Ticket 2").ends_with("off 6 on 6 crepe")
 }
+
+test "nothing that's done in a tab which missed a save erases that save" {
+  tab = open_tab("/")
+  tab.click("Accept fix 1 for ticket 1")
+  tab.click("Remove ticket 10")
+  tab.click("Undo")
+  correct_unheard(tab)
+  buttons: List<Text> = [
+    "Accept fix 1 for ticket 4",
+    "Undo fix on ticket 1",
+    "Remove ticket 3",
+    "New ticket",
+    "Undo",
+    "Redo",
+  ]
+
+  match buttons.get(each(0..=buttons.size)) {
+    some(button) => tab.click(button)
+    none => tab.type("Ticket 1", "#1")
+  }
+
+  tab.press("ctrl+z")
+  tab.press("ctrl+z")
+  tab.reload()
+  expect tab.value("Ticket 2").ends_with("off 6 on 6 crepe")
+}
