@@ -19,7 +19,7 @@ pub live can_undo = @history.can_undo()
 pub live can_redo = @history.can_redo()
 
 pub fn retype(id: Int, text: Str) {
-  var day = copy @today.value
+  var day = newest_day()
   at = day.find(id) else return
   if not is_still_typing_in(id) { @history.record(day) }
   @last_typed = (id, Clock.now())
@@ -39,12 +39,12 @@ fn go_to(caret: Caret) {
 
 // A fix was made for the text that `seen` has, so it's dropped if the ticket has changed since.
 pub fn accept(seen: Slip, fixed: Str) {
-  at = @slips.find(seen) else return
+  at = newest_day().slips.find(seen) else return
   step((edit day) => day.slips[at].accept(fixed))
 }
 
 pub fn undo_fix(id: Int) {
-  at = @today.value.find(id) else return
+  at = newest_day().find(id) else return
   step((edit day) => day.slips[at].undo_fix())
 }
 
@@ -65,19 +65,25 @@ pub fn replace_all(tickets: [Text]) {
 pub fn remove(id: Int) { step((edit day) => day.slips.retain(slip => slip.id != id)) }
 
 pub fn step_back() {
-  var day = copy @today.value
+  var day = newest_day()
   if @history.undo(edit day) { finish_step(day) }
 }
 
 pub fn step_forward() {
-  var day = copy @today.value
+  var day = newest_day()
   if @history.redo(edit day) { finish_step(day) }
 }
 
 fn step(change: fn(edit Day)) {
-  var day = copy @today.value
+  var day = newest_day()
   @history.change(edit day, change)
   finish_step(day)
+}
+
+// A tab that was frozen may not have heard of another's save, and mustn't write over it.
+fn newest_day() -> Day {
+  @today.read_again()
+  @today.value
 }
 
 fn finish_step(day: Day) {

@@ -235,3 +235,13 @@ test "nothing that's done in a tab which missed a save erases that save" {
   tab.reload()
   expect tab.value("Ticket 2").ends_with("off 6 on 6 crepe")
 }
+
+test "changes that couldn't be saved don't give way to the last that could" {
+  tab = open_tab("/")
+  tab.type("Ticket 1", "#1 saved")
+  tab.set_storage_full(true)
+  tab.type("Ticket 1", "#1 unsaved")
+  tab.click("Remove ticket 3")
+  tab.click("Undo")
+  expect tab.value("Ticket 1") == "#1 unsaved" and tab.count(css("article")) == 10
+}
