@@ -45,3 +45,12 @@ test "a pasted line after a lone carriage return is checked, and not taken for t
   expect tab.texts(css(".stamp")) == ["Ask the counter"]
   expect tab.texts(css("mark")) == ["wnt"]
 }
+
+test "a paste on the page doesn't erase a batch that's waiting in the dialog" {
+  tab = open_tab("/")
+  tab.click("Paste tickets")
+  tab.type(field, "#1 Ito\nB heel on 1")
+  tab.press("escape")
+  tab.paste("Cutting list", "#2 Roy")
+  expect tab.value(field) == "#1 Ito\nB heel on 1\n\n#2 Roy"
+}
