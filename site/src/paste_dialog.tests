@@ -54,3 +54,17 @@ test "a paste on the page doesn't erase a batch that's waiting in the dialog" {
   tab.paste("Cutting list", "#2 Roy")
   expect tab.value(field) == "#1 Ito\nB heel on 1\n\n#2 Roy"
 }
+
+test "whatever is pasted on the page reaches the bench once, as its own ticket" {
+  pastes: List<Text> = ["#1\nL heel on 1", "#1\nL heel on 12", "R heel on 1"]
+  (first, second) = (pastes[each(0..3)], pastes[each(0..3)])
+  tab = open_tab("/")
+  tab.paste("Cutting list", first)
+  tab.press("escape")
+  tab.paste("Cutting list", second)
+  tab.click("Replace the bench")
+
+  count = if first == second { 1 } else { 2 }
+  expect tab.count(css("article")) == count
+  expect tab.value("Ticket 1").ends_with(first) and tab.value("Ticket {count}").ends_with(second)
+}
