@@ -5,6 +5,7 @@ import ./masthead { Masthead }
 import ./overview { Overview }
 import ./paste_dialog { PasteDialog }
 import ./sidebar { Sidebar }
+import ./ticket { join_batch }
 import ./ticket_row { TicketRow }
 
 view Page() {
@@ -14,7 +15,8 @@ view Page() {
   fn paste_on_page(paste: TextEvent) {
     if paste.in_text_field or @is_pasting or paste.text.is_blank() { return }
     paste.prevent_default()
-    @pasted = paste.text
+    has_other_batch = not @pasted.is_blank() and @pasted != paste.text
+    @pasted = if has_other_batch { join_batch([@pasted, paste.text]) } else { paste.text }
     @is_pasting = true
   }
 
