@@ -72,3 +72,13 @@ fn is_inside(inner: BoundingBox, outer: BoundingBox) -> Bool {
     and outer.y <= inner.y
     and inner.y + inner.height <= outer.y + outer.height
 }
+
+test "a printed cutting list takes no more paper than it needs" {
+  set_time_limit(120s)
+  tab = open_tab("/")
+  tab.resize(800, 1000)
+  tab.click("Cutting list")
+  tab.set_printing(true)
+  expect tab.is_visible("What to cut")
+  expect tab.bounding_box(css(".page")).height <= 1000.0
+}
