@@ -71,3 +71,16 @@ test "random use doesn't break the page" {
   set_time_limit(120s)
   open_tab("/").run_random_steps(60)
 }
+
+test "going back by keyboard never leaves the focus under the masthead" {
+  set_time_limit(120s)
+  tab = open_tab("/")
+  tab.resize(1400, 700)
+  tab.focus("New ticket")
+  masthead = tab.bounding_box(css(".masthead"))
+  while not tab.is_focused("Ticket 1") {
+    tab.press("shift+tab")
+    focused = tab.bounding_box(css(":focus"))
+    expect focused.y >= masthead.y + masthead.height
+  }
+}
