@@ -18,6 +18,9 @@
   --unread: light-dark(#545a66, #b9c0cc);
 }
 
+/* Whatever is scrolled to, or gets the focus, stays clear of the masthead. */
+html { scroll-padding-top: 4rem; }
+
 .underlined {
   padding: 0.15em 0;
   border-radius: 2px;

@@ -80,7 +80,14 @@ test "going back by keyboard never leaves the focus under the masthead" {
   masthead = tab.bounding_box(css(".masthead"))
   while not tab.is_focused("Ticket 1") {
     tab.press("shift+tab")
+
+    // Of a ticket's field, the browser only shows the last line, which has the caret.
     focused = tab.bounding_box(css(":focus"))
-    expect focused.y >= masthead.y + masthead.height
+    expect focused.y + max(focused.height - 30.0, 0.0) >= masthead.y + masthead.height
   }
+
+  tab.focus("New ticket")
+  before = tab.bounding_box("New ticket")
+  tab.press_in("Copy all", "tab")
+  expect tab.bounding_box("New ticket") == before
 }

@@ -22,6 +22,9 @@ hgroup p { margin: 0; color: #d9c19a; }
 
 .tools { display: flex; gap: 0.25rem; white-space: nowrap; }
 
+/* These are always in sight, so giving one the focus mustn't scroll the page. */
+.tools button { scroll-margin-top: -5rem; scroll-margin-bottom: 5rem; }
+
 @media (width < 60rem) {
   hgroup p, .tools span { display: none; }
   h1 { font-size: 1.2rem; }

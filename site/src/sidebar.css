@@ -5,7 +5,6 @@ aside {
   border: 1px solid var(--border);
   border-radius: 10px;
   background: var(--card);
-  scroll-margin-top: 4.5rem;
 }
 
 aside :global([role="tablist"]) { margin-bottom: 0.8rem; }

@@ -4,7 +4,6 @@
   gap: 0.75rem 1.5rem;
   padding: 1.1rem 0;
   border-bottom: 1px dashed var(--stitch);
-  scroll-margin-top: 4rem;
   outline: none;
 }
 
