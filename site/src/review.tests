@@ -160,3 +160,25 @@ test "a dropped lift doesn't excuse the tread that comes off with it" {
   expect review_of(text, loosest).verdict == :faulty
   expect review_of(text, each(Tolerances {}, loosest)).faults.any(fault => fault is :bare(_))
 }
+
+test "more lift than the ticket lists is a question for the counter, at any tolerances" {
+  expected = each(
+    "keep L heel 2\nL heel [off 6 lift + 5 on 6 eva + 5 rubber]",
+    "drop L heel 4\nL heel [off 6 lift]",
+    "keep L heel 4\nL heel [off 4 lift on 4 eva]\nL heel [off 4 lift on 4 eva]",
+    "keep L heel 2\nwant L heel 4\nL heel [off 6 lift on 10 eva]",
+    "drop L full 4\nL heel off 4 lift\nL sole [off 4.1 lift]\nB sole off 3 on 3",
+  )
+
+  text = expected.replace("[", "").replace("]", "")
+  expect review_of(text, each(Tolerances {}, loosest)).verdict.label == "Ask the counter"
+  expect marked_up(text) == expected
+}
+
+test "as much lift may come off as is kept and dropped together" {
+  text = each(
+    "keep L heel 2\ndrop L heel 4\nL heel off 6 lift + 5 on 2 eva + 5 rubber",
+    "keep L heel 6\nL heel off 4 lift + 5 on 4 eva + 5 rubber",
+  )
+  expect review_of(text, Tolerances {}).verdict == :passes
+}
