@@ -2,7 +2,7 @@
 import ./blame
 import ./marks { Mark }
 import ./pair { Pair, Tally, is_sum_of, measure }
-import ./shoe { Zone, reaches }
+import ./shoe { Spot, Zone, reaches }
 import ./shorthand { Job }
 import ./stance { Fault, Tolerances, faults_of, stands_as_intended }
 import ./ticket { Ticket, has_every_row, is_all_legible, read_ticket, removes_only_listed_lifts }
@@ -31,6 +31,7 @@ pub fn review_of(text: Str, limits: Tolerances) -> Review {
   claim if result.verdict == :passes { stands_as_intended(result.pair, limits) }
   claim if result.verdict == :faulty { not stands_as_intended(result.pair, limits) }
   claim if result.verdict is :passes | :faulty { removes_only_listed_lifts(result.ticket) }
+  claim if result.verdict is :passes | :faulty { has_lifts_to_remove(result.ticket, result.pair) }
   claim (result.verdict == :unread) == (any line in result.ticket.lines { line is :doubtful(_) })
   claim if result.verdict == :queried { not removes_only_listed_lifts(result.ticket) }
   claim if result.verdict == :faulty { not faults_of(result.pair, limits).is_empty() }
@@ -61,6 +62,16 @@ pub fn review_of(text: Str, limits: Tolerances) -> Review {
   }
 
   Review { ticket, pair, faults, verdict }
+}
+
+// Once a ticket lists a build-up, no more lift comes off any spot than it lists there.
+spec fn has_lifts_to_remove(ticket: Ticket, pair: Pair) -> Bool {
+  opaque
+  if any request in ticket.requests() { request.wish is :keep | :drop } {
+    every spot: Spot {
+      pair.at(spot.side, spot.zone).lift_removed <= pair.at(spot.side, spot.zone).had
+    }
+  }
 }
 
 // A lift isn't queried until every line reads, since an unread one could be its "keep".
