@@ -39,10 +39,19 @@ test "a lift that isn't there is underlined and queried, with no fixes" {
   tab.type("Ticket 1", "#1\nkeep L heel 6 cork\nB heel off 6 lift + 5 on 5 rubber")
   expect tab.texts(css("#ticket-1 .stamp")) == ["Ask the counter"]
   expect tab.texts(css("#ticket-1 mark.kind-unread")) == ["off 6 lift + 5 on 5 rubber"]
-  expect tab.texts(css("#ticket-1 .notes li")) == [
-    "“off 6 lift + 5 on 5 rubber” takes a lift off the right heel, where no “keep” or “drop” line has one.",
-  ]
+  expect tab.texts(css("#ticket-1 .notes li"))
+    == ["6 mm of lift comes off the right heel, where no “keep” or “drop” line has one."]
   expect tab.count(css("#ticket-1 .fix")) == 0 and tab.is_visible("#1: Ask the counter")
+}
+
+test "a lift that's thicker than its keep is queried with both figures, and no fixes" {
+  tab = open_tab("/")
+  tab.type("Ticket 1", "keep L heel 2\nL heel off 6 lift + 5 on 6 eva + 5 rubber")
+  expect tab.texts(css("#ticket-1 :is(mark.kind-unread, .stamp, .notes li, .fixes)")) == [
+    "off 6 lift + 5 on 6 eva + 5 rubber",
+    "Ask the counter",
+    "6 mm of lift comes off the left heel, where “keep” and “drop” lines list only 2 mm.",
+  ]
 }
 
 test "a bare shoe is underlined, and offered a sheet" {

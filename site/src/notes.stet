@@ -5,7 +5,7 @@ import ./mm
 import ./pair { Pair }
 import ./review { Review }
 import ./shoe { Side, Spot, Zone, spots }
-import ./shorthand { Doubt, Job }
+import ./shorthand { Doubt }
 import ./stance { Fault }
 import ./ticket { Ticket }
 
@@ -13,8 +13,9 @@ pub data Note { kind: Kind, text: Text }
 
 pub fn notes_on(text: Str, review: Review) -> List<Note> {
   var notes = review.ticket.doubts().map(doubt => Note { kind: :unread, text: query(doubt, text) })
-  for job in review.queried_jobs() {
-    notes.push(Note { kind: :unread, text: query_lift(job, review.ticket, text) })
+  for (removed, listed), places in review.queried_spots()
+      .group_by(it => lifts_at(it, review.pair)) {
+    notes.push(Note { kind: :unread, text: query_lift(removed, listed, places) })
   }
 
   for fault in review.faults {
@@ -45,10 +46,16 @@ fn query(doubt: Doubt, text: Str) -> Text {
   }
 }
 
-fn query_lift(job: Job, ticket: Ticket, text: Str) -> Text {
-  words = text[job.work_span.start..job.work_span.end]
-  places = list_of(ticket.stray_lifts(job))
-  "“{words}” takes a lift off the {places}, where no “keep” or “drop” line has one."
+// How much lift comes off a spot, and how much the ticket lists there.
+fn lifts_at(spot: Spot, pair: Pair) -> (Int, Int) {
+  tally = pair.at(spot.side, spot.zone)
+  (tally.lift_removed, tally.had)
+}
+
+fn query_lift(removed: Int, listed: Int, places: [Spot]) -> Text {
+  removal = "{mm.plain(removed)} mm of lift comes off the {list_of(places)}"
+  if listed == 0 { return "{removal}, where no “keep” or “drop” line has one." }
+  "{removal}, where “keep” and “drop” lines list only {mm.plain(listed)} mm."
 }
 
 fn query_remarks(ticket: Ticket) -> Text {

@@ -2,10 +2,10 @@
 import ./blame
 import ./marks { Mark }
 import ./pair { Pair, Tally, is_sum_of, measure }
-import ./shoe { Spot, Zone, reaches }
+import ./shoe { Spot, Zone, reaches, spots }
 import ./shorthand { Job }
 import ./stance { Fault, Tolerances, faults_of, stands_as_intended }
-import ./ticket { Ticket, has_every_row, is_all_legible, read_ticket, removes_only_listed_lifts }
+import ./ticket { Ticket, has_every_row, is_all_legible, read_ticket }
 
 pub table Verdict | label: Str {
   passes          | "Ready to cut"
@@ -30,10 +30,9 @@ pub fn review_of(text: Str, limits: Tolerances) -> Review {
   claim if result.verdict != :unread { is_all_legible(text) }
   claim if result.verdict == :passes { stands_as_intended(result.pair, limits) }
   claim if result.verdict == :faulty { not stands_as_intended(result.pair, limits) }
-  claim if result.verdict is :passes | :faulty { removes_only_listed_lifts(result.ticket) }
   claim if result.verdict is :passes | :faulty { has_lifts_to_remove(result.ticket, result.pair) }
   claim (result.verdict == :unread) == (any line in result.ticket.lines { line is :doubtful(_) })
-  claim if result.verdict == :queried { not removes_only_listed_lifts(result.ticket) }
+  claim if result.verdict == :queried { not has_lifts_to_remove(result.ticket, result.pair) }
   claim if result.verdict == :faulty { not faults_of(result.pair, limits).is_empty() }
   claim if result.verdict == :no_work { result.ticket.jobs().is_empty() }
 
@@ -46,7 +45,7 @@ pub fn review_of(text: Str, limits: Tolerances) -> Review {
   }
 
   // Nor are sums that take off a lift which may not be there.
-  if not ticket.queried_jobs().is_empty() {
+  if not unlisted_lifts(ticket, pair).is_empty() {
     return Review { ticket, pair, faults: [], verdict: :queried }
   }
 
@@ -64,6 +63,17 @@ pub fn review_of(text: Str, limits: Tolerances) -> Review {
   Review { ticket, pair, faults, verdict }
 }
 
+// Where more lift comes off than the "keep" and "drop" lines list, if the ticket has any.
+fn unlisted_lifts(ticket: Ticket, pair: Pair) -> List<Spot> {
+  claim result.is_empty() == has_lifts_to_remove(ticket, pair)
+
+  if ticket.requests().all(request => request.wish == :want) { return [] }
+  spots.filter(spot => {
+    tally = pair.at(spot.side, spot.zone)
+    tally.lift_removed > tally.had
+  })
+}
+
 // Once a ticket lists a build-up, no more lift comes off any spot than it lists there.
 spec fn has_lifts_to_remove(ticket: Ticket, pair: Pair) -> Bool {
   opaque
@@ -75,8 +85,16 @@ spec fn has_lifts_to_remove(ticket: Ticket, pair: Pair) -> Bool {
 }
 
 // A lift isn't queried until every line reads, since an unread one could be its "keep".
-pub fn Review.queried_jobs(self) -> List<Job> {
-  if @verdict == :queried { @ticket.queried_jobs() } else { [] }
+pub fn Review.queried_spots(self) -> List<Spot> {
+  if @verdict == :queried { unlisted_lifts(@ticket, @pair) } else { [] }
+}
+
+fn Review.queried_jobs(self) -> List<Job> {
+  queried = @queried_spots()
+  if queried.is_empty() { return [] }
+  @ticket.jobs().filter(job => {
+    job.removed.any(layer => layer.is_lift) and queried.any(spot => job.place.covers(spot))
+  })
 }
 
 pub fn Review.marks(self) -> List<Mark> {

@@ -1,6 +1,6 @@
 // A ticket is the lines about one pair of shoes.
 import unicode
-import ./shoe { Layer, Spot, spots }
+import ./shoe { Layer }
 import ./shorthand {
   Doubt, Job, Line, Request, is_heading, is_legible, is_line_break, is_remark_on_a_side, read_line,
 }
@@ -71,34 +71,6 @@ pub fn Ticket.pieces_of(self, layer: Layer) -> Int {
 // With no request to go by, a remark about one shoe could be the customer asking for a difference.
 pub fn Ticket.may_hide_a_wish(self) -> Bool {
   not @side_remarks.is_empty() and @requests().is_empty()
-}
-
-// Where a job takes a lift off, though the "keep" and "drop" lines put all the build-ups elsewhere.
-pub fn Ticket.stray_lifts(self, job: Job) -> List<Spot> {
-  if not job.removed.any(layer => layer.is_lift) { return [] }
-  listed = @requests().filter(request => request.wish != :want)
-  if listed.is_empty() { return [] }
-  spots.filter(spot => job.place.covers(spot) and not listed.any(it => it.place.covers(spot)))
-}
-
-pub fn Ticket.queried_jobs(self) -> List<Job> {
-  claim if result.is_empty() { removes_only_listed_lifts(self) }
-  claim if not result.is_empty() { not removes_only_listed_lifts(self) }
-
-  @jobs().filter(job => not @stray_lifts(job).is_empty())
-}
-
-// Once a ticket says where the pair has build-ups, a lift comes off nowhere else.
-pub spec fn removes_only_listed_lifts(ticket: Ticket) -> Bool {
-  listed = ticket.requests().filter(request => request.wish != :want)
-  listed.is_empty()
-    or (every job in ticket.jobs() {
-      every spot: Spot {
-        if job.place.covers(spot) and (any layer in job.removed { layer.is_lift }) {
-          any request in listed { request.place.covers(spot) }
-        }
-      }
-    })
 }
 
 // Cuts pasted text into tickets, with a new one at each heading.

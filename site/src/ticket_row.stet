@@ -75,7 +75,7 @@ view Margin(slip: Slip, position: Int, review: Review, pieces: [Piece]) {
         "The sums leave out each marked line, so this pair hasn't been checked."
       </p>
       :queried => <p class="aside">
-        "Ask where the pair has its lifts. Then correct the marked line, or add a “keep” or “drop” line."
+        "Ask what lifts the pair has. Then correct the marked words, or the “keep” and “drop” lines."
       </p>
       :faulty if review.may_be_uneven_by_wish() => <p class="aside">
         "No fix is offered, since it could even out what the customer wants."
