@@ -54,6 +54,25 @@ test "a lift that's thicker than its keep is queried with both figures, and no f
   ]
 }
 
+test "a ticket that has run on from a note is queried until it has a line of its own" {
+  text = "#211 Ito\nL full on 4 rubber\nnote paid#212 Roy\nR full on 4 rubber"
+  tab = open_tab("/")
+  tab.type("Ticket 1", text)
+  expect tab.count(css(".stamp")) == 10
+  expect tab.texts(css("#ticket-1 :is(mark.kind-unread, .stamp, .notes li, .fixes)")) == [
+    "#",
+    "Ask the counter",
+    "“#” has no space before it. A new ticket needs its own line. If it isn't one, add a space.",
+  ]
+
+  tab.type("Ticket 1", text.replace("#212", "\n#212"))
+  expect tab.count(css(".stamp")) == 11 and tab.value("Ticket 2") == "#212 Roy\nR full on 4 rubber"
+  expect tab.texts(css(":is(#ticket-1, #ticket-2) .stamp")) == ["Don't cut", "Don't cut"]
+
+  tab.type("Ticket 1", "B heel off 5 on 5 rubber\nnote flat #4")
+  expect tab.texts(css("#ticket-1 .stamp")) == ["Ready to cut"]
+}
+
 test "a bare shoe is underlined, and offered a sheet" {
   tab = open_tab("/")
   tab.type("Ticket 1", "B full off 6")
