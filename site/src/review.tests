@@ -182,3 +182,15 @@ test "as much lift may come off as is kept and dropped together" {
   )
   expect review_of(text, Tolerances {}).verdict == :passes
 }
+
+test "a ticket that's pasted straight onto another's last word is never judged with it" (
+  first: List<Draft>,
+  last: Draft,
+  ending: Char,
+  second: List<Draft>,
+  limits: Tolerances,
+) {
+  if ending.is_space() { return }
+  line = each(line_from(last), "note paid{ending}", " Note: flat #4 {ending}", "note", "note:")
+  expect review_of("{ticket_from(first)}\n{line}{ticket_from(second)}", limits).verdict == :unread
+}
