@@ -43,6 +43,7 @@ fn query(doubt: Doubt, text: Str) -> Text {
       "{words} is out of place. Write one side and one part to a line, with + between layers."
     :buried_work => "{words} looks like shorthand. Give it a line of its own, or reword it."
     :hidden_line => "{words} comes after an odd line break. Give it a line of its own."
+    :buried_heading => "{words} has no space before it. A new ticket needs its own line. If it isn't one, add a space."
   }
 }
 

@@ -31,6 +31,7 @@ pub type Reason =
   | misplaced_word
   | buried_work
   | hidden_line
+  | buried_heading
 
 // Why a line can't be relied on, and the words to look at.
 pub data Doubt { reason: Reason, span: Span }
@@ -55,6 +56,7 @@ pub fn read_line(text: Str, offset: Int) -> Line {
   first = found.first() else return :blank
   if hidden_line(text, offset) is some(doubt) { return :doubtful(doubt) }
   if is_heading(text) { return buried_work(text, offset) else :heading }
+  if buried_heading(text, offset) is some(doubt) { return :doubtful(doubt) }
   if first.meaning == :note { return buried_work(text, offset) else :note }
 
   read_instruction(found) catch doubt { :doubtful(doubt) }
@@ -113,6 +115,22 @@ fn hidden_line(text: Str, offset: Int) -> Doubt? {
 
   start = offset + text.size - rest.size
   Doubt { reason: :hidden_line, span: Span { start, end: start + rest.trim_end().size } }
+}
+
+// A ticket that's pasted onto the end of a note would be added up with this one.
+fn buried_heading(text: Str, offset: Int) -> Doubt? {
+  for at, byte in text.bytes {
+    if byte != '#' { continue }
+    var before = text[..at]
+    if before.next_back() is some(character) and character.is_space() { continue }
+    if words.split(text[..at], offset).first()?.meaning != :note { return none }
+    return Doubt {
+      reason: :buried_heading,
+      span: Span { start: offset + at, end: offset + at + 1 },
+    }
+  }
+
+  none
 }
 
 // Headings and notes are free text, but shorthand that has run on into one would go unchecked.

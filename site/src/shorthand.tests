@@ -73,6 +73,11 @@ expect doubt_in("#12 Ito L heel off 5 on 9") == (:buried_work, "heel off 5 on 9"
 expect doubt_in("#12 Ito keep L heel 6") == (:buried_work, "heel 6")
 expect doubt_in("note L heel keep 6") == (:buried_work, "heel keep 6")
 expect doubt_in("Note: L heel on 99") == (:buried_work, "heel on 99")
+expect read_line("note flat{each(" ", "\t", "\u{a0}")}#4", 0) == :note
+expect read_line("#12 Ito, flat#4", 0) == :heading
+
+expect doubt_in(each("note Zoë#212 Roy", "note#212", "note flat #4,#212", "note (#4) L heel on 9"))
+  == (:buried_heading, "#")
 
 const vocabulary: List<Text> = [
   "L", "B", "heel", "keep", "off", "on", "+", "5", "mm", "cork", "lift", "é", "#",
@@ -117,5 +122,8 @@ test "any line of shorthand is queried in a remark, whatever marks are round its
   between = punctuation[picks.1 % punctuation.size]
   after = punctuation[picks.2 % punctuation.size]
   buried = "{before}{line_from(draft).replace(" ", between)}{after}"
-  expect doubt_in("{each("#", "#12 Zoë", "note paid")}{buried}").0 == :buried_work
+  expect doubt_in("{each("#", "#12 Zoë")}{buried}").0 == :buried_work
+
+  in_note: Reason = if buried.has('#') { :buried_heading } else { :buried_work }
+  expect doubt_in("note paid{buried}").0 == in_note
 }
