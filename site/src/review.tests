@@ -194,3 +194,27 @@ test "a ticket that's pasted straight onto another's last word is never judged w
   line = each(line_from(last), "note paid{ending}", " Note: flat #4 {ending}", "note", "note:")
   expect review_of("{ticket_from(first)}\n{line}{ticket_from(second)}", limits).verdict == :unread
 }
+
+test "cork alone doesn't replace a tread at any tolerances, and is marked along with the tread" {
+  expected = each(
+    "B heel [off 5 rubber on 5 cork]",
+    "B heel [off 5 on 5 cork]",
+    "B heel [off 5]\nB heel [on 3 cork + 2 cork]",
+    "keep L heel 5\nL heel [off 5 lift + 3 on 5 cork lift + 3 cork]",
+  )
+
+  text = expected.replace("[", "").replace("]", "")
+  expect review_of(text, each(Tolerances {}, loosest)).verdict == :faulty
+  expect marked_up(text) == expected
+}
+
+test "cork may go on with another layer, or where no tread comes off, and EVA can be walked on" {
+  text = each(
+    "B full off 6 on 6 eva",
+    "B heel off 5 on 3 cork\nB heel on 2 leather",
+    "B heel off 5 rubber on 3 cork + 2",
+    "want L heel 5\nL heel on 5 cork",
+    "keep L heel 5\nL heel off 5 cork on 5 cork",
+  )
+  expect review_of(text, Tolerances {}).verdict == :passes
+}
