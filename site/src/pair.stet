@@ -6,13 +6,15 @@ import ./words { Wish }
 
 // The figures for one spot. Heights are measured from that shoe as it would be with no build-up.
 pub data Tally {
-  had: Int,           // The build-up that the shoe came in with.
-  asked: Int,         // The build-up that the customer wants to leave with.
-  dropped: Int,       // How much of what it came in with is to go.
-  added: Int,         // What goes on.
-  change: Int,        // What goes on, less what comes off.
-  lift_removed: Int,  // How much of what comes off is build-up.
-  lift_added: Int,    // How much of what goes on is build-up.
+  had: Int,            // The build-up that the shoe came in with.
+  asked: Int,          // The build-up that the customer wants to leave with.
+  dropped: Int,        // How much of what it came in with is to go.
+  added: Int,          // What goes on.
+  change: Int,         // What goes on, less what comes off.
+  lift_removed: Int,   // How much of what comes off is build-up.
+  lift_added: Int,     // How much of what goes on is build-up.
+  tread_removed: Int,  // How much of what comes off is neither build-up nor packing.
+  cork_added: Int,     // How much of what goes on is cork.
 } where 0 <= dropped and had - asked <= dropped and 0 <= added and 0 <= lift_removed
 
 pub fn Tally.standing(self) -> Int { @had + @change }
@@ -65,6 +67,7 @@ fn tally(ticket: Ticket, spot: Spot) -> Tally {
   claim adds_up(result, ticket.lines, spot)
 
   var kept = 0, wanted = 0, dropped = 0, added = 0, removed = 0, lift_removed = 0, lift_added = 0
+  var tread_removed = 0, cork_added = 0
   for line in ticket.lines {
     match line {
       :job(job) if job.place.covers(spot) => {
@@ -72,6 +75,8 @@ fn tally(ticket: Ticket, spot: Spot) -> Tally {
         removed += height(job.removed)
         lift_removed += height(job.removed.filter(layer => layer.is_lift))
         lift_added += height(job.added.filter(layer => layer.is_lift))
+        tread_removed += height(job.removed.filter(layer => layer.is_tread()))
+        cork_added += height(job.added.filter(layer => layer.material is some(:cork)))
       }
       :request(request) if request.place.covers(spot) => match request.wish {
         :keep => kept += request.layer.thickness
@@ -90,6 +95,8 @@ fn tally(ticket: Ticket, spot: Spot) -> Tally {
     change: added - removed,
     lift_removed,
     lift_added,
+    tread_removed,
+    cork_added,
   }
 }
 
@@ -119,6 +126,8 @@ spec fn adds_up(figures: Tally, lines: [Line], spot: Spot) -> Bool {
     and figures.change == put_on(lines, spot) - taken_off(lines, spot)
     and figures.lift_removed == lift_taken_off(lines, spot)
     and figures.lift_added == lift_put_on(lines, spot)
+    and figures.tread_removed == tread_taken_off(lines, spot)
+    and figures.cork_added == cork_put_on(lines, spot)
 }
 
 spec fn first_height(lines: [Line], spot: Spot) -> Int {
@@ -171,6 +180,23 @@ spec fn lift_put_on(lines: [Line], spot: Spot) -> Int {
   lines.sum(line => match line {
     :job(job) if takes_in(job.place, spot) =>
       job.added.filter(layer => layer.is_lift).sum(layer => Int(layer.thickness))
+    else => 0
+  })
+}
+
+spec fn tread_taken_off(lines: [Line], spot: Spot) -> Int {
+  lines.sum(line => match line {
+    :job(job) if takes_in(job.place, spot) => job.removed
+      .filter(layer => not layer.is_lift and (layer.material is not some(:cork | :eva)))
+      .sum(layer => Int(layer.thickness))
+    else => 0
+  })
+}
+
+spec fn cork_put_on(lines: [Line], spot: Spot) -> Int {
+  lines.sum(line => match line {
+    :job(job) if takes_in(job.place, spot) =>
+      job.added.filter(layer => layer.material is some(:cork)).sum(layer => Int(layer.thickness))
     else => 0
   })
 }

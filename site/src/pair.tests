@@ -12,6 +12,8 @@ test "each line counts at just the spots that it covers" {
     change: -25,
     lift_removed: 30,
     lift_added: 0,
+    tread_removed: 60,
+    cork_added: 0,
   }
 
   expect (pair.left_ball.change, pair.right_heel.change, pair.right_ball.change) == (10, 10, 30)
@@ -53,6 +55,12 @@ fn modelled_tally(drafts: [Draft], side: Side, zone: Zone) -> Tally {
     change: going_on.sum(size_of) - coming_off.sum(size_of),
     lift_removed: coming_off.filter(ply => ply is :lift(_, _)).sum(size_of),
     lift_added: going_on.filter(ply => ply is :lift(_, _)).sum(size_of),
+    tread_removed: coming_off
+      .filter(ply => ply is :plain(_) | :named(_, :rubber | :leather | :crepe))
+      .sum(size_of),
+    cork_added: going_on
+      .filter(ply => ply is :named(_, :cork) | :lift(_, some(:cork)))
+      .sum(size_of),
   }
 }
 

@@ -59,4 +59,6 @@ pub data Layer { thickness: Thickness, material: Material? = none, is_lift: Bool
 
 pub fn Layer.is_packing(self) -> Bool { @material is some(:cork | :eva) }
 
+pub fn Layer.is_tread(self) -> Bool { not @is_lift and not @is_packing() }
+
 pub fn height(layers: [Layer]) -> Int { layers.sum(layer => Int(layer.thickness)) }

@@ -126,10 +126,12 @@ spec fn is_drop_carried_out(tally: Tally) -> Bool {
   tally.lift_removed >= tally.dropped or 2 * (tally.standing() - tally.asked) <= tally.dropped
 }
 
-// Something goes on, or else all that the spot loses is lift, or could be what was dropped.
+// Something goes on, and more than cork if a tread came off. Or else all that comes off is lift, or
+// could be what was dropped.
 spec fn has_tread(tally: Tally) -> Bool {
-  lost = tally.had - tally.standing()
-  tally.added > 0 or lost <= tally.lift_removed or lost <= tally.dropped
+  removed = tally.had + tally.added - tally.standing()
+  cover = if tally.tread_removed > 0 { tally.added - tally.cork_added } else { tally.added }
+  cover > 0 or removed <= tally.lift_removed or removed <= tally.dropped
 }
 
 spec fn has_intended_gap(pair: Pair, zone: Zone, limits: Tolerances) -> Bool {
