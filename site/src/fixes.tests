@@ -289,12 +289,12 @@ test "a proposal that passes by changing a request is turned down" {
 test "a proposal is turned down unless it names just the sheets it uses, and they're in stock" {
   lead = "L heel off 6 on 6\nR heel"
   (marked, text) = ("off 6 on 2.9 eva", "{lead} off 6 on 2.9 eva")
-  (rubber, crepe, cork) = (six_of(:rubber), six_of(:crepe), six_of(:cork))
+  (rubber, crepe, leather) = (six_of(:rubber), six_of(:crepe), six_of(:leather))
   expect vetted(text, marked, "off 6 on 6 rubber", sheets: [rubber]) == "{lead} off 6 on 6 rubber"
 
   cases: List<(Text, List<Sheet>)> = [
-    ("6 cork", [cork]),
-    ("6 cork", [rubber]),
+    ("6 leather", [leather]),
+    ("6 leather", [rubber]),
     ("6 rubber", []),
     ("6 rubber", [rubber, crepe]),
     ("6", []),

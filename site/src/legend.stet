@@ -4,7 +4,7 @@ import ./marks { Kind }
 table meaning(kind: Kind) -> Str {
   :uneven   => "One shoe taller by accident"
   :tipped   => "Tipped forward or back"
-  :bare     => "A heel or ball left bare"
+  :bare     => "A heel or ball left bare, or on cork"
   :build_up => "A build-up stripped or missed"
   :unread   => "Unreadable, no side, or a lift in doubt"
 }

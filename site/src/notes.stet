@@ -80,9 +80,12 @@ fn describe(fault: Fault, review: Review) -> Text {
       way = if drift > 0 { "higher" } else { "lower" }
       "The {spot_name(spot, pair)} ends up {mm.plain(drift)} mm {way} than asked."
     }
-    :bare(_) => {
-      places = list_of(spots.filter(spot => review.faults.has(:bare(spot))))
-      "The {places} would be left bare, with nothing to walk on."
+    :bare(spot) => {
+      has_cork = pair.at(spot.side, spot.zone).gets_only_cork()
+      alike = spots.filter(it => pair.at(it.side, it.zone).gets_only_cork() == has_cork)
+      places = list_of(alike.filter(it => review.faults.has(:bare(it))))
+      cause = if has_cork { "since only cork goes on" } else { "with nothing to walk on" }
+      "The {places} would be left bare, {cause}."
     }
     :gap_missed(zone) => {
       (asked, gap) = (taller(pair.asked_gap(zone)), taller(pair.gap(zone)))

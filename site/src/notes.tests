@@ -18,6 +18,14 @@ expect said(each("B full off 6", "B heel off 5\nB sole off 4"))
 expect said("B full off 1\nL sole on 1")
   == ["The left heel and the right heel and ball would be left bare, with nothing to walk on."]
 
+expect said("B heel off 5 rubber on 5 cork")
+  == ["The heel of each shoe would be left bare, since only cork goes on."]
+
+expect said("B heel off 1\nL heel on 1 cork") == [
+  "The left heel would be left bare, since only cork goes on.",
+  "The right heel would be left bare, with nothing to walk on.",
+]
+
 expect said("L sole off 3") == [
   "The left ball would be left bare, with nothing to walk on.",
   "Leaves the right 3 mm taller at the ball, which nobody asked for.",

@@ -15,9 +15,18 @@ pub data Tally {
   lift_added: Int,     // How much of what goes on is build-up.
   tread_removed: Int,  // How much of what comes off is neither build-up nor packing.
   cork_added: Int,     // How much of what goes on is cork.
-} where 0 <= dropped and had - asked <= dropped and 0 <= added and 0 <= lift_removed
+}
+  where 0 <= dropped
+    and had - asked <= dropped
+    and 0 <= added
+    and 0 <= lift_removed
+    and 0 <= cork_added
 
 pub fn Tally.standing(self) -> Int { @had + @change }
+
+pub fn Tally.removed(self) -> Int { @added - @change }
+
+pub fn Tally.gets_only_cork(self) -> Bool { 0 < @added <= @cork_added }
 
 // How far above the height that was asked for this spot ends up.
 pub fn Tally.drift(self) -> Int { @standing() - @asked }

@@ -35,10 +35,11 @@ test "a wrong sheet is caught, and is mended if the right one is on the shelf" (
   drawn: Stock,
 ) {
   sound = others.first_items(3).flat_map(work => work.drafts())
-  meant =
-    ticket_from(sound + [Draft.swap(place, [:plain(right)], [:named(right, material)], false)])
-  typed =
-    ticket_from(sound + [Draft.swap(place, [:plain(right)], [:named(wrong, material)], false)])
+
+  // Cork can't take the place of a tread.
+  worn: Ply = if material == :cork { :named(right, :cork) } else { :plain(right) }
+  meant = ticket_from(sound + [Draft.swap(place, [worn], [:named(right, material)], false)])
+  typed = ticket_from(sound + [Draft.swap(place, [worn], [:named(wrong, material)], false)])
   expect review_of(meant, strictest).verdict == :passes
 
   // A pair that rises or sinks as a whole may pass.

@@ -20,7 +20,7 @@ pub type Fault =
   | left_on(Spot)        // A build-up that the customer dropped stays on.
   | gap_missed(Zone)     // The shoes don't differ by what the customer asked for.
   | height_missed(Spot)  // Both shoes have a build-up, and this one ends up at the wrong height.
-  | bare(Spot)           // The layer that takes the wear comes off, and nothing goes on.
+  | bare(Spot)           // The layer that takes the wear comes off, and nothing but cork goes on.
   | uneven(Zone)         // The shoes differ, and nobody asked for that.
   | tipped(Side)
 
@@ -67,7 +67,8 @@ fn has_fault(pair: Pair, fault: Fault, limits: Tolerances) -> Bool {
     }
     :bare(spot) => {
       tally = pair.at(spot.side, spot.zone)
-      tally.added == 0 and -tally.change > max(tally.lift_removed, tally.dropped)
+      is_uncovered = tally.added == 0 or (tally.tread_removed > 0 and tally.gets_only_cork())
+      is_uncovered and tally.removed() > max(tally.lift_removed, tally.dropped)
     }
     :uneven(zone) => pair.asked_gap(zone) == 0 and pair.gap(zone).abs() > limits.level
     :tipped(side) => pair.tip(side) > limits.forward or -pair.tip(side) > limits.back
@@ -177,10 +178,17 @@ proof fn faults_at(pair: Pair, spot: Spot, limits: Tolerances) {
   claim has_fault(pair, :bare(spot), limits) == not has_tread(tally)
 }
 
-pub proof fn exact_work_has_no_fault(pair: Pair, limits: Tolerances, fault: Fault) {
+// Where every height is as asked, all that can be wrong is cork in place of a tread.
+pub proof fn exact_work_is_only_faulted_for_cork(pair: Pair, limits: Tolerances, fault: Fault) {
   require every side: Side {
     every zone: Zone { pair.at(side, zone).drift() == 0 }
   }
 
-  claim not faults_of(pair, limits).has(fault)
+  claim if faults_of(pair, limits).has(fault) {
+    fault is :bare(spot) and has_cork_for_tread(pair.at(spot.side, spot.zone))
+  }
+}
+
+spec fn has_cork_for_tread(tally: Tally) -> Bool {
+  tally.tread_removed > 0 and tally.added > 0 and tally.cork_added >= tally.added
 }
