@@ -372,3 +372,21 @@ test "one wrong sheet is mended by itself, though sound lines are marked too" {
   expect fixed("{sound}\nB heel off 3 on 6 crepe", stock: each(small, usual())).first()
     == "{sound}\nB heel off 3 on 3 crepe"
 }
+
+test "a fix doesn't make cork all that goes on a place with no build-up" {
+  expect not fixed("L heel on 1.5 cork").has("B heel on 1.5 cork")
+  expect fixed("B heel off 5 cork").first() == "B heel off 5 cork on 5 rubber"
+
+  var stock = Shelf { sheets: [] }
+  stock.restock(:cork, [40])
+  expect fixed("B heel off 5 on 9", stock: stock) == []
+  stock.restock(:eva, [20])
+  expect fixed("B heel off 5 on 9", stock: stock) == ["B heel off 5 on 9\nB sole on 2 eva + 2 eva"]
+}
+
+test "cork alone is still offered as a build-up, or in place of cork that was typed" {
+  expect fixed("want L heel 5 cork").first() == "want L heel 5 cork\nL heel on 5 cork"
+  expect fixed("keep L heel 5\nL heel off 5 cork").first()
+    == "keep L heel 5\nL heel off 5 cork on 5 cork"
+  expect fixed("B heel off 5 cork on 9 cork").first() == "B heel off 5 cork on 5 cork"
+}
