@@ -58,6 +58,7 @@ spec fn is_sound(fix: Fix, text: Str, limits: Tolerances, shelf: Shelf) -> Bool 
     and keeps_asked_gaps(measure(read_ticket(text)), measure(read_ticket(fix.text)), limits)
     and keeps_hinted_gaps(read_ticket(text), read_ticket(fix.text))
     and invents_no_lift(measure(read_ticket(text)), measure(read_ticket(fix.text)))
+    and spreads_no_cork(measure(read_ticket(text)), measure(read_ticket(fix.text)))
     and is_from_shelf(fix.sheets, read_ticket(text), read_ticket(fix.text), shelf)
     and cuts_no_more_unstocked(read_ticket(text), read_ticket(fix.text), shelf)
     and changes_only_marked(marks.cut(text, review_of(text, limits).marks()), fix.pieces)
@@ -99,6 +100,16 @@ spec fn invents_no_lift(before: Pair, after: Pair) -> Bool {
       if after.at(side, zone).lift_removed > before.at(side, zone).lift_removed {
         before.at(side, zone).had > 0
       }
+    }
+  }
+}
+
+// Cork is all that goes on a spot only if it was before, or if a build-up is kept or wanted there.
+spec fn spreads_no_cork(before: Pair, after: Pair) -> Bool {
+  every spot: Spot {
+    (was, now) = (before.at(spot.side, spot.zone), after.at(spot.side, spot.zone))
+    if now.added > 0 and now.cork_added >= now.added {
+      was.asked > 0 or (was.added > 0 and was.cork_added >= was.added)
     }
   }
 }
