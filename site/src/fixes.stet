@@ -156,6 +156,7 @@ fn vet(proposal: Proposal, text: Str, limits: Tolerances, shelf: Shelf) -> Fix? 
   if not can_supply(shelf, proposal.sheets, before.ticket, after.ticket) { return none }
   if needs_more_unstocked(shelf, before.ticket, after.ticket) { return none }
   if spots.any(spot => spreads_removal(before.pair, after.pair, spot)) { return none }
+  if spots.any(spot => spreads_cork(before.pair, after.pair, spot)) { return none }
   if spots.any(spot => leaves_no_tread(before, after.ticket, spot)) { return none }
   if strays(before, after.pair, :heel) or strays(before, after.pair, :ball) { return none }
 
@@ -195,12 +196,18 @@ fn spreads_removal(before: Pair, after: Pair, spot: Spot) -> Bool {
   was.had <= 0 and after.at(spot.side, spot.zone).lift_removed > was.lift_removed
 }
 
-// Any sheet stops a spot being bare, but packing is no use there unless that's all that came off.
+fn spreads_cork(before: Pair, after: Pair, spot: Spot) -> Bool {
+  was = before.at(spot.side, spot.zone)
+  was.asked <= 0 and not was.gets_only_cork() and after.at(spot.side, spot.zone).gets_only_cork()
+}
+
+// EVA stops a spot being bare, but a fix gives it more than packing unless that's all that came
+// off.
 fn leaves_no_tread(before: Review, after: Ticket, spot: Spot) -> Bool {
   if not before.faults.has(:bare(spot)) { return false }
 
   jobs = after.jobs().filter(job => job.place.covers(spot))
-  jobs.any(job => job.removed.any(layer => not layer.is_lift and not layer.is_packing()))
+  jobs.any(job => job.removed.any(layer => layer.is_tread()))
     and jobs.all(job => job.added.all(layer => layer.is_packing()))
 }
 

@@ -26,6 +26,7 @@ pub type Plan {
   shelf: read Shelf,
   method: Method,
   needs: Map<Spot, Int>,
+  unserved: List<Spot> = spots,  // The spots whose sheets haven't been changed yet.
   pub readonly proposal: Proposal = Proposal {},
 }
 
@@ -123,6 +124,7 @@ fn Plan.record(edit self, place: Place, stack: [Sheet], gain: Int) -> Bool {
   if (@need(place) - gain).abs() >= @need(place).abs() { return false }
   @raise(place, gain)
   @proposal.sheets.extend(stack)
+  @unserved.retain(spot => not place.covers(spot))
   true
 }
 
@@ -142,7 +144,7 @@ fn layer_to_resize(layers: [Layer]) -> Int? {
 fn Plan.materials_for(self, job: Job, replaced: [Layer]) -> List<Material> {
   if replaced.first() is some(layer) { return like(layer) }
   if job.added.is_empty() and job.removed.last_where(layer => not layer.is_lift) is some(worn) {
-    return like(worn)
+    return if worn.material == :cork and @bars_cork(job.place) { wearing } else { like(worn) }
   }
 
   @filling_for(job.place)
@@ -153,7 +155,7 @@ fn like(layer: Layer) -> List<Material> {
 }
 
 fn Plan.filling_for(self, place: Place) -> List<Material> {
-  match @method {
+  materials: List<Material> = match @method {
     :resize => wearing
     :pack => packing
     :rebuild => {
@@ -163,6 +165,16 @@ fn Plan.filling_for(self, place: Place) -> List<Material> {
       (asked + removed.filter(layer => layer.is_lift)).filter_map(layer => layer.material)
     }
   }
+
+  materials.filter(material => material != :cork or not @bars_cork(place))
+}
+
+// Cork would be all that goes on a spot that isn't to have a build-up.
+fn Plan.bars_cork(self, place: Place) -> Bool {
+  @unserved.any(spot => {
+    tally = @review.pair.at(spot.side, spot.zone)
+    place.covers(spot) and tally.added == 0 and tally.asked == 0
+  })
 }
 
 fn overlap(a: Place, b: Place) -> Bool { spots.any(spot => a.covers(spot) and b.covers(spot)) }
