@@ -82,6 +82,20 @@ test "a bare shoe is underlined, and offered a sheet" {
   expect tab.texts(css("#ticket-1 .fix p")) == ["B full off 6 on 6 rubber"]
 }
 
+test "a heel of cork is underlined, and offered rubber" {
+  tab = open_tab("/")
+  tab.type("Ticket 1", "B heel off 5 rubber on 5 cork")
+  expect tab.texts(css("#ticket-1 :is(mark.kind-bare, .stamp, .notes li)")) == [
+    "off 5 rubber on 5 cork",
+    "Don't cut",
+    "The heel of each shoe would be left bare, since only cork goes on.",
+  ]
+
+  tab.click("Accept fix 1 for ticket 1")
+  expect tab.value("Ticket 1") == "B heel off 5 rubber on 5 rubber"
+  expect tab.texts(css("#ticket-1 .stamp")) == ["Ready to cut"]
+}
+
 test "a field's layers line up, and nothing spills, at any width" {
   set_time_limit(120s)
   tab = open_tab("/")

@@ -390,3 +390,15 @@ test "cork alone is still offered as a build-up, or in place of cork that was ty
     == "keep L heel 5\nL heel off 5 cork on 5 cork"
   expect fixed("B heel off 5 cork on 9 cork").first() == "B heel off 5 cork on 5 cork"
 }
+
+test "a place that gets only cork is offered a tread like the old one, and keeps its build-up" {
+  (lead, typed, mended) = each(
+    ("B heel off 5 rubber on", "5 cork", "5 rubber"),
+    ("B heel off 5 leather on", "3 cork", "5 leather"),
+    ("B heel off 5 on", "5 cork + 5 cork", "5 rubber"),
+    ("B heel off 5\nB heel on", "5 cork", "5 rubber"),
+    ("want L heel 5\nL heel off 4 on", "5 cork + 5 cork", "5 cork + 4 rubber"),
+    ("keep L heel 6\nL heel off 6 lift + 5 on", "6 cork lift", "6 cork lift + 5 rubber"),
+  )
+  expect fixed("{lead} {typed}").first() == "{lead} {mended}"
+}

@@ -39,8 +39,13 @@ pub fn Plan.new(text: Str, review: Review, shelf: Shelf, method: Method, target:
   Plan { text, review, shelf, method, needs }
 }
 
-// Changes what goes on in one job, if that brings it closer to what's needed.
+// Changes what goes on in one job, if that gives it a tread or brings it closer to what's needed.
 pub fn Plan.rework(edit self, job: Job) {
+  if @stands_on_cork(job.place) {
+    @retread(job)
+    return
+  }
+
   need = @need(job.place)
   at = if need < 0 or @method == :resize { layer_to_resize(job.added) } else { none }
   (start, end) = if at is some(index) { (index, index + 1) } else { (0, 0) }
@@ -54,10 +59,31 @@ pub fn Plan.rework(edit self, job: Job) {
     @shelf.nearest_stack(@materials_for(job, replaced), wanted) else return
   }
 
-  if not @record(job.place, stack, total(stack) - height(replaced)) { return }
+  if @is_closer(job.place, total(stack) - height(replaced)) { @restack(job, start, end, stack) }
+}
+
+// A tread takes the place of all the cork or of its last layer, or follows it if there's room.
+fn Plan.retread(edit self, job: Job) {
+  (need, end) = (@need(job.place), job.added.size)
+  start = if @method == :resize { 0 } else if need > 0 { end } else { max(end - 1, 0) }
+  wanted = height(job.added[start..]) + need
+  if wanted <= 0 { return }
+
+  materials = match job.removed.last_where(layer => layer.is_tread()) {
+    some(worn) if @method != :pack => like(worn)
+    else => wearing
+  }
+
+  if @shelf.nearest_stack(materials, wanted) is some(stack) { @restack(job, start, end, stack) }
+}
+
+// Writes `stack` in place of the job's new layers from `start` to `end`.
+fn Plan.restack(edit self, job: Job, start: Int, end: Int, stack: [Sheet]) {
+  replaced = job.added[start..end]
+  @record(job.place, stack, total(stack) - height(replaced))
 
   layers = job.added[..start].list()
-    + layers_from(stack, replaced.any(layer => layer.is_lift))
+    + layers_from(stack, replaced.last()?.is_lift else false)
     + job.added[end..].list()
   (before, after) = match job.added_span {
     some(span) => (Text(@text[job.work_span.start..span.start]), @text[span.end..job.work_span.end])
@@ -75,7 +101,8 @@ pub fn Plan.add_lines(edit self, anchor: Span) {
   for place in places_widest_first() {
     if @need(place) <= 0 { continue }
     stack = @shelf.nearest_stack(@filling_for(place), @need(place)) else continue
-    if @record(place, stack, total(stack)) {
+    if @is_closer(place, total(stack)) {
+      @record(place, stack, total(stack))
       @write_line(anchor, place, "on {written(layers_from(stack, false))}")
     }
   }
@@ -119,13 +146,22 @@ fn Plan.need(self, place: Place) -> Int {
   @needs.filter((spot, _) => place.covers(spot)).values().min() else panic("a place covers a spot")
 }
 
-// Returns false, and does nothing, if the gain would leave the place no closer to what it needs.
-fn Plan.record(edit self, place: Place, stack: [Sheet], gain: Int) -> Bool {
-  if (@need(place) - gain).abs() >= @need(place).abs() { return false }
+fn Plan.is_closer(self, place: Place, gain: Int) -> Bool {
+  (@need(place) - gain).abs() < @need(place).abs()
+}
+
+fn Plan.stands_on_cork(self, place: Place) -> Bool {
+  @unserved.any(spot => {
+    place.covers(spot)
+      and @review.pair.at(spot.side, spot.zone).gets_only_cork()
+      and @review.faults.has(:bare(spot))
+  })
+}
+
+fn Plan.record(edit self, place: Place, stack: [Sheet], gain: Int) {
   @raise(place, gain)
   @proposal.sheets.extend(stack)
   @unserved.retain(spot => not place.covers(spot))
-  true
 }
 
 fn Plan.raise(edit self, place: Place, gain: Int) {
