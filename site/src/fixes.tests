@@ -402,3 +402,19 @@ test "a place that gets only cork is offered a tread like the old one, and keeps
   )
   expect fixed("{lead} {typed}").first() == "{lead} {mended}"
 }
+
+test "a lift isn't taken off where cork or EVA already comes off" {
+  lead = "drop L heel 4\nL heel off {each("4 cork + 5", "3 eva + 6")} on"
+  offered = fixed("{lead} 9 rubber")
+  expect offered.first() == "{lead} 5 rubber"
+  expect offered.all(text => text.count("off") == 1)
+}
+
+test "a lift is still taken off a place that loses no cork or EVA" {
+  (request, removal, work) = each(
+    ("drop L heel 4", "L heel off 4 lift", "L heel off 4 rubber on 4 rubber"),
+    ("drop L heel 4", "L heel off 3 lift", "L heel off 1 cork lift"),
+    ("drop L full 4", "L sole off 4 lift", "L heel off 4 cork + 5 on 5 rubber"),
+  )
+  expect fixed("{request}\n{work}").first() == "{request}\n{removal}\n{work}"
+}
