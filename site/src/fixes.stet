@@ -58,6 +58,7 @@ spec fn is_sound(fix: Fix, text: Str, limits: Tolerances, shelf: Shelf) -> Bool 
     and keeps_asked_gaps(measure(read_ticket(text)), measure(read_ticket(fix.text)), limits)
     and keeps_hinted_gaps(read_ticket(text), read_ticket(fix.text))
     and invents_no_lift(measure(read_ticket(text)), measure(read_ticket(fix.text)))
+    and repeats_no_removal(measure(read_ticket(text)), measure(read_ticket(fix.text)))
     and spreads_no_cork(measure(read_ticket(text)), measure(read_ticket(fix.text)))
     and is_from_shelf(fix.sheets, read_ticket(text), read_ticket(fix.text), shelf)
     and cuts_no_more_unstocked(read_ticket(text), read_ticket(fix.text), shelf)
@@ -101,6 +102,16 @@ spec fn invents_no_lift(before: Pair, after: Pair) -> Bool {
         before.at(side, zone).had > 0
       }
     }
+  }
+}
+
+// What's neither lift nor tread is cork or EVA, which may be the lift by another name. Where any
+// comes off, no more lift, cork or EVA is taken off than was typed.
+spec fn repeats_no_removal(before: Pair, after: Pair) -> Bool {
+  every spot: Spot {
+    (was, now) = (before.at(spot.side, spot.zone), after.at(spot.side, spot.zone))
+    typed = was.added - was.change - was.tread_removed
+    if typed > was.lift_removed { now.added - now.change - now.tread_removed <= typed }
   }
 }
 
