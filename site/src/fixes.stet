@@ -167,6 +167,7 @@ fn vet(proposal: Proposal, text: Str, limits: Tolerances, shelf: Shelf) -> Fix? 
   if not can_supply(shelf, proposal.sheets, before.ticket, after.ticket) { return none }
   if needs_more_unstocked(shelf, before.ticket, after.ticket) { return none }
   if spots.any(spot => spreads_removal(before.pair, after.pair, spot)) { return none }
+  if spots.any(spot => repeats_removal(before.pair, after.pair, spot)) { return none }
   if spots.any(spot => spreads_cork(before.pair, after.pair, spot)) { return none }
   if spots.any(spot => leaves_no_tread(before, after.ticket, spot)) { return none }
   if strays(before, after.pair, :heel) or strays(before, after.pair, :ball) { return none }
@@ -207,6 +208,11 @@ fn spreads_removal(before: Pair, after: Pair, spot: Spot) -> Bool {
   was.had <= 0 and after.at(spot.side, spot.zone).lift_removed > was.lift_removed
 }
 
+fn repeats_removal(before: Pair, after: Pair, spot: Spot) -> Bool {
+  (was, now) = (before.at(spot.side, spot.zone), after.at(spot.side, spot.zone))
+  was.loses_packing() and now.removed() - now.tread_removed > was.removed() - was.tread_removed
+}
+
 fn spreads_cork(before: Pair, after: Pair, spot: Spot) -> Bool {
   was = before.at(spot.side, spot.zone)
   was.asked <= 0 and not was.gets_only_cork() and after.at(spot.side, spot.zone).gets_only_cork()
@@ -238,9 +244,10 @@ fn slack(pair: Pair) -> (Int, Int) {
 }
 
 // A thinner sheet can lose a dropped lift's height, but it's better to take the lift off. That's
-// unless a layer of its thickness comes off already, which may be the lift by another name.
+// unless it may be coming off by another name, as packing or as a layer of its thickness.
 fn works_around_lift(before: Review, after: Pair) -> Bool {
   spots.filter(spot => before.faults.has(:left_on(spot))).any(spot => {
+    if before.pair.at(spot.side, spot.zone).loses_packing() { return false }
     tally = after.at(spot.side, spot.zone)
     removed =
       before.ticket.jobs().filter(job => job.place.covers(spot)).flat_map(job => job.removed)

@@ -418,3 +418,18 @@ test "a lift is still taken off a place that loses no cork or EVA" {
   )
   expect fixed("{request}\n{work}").first() == "{request}\n{removal}\n{work}"
 }
+
+test "one fix takes the lift off one heel, and thins the other where cork comes off" {
+  expect fixed("drop B heel 4\nL heel off 4 cork + 5 on 9 rubber").first()
+    == "drop B heel 4\nR heel off 4 lift\nL heel off 4 cork + 5 on 5 rubber"
+}
+
+test "a change of side may take a tread off where cork comes off, but not a lift" {
+  lead = "B full off 2 cork on 2 eva"
+  expect fixed("{lead}\nL heel off 4 on 6 rubber").has("{lead}\nB heel off 4 on 6 rubber")
+
+  work = "heel off {each("4 lift", "4 cork")} on 6 rubber"
+  asked = "{lead}\nkeep B heel 4\nwant L heel 2"
+  expect review_of("{asked}\nL {work}", Tolerances {}).verdict == :passes
+  expect vetted("{asked}\nR {work}", "R", "L") is none
+}

@@ -26,6 +26,9 @@ pub fn Tally.standing(self) -> Int { @had + @change }
 
 pub fn Tally.removed(self) -> Int { @added - @change }
 
+// Cork or EVA comes off that isn't called a lift, and may be one by another name.
+pub fn Tally.loses_packing(self) -> Bool { @removed() > @lift_removed + @tread_removed }
+
 pub fn Tally.gets_only_cork(self) -> Bool { 0 < @added <= @cork_added }
 
 // How far above the height that was asked for this spot ends up.

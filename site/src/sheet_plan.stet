@@ -111,6 +111,7 @@ pub fn Plan.add_lines(edit self, anchor: Span) {
 // Writes a line to take off each dropped build-up that stays on, after its marked "drop" line.
 pub fn Plan.remove_lifts(edit self) {
   var left_on = Map.of(spots, spot => (spot, @review.pair.at(spot.side, spot.zone).left_on()))
+  left_on.retain((spot, _) => not @review.pair.at(spot.side, spot.zone).loses_packing())
   drops = @review.ticket.requests().filter(request => request.wish == :drop)
   for place in places_widest_first() {
     covered = spots.filter(spot => place.covers(spot))
