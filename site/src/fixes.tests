@@ -433,3 +433,34 @@ test "a change of side may take a tread off where cork comes off, but not a lift
   expect review_of("{asked}\nL {work}", Tolerances {}).verdict == :passes
   expect vetted("{asked}\nR {work}", "R", "L") is none
 }
+
+test "the wrong sheet in a stack is changed, and the build-up is left as it was asked for" {
+  (lead, typed, mended, rest) = each(
+    (
+      "keep L heel 6\nL heel off 6 lift + 3 on 6 eva +",
+      "6 rubber",
+      "3 rubber",
+      "R heel off 3 on 3 rubber",
+    ),
+    ("want L heel 6\nL heel off 5 on 6 eva +", "6 rubber", "5 rubber", "R heel off 5 on 5 rubber"),
+    ("want L heel 6\nL heel off 4 on 6 eva +", "6 rubber", "4 rubber", ""),
+    ("want L heel 2\nL heel off 5 on 2 eva +", "8 crepe", "5 rubber", ""),
+  )
+  expect fixed("{lead} {typed}\n{rest}").first() == "{lead} {mended}\n{rest}"
+  expect review_of("{lead} {mended}\n{rest}", Tolerances {}).verdict == :passes
+}
+
+test "a stack is mended within tolerance before sound soles are raised to match it exactly" {
+  var stock = Shelf { sheets: [] }
+  stock.restock(:rubber, [30, 50])
+  stock.restock(:leather, [18])
+  lead = "B heel off 9.2 on 6 eva +"
+  expect fixed("{lead} 5 rubber", limits: Tolerances { forward: 5 }, stock: stock)
+    == ["{lead} 3 rubber", "{lead} 5 rubber\nB sole on 1.8 leather"]
+}
+
+test "a stack is mended along with a slip on another line" {
+  lead = "want L heel 6\nL heel off 3 on 6 eva +"
+  expect fixed("{lead} 6 rubber\nR heel off 3 on 6 rubber").first()
+    == "{lead} 3 rubber\nR heel off 3 on 3 rubber"
+}
