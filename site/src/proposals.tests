@@ -3,8 +3,10 @@
 import ./drafts { Draft, Gauge, Ply, Stock, shelf_from, ticket_from }
 import ./fixes { fixes_for }
 import ./review { review_of }
+import ./shelf { usual }
 import ./shoe { Material, Place }
 import ./stance { Tolerances }
+import ./ticket { read_ticket }
 
 const strictest = Tolerances { level: 0, forward: 0, back: 0, build_up: 0 }
 
@@ -55,4 +57,33 @@ test "a wrong sheet is caught, and is mended if the right one is on the shelf" (
   var stock = shelf_from(drawn)
   stock.restock(material, stock.thicknesses(material) + [right.thickness()])
   expect not fixes_for(typed, strictest, stock).is_empty()
+}
+
+type Gauges = List<(Gauge, Material)> where it.size <= 2
+
+test "a wrong sheet anywhere in a stack is mended on its own line, and no other place is raised" (
+  under: Gauges,
+  over: Gauges,
+  place: Place,
+  material: Material,
+  right: Gauge,
+  wrong: Gauge,
+  drawn: Stock,
+  limits: Tolerances,
+) {
+  (before, after) = (under.map(it => Ply.named(it.0, it.1)), over.map(it => Ply.named(it.0, it.1)))
+  meant = before + [Ply.named(right, material)] + after
+  stack = before + [Ply.named(wrong, material)] + after
+  if stack.size == 1 or stack.size > 4 { return }
+
+  request: List<Draft> = each([], [Draft.ask(place, :keep, meant[0])])
+  typed = ticket_from(request + [Draft.swap(place, meant, stack, false)])
+  tolerances = each(strictest, Tolerances {}, limits)
+  if review_of(typed, tolerances).verdict == :passes { return }
+
+  var stock = each(usual(), shelf_from(drawn))
+  stock.restock(material, stock.thicknesses(material) + [right.thickness()])
+  offered = fixes_for(typed, tolerances, stock)
+  expect not offered.is_empty()
+  expect read_ticket(offered[0].text).jobs().map(job => job.place) == [place]
 }
