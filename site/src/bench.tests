@@ -25,7 +25,7 @@ test "the first fix for each of the sample's mistakes says which sheets and whic
 
 test "the sample's second fixes are other sheets, or other places for them" {
   expect open_tab("/").texts(css(".fix + .fix ins"))
-    == ["6 eva +", "2 eva +", "B sole on 5 rubber", "R full on 5 rubber + 5 rubber"]
+    == ["6 eva +", "2 eva +", "leather + 1 rubber", "R full on 5 rubber + 5 rubber"]
 }
 
 test "a ticket with no fix says why" {

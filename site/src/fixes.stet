@@ -5,7 +5,7 @@ import ./pair { Pair, measure }
 import ./proposals { proposals_for }
 import ./review { Review, adds_unasked_lift, review_of }
 import ./shelf { Sheet, Shelf }
-import ./sheet_plan { Proposal }
+import ./sheet_plan { Evidence, Proposal, Swap }
 import ./shoe { Layer, Side, Spot, Zone, spots }
 import ./stance { Tolerances, honours }
 import ./ticket { Ticket, read_ticket }
@@ -16,6 +16,7 @@ pub data Fix {
   text: Text,          // The whole ticket, as it will be.
   pieces: List<Text>,  // The same, piece for piece with the marked-up ticket.
   sheets: List<Sheet>,
+  stack_swaps: List<Swap>,
   pair: Pair,
   edits: Int,
 }
@@ -39,9 +40,15 @@ fn shortlist(take fixes: List<Fix>, review: Review) -> List<Fix> {
     any given in old fixes { identical(fix, given) }
   }
 
+  // If changing a layer of a stack will do, that comes before raising the spots that were right.
+  can_mend_stack =
+    fixes.any(fix => not fix.stack_swaps.is_empty() and not overbuilds(review.pair, fix.pair))
   fixes.sort_by(fix => {
-    drawbacks = (works_around_lift(review, fix.pair), moves_whole_pair(fix.pair))
-    (drawbacks, fix.edits, slack(fix.pair), total_drift(fix.pair))
+    is_needless = can_mend_stack and overbuilds(review.pair, fix.pair)
+    drawbacks = (is_needless, works_around_lift(review, fix.pair), moves_whole_pair(fix.pair))
+    changes_material = fix.stack_swaps.any(swap => swap.changes_material)
+    evidence = fix.stack_swaps.map(swap => Int(swap.evidence)).max() else Int(Evidence.neutral)
+    (drawbacks, fix.edits, changes_material, slack(fix.pair), total_drift(fix.pair), evidence)
   })
 
   // A second choice is only worth reading if it's as simple as the first, or more exact.
@@ -172,7 +179,14 @@ fn vet(proposal: Proposal, text: Str, limits: Tolerances, shelf: Shelf) -> Fix? 
   if spots.any(spot => leaves_no_tread(before, after.ticket, spot)) { return none }
   if strays(before, after.pair, :heel) or strays(before, after.pair, :ball) { return none }
 
-  Fix { text: fixed, pieces, sheets: proposal.sheets, pair: after.pair, edits: proposal.edits }
+  Fix {
+    text: fixed,
+    pieces,
+    sheets: proposal.sheets,
+    stack_swaps: proposal.stack_swaps,
+    pair: after.pair,
+    edits: proposal.edits,
+  }
 }
 
 fn has_same_requests(before: Ticket, after: Ticket) -> Bool {
@@ -253,6 +267,13 @@ fn works_around_lift(before: Review, after: Pair) -> Bool {
       before.ticket.jobs().filter(job => job.place.covers(spot)).flat_map(job => job.removed)
     tally.lift_removed < tally.dropped and not removed.any(it => it.thickness == tally.dropped)
   })
+}
+
+// Some spot is raised until it's further from its asked height than it was.
+fn overbuilds(before: Pair, after: Pair) -> Bool {
+  spots.any(
+    spot => after.at(spot.side, spot.zone).drift() > before.at(spot.side, spot.zone).drift().abs()
+  )
 }
 
 // Matching every other spot to a large mistake does pass, but it's a last resort.

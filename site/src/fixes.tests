@@ -444,6 +444,8 @@ test "the wrong sheet in a stack is changed, and the build-up is left as it was 
     ),
     ("want L heel 6\nL heel off 5 on 6 eva +", "6 rubber", "5 rubber", "R heel off 5 on 5 rubber"),
     ("want L heel 6\nL heel off 4 on 6 eva +", "6 rubber", "4 rubber", ""),
+    ("want L heel 6\nL heel off 5 on 6 eva +", "3 rubber", "5 rubber", ""),
+    ("R sole off 2 eva + 8 crepe on 2 eva +", "5 crepe", "8 crepe", ""),
     ("want L heel 2\nL heel off 5 on 2 eva +", "8 crepe", "5 rubber", ""),
   )
   expect fixed("{lead} {typed}\n{rest}").first() == "{lead} {mended}\n{rest}"

@@ -8,6 +8,9 @@ import ./shoe { Shoes, Side, spots }
 import ./shorthand { Job }
 import ./words { Span }
 
+// Each proposal costs a reading of the whole ticket, so only the closest swaps are put forward.
+const swaps_to_try = 4
+
 // Where several do equally well, the one that a cobbler would think of first comes first.
 pub fn proposals_for(text: Str, review: Review, shelf: Shelf) -> List<Proposal> {
   marked = review.marks().map(mark => mark.span)
@@ -18,7 +21,8 @@ pub fn proposals_for(text: Str, review: Review, shelf: Shelf) -> List<Proposal> 
   }
 
   found += sheet_changes(text, review, shelf, marked)
-  distinct(found + lone_changes(text, review, shelf, marked))
+  found += lone_changes(text, review, shelf, marked)
+  distinct(found + layer_changes(text, review, shelf, marked))
 }
 
 fn side_changes(job: Job) -> List<Proposal> {
@@ -49,7 +53,7 @@ fn sheet_changes(
   anchor = marked.max_by(span => span.end) else return []
 
   var found = List<Proposal>()
-  for method in methods_for(review.pair) {
+  for method in methods_for(review.pair, jobs) {
     for target in targets_for(review.pair) {
       for order in orders {
         var plan = Plan(text, review, shelf, method, target)
@@ -80,10 +84,43 @@ fn lone_changes(text: Str, review: Review, shelf: Shelf, marked: [Span]) -> List
   })
 }
 
-fn methods_for(pair: Pair) -> List<Method> {
+// Any layer of a stack may be the slip, and its own material may not come in the right thickness.
+fn layer_changes(text: Str, review: Review, shelf: Shelf, marked: [Span]) -> List<Proposal> {
+  jobs = review.ticket.jobs().filter(job => job.has_stack() and marked.has(job.work_span))
+  if jobs.is_empty() { return [] }
+
+  var found = List<Proposal>()
+  for keeps_material in [true, false] {
+    for target in targets_for(review.pair) {
+      start = Plan(text, review, shelf, :mend, target)
+      var tries = List<(Int, Proposal)>()
+      for job in jobs {
+        for swap in start.swaps_in(job, keeps_material: keeps_material).first_items(swaps_to_try) {
+          var plan = copy start
+          plan.apply(job, swap)
+          tries.push((plan.distance_left(), plan.proposal))
+        }
+      }
+
+      tries.sort_by(((distance, _)) => distance)
+      found += tries.first_items(swaps_to_try).map(((_, proposal)) => proposal)
+    }
+  }
+
+  found
+}
+
+fn methods_for(pair: Pair, jobs: [Job]) -> List<Method> {
   tallies = spots.map(spot => pair.at(spot.side, spot.zone))
   owes_build_up = tallies.any(it => it.asked > it.had or it.lift_removed > 0)
-  if owes_build_up { [:rebuild, :pack, :resize] } else { [:resize, :pack] }
+  var methods: List<Method> = if owes_build_up {
+    [:rebuild, :pack, :resize]
+  } else {
+    [:resize, :pack]
+  }
+
+  if jobs.any(job => job.has_stack()) { methods.push(:mend) }
+  methods
 }
 
 // The pair can go to the asked heights, one shoe can follow the other, or all can follow one spot.

@@ -12,13 +12,28 @@ const packing: List<Material> = [:eva, :cork, :leather, :rubber, :crepe]
 
 pub type Method =
   | resize   // Swap a layer for another thickness of the same material.
+  | mend     // The same, but in a stack it's whichever layer fits best.
   | rebuild  // Slip in sheets of whatever the build-up is made of.
   | pack     // Slip in sheets of anything that fits.
 
 // How far from the asked height both heels, and both balls, should end up.
 pub data Target { heel: Int, ball: Int }
 
-pub data Proposal { rewordings: List<Rewording> = [], sheets: List<Sheet> = [], edits: Int = 0 }
+// What the rest of the ticket says about a swap, from the likeliest slip to the least likely.
+pub type Evidence =
+  | matches_old_layer  // The one new sheet is as thick as a layer that comes off.
+  | neutral
+  | recuts_build_up  // The typed layer was just the build-up that has to go on.
+
+// Other sheets in place of a job's new layer number `at`.
+pub data Swap { at: Int, sheets: List<Sheet>, changes_material: Bool, evidence: Evidence }
+
+pub data Proposal {
+  rewordings: List<Rewording> = [],
+  sheets: List<Sheet> = [],
+  stack_swaps: List<Swap> = [],
+  edits: Int = 0,
+}
 
 pub type Plan {
   text: Str,
@@ -46,20 +61,75 @@ pub fn Plan.rework(edit self, job: Job) {
     return
   }
 
+  if @method == :mend and job.has_stack() {
+    if @swaps_in(job).first() is some(swap) { @apply(job, swap) }
+    return
+  }
+
   need = @need(job.place)
-  at = if need < 0 or @method == :resize { layer_to_resize(job.added) } else { none }
+  at = if need < 0 or (@method is :resize | :mend) { layer_to_resize(job.added) } else { none }
   (start, end) = if at is some(index) { (index, index + 1) } else { (0, 0) }
   replaced = job.added[start..end]
   wanted = height(replaced) + need
 
   // A shoe is never left with nothing to walk on, so its only new layer can't be dropped.
-  stack: List<Sheet> = if wanted <= 0 and job.added.size > 1 {
+  stack: List<Sheet> = if wanted <= 0 and job.has_stack() {
     []
   } else {
     @shelf.nearest_stack(@materials_for(job, replaced), wanted) else return
   }
 
-  if @is_closer(job.place, total(stack) - height(replaced)) { @restack(job, start, end, stack) }
+  if not @is_closer(job.place, total(stack) - height(replaced)) { return }
+  if at is none { @restack(job, 0, 0, stack) } else { @apply(job, @swap_of(job, start, stack)) }
+}
+
+// For each layer of a job, the swap that does most good. The closest and likeliest comes first.
+pub fn Plan.swaps_in(self, job: Job, keeps_material: Bool = true) -> List<Swap> {
+  need = @need(job.place)
+  var found = List<Swap>()
+  for at, layer in reverse job.added {
+    wanted = layer.thickness + need
+    others = if layer.is_packing() and at < job.added.size - 1 { packing } else { wearing }
+    nearest = if keeps_material {
+      @shelf.nearest_stack(like(layer), wanted)
+    } else {
+      @shelf.nearest_sheet(others, wanted).map(sheet => List.filled(1, sheet))
+    }
+
+    stack = nearest else continue
+    if @is_closer(job.place, total(stack) - layer.thickness) {
+      found.push(@swap_of(job, at, stack))
+    }
+  }
+
+  found.sorted_by(swap => {
+    gain = total(swap.sheets) - job.added[swap.at].thickness
+    ((gain - need).abs(), Int(swap.evidence), swap.sheets.size)
+  })
+}
+
+fn Plan.swap_of(self, job: Job, at: Int, sheets: [Sheet]) -> Swap {
+  layer = job.added[at]
+  changes_material = sheets.any(sheet => not like(layer).has(sheet.material))
+  is_as_asked = spots.filter(spot => job.place.covers(spot)).all(spot => {
+    tally = @review.pair.at(spot.side, spot.zone)
+    layer.thickness == tally.asked - tally.had + tally.lift_removed
+  })
+
+  evidence: Evidence = if is_as_asked and not layer.is_tread() {
+    :recuts_build_up
+  } else if sheets is [sheet] and job.removed.any(it => it.thickness == sheet.thickness) {
+    :matches_old_layer
+  } else {
+    :neutral
+  }
+
+  Swap { at, sheets, changes_material, evidence }
+}
+
+pub fn Plan.apply(edit self, job: Job, swap: Swap) {
+  @restack(job, swap.at, swap.at + 1, swap.sheets)
+  if job.has_stack() { @proposal.stack_swaps.push(swap) }
 }
 
 // A tread takes the place of all the cork or of its last layer, or follows it if there's room.
@@ -193,7 +263,7 @@ fn like(layer: Layer) -> List<Material> {
 
 fn Plan.filling_for(self, place: Place) -> List<Material> {
   materials: List<Material> = match @method {
-    :resize => wearing
+    :resize | :mend => wearing
     :pack => packing
     :rebuild => {
       asked = @review.ticket.requests().filter(it => overlap(it.place, place)).map(it => it.layer)

@@ -45,6 +45,12 @@ pub fn Shelf.restock(edit self, material: Material, thicknesses: [Thickness]) {
   }
 }
 
+// Of two sheets that are as close to `target`, the one whose material is listed first wins.
+pub fn Shelf.nearest_sheet(self, materials: [Material], target: Int) -> Sheet? {
+  stocked = materials.flat_map(material => @sheets.filter(sheet => sheet.material == material))
+  stocked.min_by(sheet => (sheet.thickness - target).abs())
+}
+
 // The stack of one material that comes closest to `target`, thickest sheet first. Of two that are
 // as close, the one with fewer glue lines wins, and then the one whose material is listed first.
 pub fn Shelf.nearest_stack(self, materials: [Material], target: Int) -> List<Sheet>? {

@@ -20,6 +20,8 @@ pub data Job {
 
 pub fn Job.change(self) -> Int { height(@added) - height(@removed) }
 
+pub fn Job.has_stack(self) -> Bool { @added.size > 1 }
+
 pub data Request { wish: Wish, place: Place, layer: Layer, span: Span }
 
 pub type Reason =
