@@ -43,6 +43,16 @@ test "a ticket with no fix says why" {
   expect tab.has_text(css("#ticket-1"), "No fix was found")
 }
 
+test "a lift that's only put back is offered a fix, and not a want line" {
+  text = "keep L heel 6\nL heel off 6 lift + 5 on 6 eva lift + 6 rubber\nR heel off 5 on 5 rubber"
+  tab = open_tab("/")
+  tab.type("Ticket 1", text)
+  expect not tab.has_text(css("#ticket-1"), "“want” line")
+  tab.click("Accept fix 1 for ticket 1")
+  expect tab.value("Ticket 1") == text.replace("6 rubber", "5 rubber")
+  expect tab.texts(css("#ticket-1 .stamp")) == ["Ready to cut"]
+}
+
 test "accepting a fix changes only the marked words, and can be undone and redone" {
   tab = open_tab("/")
   tab.type("Ticket 2", thin_heel)

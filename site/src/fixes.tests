@@ -466,3 +466,20 @@ test "a stack is mended along with a slip on another line" {
   expect fixed("{lead} 6 rubber\nR heel off 3 on 6 rubber").first()
     == "{lead} 3 rubber\nR heel off 3 on 3 rubber"
 }
+
+test "a kept lift that's only put back doesn't stop a thick tread being mended" {
+  (lead, rest) =
+    ("keep L heel 6\nL heel off 6 lift + 5 on 6 eva lift +", "R heel off 5 on 5 rubber")
+  expect fixed("{lead} {each(6, 9, 11)} rubber\n{rest}").first() == "{lead} 5 rubber\n{rest}"
+  expect review_of("{lead} 5 rubber\n{rest}", Tolerances {}).verdict == :passes
+}
+
+test "a lift that grows, or that no keep covers, still holds back every fix" {
+  text = each(
+    "keep L heel 6\nL heel off 6 lift + 5 on 10 eva lift + 5 rubber",
+    "L heel off 6 lift + 5 on 6 eva lift + 8 rubber",
+    "keep R heel 6\ndrop L heel 6\nL heel off 6 lift + 5 on 6 eva lift + 5 rubber",
+  )
+  expect review_of(text, Tolerances {}).verdict == :faulty
+  expect fixed(text) == []
+}
