@@ -87,3 +87,28 @@ test "a wrong sheet anywhere in a stack is mended on its own line, and no other 
   expect not offered.is_empty()
   expect read_ticket(offered[0].text).jobs().map(job => job.place) == [place]
 }
+
+test "a wrong tread is mended beside a kept lift, however much of it is put back as lift" (
+  others: List<SoundWork>,
+  place: Place,
+  lifts: (Gauge, Gauge),
+  right: Gauge,
+  wrong: Gauge,
+) {
+  (upper, lower) = (Ply.lift(lifts.0, :eva), Ply.lift(lifts.1, :cork))
+  lower_again = each(lower, Ply.named(lifts.1, :cork))
+  work: List<Draft> = [
+    :ask(place, :keep, upper),
+    :ask(place, :keep, lower),
+    :swap(
+      place,
+      [upper, lower, :plain(right)],
+      [upper, lower_again, :named(wrong, :rubber)],
+      false,
+    ),
+  ]
+
+  typed = ticket_from(others.first_items(2).flat_map(it => it.drafts()) + work)
+  stock = shelf_from([(:rubber, right)])
+  expect fixes_for(typed, strictest, stock).is_empty() == (right.thickness() == wrong.thickness())
+}
