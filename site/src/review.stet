@@ -116,17 +116,21 @@ fn is_unasked_at(review: Review, zone: Zone) -> Bool {
   requests = review.ticket.requests()
   if requests.any(it => it.wish == :want and reaches(it.place.part, zone)) { return false }
 
-  (left, right) = (review.pair.at(:left, zone), review.pair.at(:right, zone))
-  is_raised_by_lift(left, right) or is_raised_by_lift(right, left)
+  is_raised_by_lift(review, Spot { side: :left, zone }, review.pair.at(:right, zone))
+    or is_raised_by_lift(review, Spot { side: :right, zone }, review.pair.at(:left, zone))
 }
 
-fn is_raised_by_lift(tally: Tally, other_shoe: Tally) -> Bool {
-  (tally.lift_added > 0 and tally.drift() > 0)
-    or (tally.lift_added > tally.lift_removed and tally.drift() > other_shoe.drift())
+fn is_raised_by_lift(review: Review, spot: Spot, other_shoe: Tally) -> Bool {
+  tally = review.pair.at(spot.side, spot.zone)
+  is_new = tally.lift_added > tally.lift_removed
+  is_kept = review.ticket.requests().any(it => it.wish == :keep and it.place.covers(spot))
+  if is_kept and not is_new { return false }
+  (tally.lift_added > 0 and tally.drift() > 0) or (is_new and tally.drift() > other_shoe.drift())
 }
 
-// No "want" line is about the heels, or none about the balls. Yet a lift goes on one that ends up
-// too high, or a new lift leaves one further above the other than was asked.
+// No "want" line is about the heels, or none about the balls. Yet a lift that isn't just put back
+// goes on one that ends up too high, or a new lift leaves one further above the other than was
+// asked.
 pub spec fn adds_unasked_lift(ticket: Ticket, pair: Pair) -> Bool {
   opaque
   any zone: Zone {
@@ -134,11 +138,17 @@ pub spec fn adds_unasked_lift(ticket: Ticket, pair: Pair) -> Bool {
     (every request in ticket.requests() {
       request.wish != :want or not reaches(request.place.part, zone)
     })
-      and ((left.lift_added > 0 and left.standing() > left.asked)
-        or (right.lift_added > 0 and right.standing() > right.asked)
+      and (ends_high_on_lift(ticket, left, Spot { side: :left, zone })
+        or ends_high_on_lift(ticket, right, Spot { side: :right, zone })
         or (left.lift_added > left.lift_removed and pair.gap(zone) > pair.asked_gap(zone))
         or (right.lift_added > right.lift_removed and pair.gap(zone) < pair.asked_gap(zone)))
   }
+}
+
+spec fn ends_high_on_lift(ticket: Ticket, tally: Tally, spot: Spot) -> Bool {
+  is_put_back = tally.lift_added <= tally.lift_removed
+    and (any request in ticket.requests() { request.wish == :keep and request.place.covers(spot) })
+  tally.lift_added > 0 and tally.standing() > tally.asked and not is_put_back
 }
 
 pub fn Review.may_be_uneven_by_wish(self) -> Bool {
