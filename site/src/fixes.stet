@@ -5,7 +5,7 @@ import ./pair { Pair, measure }
 import ./proposals { proposals_for }
 import ./review { Review, adds_unasked_lift, review_of }
 import ./shelf { Sheet, Shelf }
-import ./sheet_plan { Evidence, Proposal, Swap }
+import ./sheet_plan { Proposal, Swap }
 import ./shoe { Layer, Side, Spot, Zone, spots }
 import ./stance { Tolerances, honours }
 import ./ticket { Ticket, read_ticket }
@@ -46,9 +46,10 @@ fn shortlist(take fixes: List<Fix>, review: Review) -> List<Fix> {
   fixes.sort_by(fix => {
     is_needless = can_mend_stack and overbuilds(review.pair, fix.pair)
     drawbacks = (is_needless, works_around_lift(review, fix.pair), moves_whole_pair(fix.pair))
-    changes_material = fix.stack_swaps.any(swap => swap.changes_material)
-    evidence = fix.stack_swaps.map(swap => Int(swap.evidence)).max() else Int(Evidence.neutral)
-    (drawbacks, fix.edits, changes_material, slack(fix.pair), total_drift(fix.pair), evidence)
+    swaps = fix.stack_swaps
+    liberties = (swaps.any(it => it.recuts_build_up), swaps.any(it => it.changes_material))
+    is_like_for_like = swaps.any(it => it.matches_old_layer)
+    (drawbacks, fix.edits, liberties, slack(fix.pair), total_drift(fix.pair), not is_like_for_like)
   })
 
   // A second choice is only worth reading if it's as simple as the first, or more exact.

@@ -446,6 +446,7 @@ test "the wrong sheet in a stack is changed, and the build-up is left as it was 
     ("want L heel 6\nL heel off 4 on 6 eva +", "6 rubber", "4 rubber", ""),
     ("want L heel 6\nL heel off 5 on 6 eva +", "3 rubber", "5 rubber", ""),
     ("R sole off 2 eva + 8 crepe on 2 eva +", "5 crepe", "8 crepe", ""),
+    ("keep L heel 2\nL heel off 2 lift + 4 on 2 eva lift +", "6 crepe", "4 rubber", ""),
     ("want L heel 2\nL heel off 5 on 2 eva +", "8 crepe", "5 rubber", ""),
   )
   expect fixed("{lead} {typed}\n{rest}").first() == "{lead} {mended}\n{rest}"

@@ -19,14 +19,14 @@ pub type Method =
 // How far from the asked height both heels, and both balls, should end up.
 pub data Target { heel: Int, ball: Int }
 
-// What the rest of the ticket says about a swap, from the likeliest slip to the least likely.
-pub type Evidence =
-  | matches_old_layer  // The one new sheet is as thick as a layer that comes off.
-  | neutral
-  | recuts_build_up  // The typed layer was just the build-up that has to go on.
-
 // Other sheets in place of a job's new layer number `at`.
-pub data Swap { at: Int, sheets: List<Sheet>, changes_material: Bool, evidence: Evidence }
+pub data Swap {
+  at: Int,
+  sheets: List<Sheet>,
+  changes_material: Bool,
+  recuts_build_up: Bool,    // The typed layer was just the build-up that has to go on.
+  matches_old_layer: Bool,  // The one new sheet is as thick as a layer that comes off.
+}
 
 pub data Proposal {
   rewordings: List<Rewording> = [],
@@ -104,27 +104,24 @@ pub fn Plan.swaps_in(self, job: Job, keeps_material: Bool = true) -> List<Swap> 
 
   found.sorted_by(swap => {
     gain = total(swap.sheets) - job.added[swap.at].thickness
-    ((gain - need).abs(), Int(swap.evidence), swap.sheets.size)
+    ((gain - need).abs(), swap.recuts_build_up, not swap.matches_old_layer, swap.sheets.size)
   })
 }
 
 fn Plan.swap_of(self, job: Job, at: Int, sheets: [Sheet]) -> Swap {
   layer = job.added[at]
-  changes_material = sheets.any(sheet => not like(layer).has(sheet.material))
   is_as_asked = spots.filter(spot => job.place.covers(spot)).all(spot => {
     tally = @review.pair.at(spot.side, spot.zone)
     layer.thickness == tally.asked - tally.had + tally.lift_removed
   })
 
-  evidence: Evidence = if is_as_asked and not layer.is_tread() {
-    :recuts_build_up
-  } else if sheets is [sheet] and job.removed.any(it => it.thickness == sheet.thickness) {
-    :matches_old_layer
-  } else {
-    :neutral
+  Swap {
+    at,
+    sheets,
+    changes_material: sheets.any(sheet => not like(layer).has(sheet.material)),
+    recuts_build_up: is_as_asked and not layer.is_tread(),
+    matches_old_layer: sheets.size == 1 and job.removed.any(it => it.thickness == total(sheets)),
   }
-
-  Swap { at, sheets, changes_material, evidence }
 }
 
 pub fn Plan.apply(edit self, job: Job, swap: Swap) {
