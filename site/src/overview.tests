@@ -22,7 +22,7 @@ test "the cutting list has a piece for each shoe, from just the tickets that pas
   tab = open_tab("/")
   tab.type(
     "Ticket 1",
-    "#1\nL heel off 6 on 6 rubber\nR sole off 7 on 3.5 cork + 3.5 cork\nL full on 1",
+    "#1\nL heel off 6 on 6 rubber\nR sole off 7 cork on 3.5 cork + 3.5 cork\nL full on 1",
   )
   tab.click("Cutting list")
   expect tab.texts(css("td")).filter(cell => not cell.is_empty()) == [
