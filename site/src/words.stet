@@ -85,6 +85,8 @@ pub fn split(line: Str, offset: Int) -> List<Word> {
   found
 }
 
+pub fn meanings(text: Str) -> List<Meaning> { split(text, 0).map(word => word.meaning) }
+
 // In a heading or a note, punctuation only parts the words, unless it's a decimal point.
 pub fn split_remark(line: Str, offset: Int) -> List<Word> {
   var spaced = ""
