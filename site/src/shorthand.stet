@@ -42,6 +42,10 @@ pub type Line = blank | heading | note | job(Job) | request(Request) | doubtful(
 
 pub fn is_heading(line: Str) -> Bool { line.trim_start().starts_with("#") }
 
+pub fn is_remark(line: Str) -> Bool {
+  is_heading(line) or words.split(line, 0).first()?.meaning == :note
+}
+
 // Word processors and old files have line breaks of their own.
 pub fn is_line_break(character: Char) -> Bool {
   character is '\n' | '\r' | '\u{b}' | '\u{c}' | '\u{85}' | '\u{2028}' | '\u{2029}'
@@ -110,7 +114,7 @@ spec fn typed_total(found: [Word]) -> Int {
 }
 
 // A ticket's rows end in LF, so whatever follows another kind of break would be read with this one.
-fn hidden_line(text: Str, offset: Int) -> Doubt? {
+pub fn hidden_line(text: Str, offset: Int) -> Doubt? {
   (_, from_break) = unicode.split_prefix_where(text.trim_start(), it => not is_line_break(it))
   (_, rest) = unicode.split_prefix_where(from_break, it => it.is_space())
   if rest.is_empty() { return none }
