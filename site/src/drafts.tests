@@ -1,5 +1,7 @@
 // Writes tickets and shelves from generated values, since random text would hardly ever read.
+import ./glossary { Entry, Glossary }
 import ./mm { Thickness }
+import ./phrases { Phrasebook }
 import ./shelf { Shelf }
 import ./shoe { Layer, Material, Place }
 import ./stance { Tolerances }
@@ -79,4 +81,43 @@ pub fn shelf_from(stock: Stock) -> Shelf {
   }
 
   stocked
+}
+
+pub type Run = Int where 1 <= it <= 7
+
+// What the counter does with the next few words of a line.
+pub type Habit = types(Run) | shortens(Run) | shouts(Run)
+
+// Goes the other way from the program: it makes up a phrase for some runs of a ticket's words, and
+// teaches it. Returns the ticket with those phrases in it, and a last line of no height.
+pub fn in_counter_words(text: Str, habits: [Habit]) -> (Text, Phrasebook) {
+  var taught = Glossary(), rows = List<Text>(), turn = 0
+  taught.teach(Entry("wax", none))
+  for row in text.split('\n') {
+    if habits.is_empty() or row.starts_with("#") {
+      rows.push(row)
+      continue
+    }
+
+    var left = row.words().list(), written = List<Text>()
+    while not left.is_empty() {
+      habit = habits[turn % habits.size]
+      turn += 1
+      most = match habit { :types(run) | :shortens(run) | :shouts(run) => run }
+      size = if left[0] is "L" | "R" | "B" { 1 } else { min(most, left.size) }
+      meaning = left[..size].join(" ")
+      left.remove_range(0, size)
+      phrase = "é {"x".repeat(taught.entries.size)}"
+      if habit is not :types(_) { taught.teach(Entry(phrase, meaning)) }
+      written.push(match habit {
+        :types(_) => meaning
+        :shortens(_) => phrase
+        :shouts(_) => phrase.upper_ascii().replace("é", "É ")
+      })
+    }
+
+    rows.push(written.join(" "))
+  }
+
+  ("{rows.join("\n")}\nL wax", Phrasebook(taught))
 }

@@ -44,6 +44,7 @@ fn query(doubt: Doubt, text: Str) -> Text {
     :buried_work => "{words} looks like shorthand. Give it a line of its own, or reword it."
     :hidden_line => "{words} comes after an odd line break. Give it a line of its own."
     :buried_heading => "{words} has no space before it. A new ticket needs its own line. If it isn't one, add a space."
+    :shared_line => "{words} has no height, so it needs its own line."
   }
 }
 

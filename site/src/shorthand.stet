@@ -34,6 +34,7 @@ pub type Reason =
   | buried_work
   | hidden_line
   | buried_heading
+  | shared_line
 
 // Why a line can't be relied on, and the words to look at.
 pub data Doubt { reason: Reason, span: Span }

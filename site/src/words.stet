@@ -6,6 +6,8 @@ import ./shoe { Material, Part, Shoes }
 // A stretch of a ticket's text, in bytes.
 pub data Span { start: Int, end: Int }
 
+pub fn Span.holds(self, other: Span) -> Bool { @start <= other.start and other.end <= @end }
+
 // What a customer can ask about a build-up: to keep one, to have one added or to have one removed.
 pub type Wish = keep | want | drop
 

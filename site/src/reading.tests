@@ -1,0 +1,89 @@
+import ./drafts { Draft, Habit, in_counter_words, line_from, ticket_from }
+import ./glossary { Glossary, counter_words, glossary_of }
+
+fn read(typed: Str, taught: Glossary = counter_words()) -> Reading {
+  reading_of(typed, Phrasebook(taught), Tolerances {})
+}
+
+// The text, with each marked piece in brackets.
+fn marked_up(reading: Reading) -> Text {
+  reading.pieces().map(it => if it.kind is none { it.text } else { "[{it.text}]" }).join("")
+}
+
+test "a ticket is stamped by what its phrases mean, and marked as it's typed" {
+  (ready, stop, ask) = ("Ready to cut", "Don't cut", "Ask the counter")
+  (expected, stamp) = each(
+    ("#301 Ito\nL/R reheel\nPR Half  Sole on TOPY\npolish", ready),
+    ("B half sole off 4 on topy heavy", ready),
+    ("[reheel]", ask),
+    ("B sole on [topys]", ask),
+    ("B sole on 3 [topy]", ask),
+    ("B sole on 3[topy]", ask),
+    ("B reheel, [polish]", ask),
+    ("[polish] L heel 5", ask),
+    ("B [heal] on topy [polish] [restitch]", ask),
+    ("#303\npolish", "No work yet"),
+    ("polish\nlft heel off 6 on 6\nR heel [off 6 on topy heavy]\nL restitch", stop),
+    ("[lft] half sole [on topy]", stop),
+    ("raise lft heel 6 eva\nlft [reheel]\nR reheel", stop),
+    ("B sole on topy\nnote also ([reheel])?", ask),
+    ("#1 Ito—L/R-[reheel]\nB sole on topy", ask),
+    ("B sole on topy\nnote likes topy, no polish", ready),
+    ("B sole on topy\nnote topy[#]212", ask),
+    ("B sole on topy\npolish\r[L heel]", ask),
+  )
+  reading = read(expected.replace("[", "").replace("]", ""))
+  expect marked_up(reading) == expected and reading.review.verdict.label == stamp
+}
+
+expect read("B half sole off 4 on topy heavy").review.pair.left_ball.added == 40
+
+test "a phrase of no height that shares a line is doubted once, and whole" {
+  reading = read("B heel grip on 2", taught: glossary_of([("heel grip", none)]))
+  expect marked_up(reading) == "B [heel grip] on 2"
+  expect reading.doubts() == [Doubt { reason: :shared_line, span: Span { start: 2, end: 11 } }]
+}
+
+test "the side-word rule sees typed sides, and phrases that mean left or right" {
+  sided = each("#302 Roy, lft leg is short", "note (LFT)", "note L/R differ", "note left topy")
+  expect read("polish\n{sided}\nnote topy\nL polish").review.ticket.side_remarks == [sided]
+  expect read("#1 L/R Holt\nlft reheel\nlft polish").review.ticket.side_remarks.is_empty()
+}
+
+test "the phrases that were read as shorthand are listed once each" {
+  reading = read("#1 raise\nB sole on TOPY + topy\nnote no restitch\npolish\nnote L/R (reheel)")
+  expect reading.entries_read().map(it => it.phrase) == ["topy", "polish", "L/R", "reheel"]
+}
+
+test "a drawn ticket is judged the same, whichever of its words are made into phrases" (
+  drafts: List<Draft>,
+  habits: List<Habit>,
+  limits: Tolerances,
+) {
+  text = ticket_from(drafts.first_items(5))
+  (typed, book) = in_counter_words(text, habits)
+  (reading, plain) = (reading_of(typed, book, limits), review_of("{text}\n", limits))
+  expect reading.spelling.spelled == "{text}\n" and reading.review == plain
+  expect reading.pieces().map(it => it.kind) == marks.cut(text, plain.marks()).map(it => it.kind)
+}
+
+test "a ticket that has no taught phrase is judged and marked as ever" (drafts: List<Draft>) {
+  text = "{ticket_from(drafts)}\n{each("note left toe", "L heal 5")}"
+  reading = read(text, taught: each(Glossary(), counter_words()))
+  plain = review_of(text, Tolerances {})
+  expect reading.review == plain and reading.pieces() == marks.cut(text, plain.marks())
+}
+
+test "a line that has no side, or a word that isn't taught, stops a ticket in any phrases" (
+  drafts: List<Draft>,
+  line: Draft,
+  habits: List<Habit>,
+) {
+  (sideless, book) =
+    in_counter_words("{ticket_from(drafts.first_items(4))}\n{line_from(line)[2..]}", habits)
+  expect reading_of(sideless, book, Tolerances {}).review.verdict == :unread
+
+  (typed, own_book) = in_counter_words(line_from(line), habits)
+  spoiled = each("é {typed}", typed.replace("\n", "y\n"), "{typed} x")
+  expect reading_of(spoiled, own_book, Tolerances {}).review.verdict == :unread
+}
