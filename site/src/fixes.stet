@@ -21,8 +21,12 @@ pub data Fix {
   edits: Int,
 }
 
-pub fn fixes_for(text: Str, limits: Tolerances, shelf: Shelf) -> List<Fix> {
+// `holds_gaps` is for a remark that names a side only as it was typed, and not as it's spelled out.
+pub fn fixes_for(text: Str, limits: Tolerances, shelf: Shelf, holds_gaps: Bool = false) -> List<Fix> {
   claim every fix in result { is_sound(fix, text, limits, shelf) }
+  claim every fix in result {
+    if holds_gaps { has_same_gaps(measure(read_ticket(text)), measure(read_ticket(fix.text))) }
+  }
   claim if review_of(text, limits).verdict != :faulty { result.is_empty() }
   claim if adds_unasked_lift(read_ticket(text), measure(read_ticket(text))) { result.is_empty() }
 
@@ -31,7 +35,11 @@ pub fn fixes_for(text: Str, limits: Tolerances, shelf: Shelf) -> List<Fix> {
 
   fixes =
     proposals_for(text, review, shelf).filter_map(proposal => vet(proposal, text, limits, shelf))
-  shortlist(fixes, review)
+  shortlist(fixes.filter(fix => not holds_gaps or has_same_gaps(review.pair, fix.pair)), review)
+}
+
+fn has_same_gaps(before: Pair, after: Pair) -> Bool {
+  after.gap(:heel) == before.gap(:heel) and after.gap(:ball) == before.gap(:ball)
 }
 
 // The best fix, and at most one other.
@@ -59,7 +67,7 @@ fn shortlist(take fixes: List<Fix>, review: Review) -> List<Fix> {
   [best, second]
 }
 
-spec fn is_sound(fix: Fix, text: Str, limits: Tolerances, shelf: Shelf) -> Bool {
+pub spec fn is_sound(fix: Fix, text: Str, limits: Tolerances, shelf: Shelf) -> Bool {
   opaque
   review_of(fix.text, limits).verdict == :passes
     and keeps_requests(read_ticket(text), read_ticket(fix.text))
@@ -165,6 +173,7 @@ spec fn cuts_no_more_unstocked(before: Ticket, after: Ticket, shelf: Shelf) -> B
 
 fn vet(proposal: Proposal, text: Str, limits: Tolerances, shelf: Shelf) -> Fix? {
   claim if result is some(fix) { is_sound(fix, text, limits, shelf) }
+  claim if result is some(fix) { fix.pair == measure(read_ticket(fix.text)) }
 
   before = review_of(text, limits)
   pieces = marks.reword(marks.cut(text, before.marks()), proposal.rewordings)
