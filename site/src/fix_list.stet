@@ -1,11 +1,11 @@
 // The fixes on offer for a faulty ticket.
-import ./fixes { fixes_for }
 import ./marks { Piece }
 import ./revisions { Revision, revisions_of, title_of }
+import ./typed_fixes { typed_fixes_for }
 import ./workshop
 
 pub view FixList(text: Str, pieces: [Piece], position: Int, on.accept: Text) {
-  live offered = fixes_for(text, workshop.tolerances, workshop.stock)
+  live offered = typed_fixes_for(text, workshop.phrasebook, workshop.tolerances, workshop.stock)
 
   <div class="fixes">
     for at, fix in @offered key at {

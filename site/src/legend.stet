@@ -25,6 +25,7 @@ pub view Legend() {
       <Entry word="#211">"Starts a ticket"</Entry>
       <Entry word="note">"A remark, left out of the sums"</Entry>
     </dl>
+    <p>"If the counter has words of its own, such as “topy”, teach them in the Words tab."</p>
 
     <h2>"What the customer asked for"</h2>
     <p class="example request">"keep L heel 6 cork"</p>

@@ -3,6 +3,7 @@ import ./blame { kind_of }
 import ./marks { Kind }
 import ./mm
 import ./pair { Pair }
+import ./reading { Reading }
 import ./review { Review }
 import ./shoe { Side, Spot, Zone, spots }
 import ./shorthand { Doubt }
@@ -11,8 +12,9 @@ import ./ticket { Ticket }
 
 pub data Note { kind: Kind, text: Text }
 
-pub fn notes_on(text: Str, review: Review) -> List<Note> {
-  var notes = review.ticket.doubts().map(doubt => Note { kind: :unread, text: query(doubt, text) })
+pub fn notes_on(reading: Reading) -> List<Note> {
+  (text, review) = (reading.spelling.typed, reading.review)
+  var notes = reading.doubts().map(doubt => Note { kind: :unread, text: query(doubt, text) })
   for (removed, listed), places in review.queried_spots()
       .group_by(it => lifts_at(it, review.pair)) {
     notes.push(Note { kind: :unread, text: query_lift(removed, listed, places) })

@@ -1,10 +1,12 @@
+import ./glossary { Glossary, counter_words }
 import ./pair { measure }
-import ./review { review_of }
+import ./phrases { Phrasebook }
+import ./reading { reading_of }
 import ./stance { Tolerances }
 import ./ticket { read_ticket }
 
-fn said(text: Str) -> List<Text> {
-  notes_on(text, review_of(text, Tolerances {})).map(note => note.text)
+fn said(text: Str, taught: Glossary = Glossary()) -> List<Text> {
+  notes_on(reading_of(text, Phrasebook(taught), Tolerances {})).map(note => note.text)
 }
 
 expect said("R full on 2.5")
@@ -87,5 +89,13 @@ test "a queried lift's figures are each place's totals, and places that agree sh
   expect said("keep L full 2\ndrop L full 1.5\nL full off 3 lift\nB full off 1 lift") == [
     "4 mm of lift comes off the left heel and ball, where “keep” and “drop” lines list only 3.5 mm.",
     "1 mm of lift comes off the right heel and ball, where no “keep” or “drop” line has one.",
+  ]
+}
+
+test "the margin quotes phrases as they were typed" {
+  expect said("polish\nReheel\nB reheel, POLISH\nnote (reheel)", taught: counter_words()) == [
+    "“Reheel” has no side. Is it L, R or B?",
+    "“POLISH” has no height, so it needs its own line.",
+    "“reheel” looks like shorthand. Give it a line of its own, or reword it.",
   ]
 }

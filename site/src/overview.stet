@@ -3,7 +3,7 @@ import icons { Icon }
 import ./bench
 import ./cutting { Checked }
 import ./cutting_dialog { CuttingDialog }
-import ./review { review_of }
+import ./reading { reading_of }
 import ./ticket { number_of }
 import ./workshop
 
@@ -11,7 +11,7 @@ pub view Overview() {
   var shows_cutting_list = false
   live tickets = bench.slips.map(slip => Checked {
     name: number_of(slip.text) else "No number",
-    review: review_of(slip.text, workshop.tolerances),
+    review: reading_of(slip.text, workshop.phrasebook, workshop.tolerances).review,
   })
 
   live ready = @tickets.count(ticket => ticket.review.verdict == :passes)

@@ -2,9 +2,11 @@
 import widgets/tabs
 import ./legend { Legend }
 import ./settings { ShelfPanel, TolerancePanel }
+import ./words_panel { WordsPanel }
 
 table Panel  | label: Str {
   legend     | "Legend"
+  words      | "Words"
   shelf      | "Shelf"
   tolerances | "Tolerances"
 }
@@ -12,7 +14,7 @@ table Panel  | label: Str {
 pub view Sidebar() {
   var shown = Panel.legend
 
-  // A shelf field keeps its keys, so that Ctrl+Z there doesn't undo work on a ticket.
+  // A field here keeps its keys, so that Ctrl+Z there doesn't undo work on a ticket.
   <aside id="sidebar" on.keydown={if event.in_text_field { event.stop_propagation() }}>
     <tabs.Tabs
       id="panels"
@@ -26,6 +28,7 @@ pub view Sidebar() {
     <tabs.Panel id="panels">
       match @shown {
         :legend => <Legend/>
+        :words => <WordsPanel/>
         :shelf => <ShelfPanel/>
         :tolerances => <TolerancePanel/>
       }

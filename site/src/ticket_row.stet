@@ -7,17 +7,19 @@ import ./marked_field { MarkedField }
 import ./marks { Piece }
 import ./notes { notes_on, outcome }
 import ./profile { Profile }
-import ./review { Review, review_of }
+import ./reading { Reading, reading_of }
+import ./review { Review }
 import ./shoe { Side }
 import ./workshop
 
 pub view TicketRow(slip: Slip, position: Int) {
-  live review = review_of(slip.text, workshop.tolerances)
-  live pieces = marks.cut(slip.text, @review.marks())
+  live reading = reading_of(slip.text, workshop.phrasebook, workshop.tolerances)
+  live review = @reading.review
+  live pieces = @reading.pieces()
 
   <article id="ticket-{position}" class="ticket-row verdict-{@review.verdict.name}" tabindex="-1">
     <Tag slip={slip} position={position} review={@review} pieces={@pieces}/>
-    <Margin slip={slip} position={position} review={@review} pieces={@pieces}/>
+    <Margin slip={slip} position={position} reading={@reading} pieces={@pieces}/>
   </article>
 }
 
@@ -57,13 +59,15 @@ view Tag(slip: Slip, position: Int, review: Review, pieces: [Piece]) {
   </div>
 }
 
-view Margin(slip: Slip, position: Int, review: Review, pieces: [Piece]) {
+view Margin(slip: Slip, position: Int, reading: Reading, pieces: [Piece]) {
+  review = reading.review
+
   <div class="margin">
     <div class="profiles">
       for side in Side.all { <Profile review={review} side={side}/> }
     </div>
     <ul class="notes">
-      for at, note in notes_on(slip.text, review) key at {
+      for at, note in notes_on(reading) key at {
         <li class="kind-{note.kind.name}">{note.text}</li>
       }
       if review.verdict == :passes { <li>{outcome(review.pair)}</li> }
