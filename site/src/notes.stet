@@ -1,5 +1,6 @@
 // Puts a review into words, for the margin.
 import ./blame { kind_of }
+import ./glossary { refusal_of_phrase }
 import ./marks { Kind }
 import ./mm
 import ./pair { Pair }
@@ -10,11 +11,12 @@ import ./shorthand { Doubt }
 import ./stance { Fault }
 import ./ticket { Ticket }
 
-pub data Note { kind: Kind, text: Text }
+// `teachable` is a word that couldn't be read, and that could be a phrase.
+pub data Note { kind: Kind, text: Text, teachable: Text? = none }
 
 pub fn notes_on(reading: Reading) -> List<Note> {
   (text, review) = (reading.spelling.typed, reading.review)
-  var notes = reading.doubts().map(doubt => Note { kind: :unread, text: query(doubt, text) })
+  var notes = reading.doubts().map(doubt => note_on(doubt, text))
   for (removed, listed), places in review.queried_spots()
       .group_by(it => lifts_at(it, review.pair)) {
     notes.push(Note { kind: :unread, text: query_lift(removed, listed, places) })
@@ -31,6 +33,13 @@ pub fn notes_on(reading: Reading) -> List<Note> {
   }
 
   notes
+}
+
+fn note_on(doubt: Doubt, text: Str) -> Note {
+  var note = Note { kind: :unread, text: query(doubt, text) }
+  word = text[doubt.span.start..doubt.span.end]
+  if doubt.reason == :unknown_word and (refusal_of_phrase(word) is none) { note.teachable = word }
+  note
 }
 
 fn query(doubt: Doubt, text: Str) -> Text {

@@ -99,3 +99,9 @@ test "the margin quotes phrases as they were typed" {
     "“reheel” looks like shorthand. Give it a line of its own, or reword it.",
   ]
 }
+
+test "only an unread word that could be a phrase is offered for teaching" {
+  text = "B HEAL on 5\nB sole on 1.25\nB so#le on 2\nreheel\nB reheel polish\nB h/s on 2"
+  notes = notes_on(reading_of(text, Phrasebook(counter_words()), Tolerances {}))
+  expect notes.map(note => note.teachable else "-") == ["HEAL", "-", "-", "-", "-", "h/s"]
+}

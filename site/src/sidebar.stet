@@ -11,9 +11,14 @@ table Panel  | label: Str {
   tolerances | "Tolerances"
 }
 
-pub view Sidebar() {
-  var shown = Panel.legend
+var shown = Panel.legend
 
+pub fn open_to_teach(word: Str) {
+  @shown = :words
+  words_panel.fill_in(word)
+}
+
+pub view Sidebar() {
   // A field here keeps its keys, so that Ctrl+Z there doesn't undo work on a ticket.
   <aside id="sidebar" on.keydown={if event.in_text_field { event.stop_propagation() }}>
     <tabs.Tabs

@@ -50,6 +50,9 @@ footer { display: flex; min-height: 2.4rem; align-items: center; padding: 0 0.8r
   overflow-wrap: anywhere;
 }
 
+.phrases-read { display: flex; flex-wrap: wrap; gap: 0.1rem 1rem; padding: 0; list-style: none; overflow-wrap: anywhere; }
+.phrases-read b { font-family: var(--font-typed); }
+
 @container (width < 46rem) {
   .ticket-row { grid-template-columns: minmax(0, 1fr); }
 }

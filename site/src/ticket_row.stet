@@ -3,13 +3,15 @@ import icons { Icon }
 import ./bench
 import ./day { Slip }
 import ./fix_list { FixList }
+import ./glossary { Entry }
 import ./marked_field { MarkedField }
 import ./marks { Piece }
-import ./notes { notes_on, outcome }
+import ./notes { Note, notes_on, outcome }
 import ./profile { Profile }
 import ./reading { Reading, reading_of }
 import ./review { Review }
 import ./shoe { Side }
+import ./sidebar
 import ./workshop
 
 pub view TicketRow(slip: Slip, position: Int) {
@@ -68,10 +70,11 @@ view Margin(slip: Slip, position: Int, reading: Reading, pieces: [Piece]) {
     </div>
     <ul class="notes">
       for at, note in notes_on(reading) key at {
-        <li class="kind-{note.kind.name}">{note.text}</li>
+        <MarginNote note={note} position={position}/>
       }
       if review.verdict == :passes { <li>{outcome(review.pair)}</li> }
     </ul>
+    <PhrasesRead entries={reading.entries_read()}/>
     match review.verdict {
       :passes => {}
       :no_work => <p class="aside">"Add a line of work, such as “B heel off 5 on 5 rubber”."</p>
@@ -95,4 +98,30 @@ view Margin(slip: Slip, position: Int, reading: Reading, pieces: [Piece]) {
       />
     }
   </div>
+}
+
+view MarginNote(note: Note, position: Int) {
+  <li class="kind-{note.kind.name}">
+    {note.text}
+    if note.teachable is some(word) {
+      " "
+      <button
+        class="small"
+        aria-label="Teach “{word}” from ticket {position}"
+        on.click={sidebar.open_to_teach(word)}
+      >
+        "Teach"
+      </button>
+    }
+  </li>
+}
+
+view PhrasesRead(entries: [Entry]) {
+  if not entries.is_empty() {
+    <ul class="phrases-read aside" aria-label="Phrases that were read">
+      for entry in entries key entry.phrase {
+        <li><b>{entry.phrase}</b>" = {entry.meaning_label()}"</li>
+      }
+    </ul>
+  }
 }

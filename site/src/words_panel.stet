@@ -20,6 +20,8 @@ fn begin(next: Lesson) {
   Window.focus(if next.phrase.is_empty() or next.has_no_height { "phrase" } else { "meaning" })
 }
 
+pub fn fill_in(word: Str) { begin(Lesson { phrase: word }) }
+
 fn change(entry: Entry) {
   begin(Lesson {
     phrase: entry.phrase,
