@@ -8,7 +8,7 @@ pub data Phrase { span: Span, entry: Entry }
 // A glossary, arranged for looking up. Each map goes by a phrase's first token.
 pub type Phrasebook { in_work: Map<Text, List<Pattern>>, in_remarks: Map<Text, List<Pattern>> }
 
-type Pattern { keys: List<Text>, entry: Entry }
+type Pattern { tokens: List<Token>, entry: Entry }
 
 // A filler is punctuation that may come between the words of a phrase.
 type Token { span: Span, key: Text, is_filler: Bool }
@@ -20,8 +20,8 @@ pub fn Phrasebook.new(taught: Glossary) -> Phrasebook {
 fn index(taught: Glossary, tokens_of: fn(Str) -> List<Token>) -> Map<Text, List<Pattern>> {
   var patterns = Map<Text, List<Pattern>>()
   for entry in taught.entries {
-    keys = tokens_of(entry.phrase).map(token => token.key)
-    patterns.get_or_insert(keys[0], []).push(Pattern { keys, entry })
+    tokens = tokens_of(entry.phrase)
+    patterns.get_or_insert(tokens[0].key, []).push(Pattern { tokens, entry })
   }
 
   patterns
@@ -76,7 +76,7 @@ fn find(tokens: [Token], patterns: Map<Text, List<Pattern>>) -> List<Phrase> {
     if token.span.start < done { continue }
     candidates = patterns.get(token.key) else continue
     matching = candidates.filter_map(it => end_of_match(it, tokens[at..]).map(end => (end, it)))
-    (end, longest) = matching.max_by(it => (it.0, it.1.keys.size)) else continue
+    (end, longest) = matching.max_by(it => (it.0, it.1.tokens.size)) else continue
     found.push(Phrase { span: Span { start: token.span.start, end }, entry: longest.entry })
     done = end
   }
@@ -86,14 +86,19 @@ fn find(tokens: [Token], patterns: Map<Text, List<Pattern>>) -> List<Phrase> {
 
 fn end_of_match(pattern: Pattern, tokens: [Token]) -> Int? {
   var matched = 0
-  for token in tokens {
-    if token.key == pattern.keys[matched] {
+  for at, token in tokens {
+    is_mid_word = is_joined(pattern.tokens, matched)
+    if token.key == pattern.tokens[matched].key and (not is_mid_word or is_joined(tokens, at)) {
       matched += 1
-      if matched == pattern.keys.size { return token.span.end }
-    } else if not token.is_filler {
+      if matched == pattern.tokens.size { return token.span.end }
+    } else if is_mid_word or not token.is_filler {
       break
     }
   }
 
   none
+}
+
+fn is_joined(tokens: [Token], at: Int) -> Bool {
+  at > 0 and tokens[at - 1].span.end == tokens[at].span.start
 }

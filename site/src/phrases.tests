@@ -33,7 +33,7 @@ test "in a remark a phrase may have any punctuation round it, and needs its own"
     ("topy-heavy, (topy) (heavy)", "topy-heavy|topy) (heavy"),
     ("heel@5", "@"),
     ("topy#heavy topy 2 heavy", "topy|topy"),
-    ("L. R. Holt, topys, all/r", ""),
+    ("L. R. Holt, topys, all/r, L / R, L(/)R", ""),
   )
   expect typed(line, book().find_in_remark(line)) == expected
 }

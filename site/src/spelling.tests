@@ -2,7 +2,7 @@ import ./glossary { Entry, counter_words }
 
 fn spelling_of(typed: Str) -> Spelling {
   var taught = counter_words()
-  for (phrase, meaning) in [("thin", "1.8"), ("@", "on"), ("tap", "heel off 1")] {
+  for (phrase, meaning) in [("thin", "1.8"), ("@", "on"), ("tap", "heel off 1"), ("note-x", "L")] {
     taught.teach(Entry(phrase, Text(meaning)))
   }
 
@@ -18,6 +18,7 @@ test "each meaning takes its phrase's place, and stays apart from the words besi
     ("B sole on topy\nheavy", "B sole on 1.8 rubber\nheavy"),
     ("B sole on 3topy+thin5", "B sole on 3 1.8 rubber+1.8 5"),
     ("note (reheel)? sole@thin.", "note (heel off 5 on 5 rubber)? sole on 1.8 ."),
+    ("note -x heel on 5", "note -x heel on 5"),
     ("note no polish, topy#212", "note no polish, 1.8 rubber#212"),
   )
   expect spelling_of(typed).spelled == expected
