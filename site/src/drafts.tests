@@ -103,7 +103,10 @@ pub fn in_counter_words(text: Str, habits: [Habit]) -> (Text, Phrasebook) {
     while not left.is_empty() {
       habit = habits[turn % habits.size]
       turn += 1
-      most = match habit { :types(run) | :shortens(run) | :shouts(run) => run }
+      most = match habit {
+        :types(run) | :shortens(run) | :shouts(run) => run
+      }
+
       size = if left[0] is "L" | "R" | "B" { 1 } else { min(most, left.size) }
       meaning = left[..size].join(" ")
       left.remove_range(0, size)

@@ -22,24 +22,22 @@ pub data Fix {
 }
 
 // `holds_gaps` is for a remark that names a side only as it was typed, and not as it's spelled out.
-pub fn fixes_for(text: Str, limits: Tolerances, shelf: Shelf, holds_gaps: Bool = false) -> List<Fix> {
-  claim every fix in result { is_sound(fix, text, limits, shelf) }
-  claim every fix in result {
-    if holds_gaps { has_same_gaps(measure(read_ticket(text)), measure(read_ticket(fix.text))) }
-  }
+pub fn fixes_for(
+  text: Str,
+  limits: Tolerances,
+  shelf: Shelf,
+  holds_gaps: Bool = false,
+) -> List<Fix> {
+  claim every fix in result { is_sound(fix, text, limits, shelf, holds_gaps) }
   claim if review_of(text, limits).verdict != :faulty { result.is_empty() }
   claim if adds_unasked_lift(read_ticket(text), measure(read_ticket(text))) { result.is_empty() }
 
   review = review_of(text, limits)
   if review.verdict != :faulty or review.has_unasked_lift() { return [] }
 
-  fixes =
-    proposals_for(text, review, shelf).filter_map(proposal => vet(proposal, text, limits, shelf))
-  shortlist(fixes.filter(fix => not holds_gaps or has_same_gaps(review.pair, fix.pair)), review)
-}
-
-fn has_same_gaps(before: Pair, after: Pair) -> Bool {
-  after.gap(:heel) == before.gap(:heel) and after.gap(:ball) == before.gap(:ball)
+  fixes = proposals_for(text, review, shelf)
+    .filter_map(proposal => vet(proposal, text, limits, shelf, holds_gaps))
+  shortlist(fixes, review)
 }
 
 // The best fix, and at most one other.
@@ -67,12 +65,18 @@ fn shortlist(take fixes: List<Fix>, review: Review) -> List<Fix> {
   [best, second]
 }
 
-pub spec fn is_sound(fix: Fix, text: Str, limits: Tolerances, shelf: Shelf) -> Bool {
+pub spec fn is_sound(
+  fix: Fix,
+  text: Str,
+  limits: Tolerances,
+  shelf: Shelf,
+  holds_gaps: Bool,
+) -> Bool {
   opaque
   review_of(fix.text, limits).verdict == :passes
     and keeps_requests(read_ticket(text), read_ticket(fix.text))
     and keeps_asked_gaps(measure(read_ticket(text)), measure(read_ticket(fix.text)), limits)
-    and keeps_hinted_gaps(read_ticket(text), read_ticket(fix.text))
+    and keeps_hinted_gaps(read_ticket(text), read_ticket(fix.text), holds_gaps)
     and invents_no_lift(measure(read_ticket(text)), measure(read_ticket(fix.text)))
     and repeats_no_removal(measure(read_ticket(text)), measure(read_ticket(fix.text)))
     and spreads_no_cork(measure(read_ticket(text)), measure(read_ticket(fix.text)))
@@ -104,8 +108,8 @@ spec fn keeps_asked_gaps(before: Pair, after: Pair, limits: Tolerances) -> Bool 
 }
 
 // Where only a remark could say what the customer wants, the difference stays exactly as it was.
-spec fn keeps_hinted_gaps(before: Ticket, after: Ticket) -> Bool {
-  if before.requests().is_empty() and not before.side_remarks.is_empty() {
+spec fn keeps_hinted_gaps(before: Ticket, after: Ticket, holds_gaps: Bool) -> Bool {
+  if holds_gaps or (before.requests().is_empty() and not before.side_remarks.is_empty()) {
     every zone: Zone { measure(after).gap(zone) == measure(before).gap(zone) }
   }
 }
@@ -171,9 +175,8 @@ spec fn cuts_no_more_unstocked(before: Ticket, after: Ticket, shelf: Shelf) -> B
   }
 }
 
-fn vet(proposal: Proposal, text: Str, limits: Tolerances, shelf: Shelf) -> Fix? {
-  claim if result is some(fix) { is_sound(fix, text, limits, shelf) }
-  claim if result is some(fix) { fix.pair == measure(read_ticket(fix.text)) }
+fn vet(proposal: Proposal, text: Str, limits: Tolerances, shelf: Shelf, holds_gaps: Bool) -> Fix? {
+  claim if result is some(fix) { is_sound(fix, text, limits, shelf, holds_gaps) }
 
   before = review_of(text, limits)
   pieces = marks.reword(marks.cut(text, before.marks()), proposal.rewordings)
@@ -187,7 +190,8 @@ fn vet(proposal: Proposal, text: Str, limits: Tolerances, shelf: Shelf) -> Fix? 
   if spots.any(spot => repeats_removal(before.pair, after.pair, spot)) { return none }
   if spots.any(spot => spreads_cork(before.pair, after.pair, spot)) { return none }
   if spots.any(spot => leaves_no_tread(before, after.ticket, spot)) { return none }
-  if strays(before, after.pair, :heel) or strays(before, after.pair, :ball) { return none }
+  if strays(before, after.pair, :heel, holds_gaps) { return none }
+  if strays(before, after.pair, :ball, holds_gaps) { return none }
 
   Fix {
     text: fixed,
@@ -252,9 +256,10 @@ fn leaves_no_tread(before: Review, after: Ticket, spot: Spot) -> Bool {
     and jobs.all(job => job.added.all(layer => layer.is_packing()))
 }
 
-fn strays(review: Review, after: Pair, zone: Zone) -> Bool {
+fn strays(review: Review, after: Pair, zone: Zone, holds_gaps: Bool) -> Bool {
   before = review.pair
-  if review.ticket.may_hide_a_wish() and after.gap(zone) != before.gap(zone) { return true }
+  is_held = holds_gaps or review.ticket.may_hide_a_wish()
+  if is_held and after.gap(zone) != before.gap(zone) { return true }
 
   asked = before.asked_gap(zone)
   if after.asked_gap(zone) != asked { return true }

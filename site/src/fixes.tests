@@ -267,7 +267,7 @@ fn vetted(text: Str, marked: Str, words: Str, sheets: [Sheet] = []) -> Text? {
   piece = pieces.first_where(it => it.kind is not none and it.text == marked)
     else panic("those words aren't marked")
   proposal = Proposal { rewordings: [Rewording { span: piece.span, words }], sheets }
-  vet(proposal, text, Tolerances {}, usual())?.text
+  vet(proposal, text, Tolerances {}, usual(), false)?.text
 }
 
 test "a proposal that passes by changing a request is turned down" {

@@ -1,7 +1,7 @@
 // The phrases that the cobbler has taught, and the rules on what he may teach.
 import json { Json }
 import unicode
-import ./words { Meaning }
+import ./words { Meaning, Word }
 
 pub const max_entries = 200
 const max_phrase_words = 3
@@ -54,6 +54,8 @@ fn tidy(text: Str) -> Text {
 }
 
 fn refusal_of(phrase: Str, meaning: Text?) -> Refusal? {
+  claim if (result is none) and meaning is some(text) { is_safe_meaning(words.split(text, 0)) }
+
   if refusal_of_phrase(phrase) is some(refusal) { return refusal }
   if meaning is some(text) and refusal_of_meaning(text) is some(refusal) { return refusal }
 
@@ -62,6 +64,14 @@ fn refusal_of(phrase: Str, meaning: Text?) -> Refusal? {
   has_side = (built_in_meanings(phrase) + meant).any(it => it is :shoes(_))
   if has_side and meant is not [:shoes(_)] { return :side_not_alone }
   none
+}
+
+// Its words are all known, it starts no note, and it has a side only by itself.
+spec fn is_safe_meaning(found: [Word]) -> Bool {
+  not found.is_empty()
+    and (every word in found {
+      (word.meaning is not :unknown | :note) and (if word.meaning is :shoes(_) { found.size == 1 })
+    })
 }
 
 pub fn refusal_of_phrase(phrase: Str) -> Refusal? {

@@ -6,7 +6,6 @@ import ./review { Review, review_of }
 import ./shorthand { Doubt, Line, is_remark_on_a_side }
 import ./spelling { Spelling, spell_out }
 import ./stance { Tolerances }
-import ./ticket { is_all_legible }
 import ./words { Span }
 
 // The review's spans are in the spelled-out text.
@@ -15,7 +14,9 @@ pub data Reading { spelling: Spelling, review: Review }
 pub fn reading_of(typed: Str, book: Phrasebook, limits: Tolerances) -> Reading {
   claim result.spelling == spell_out(typed, book)
   claim is_judged_alike(result.review, review_of(result.spelling.spelled, limits))
-  claim if result.review.verdict != :unread { is_all_legible(result.spelling.spelled) }
+  claim if result.review.verdict == :passes {
+    every line in result.review.ticket.lines { line is not :doubtful(_) }
+  }
 
   spelling = spell_out(typed, book)
   var review = review_of(spelling.spelled, limits)
@@ -69,6 +70,8 @@ fn Reading.stray_phrases(self) -> List<Span> {
 
 // The typed text, cut at its marks.
 pub fn Reading.pieces(self) -> List<Piece> {
+  claim result.flat_map(piece => piece.text.bytes.list()) == @spelling.typed.bytes
+
   strays = @stray_phrases().map(span => Mark { span, kind: :unread })
   others = @review.marks().map(mark => Mark { ..mark, span: @spelling.source_of(mark.span).typed })
   marks.cut(@spelling.typed, strays + others)

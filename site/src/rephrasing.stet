@@ -37,7 +37,8 @@ pub fn Rephrasing.rewording(self) -> Rewording {
   Rewording { span: @span, words: "{written}{@words[done..]}" }
 }
 
-// A word, with any "mm" that follows it, since a fix drops those from layers that it doesn't change.
+// A word, with any "mm" that follows it, since a fix drops those from layers that it doesn't
+// change.
 type Term { meaning: Meaning, span: Span, end_of_unit: Int }
 
 fn terms_of(line: Str, offset: Int) -> List<Term> {

@@ -1,6 +1,6 @@
 // Writes a spelled-out ticket's fixes into the ticket as it was typed. Each is then read again,
 // since new words could join a phrase beside them and make a longer one.
-import ./fixes { Fix, fixes_for }
+import ./fixes { Fix, fixes_for, is_sound }
 import ./marks { changes_only_marked }
 import ./phrases { Phrasebook }
 import ./reading { Reading, reading_of }
@@ -15,19 +15,63 @@ pub fn typed_fixes_for(
   limits: Tolerances,
   shelf: Shelf,
 ) -> List<Fix> {
-  claim every fix in result { is_within_marks(fix, reading_of(typed, book, limits)) }
+  spec before = reading_of(typed, book, limits)
+  claim every fix in result { is_sound_as_typed(fix, before, book, limits, shelf) }
+  claim if before.review.verdict != :faulty { result.is_empty() }
 
   reading = reading_of(typed, book, limits)
   holds_gaps = reading.review.ticket.may_hide_a_wish()
-  fixes_for(reading.spelling.spelled, limits, shelf, holds_gaps: holds_gaps)
-    .filter_map(fix => as_typed(fix, reading, book, limits))
+  var offered = List<Fix>()
+  for model in fixes_for(reading.spelling.spelled, limits, shelf, holds_gaps: holds_gaps) {
+    invariant every it in offered { is_sound_as_typed(it, reading, book, limits, shelf) }
+
+    fix = as_typed(model, reading, book, limits) else continue
+    prove is_sound(model, reading.spelling.spelled, limits, shelf, holds_gaps)
+    prove is_sound_as_typed(fix, reading, book, limits, shelf)
+    offered.push(fix)
+  }
+
+  offered
+}
+
+// A fix changes only marked words, and then the ticket says just what some sound fix of
+// the spelled-out ticket does.
+spec fn is_sound_as_typed(
+  fix: Fix,
+  before: Reading,
+  book: Phrasebook,
+  limits: Tolerances,
+  shelf: Shelf,
+) -> Bool {
+  opaque
+  is_within_marks(fix, before)
+    and (any model: Fix {
+      is_sound(
+        model,
+        before.spelling.spelled,
+        limits,
+        shelf,
+        before.review.ticket.may_hide_a_wish(),
+      ) and reads_as(fix, model, book, limits)
+    })
 }
 
 spec fn is_within_marks(fix: Fix, reading: Reading) -> Bool {
+  opaque
   changes_only_marked(reading.pieces(), fix.pieces) and fix.text == fix.pieces.join("")
 }
 
+spec fn reads_as(fix: Fix, model: Fix, book: Phrasebook, limits: Tolerances) -> Bool {
+  opaque
+  fix.sheets == model.sheets
+    and says_the_same(reading_of(fix.text, book, limits).review, review_of(model.text, limits))
+}
+
 fn as_typed(fix: Fix, reading: Reading, book: Phrasebook, limits: Tolerances) -> Fix? {
+  claim if result is some(it) {
+    is_within_marks(it, reading) and reads_as(it, fix, book, limits)
+  }
+
   wanted = rephrasings_for(fix, reading)
   if write(wanted, fix, reading, book, limits) is some(written) { return written }
 
@@ -61,6 +105,10 @@ fn write(
   book: Phrasebook,
   limits: Tolerances,
 ) -> Fix? {
+  claim if result is some(it) {
+    is_within_marks(it, reading) and reads_as(it, fix, book, limits)
+  }
+
   pieces = marks.reword(reading.pieces(), rephrasings.map(it => it.rewording()))
   text = pieces.join("")
   if not says_the_same(reading_of(text, book, limits).review, review_of(fix.text, limits)) {
