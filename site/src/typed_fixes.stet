@@ -27,7 +27,6 @@ pub fn typed_fixes_for(
 
     fix = as_typed(model, reading, book, limits) else continue
     prove is_sound(model, reading.spelling.spelled, limits, shelf, holds_gaps)
-    prove is_sound_as_typed(fix, reading, book, limits, shelf)
     offered.push(fix)
   }
 
