@@ -152,7 +152,7 @@ fn Plan.restack(edit self, job: Job, start: Int, end: Int, stack: [Sheet]) {
   layers = job.added[..start].list()
     + layers_from(stack, replaced.last()?.is_lift else false)
     + job.added[end..].list()
-  (before, after) = match job.added_span {
+  (before, after) = match job.added_span() {
     some(span) => (Text(@text[job.work_span.start..span.start]), @text[span.end..job.work_span.end])
     none => ("{@words_at(job.work_span)} on ", "")
   }

@@ -15,7 +15,11 @@ pub data Job {
   added: List<Layer>,
   side_span: Span,
   work_span: Span,
-  added_span: Span?,
+  added_spans: List<Span>,  // One for each of `added`.
+}
+
+pub fn Job.added_span(self) -> Span? {
+  Span { start: (try @added_spans.first()).start, end: (try @added_spans.last()).end }
 }
 
 pub fn Job.change(self) -> Int { height(@added) - height(@removed) }
@@ -243,12 +247,30 @@ fn Reader.job(edit self, opening: Opening) -> Job {
   var removed = @layers_after(:comes_off)
   added_start = @at + 1
   added = @layers_after(:goes_on)
-  added_span = if added.is_empty() { none } else { some(span_of(@found[added_start..@at])) }
+  added_spans: List<Span> = if added.is_empty() {
+    []
+  } else {
+    layer_spans(@found[added_start..@at])
+  }
+
   if removed.is_empty() { removed = @layers_after(:comes_off) }
   if @at == start { fail Doubt { reason: :no_work, span: span_of(@found) } }
 
   work_span = span_of(@found[start..@at])
-  Job { place: opening.place, removed, added, side_span: opening.side_span, work_span, added_span }
+  Job { place: opening.place, removed, added, side_span: opening.side_span, work_span, added_spans }
+}
+
+// Where each layer is, in words that have been read as layers.
+fn layer_spans(found: [Word]) -> List<Span> {
+  var spans = List<Span>(), start = 0
+  for at, word in found {
+    if word.meaning != :plus { continue }
+    spans.push(span_of(found[start..at]))
+    start = at + 1
+  }
+
+  spans.push(span_of(found[start..]))
+  spans
 }
 
 // Reads "off 6 cork + 5 rubber". There are no layers if the next word isn't the verb.

@@ -20,7 +20,14 @@ test "a job has its place, its layers and where its words are" {
   expect job.change() == -95
   expect job.side_span == Span { start: 0, end: 1 }
   expect job.work_span == Span { start: 7, end: 40 }
-  expect job.added_span == Span { start: 30, end: 40 }
+  expect job.added_span() == Span { start: 30, end: 40 }
+}
+
+test "each layer that goes on has its own words" {
+  text = "L heel on7mm, cork lift+2 + 1.5 rub, off 5 + 3"
+  expect job_in(text).added_spans.map(span => Text(text[span.start..span.end]))
+    == ["7mm, cork lift", "2", "1.5 rub"]
+  expect job_in("L heel off 5").added_span() is none
 }
 
 test "the counter staff's spellings all mean the same" {

@@ -103,7 +103,7 @@ test "a drawn ticket gets the same fixes, whichever of its words are made into p
   // A fix only changes a side or what goes on, so any other phrase is still there.
   reading = reading_of(typed, book, limits)
   jobs = reading.review.ticket.jobs()
-  open = jobs.map(job => job.side_span) + jobs.filter_map(job => job.added_span)
+  open = jobs.map(job => job.side_span) + jobs.filter_map(job => job.added_span())
   for it in reading.spelling.replacements {
     if open.any(span => span.start < it.spelled.end and it.spelled.start < span.end) { continue }
     phrase = typed[it.typed.start..it.typed.end]
