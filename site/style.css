@@ -24,7 +24,7 @@ html { scroll-padding-top: 4rem; }
 .underlined {
   padding: 0.15em 0;
   border-radius: 2px;
-  background: color-mix(in srgb, var(--kind) 13%, transparent);
+  background: color-mix(in srgb, var(--kind) var(--kind-tint, 13%), transparent);
   text-decoration: underline var(--kind-line) var(--kind) var(--kind-weight, 2px);
   text-decoration-skip-ink: none;
   text-underline-offset: 0.3em;
@@ -36,6 +36,7 @@ html { scroll-padding-top: 4rem; }
 .kind-uneven { --kind: light-dark(#b45600, #ffb057); --kind-line: solid; }
 .kind-tipped { --kind: light-dark(#7a3bb5, #cfa4ff); --kind-line: wavy; --kind-weight: 1.5px; }
 .kind-unread { --kind: var(--unread); --kind-line: dotted; --kind-weight: 3px; }
+.kind-missing { --kind: var(--muted-foreground); --kind-line: solid; --kind-weight: 1px; --kind-tint: 0%; }
 
 .verdict-passes { --verdict: var(--ready); }
 .verdict-faulty { --verdict: var(--lost); }

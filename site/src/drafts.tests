@@ -2,9 +2,10 @@
 import ./glossary { Entry, Glossary }
 import ./mm { Thickness }
 import ./phrases { Phrasebook }
-import ./shelf { Shelf }
+import ./shelf { Sheet, Shelf }
 import ./shoe { Layer, Material, Place }
 import ./stance { Tolerances }
+import ./ticket { read_ticket }
 import ./words { Wish }
 
 pub const loosest = Tolerances { level: 100, forward: 100, back: 100, build_up: 100 }
@@ -81,6 +82,14 @@ pub fn shelf_from(stock: Stock) -> Shelf {
   }
 
   stocked
+}
+
+// A shelf on which none of a ticket's layers is missing.
+pub fn shelf_for(text: Str) -> Shelf {
+  layers = read_ticket(text).jobs().flat_map(job => job.added)
+  Shelf {
+    sheets: layers.filter_map(it => Sheet { material: try it.material, thickness: it.thickness }),
+  }
 }
 
 pub type Run = Int where 1 <= it <= 7

@@ -82,7 +82,7 @@ pub spec fn is_sound(
     and spreads_no_cork(measure(read_ticket(text)), measure(read_ticket(fix.text)))
     and is_from_shelf(fix.sheets, read_ticket(text), read_ticket(fix.text), shelf)
     and cuts_no_more_unstocked(read_ticket(text), read_ticket(fix.text), shelf)
-    and changes_only_marked(marks.cut(text, review_of(text, limits).marks()), fix.pieces)
+    and changes_only_marked(marks.cut(text, review_of(text, limits).marks(shelf)), fix.pieces)
     and fix.text == fix.pieces.join("")
 }
 
@@ -179,7 +179,7 @@ fn vet(proposal: Proposal, text: Str, limits: Tolerances, shelf: Shelf, holds_ga
   claim if result is some(fix) { is_sound(fix, text, limits, shelf, holds_gaps) }
 
   before = review_of(text, limits)
-  pieces = marks.reword(marks.cut(text, before.marks()), proposal.rewordings)
+  pieces = marks.reword(marks.cut(text, before.marks(shelf)), proposal.rewordings)
   fixed = pieces.join("")
   after = review_of(fixed, limits)
   if after.verdict != :passes { return none }

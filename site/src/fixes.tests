@@ -162,9 +162,9 @@ test "the fixes on offer all differ" (drafts: List<Draft>, drawn: Stock) {
 }
 
 // A fix's text in two parts: the lines that were there before, and the lines that it adds.
-fn old_and_new_lines(fix: Fix, text: Str, limits: Tolerances) -> (Ticket, Ticket) {
+fn old_and_new_lines(fix: Fix, text: Str, limits: Tolerances, stock: Shelf) -> (Ticket, Ticket) {
   var old_lines = "", new_lines = ""
-  for at, piece in marks.cut(text, review_of(text, limits).marks()) {
+  for at, piece in marks.cut(text, review_of(text, limits).marks(stock)) {
     (first, rest) = fix.pieces[at].cut('\n')
     old_lines.add(if piece.kind is none { fix.pieces[at][..] } else { first })
     if piece.kind is not none and rest is some(lines) { new_lines.add("{lines}\n") }
@@ -186,7 +186,7 @@ test "a fix uses sheets from the shelf, keeps the requests, and only takes off a
     expect after.requests().map(it => (it.wish, it.place, it.layer))
       == before.requests().map(it => (it.wish, it.place, it.layer))
 
-    (old_lines, new_lines) = old_and_new_lines(fix, text, limits)
+    (old_lines, new_lines) = old_and_new_lines(fix, text, limits, stock)
     expect old_lines.jobs().map(job => job.removed) == before.jobs().map(job => job.removed)
     for spot in spots {
       tally = measure(before).at(spot.side, spot.zone)
@@ -219,7 +219,7 @@ test "no proposal has to be dropped for its sheets or for touching a request" (
   if before.verdict != :faulty { return }
 
   for proposal in proposals_for(text, before, stock) {
-    reworded = marks.reword(marks.cut(text, before.marks()), proposal.rewordings).join("")
+    reworded = marks.reword(marks.cut(text, before.marks(stock)), proposal.rewordings).join("")
     expect request_rows(reworded) == request_rows(text)
     expect can_supply(stock, proposal.sheets, before.ticket, read_ticket(reworded))
   }
@@ -263,7 +263,7 @@ test "however a remark names a side, no fix changes the difference between the s
 
 // What a proposal comes to, if it gets through, that puts new words in place of some marked ones.
 fn vetted(text: Str, marked: Str, words: Str, sheets: [Sheet] = []) -> Text? {
-  pieces = marks.cut(text, review_of(text, Tolerances {}).marks())
+  pieces = marks.cut(text, review_of(text, Tolerances {}).marks(usual()))
   piece = pieces.first_where(it => it.kind is not none and it.text == marked)
     else panic("those words aren't marked")
   proposal = Proposal { rewordings: [Rewording { span: piece.span, words }], sheets }

@@ -7,6 +7,7 @@ table meaning(kind: Kind) -> Str {
   :bare     => "A heel or ball left bare, or on cork"
   :build_up => "A build-up stripped or missed"
   :unread   => "Unreadable, no side, or a lift in doubt"
+  :missing  => "Not on the shelf"
 }
 
 pub view Legend() {

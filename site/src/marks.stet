@@ -2,7 +2,7 @@
 // the same ones, so the two can't disagree about which words are marked.
 import ./words { Span }
 
-pub type Kind = unread | build_up | bare | uneven | tipped
+pub type Kind = missing | unread | build_up | bare | uneven | tipped
 
 pub data Mark { span: Span, kind: Kind }
 

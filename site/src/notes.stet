@@ -2,10 +2,12 @@
 import ./blame { kind_of }
 import ./glossary { refusal_of_phrase }
 import ./marks { Kind }
+import ./missing { missing_layers }
 import ./mm
 import ./pair { Pair }
 import ./reading { Reading }
 import ./review { Review }
+import ./shelf { Shelf }
 import ./shoe { Side, Spot, Zone, spots }
 import ./shorthand { Doubt }
 import ./stance { Fault }
@@ -14,7 +16,7 @@ import ./ticket { Ticket }
 // `teachable` is a word that couldn't be read, and that could be a phrase.
 pub data Note { kind: Kind, text: Text, teachable: Text? = none }
 
-pub fn notes_on(reading: Reading) -> List<Note> {
+pub fn notes_on(reading: Reading, shelf: Shelf) -> List<Note> {
   (text, review) = (reading.spelling.typed, reading.review)
   var notes = reading.doubts().map(doubt => note_on(doubt, text))
   for (removed, listed), places in review.queried_spots()
@@ -30,6 +32,11 @@ pub fn notes_on(reading: Reading) -> List<Note> {
 
   if review.may_be_uneven_by_wish() {
     notes.push(Note { kind: :uneven, text: query_remarks(review.ticket) })
+  }
+
+  for sheet in Set.of(missing_layers(review, shelf).map(it => it.sheet)) {
+    name = "{mm.plain(sheet.thickness)} mm {sheet.material.name}"
+    notes.push(Note { kind: :missing, text: "{name} isn't on the shelf." })
   }
 
   notes

@@ -2,11 +2,12 @@ import ./glossary { Glossary, counter_words }
 import ./pair { measure }
 import ./phrases { Phrasebook }
 import ./reading { reading_of }
+import ./shelf { usual }
 import ./stance { Tolerances }
 import ./ticket { read_ticket }
 
 fn said(text: Str, taught: Glossary = Glossary()) -> List<Text> {
-  notes_on(reading_of(text, Phrasebook(taught), Tolerances {})).map(note => note.text)
+  notes_on(reading_of(text, Phrasebook(taught), Tolerances {}), usual()).map(note => note.text)
 }
 
 expect said("R full on 2.5")
@@ -102,6 +103,9 @@ test "the margin quotes phrases as they were typed" {
 
 test "only an unread word that could be a phrase is offered for teaching" {
   text = "B HEAL on 5\nB sole on 1.25\nB so#le on 2\nreheel\nB reheel polish\nB h/s on 2"
-  notes = notes_on(reading_of(text, Phrasebook(counter_words()), Tolerances {}))
+  notes = notes_on(reading_of(text, Phrasebook(counter_words()), Tolerances {}), usual())
   expect notes.map(note => note.teachable else "-") == ["HEAL", "-", "-", "-", "-", "h/s"]
 }
+
+expect said("B heel off 7 on 7 rubber\nB sole off 9 on 7 rub lift + 2.5 eva + 1 rubber")
+  == ["7 mm rubber isn't on the shelf.", "2.5 mm eva isn't on the shelf."]

@@ -13,7 +13,7 @@ const swaps_to_try = 4
 
 // Where several do equally well, the one that a cobbler would think of first comes first.
 pub fn proposals_for(text: Str, review: Review, shelf: Shelf) -> List<Proposal> {
-  marked = review.marks().map(mark => mark.span)
+  marked = review.marks(shelf).map(mark => mark.span)
   misplaced = review.ticket.jobs().filter(job => marked.has(job.side_span))
   var found = misplaced.flat_map(job => side_changes(job))
   if review.faults.any(fault => fault is :left_on(_)) {

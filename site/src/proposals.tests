@@ -51,7 +51,7 @@ test "a wrong sheet is caught, and is mended if the right one is on the shelf" (
   expect review.verdict == :faulty
 
   jobs = review.ticket.jobs()
-  marked = jobs.filter(job => review.marks().any(mark => mark.span == job.work_span))
+  marked = jobs.filter(job => review.marks(usual()).any(mark => mark.span == job.work_span))
   expect marked.last() == jobs.last()
 
   var stock = shelf_from(drawn)

@@ -3,6 +3,7 @@ import ./glossary { Entry }
 import ./marks { Mark, Piece }
 import ./phrases { Phrasebook }
 import ./review { Review, review_of }
+import ./shelf { Shelf }
 import ./shorthand { Doubt, Line, is_remark_on_a_side }
 import ./spelling { Spelling, spell_out }
 import ./stance { Tolerances }
@@ -69,12 +70,26 @@ fn Reading.stray_phrases(self) -> List<Span> {
 }
 
 // The typed text, cut at its marks.
-pub fn Reading.pieces(self) -> List<Piece> {
+pub fn Reading.pieces(self, shelf: Shelf) -> List<Piece> {
   claim result.flat_map(piece => piece.text.bytes.list()) == @spelling.typed.bytes
 
   strays = @stray_phrases().map(span => Mark { span, kind: :unread })
-  others = @review.marks().map(mark => Mark { ..mark, span: @spelling.source_of(mark.span).typed })
-  marks.cut(@spelling.typed, strays + others)
+  others = @review.marks(shelf).map(mark => Mark { ..mark, span: @spelling.source_of(mark.span).typed })
+  marks.cut(@spelling.typed, strays + join_missing(others))
+}
+
+// A phrase may have the end of one missing layer and the start of the next. They then share a mark.
+fn join_missing(found: [Mark]) -> List<Mark> {
+  var joined = List<Mark>()
+  for mark in found {
+    if mark.kind == :missing and edit joined.last() is some(last) and mark.span.start < last.span.end {
+      last.span.end = mark.span.end
+    } else {
+      joined.push(mark)
+    }
+  }
+
+  joined
 }
 
 // The phrases that were read as shorthand, once each. In a remark, that's only if it's queried.

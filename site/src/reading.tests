@@ -1,5 +1,6 @@
-import ./drafts { Draft, Habit, in_counter_words, line_from, ticket_from }
+import ./drafts { Draft, Habit, in_counter_words, line_from, shelf_for, ticket_from }
 import ./glossary { Glossary, counter_words, glossary_of }
+import ./shelf { usual }
 
 fn read(typed: Str, taught: Glossary = counter_words()) -> Reading {
   reading_of(typed, Phrasebook(taught), Tolerances {})
@@ -7,7 +8,7 @@ fn read(typed: Str, taught: Glossary = counter_words()) -> Reading {
 
 // The text, with each marked piece in brackets.
 fn marked_up(reading: Reading) -> Text {
-  reading.pieces().map(it => if it.kind is none { it.text } else { "[{it.text}]" }).join("")
+  reading.pieces(usual()).map(it => if it.kind is none { it.text } else { "[{it.text}]" }).join("")
 }
 
 test "a ticket is stamped by what its phrases mean, and marked as it's typed" {
@@ -34,6 +35,34 @@ test "a ticket is stamped by what its phrases mean, and marked as it's typed" {
   )
   reading = read(expected.replace("[", "").replace("]", ""))
   expect marked_up(reading) == expected and reading.review.verdict.label == stamp
+}
+
+test "a missing layer is marked by itself, on a ticket that's ready to cut" {
+  expected = each(
+    "#401 Ito\nB heel off 7 on [7 rubber]",
+    "want L heel 8\nL heel off 5 on [8 cork lift] + 5 rub",
+    "B sole off 4 on [4.5 lthr]\nB heel off 9 on [9 crepe]",
+    "B heel on [7mm, RUB]+1+[7 rubber] off 15",
+    "B heel off 8 on [8 rubber]\nB sole off 8 on 8 crepe",
+    "B heel off 7 on 7",
+    "B heel off 7 rubber on 6 rubber",
+    "B heel [off 4 on 9 rubber]",
+    "B heel off 7 on 7 rubber\n[sole] on 1",
+    "want L heel 7 rubber\nL heel on 7",
+  )
+  expect marked_up(read(expected.replace("[", "").replace("]", ""))) == expected
+}
+
+test "a phrase is marked whole if it has any of a missing layer" {
+  taught = glossary_of([("seven", "7"), ("pack", "7 eva + 7 rubber"), ("under", "eva + 7")])
+  expected = each(
+    "B heel off 7 on [seven rubber]",
+    "B heel off 14 on [pack]",
+    "B heel off 21 on [7 under under rubber]",
+    "B heel off 11 on 4 [under rubber]",
+    "B heel off 21 on [pack] + [7 crepe]",
+  )
+  expect marked_up(read(expected.replace("[", "").replace("]", ""), taught: taught)) == expected
 }
 
 expect read("B half sole off 4 on topy heavy").review.pair.left_ball.added == 40
@@ -64,14 +93,16 @@ test "a drawn ticket is judged the same, whichever of its words are made into ph
   (typed, book) = in_counter_words(text, habits)
   (reading, plain) = (reading_of(typed, book, limits), review_of("{text}\n", limits))
   expect reading.spelling.spelled == "{text}\n" and reading.review == plain
-  expect reading.pieces().map(it => it.kind) == marks.cut(text, plain.marks()).map(it => it.kind)
+
+  stock = shelf_for(text)
+  expect reading.pieces(stock).map(it => it.kind) == marks.cut(text, plain.marks(stock)).map(it => it.kind)
 }
 
 test "a ticket that has no taught phrase is judged and marked as ever" (drafts: List<Draft>) {
   text = "{ticket_from(drafts)}\n{each("note left toe", "L heal 5")}"
   reading = read(text, taught: each(Glossary(), counter_words()))
   plain = review_of(text, Tolerances {})
-  expect reading.review == plain and reading.pieces() == marks.cut(text, plain.marks())
+  expect reading.review == plain and reading.pieces(usual()) == marks.cut(text, plain.marks(usual()))
 }
 
 test "a line that has no side, or a word that isn't taught, stops a ticket in any phrases" (

@@ -1,7 +1,9 @@
 // Checks a ticket from its text, and gives the verdict.
 import ./blame
 import ./marks { Mark }
+import ./missing { missing_layers }
 import ./pair { Pair, Tally, is_sum_of, measure }
+import ./shelf { Shelf }
 import ./shoe { Spot, Zone, reaches, spots }
 import ./shorthand { Job }
 import ./stance { Fault, Tolerances, faults_of, stands_as_intended }
@@ -97,10 +99,11 @@ fn Review.queried_jobs(self) -> List<Job> {
   })
 }
 
-pub fn Review.marks(self) -> List<Mark> {
+pub fn Review.marks(self, shelf: Shelf) -> List<Mark> {
   @ticket.doubts().map(doubt => Mark { span: doubt.span, kind: :unread })
     + @queried_jobs().map(job => Mark { span: job.work_span, kind: :unread })
     + @faults.flat_map(fault => blame.marks_for(fault, @ticket, @pair))
+    + missing_layers(self, shelf).map(it => Mark { span: it.span, kind: :missing })
 }
 
 // A new lift with no request behind it is more likely a forgotten "want" line than a slip, so it

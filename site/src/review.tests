@@ -1,10 +1,11 @@
 import ./drafts { Draft, line_from, loosest, ticket_from }
 import ./marks
+import ./shelf { usual }
 import ./shoe { Spot }
 
 // The text, with each marked piece in brackets.
 fn marked_up(text: Str) -> Text {
-  pieces = marks.cut(text, review_of(text, Tolerances {}).marks())
+  pieces = marks.cut(text, review_of(text, Tolerances {}).marks(usual()))
   pieces.map(piece => if piece.kind is none { piece.text } else { "[{piece.text}]" }).join("")
 }
 

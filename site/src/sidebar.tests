@@ -84,3 +84,19 @@ test "the shelf has just the thicknesses that were typed, however often" {
     }
   }
 }
+
+test "the marks for missing sheets follow the shelf, and the stamp doesn't" {
+  marked = css("#ticket-1 :is(mark.kind-missing, .stamp, .notes .kind-missing)")
+  tab = open_tab("/")
+  expect tab.texts(css(".kind-missing")) == ["Not on the shelf"]
+  tab.type("Ticket 1", "B heel off 5 on 5 rubber")
+  expect tab.texts(marked) == ["Ready to cut"]
+
+  tab.click("Shelf")
+  tab.click(css(".rubber .chip-remove[aria-label*='5']"))
+  expect tab.texts(marked) == ["5 rubber", "Ready to cut", "5 mm rubber isn't on the shelf."]
+
+  tab.type("Rubber sheets", "5")
+  tab.press("enter")
+  expect tab.texts(marked) == ["Ready to cut"]
+}

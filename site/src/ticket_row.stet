@@ -17,7 +17,7 @@ import ./workshop
 pub view TicketRow(slip: Slip, position: Int) {
   live reading = reading_of(slip.text, workshop.phrasebook, workshop.tolerances)
   live review = @reading.review
-  live pieces = @reading.pieces()
+  live pieces = @reading.pieces(workshop.stock)
 
   <article id="ticket-{position}" class="ticket-row verdict-{@review.verdict.name}" tabindex="-1">
     <Tag slip={slip} position={position} review={@review} pieces={@pieces}/>
@@ -69,7 +69,7 @@ view Margin(slip: Slip, position: Int, reading: Reading, pieces: [Piece]) {
       for side in Side.all { <Profile review={review} side={side}/> }
     </div>
     <ul class="notes">
-      for at, note in notes_on(reading) key at {
+      for at, note in notes_on(reading, workshop.stock) key at {
         <MarginNote note={note} position={position}/>
       }
       if review.verdict == :passes { <li>{outcome(review.pair)}</li> }

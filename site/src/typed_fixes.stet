@@ -25,7 +25,7 @@ pub fn typed_fixes_for(
   for model in fixes_for(reading.spelling.spelled, limits, shelf, holds_gaps: holds_gaps) {
     invariant every it in offered { is_sound_as_typed(it, reading, book, limits, shelf) }
 
-    fix = as_typed(model, reading, book, limits) else continue
+    fix = as_typed(model, reading, book, limits, shelf) else continue
     prove is_sound(model, reading.spelling.spelled, limits, shelf, holds_gaps)
     offered.push(fix)
   }
@@ -43,7 +43,7 @@ spec fn is_sound_as_typed(
   shelf: Shelf,
 ) -> Bool {
   opaque
-  is_within_marks(fix, before)
+  is_within_marks(fix, before, shelf)
     and (any model: Fix {
       is_sound(
         model,
@@ -55,9 +55,9 @@ spec fn is_sound_as_typed(
     })
 }
 
-spec fn is_within_marks(fix: Fix, reading: Reading) -> Bool {
+spec fn is_within_marks(fix: Fix, reading: Reading, shelf: Shelf) -> Bool {
   opaque
-  changes_only_marked(reading.pieces(), fix.pieces) and fix.text == fix.pieces.join("")
+  changes_only_marked(reading.pieces(shelf), fix.pieces) and fix.text == fix.pieces.join("")
 }
 
 spec fn reads_as(fix: Fix, model: Fix, book: Phrasebook, limits: Tolerances) -> Bool {
@@ -66,29 +66,29 @@ spec fn reads_as(fix: Fix, model: Fix, book: Phrasebook, limits: Tolerances) -> 
     and says_the_same(reading_of(fix.text, book, limits).review, review_of(model.text, limits))
 }
 
-fn as_typed(fix: Fix, reading: Reading, book: Phrasebook, limits: Tolerances) -> Fix? {
+fn as_typed(fix: Fix, reading: Reading, book: Phrasebook, limits: Tolerances, shelf: Shelf) -> Fix? {
   claim if result is some(it) {
-    is_within_marks(it, reading) and reads_as(it, fix, book, limits)
+    is_within_marks(it, reading, shelf) and reads_as(it, fix, book, limits)
   }
 
-  wanted = rephrasings_for(fix, reading)
-  if write(wanted, fix, reading, book, limits) is some(written) { return written }
+  wanted = rephrasings_for(fix, reading, shelf)
+  if write(wanted, fix, reading, book, limits, shelf) is some(written) { return written }
 
   // Something is misread, so the marked words keep just those phrases that do no harm.
   var safe = wanted.map(it => Rephrasing { ..it, kept: [] })
   for at, rephrasing in wanted {
     for phrase in rephrasing.kept {
       safe[at].kept.push(phrase)
-      if write(safe, fix, reading, book, limits) is none { _ = safe[at].kept.pop() }
+      if write(safe, fix, reading, book, limits, shelf) is none { _ = safe[at].kept.pop() }
     }
   }
 
-  write(safe, fix, reading, book, limits)
+  write(safe, fix, reading, book, limits, shelf)
 }
 
-fn rephrasings_for(fix: Fix, reading: Reading) -> List<Rephrasing> {
+fn rephrasings_for(fix: Fix, reading: Reading, shelf: Shelf) -> List<Rephrasing> {
   var found = List<Rephrasing>()
-  for at, piece in marks.cut(reading.spelling.spelled, reading.review.marks()) {
+  for at, piece in marks.cut(reading.spelling.spelled, reading.review.marks(shelf)) {
     if fix.pieces[at] == piece.text { continue }
     found.push(Rephrasing(reading.spelling, piece.span, fix.pieces[at]))
   }
@@ -103,12 +103,13 @@ fn write(
   reading: Reading,
   book: Phrasebook,
   limits: Tolerances,
+  shelf: Shelf,
 ) -> Fix? {
   claim if result is some(it) {
-    is_within_marks(it, reading) and reads_as(it, fix, book, limits)
+    is_within_marks(it, reading, shelf) and reads_as(it, fix, book, limits)
   }
 
-  pieces = marks.reword(reading.pieces(), rephrasings.map(it => it.rewording()))
+  pieces = marks.reword(reading.pieces(shelf), rephrasings.map(it => it.rewording()))
   text = pieces.join("")
   if not says_the_same(reading_of(text, book, limits).review, review_of(fix.text, limits)) {
     return none
