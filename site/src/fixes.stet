@@ -1,6 +1,7 @@
 // Decides which proposals are offered. Each is written into the ticket, which is then read and
 // checked again from scratch, just as it will be if the cobbler accepts it.
 import ./marks { changes_only_marked }
+import ./missing { missing_layers }
 import ./pair { Pair, measure }
 import ./proposals { proposals_for }
 import ./review { Review, adds_unasked_lift, review_of }
@@ -29,11 +30,11 @@ pub fn fixes_for(
   holds_gaps: Bool = false,
 ) -> List<Fix> {
   claim every fix in result { is_sound(fix, text, limits, shelf, holds_gaps) }
-  claim if review_of(text, limits).verdict != :faulty { result.is_empty() }
+  claim if review_of(text, limits).verdict is not :faulty | :passes { result.is_empty() }
   claim if adds_unasked_lift(read_ticket(text), measure(read_ticket(text))) { result.is_empty() }
 
   review = review_of(text, limits)
-  if review.verdict != :faulty or review.has_unasked_lift() { return [] }
+  if (review.verdict is not :faulty | :passes) or review.has_unasked_lift() { return [] }
 
   fixes = proposals_for(text, review, shelf)
     .filter_map(proposal => vet(proposal, text, limits, shelf, holds_gaps))
@@ -183,6 +184,7 @@ fn vet(proposal: Proposal, text: Str, limits: Tolerances, shelf: Shelf, holds_ga
   fixed = pieces.join("")
   after = review_of(fixed, limits)
   if after.verdict != :passes { return none }
+  if before.verdict == :passes and not missing_layers(after, shelf).is_empty() { return none }
   if not has_same_requests(before.ticket, after.ticket) { return none }
   if not can_supply(shelf, proposal.sheets, before.ticket, after.ticket) { return none }
   if needs_more_unstocked(shelf, before.ticket, after.ticket) { return none }

@@ -58,7 +58,7 @@ test "nothing is offered that the shelf can't supply" {
   expect fixed("L heel off 6 on 4 rubber\nR heel off 6 on 6", stock: stock).is_empty()
 }
 
-test "nothing is offered for a ticket that passes, or that can't be read" {
+test "nothing is offered for a ticket that passes with no missing layer, or that can't be read" {
   expect fixed(each("B heel off 5 on 6", "L heel off 6 on 4\nwnt R heel 2")).is_empty()
 }
 

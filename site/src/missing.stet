@@ -1,5 +1,7 @@
-// Finds the layers that the shelf has no sheet for.
+// Finds the layers that the shelf has no sheet for, and makes them up from those that it has.
+import ./marks { Rewording }
 import ./review { Review }
+import ./sheet_plan { Proposal, layers_from, written }
 import ./shelf { Sheet, Shelf }
 import ./words { Span }
 
@@ -20,4 +22,25 @@ pub fn missing_layers(review: Review, shelf: Shelf) -> List<Missing> {
   }
 
   found
+}
+
+// Puts the nearest stack in place of each layer. That takes some sheet of each one's material.
+pub fn make_up(layers: [Missing], shelf: Shelf) -> Proposal? {
+  if layers.is_empty() { return none }
+
+  // A large shelf is slow to search, so that's done once for each sheet.
+  var stacks = Map<Sheet, List<Sheet>>()
+  for sheet in Set.of(layers.map(layer => layer.sheet)) {
+    stacks[sheet] = try shelf.nearest_stack([sheet.material], sheet.thickness)
+  }
+
+  var proposal = Proposal { edits: layers.size }
+  for layer in layers {
+    stack = stacks.get(layer.sheet) else panic("each sheet has its stack")
+    words = written(layers_from(stack, layer.is_lift))
+    proposal.rewordings.push(Rewording { span: layer.span, words })
+    proposal.sheets.extend(stack)
+  }
+
+  proposal
 }

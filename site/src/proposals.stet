@@ -1,5 +1,6 @@
-// Thinks of ways to reword a faulty ticket. None of them is trusted, since fixes.stet checks each.
+// Thinks of ways to reword a ticket. None of them is trusted, since fixes.stet checks each.
 import ./marks { Rewording }
+import ./missing { make_up, missing_layers }
 import ./pair { Pair, Tally }
 import ./review { Review }
 import ./sheet_plan { Method, Plan, Proposal, Target }
@@ -13,6 +14,10 @@ const swaps_to_try = 4
 
 // Where several do equally well, the one that a cobbler would think of first comes first.
 pub fn proposals_for(text: Str, review: Review, shelf: Shelf) -> List<Proposal> {
+  if review.verdict == :passes {
+    return [make_up(missing_layers(review, shelf), shelf) else return []]
+  }
+
   marked = review.marks(shelf).map(mark => mark.span)
   misplaced = review.ticket.jobs().filter(job => marked.has(job.side_span))
   var found = misplaced.flat_map(job => side_changes(job))

@@ -285,11 +285,11 @@ fn overlap(a: Place, b: Place) -> Bool { spots.any(spot => a.covers(spot) and b.
 
 fn Plan.words_at(self, span: Span) -> Text { @text[span.start..span.end] }
 
-fn layers_from(stack: [Sheet], is_lift: Bool) -> List<Layer> {
+pub fn layers_from(stack: [Sheet], is_lift: Bool) -> List<Layer> {
   stack.map(sheet => Layer { thickness: sheet.thickness, material: sheet.material, is_lift })
 }
 
-fn written(layers: [Layer]) -> Text {
+pub fn written(layers: [Layer]) -> Text {
   layers
     .map(layer => {
       material = layer.material.map(it => " {it.name}") else ""

@@ -53,6 +53,7 @@ pub fn Shelf.nearest_sheet(self, materials: [Material], target: Int) -> Sheet? {
 
 // The stack of one material that comes closest to `target`, thickest sheet first. Of two that are
 // as close, the one with fewer glue lines wins, and then the one whose material is listed first.
+// Within a material, it's then the one with the thickest last sheet.
 pub fn Shelf.nearest_stack(self, materials: [Material], target: Int) -> List<Sheet>? {
   stacks = materials.filter_map(material => @nearest_stack_of(material, target))
   stacks.min_by(stack => ((total(stack) - target).abs(), stack.size))

@@ -17,7 +17,7 @@ pub fn typed_fixes_for(
 ) -> List<Fix> {
   spec before = reading_of(typed, book, limits)
   claim every fix in result { is_sound_as_typed(fix, before, book, limits, shelf) }
-  claim if before.review.verdict != :faulty { result.is_empty() }
+  claim if before.review.verdict is not :faulty | :passes { result.is_empty() }
 
   reading = reading_of(typed, book, limits)
   holds_gaps = reading.review.ticket.may_hide_a_wish()
