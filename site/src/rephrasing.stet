@@ -27,6 +27,22 @@ pub fn Rephrasing.new(spelling: Spelling, changed: Span, new_words: Str) -> Reph
   Rephrasing { span: source.typed, words: whole, kept: best.1 }
 }
 
+// Takes in a later change that starts in this one's last phrase, and so spells that phrase out.
+pub fn Rephrasing.extend(edit self, spelling: Spelling, changed: Span, new_words: Str) {
+  next = Rephrasing(spelling, changed, new_words)
+  shared = spelling.source_of(Span { start: changed.start, end: changed.start + 1 }).spelled
+
+  // These words end with the shared phrase's meaning, and the next ones begin with it.
+  (shift, lead) = (@words.size - (shared.end - shared.start), changed.start - shared.start)
+  @span.end = next.span.end
+  @words = "{@words[..shift + lead]}{next.words[lead..]}"
+  @kept.retain(it => it.span.end <= shift + lead)
+  @kept += next.kept.map(it => Rewording {
+    ..it,
+    span: Span { start: shift + it.span.start, end: shift + it.span.end },
+  })
+}
+
 pub fn Rephrasing.rewording(self) -> Rewording {
   var written = "", done = 0
   for phrase in @kept {
@@ -44,10 +60,11 @@ type Term { meaning: Meaning, span: Span, end_of_unit: Int }
 fn terms_of(line: Str, offset: Int) -> List<Term> {
   var terms = List<Term>()
   for word in words.split(line, offset) {
-    if word.meaning == :unit {
-      terms[terms.size - 1].end_of_unit = word.span.end
-    } else {
+    // A phrase such as "mm on 7" starts with the unit of a thickness that's outside these words.
+    if word.meaning != :unit {
       terms.push(Term { meaning: word.meaning, span: word.span, end_of_unit: word.span.end })
+    } else if edit terms.last() is some(term) {
+      term.end_of_unit = word.span.end
     }
   }
 

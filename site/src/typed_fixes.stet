@@ -66,7 +66,13 @@ spec fn reads_as(fix: Fix, model: Fix, book: Phrasebook, limits: Tolerances) -> 
     and says_the_same(reading_of(fix.text, book, limits).review, review_of(model.text, limits))
 }
 
-fn as_typed(fix: Fix, reading: Reading, book: Phrasebook, limits: Tolerances, shelf: Shelf) -> Fix? {
+fn as_typed(
+  fix: Fix,
+  reading: Reading,
+  book: Phrasebook,
+  limits: Tolerances,
+  shelf: Shelf,
+) -> Fix? {
   claim if result is some(it) {
     is_within_marks(it, reading, shelf) and reads_as(it, fix, book, limits)
   }
@@ -90,7 +96,12 @@ fn rephrasings_for(fix: Fix, reading: Reading, shelf: Shelf) -> List<Rephrasing>
   var found = List<Rephrasing>()
   for at, piece in marks.cut(reading.spelling.spelled, reading.review.marks(shelf)) {
     if fix.pieces[at] == piece.text { continue }
-    found.push(Rephrasing(reading.spelling, piece.span, fix.pieces[at]))
+    start = reading.spelling.source_of(piece.span).typed.start
+    if edit found.last() is some(last) and start < last.span.end {
+      last.extend(reading.spelling, piece.span, fix.pieces[at])
+    } else {
+      found.push(Rephrasing(reading.spelling, piece.span, fix.pieces[at]))
+    }
   }
 
   found

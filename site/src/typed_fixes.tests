@@ -1,7 +1,9 @@
-import ./drafts { Draft, Habit, in_counter_words, ticket_from }
+import ./drafts { Draft, Habit, Plies, in_counter_words, loosest, ticket_from }
 import ./glossary { Entry, Glossary, counter_words }
+import ./missing { like_for_like }
 import ./sample
 import ./shelf { usual }
+import ./shoe { Place }
 import ./ticket { split_batch }
 import ./words
 
@@ -51,6 +53,42 @@ test "a phrase among the marked words stays as typed unless its meaning changes"
     ),
   )
   expect fixed(typed, lessons: layer_words).first() == expected
+}
+
+const missing_words: List<(Text, Text)> = [
+  ("pack", "7 eva + 1 rub + 7 rub"),
+  ("under", "lift + 7"),
+  ("swap", "mm on 7"),
+  ("topped", "rub + 1 rub"),
+]
+
+test "making up a layer spells out just the phrases whose meaning it changes" {
+  (typed, expected) = each(
+    ("L/R strip on 7 Vibram", "L/R strip on 4 rubber + 3 Vibram"),
+    ("B strip on 7 mil rub", "B strip on 4 rubber + 3 mil rubber"),
+    ("B strip on 2 rub and topy heavy", "B strip on 1 rubber + 1 rubber and topy heavy"),
+    ("B heel off 8 on 7 topped", "B heel off 8 on 4 rubber + 3 topped"),
+    ("B heel off 7 swap rubber", "B heel off 7 mm on 4 rubber + 3 rubber"),
+    ("B heel off 15 on pack", "B heel off 15 on 6 eva + 1 rub + 4 rubber + 3 rubber"),
+    (
+      "B heel off 21 on 7 vibram under rub under vibram",
+      "B heel off 21 on 4 rubber lift + 3 vibram lift + 4 rubber lift + 3 rubber lift + 4 rubber + 3 vibram",
+    ),
+  )
+  expect fixed(typed, lessons: layer_words + missing_words) == [expected]
+}
+
+test "a layer isn't made up if its new words would be misread with an unmarked phrase" {
+  lessons: List<(Text, Text)> = [("and", "+"), ("rubber and", "cork +")]
+  typed = "B heel off 8 on 7 rub and 1"
+  expect fixed(typed, lessons: lessons[..1]) == ["B heel off 8 on 4 rubber + 3 rubber and 1"]
+  expect fixed(typed, lessons: lessons) == []
+}
+
+test "a phrase for a side in a heading holds back a stack that changes the difference" {
+  work = "R full off 4 on 4\nL full off 4 on"
+  expect fixed("#1 Roy\n{work} 4.5 leather") == ["#1 Roy\n{work} 5 leather"]
+  expect fixed("#1 Roy, lft leg is short\n{work} 4.5 leather") == []
 }
 
 test "the side-word rule holds back just the fixes that it would for a built-in side word" {
@@ -109,6 +147,17 @@ test "a drawn ticket gets the same fixes, whichever of its words are made into p
     phrase = typed[it.typed.start..it.typed.end]
     expect offered.all(fix => "{fix.text.replace("\n", " ")} ".contains("{phrase} "))
   }
+}
+
+test "missing layers are made up alike, whichever of a ticket's words are made into phrases" (
+  repairs: List<(Place, Plies)>,
+  habits: List<Habit>,
+) {
+  text = with_units(like_for_like(repairs))
+  (typed, book) = in_counter_words(text, habits)
+  offered = typed_fixes_for(typed, book, loosest, usual())
+  expect offered.map(fix => gist(reading_of(fix.text, book, loosest).spelling.spelled))
+    == fixes_for(text, loosest, usual()).map(fix => gist(fix.text))
 }
 
 fn gist(text: Str) -> List<List<words.Meaning>> {
