@@ -1,10 +1,10 @@
-// The fixes on offer for a faulty ticket.
+// The fixes on offer for a ticket, or else `advice` on what to do without one.
 import ./marks { Piece }
 import ./revisions { Revision, revisions_of, title_of }
 import ./typed_fixes { typed_fixes_for }
 import ./workshop
 
-pub view FixList(text: Str, pieces: [Piece], position: Int, on.accept: Text) {
+pub view FixList(text: Str, pieces: [Piece], position: Int, advice: Str, on.accept: Text) {
   live offered = typed_fixes_for(text, workshop.phrasebook, workshop.tolerances, workshop.stock)
 
   <div class="fixes">
@@ -25,11 +25,7 @@ pub view FixList(text: Str, pieces: [Piece], position: Int, on.accept: Text) {
         </button>
       </div>
     }
-    if @offered.is_empty() {
-      <small>
-        "No fix was found with the sheets on your shelf. Correct the marked words by hand."
-      </small>
-    }
+    if @offered.is_empty() { <small>{advice}</small> }
   </div>
 }
 

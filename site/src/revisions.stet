@@ -1,6 +1,6 @@
 // Describes a fix, so that the cobbler sees just what it will do before he accepts it.
 import ./fixes { Fix }
-import ./marks { Piece }
+import ./marks { Piece, Rewording }
 import ./mm
 
 // One line of the ticket, with the words that go and the words that come.
@@ -23,19 +23,28 @@ pub fn title_of(fix: Fix) -> Text {
   "From the shelf: {groups.join(" and ")}"
 }
 
+// A line is shown once, however many of its pieces change.
 pub fn revisions_of(fix: Fix, text: Str, pieces: [Piece]) -> List<Revision> {
-  var found = List<Revision>()
+  var changes = List<Rewording>()
   for at, piece in pieces {
     if fix.pieces[at] == piece.text { continue }
-    rows = fix.pieces[at].lines()
-    line_start = (text[..piece.span.start].find_last('\n') else -1) + 1
-    lead = text[line_start..piece.span.start]
-    rest = text[piece.span.end..].cut('\n').0
-    if rows[0] != piece.text {
-      found.push(compare("{lead}{piece.text}{rest}", "{lead}{rows[0]}{rest}"))
+    changes.push(Rewording { span: piece.span, words: fix.pieces[at] })
+  }
+
+  by_line = changes.group_by(it => (text[..it.span.start].find_last('\n') else -1) + 1)
+  var found = List<Revision>()
+  for line_start, in_line in by_line {
+    var revised = "", new_lines = List<Revision>(), done = line_start
+    for change in in_line {
+      rows = change.words.lines()
+      revised.add("{text[done..change.span.start]}{rows[0]}")
+      new_lines += rows[1..].map(row => Revision { added: row, is_new_line: true })
+      done = change.span.end
     }
 
-    found += rows[1..].map(row => Revision { added: row, is_new_line: true })
+    (typed, rest) = (text[line_start..done], text[done..].cut('\n').0)
+    if revised != typed { found.push(compare("{typed}{rest}", "{revised}{rest}")) }
+    found += new_lines
   }
 
   found

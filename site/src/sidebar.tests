@@ -85,7 +85,7 @@ test "the shelf has just the thicknesses that were typed, however often" {
   }
 }
 
-test "the marks for missing sheets follow the shelf, and the stamp doesn't" {
+test "the marks and the fix for a missing sheet follow the shelf, and the stamp doesn't" {
   marked = css("#ticket-1 :is(mark.kind-missing, .stamp, .notes .kind-missing)")
   tab = open_tab("/")
   expect tab.texts(css(".kind-missing")) == ["Not on the shelf"]
@@ -95,6 +95,12 @@ test "the marks for missing sheets follow the shelf, and the stamp doesn't" {
   tab.click("Shelf")
   tab.click(css(".rubber .chip-remove[aria-label*='5']"))
   expect tab.texts(marked) == ["5 rubber", "Ready to cut", "5 mm rubber isn't on the shelf."]
+  expect tab.texts(css("#ticket-1 .fix small")) == ["From the shelf: 4 + 1 mm rubber"]
+
+  for _ in 0..5 { tab.click(css(".rubber .chip:first-child .chip-remove")) }
+  expect tab.texts(marked) == ["5 rubber", "Ready to cut", "5 mm rubber isn't on the shelf."]
+  expect tab.texts(css("#ticket-1 .fixes"))
+    == ["No fix can be offered from your shelf. Choose the sheets by hand."]
 
   tab.type("Rubber sheets", "5")
   tab.press("enter")

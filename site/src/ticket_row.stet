@@ -76,7 +76,7 @@ view Margin(slip: Slip, position: Int, reading: Reading, pieces: [Piece]) {
     </ul>
     <PhrasesRead entries={reading.entries_read()}/>
     match review.verdict {
-      :passes => {}
+      :passes if pieces.all(piece => piece.kind is none) => {}
       :no_work => <p class="aside">"Add a line of work, such as “B heel off 5 on 5 rubber”."</p>
       :unread => <p class="aside">
         "The sums leave out each marked line, so this pair hasn't been checked."
@@ -90,14 +90,25 @@ view Margin(slip: Slip, position: Int, reading: Reading, pieces: [Piece]) {
       :faulty if review.has_unasked_lift() => <p class="aside">
         "The customer may have asked for this lift, so no fix is offered. If so, add a “want” line."
       </p>
-      :faulty => <FixList
+      :faulty | :passes => <FixList
         text={slip.text}
         pieces={pieces}
         position={position}
+        advice={advice_without_fix(review)}
         on.accept={bench.accept(slip, value)}
       />
     }
   </div>
+}
+
+fn advice_without_fix(review: Review) -> Text {
+  if review.verdict == :faulty {
+    "No fix was found with the sheets on your shelf. Correct the marked words by hand."
+  } else if review.has_unasked_lift() {
+    "No fix is offered, since a lift goes on with no “want” line. Choose the sheets by hand."
+  } else {
+    "No fix can be offered from your shelf. Choose the sheets by hand."
+  }
 }
 
 view MarginNote(note: Note, position: Int) {

@@ -1,5 +1,5 @@
 import test_tabs { css, open_tab }
-import ./glossary { counter_words }
+import ./glossary { counter_words, glossary_of }
 import ./words_panel { open_with }
 
 with test_tabs
@@ -68,4 +68,77 @@ test "a heading with a phrase for a side holds back the fixes, and is quoted as 
   tab.type("Ticket 1", "#302 Roy, lft leg is short\nL full on 4 rubber")
   expect tab.texts(css("#ticket-1 :is(.stamp, .fixes)")) == ["Don't cut"]
   expect tab.has_text(css("#ticket-1 .notes"), "A side is named in “#302 Roy, lft leg is short”.")
+}
+
+test "a missing sheet is made up for the cutting list, and Undo fix brings back its mark" {
+  set_time_limit(120s)
+  text = "#401 Ito\nB heel off 7 on 7 rubber"
+  tab = open_tab("/")
+  tab.click("Paste tickets")
+  tab.type("Tickets, as the counter typed them", text)
+  tab.click("Replace the bench")
+  expect tab.texts(css("mark, .stamp, .notes li, .fix small")) == [
+    "7 rubber",
+    "Ready to cut",
+    "7 mm rubber isn't on the shelf.",
+    "Will stand level at heel and ball.",
+    "From the shelf: 4 + 3 mm rubber",
+  ]
+
+  tab.click("Cutting list")
+  expect tab.texts(css("td")).filter(cell => not cell.is_empty())
+    == ["Rubber, 7 mm not on the shelf", "2", "0", "0", "#401"]
+  tab.click("Close")
+
+  tab.click("Accept fix 1 for ticket 1")
+  expect tab.value("Ticket 1") == "#401 Ito\nB heel off 7 on 4 rubber + 3 rubber"
+  expect tab.texts(css("mark, .stamp, .fixes")) == ["Ready to cut"]
+  tab.click("Cutting list")
+  expect tab.texts(css("td")).filter(cell => not cell.is_empty()) == [
+    "Rubber, 3 mm", "2", "0", "0", "#401",
+    "Rubber, 4 mm", "2", "0", "0", "#401",
+  ]
+  tab.click("Close")
+
+  tab.click("Undo fix on ticket 1")
+  expect tab.value("Ticket 1") == text and tab.texts(css("mark.kind-missing")) == ["7 rubber"]
+}
+
+test "the one fix shows each line once, as it will be" {
+  tab = open_tab("/")
+  tab.type("Ticket 1", "B sole off 4 on 4.5 lthr\nB heel off 17 on 9 crepe + 1 + 7 rub")
+  expect tab.texts(css("#ticket-1 mark")) == ["4.5 lthr", "9 crepe", "7 rub"]
+  expect tab.count(css("#ticket-1 .fix")) == 1
+  expect tab.texts(css("#ticket-1 .fix p")) == [
+    "B sole off 4 on 4.5 lthr 5 leather",
+    "B heel off 17 on 9 crepe + 1 + 7 rub 6 crepe + 3 crepe + 1 + 4 rubber + 3 rubber",
+  ]
+}
+
+test "a missing layer with no fix stays marked, and is left to be chosen by hand" {
+  (lead, layer, reason) = each(
+    ("B heel off 20 on", "20 leather", "No fix can be offered from your shelf."),
+    ("B full on", "8 cork lift", "No fix is offered, since a lift goes on with no “want” line."),
+  )
+  tab = open_tab("/")
+  tab.type("Ticket 1", "{lead} {layer}")
+  expect tab.texts(css("#ticket-1 :is(mark, .stamp, .fixes)"))
+    == [layer, "Ready to cut", "{reason} Choose the sheets by hand."]
+}
+
+test "only a named layer going on a ticket that's ready is missing" {
+  tab = open_tab("/")
+  tab.type("Ticket 1", each("B heel off 7 on 7", "B heel off 7 rubber on 6 rubber"))
+  expect tab.texts(css("#ticket-1 :is(mark, .stamp, .fixes)")) == ["Ready to cut"]
+  tab.type("Ticket 1", "B heel off 4 on 9 rubber")
+  expect tab.texts(css("#ticket-1 :is(mark, .stamp, .notes li)"))
+    == ["off 4 on 9 rubber", "Don't cut", "Tips both shoes forward by 5 mm."]
+}
+
+test "a phrase with a missing layer is underlined, and spelled out by the fix" {
+  tab = open_with(glossary_of([("L/R", "B"), ("reheel", "heel off 8 on 8 rubber")]))
+  tab.type("Ticket 1", "L/R reheel")
+  expect tab.texts(css("#ticket-1 :is(mark, .stamp)")) == ["reheel", "Ready to cut"]
+  tab.click("Accept fix 1 for ticket 1")
+  expect tab.value("Ticket 1") == "L/R heel off 8 on 4 rubber + 4 rubber"
 }
