@@ -1,7 +1,7 @@
 // Decides which proposals are offered. Each is written into the ticket, which is then read and
 // checked again from scratch, just as it will be if the cobbler accepts it.
 import ./marks { changes_only_marked }
-import ./missing { missing_layers }
+import ./missing { can_be_cut, is_all_stocked, missing_layers }
 import ./pair { Pair, measure }
 import ./proposals { proposals_for }
 import ./review { Review, adds_unasked_lift, review_of }
@@ -30,7 +30,11 @@ pub fn fixes_for(
   holds_gaps: Bool = false,
 ) -> List<Fix> {
   claim every fix in result { is_sound(fix, text, limits, shelf, holds_gaps) }
-  claim if review_of(text, limits).verdict is not :faulty | :passes { result.is_empty() }
+  claim result.size <= most_fixes(review_of(text, limits), shelf)
+  claim if review_of(text, limits).verdict == :passes {
+    every fix in result { is_made_up(fix, limits, shelf) }
+  }
+
   claim if adds_unasked_lift(read_ticket(text), measure(read_ticket(text))) { result.is_empty() }
 
   review = review_of(text, limits)
@@ -41,11 +45,27 @@ pub fn fixes_for(
   shortlist(fixes, review)
 }
 
+// A ticket that's ready to cut gets one fix at most, and only if it has a missing layer.
+pub spec fn most_fixes(review: Review, shelf: Shelf) -> Int {
+  match review.verdict {
+    :faulty => 2
+    :passes if not is_all_stocked(review.ticket, shelf) => 1
+    else => 0
+  }
+}
+
+pub spec fn is_made_up(fix: Fix, limits: Tolerances, shelf: Shelf) -> Bool {
+  opaque
+  can_be_cut(review_of(fix.text, limits), shelf)
+}
+
 // The best fix, and at most one other.
 fn shortlist(take fixes: List<Fix>, review: Review) -> List<Fix> {
   claim every fix in result {
     any given in old fixes { identical(fix, given) }
   }
+
+  claim result.size <= min((old fixes).size, 2)
 
   // If changing a layer of a stack will do, that comes before raising the spots that were right.
   can_mend_stack =
@@ -178,6 +198,9 @@ spec fn cuts_no_more_unstocked(before: Ticket, after: Ticket, shelf: Shelf) -> B
 
 fn vet(proposal: Proposal, text: Str, limits: Tolerances, shelf: Shelf, holds_gaps: Bool) -> Fix? {
   claim if result is some(fix) { is_sound(fix, text, limits, shelf, holds_gaps) }
+  claim if result is some(fix) and review_of(text, limits).verdict == :passes {
+    is_made_up(fix, limits, shelf)
+  }
 
   before = review_of(text, limits)
   pieces = marks.reword(marks.cut(text, before.marks(shelf)), proposal.rewordings)

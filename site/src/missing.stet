@@ -3,6 +3,7 @@ import ./marks { Rewording }
 import ./review { Review }
 import ./sheet_plan { Proposal, layers_from, written }
 import ./shelf { Sheet, Shelf }
+import ./ticket { Ticket }
 import ./words { Span }
 
 // A layer going on, and the sheet that it would be cut from.
@@ -10,6 +11,9 @@ pub data Missing { span: Span, sheet: Sheet, is_lift: Bool }
 
 // They're in the order that they're written. Only a ticket that's ready to cut has any.
 pub fn missing_layers(review: Review, shelf: Shelf) -> List<Missing> {
+  claim result.is_empty() == (review.verdict != :passes or is_all_stocked(review.ticket, shelf))
+  claim every layer in result { not shelf.sheets.has(layer.sheet) }
+
   if review.verdict != :passes { return [] }
 
   var found = List<Missing>()
@@ -22,6 +26,23 @@ pub fn missing_layers(review: Review, shelf: Shelf) -> List<Missing> {
   }
 
   found
+}
+
+pub spec fn can_be_cut(review: Review, shelf: Shelf) -> Bool {
+  opaque
+  review.verdict == :passes and is_all_stocked(review.ticket, shelf)
+}
+
+// Each layer that goes on names no material, or else the shelf has that thickness of it.
+pub spec fn is_all_stocked(ticket: Ticket, shelf: Shelf) -> Bool {
+  opaque
+  every job in ticket.jobs() {
+    every layer in job.added {
+      if layer.material is some(material) {
+        shelf.sheets.has(Sheet { material, thickness: layer.thickness })
+      }
+    }
+  }
 }
 
 // Puts the nearest stack in place of each layer. That takes some sheet of each one's material.

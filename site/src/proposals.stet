@@ -1,6 +1,6 @@
 // Thinks of ways to reword a ticket. None of them is trusted, since fixes.stet checks each.
 import ./marks { Rewording }
-import ./missing { make_up, missing_layers }
+import ./missing { is_all_stocked, make_up, missing_layers }
 import ./pair { Pair, Tally }
 import ./review { Review }
 import ./sheet_plan { Method, Plan, Proposal, Target }
@@ -14,6 +14,10 @@ const swaps_to_try = 4
 
 // Where several do equally well, the one that a cobbler would think of first comes first.
 pub fn proposals_for(text: Str, review: Review, shelf: Shelf) -> List<Proposal> {
+  claim if review.verdict == :passes {
+    result.size <= if is_all_stocked(review.ticket, shelf) { 0 } else { 1 }
+  }
+
   if review.verdict == :passes {
     return [make_up(missing_layers(review, shelf), shelf) else return []]
   }

@@ -74,7 +74,8 @@ pub fn Reading.pieces(self, shelf: Shelf) -> List<Piece> {
   claim result.flat_map(piece => piece.text.bytes.list()) == @spelling.typed.bytes
 
   strays = @stray_phrases().map(span => Mark { span, kind: :unread })
-  others = @review.marks(shelf).map(mark => Mark { ..mark, span: @spelling.source_of(mark.span).typed })
+  others =
+    @review.marks(shelf).map(mark => Mark { ..mark, span: @spelling.source_of(mark.span).typed })
   marks.cut(@spelling.typed, strays + join_missing(others))
 }
 
@@ -82,7 +83,9 @@ pub fn Reading.pieces(self, shelf: Shelf) -> List<Piece> {
 fn join_missing(found: [Mark]) -> List<Mark> {
   var joined = List<Mark>()
   for mark in found {
-    if mark.kind == :missing and edit joined.last() is some(last) and mark.span.start < last.span.end {
+    if mark.kind == :missing
+        and edit joined.last() is some(last)
+        and mark.span.start < last.span.end {
       last.span.end = mark.span.end
     } else {
       joined.push(mark)

@@ -95,14 +95,16 @@ test "a drawn ticket is judged the same, whichever of its words are made into ph
   expect reading.spelling.spelled == "{text}\n" and reading.review == plain
 
   stock = shelf_for(text)
-  expect reading.pieces(stock).map(it => it.kind) == marks.cut(text, plain.marks(stock)).map(it => it.kind)
+  expect reading.pieces(stock).map(it => it.kind)
+    == marks.cut(text, plain.marks(stock)).map(it => it.kind)
 }
 
 test "a ticket that has no taught phrase is judged and marked as ever" (drafts: List<Draft>) {
   text = "{ticket_from(drafts)}\n{each("note left toe", "L heal 5")}"
   reading = read(text, taught: each(Glossary(), counter_words()))
   plain = review_of(text, Tolerances {})
-  expect reading.review == plain and reading.pieces(usual()) == marks.cut(text, plain.marks(usual()))
+  expect reading.review == plain
+    and reading.pieces(usual()) == marks.cut(text, plain.marks(usual()))
 }
 
 test "a line that has no side, or a word that isn't taught, stops a ticket in any phrases" (

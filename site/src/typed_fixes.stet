@@ -1,7 +1,8 @@
 // Writes a spelled-out ticket's fixes into the ticket as it was typed. Each is then read again,
 // since new words could join a phrase beside them and make a longer one.
-import ./fixes { Fix, fixes_for, is_sound }
+import ./fixes { Fix, fixes_for, is_made_up, is_sound, most_fixes }
 import ./marks { changes_only_marked }
+import ./missing { can_be_cut }
 import ./phrases { Phrasebook }
 import ./reading { Reading, reading_of }
 import ./rephrasing { Rephrasing }
@@ -17,13 +18,19 @@ pub fn typed_fixes_for(
 ) -> List<Fix> {
   spec before = reading_of(typed, book, limits)
   claim every fix in result { is_sound_as_typed(fix, before, book, limits, shelf) }
-  claim if before.review.verdict is not :faulty | :passes { result.is_empty() }
+  claim result.size <= most_fixes(before.review, shelf)
+  claim if before.review.verdict == :passes {
+    every fix in result { is_made_up_as_typed(fix, book, limits, shelf) }
+  }
 
   reading = reading_of(typed, book, limits)
   holds_gaps = reading.review.ticket.may_hide_a_wish()
   var offered = List<Fix>()
   for model in fixes_for(reading.spelling.spelled, limits, shelf, holds_gaps: holds_gaps) {
     invariant every it in offered { is_sound_as_typed(it, reading, book, limits, shelf) }
+    invariant if reading.review.verdict == :passes {
+      every it in offered { is_made_up_as_typed(it, book, limits, shelf) }
+    }
 
     fix = as_typed(model, reading, book, limits, shelf) else continue
     prove is_sound(model, reading.spelling.spelled, limits, shelf, holds_gaps)
@@ -55,6 +62,12 @@ spec fn is_sound_as_typed(
     })
 }
 
+// Once the fix is accepted, the ticket is ready to cut, and has no missing layer.
+spec fn is_made_up_as_typed(fix: Fix, book: Phrasebook, limits: Tolerances, shelf: Shelf) -> Bool {
+  opaque
+  can_be_cut(reading_of(fix.text, book, limits).review, shelf)
+}
+
 spec fn is_within_marks(fix: Fix, reading: Reading, shelf: Shelf) -> Bool {
   opaque
   changes_only_marked(reading.pieces(shelf), fix.pieces) and fix.text == fix.pieces.join("")
@@ -75,6 +88,10 @@ fn as_typed(
 ) -> Fix? {
   claim if result is some(it) {
     is_within_marks(it, reading, shelf) and reads_as(it, fix, book, limits)
+  }
+
+  claim if result is some(it) and is_made_up(fix, limits, shelf) {
+    is_made_up_as_typed(it, book, limits, shelf)
   }
 
   wanted = rephrasings_for(fix, reading, shelf)
@@ -120,12 +137,16 @@ fn write(
     is_within_marks(it, reading, shelf) and reads_as(it, fix, book, limits)
   }
 
-  pieces = marks.reword(reading.pieces(shelf), rephrasings.map(it => it.rewording()))
-  text = pieces.join("")
-  if not says_the_same(reading_of(text, book, limits).review, review_of(fix.text, limits)) {
-    return none
+  claim if result is some(it) and is_made_up(fix, limits, shelf) {
+    is_made_up_as_typed(it, book, limits, shelf)
   }
 
+  pieces = marks.reword(reading.pieces(shelf), rephrasings.map(it => it.rewording()))
+  text = pieces.join("")
+  (as_read, as_meant) = (reading_of(text, book, limits).review, review_of(fix.text, limits))
+  if not says_the_same(as_read, as_meant) { return none }
+
+  proof is_cut_alike(as_read, as_meant, shelf)
   Fix { ..fix, text, pieces }
 }
 
@@ -136,4 +157,13 @@ fn says_the_same(review: Review, other: Review) -> Bool {
       == other.ticket.jobs().map(it => (it.place, it.removed, it.added))
     and review.ticket.requests().map(it => (it.wish, it.place, it.layer))
       == other.ticket.requests().map(it => (it.wish, it.place, it.layer))
+}
+
+proof fn is_cut_alike(review: Review, other: Review, shelf: Shelf) {
+  claim if says_the_same(review, other) and can_be_cut(other, shelf) { can_be_cut(review, shelf) }
+
+  if not says_the_same(review, other) { return }
+  (jobs, others) = (review.ticket.jobs(), other.ticket.jobs())
+  prove jobs.size == others.size
+  prove every at in 0..jobs.size { jobs[at].added == others[at].added }
 }
