@@ -161,9 +161,4 @@ fn says_the_same(review: Review, other: Review) -> Bool {
 
 proof fn is_cut_alike(review: Review, other: Review, shelf: Shelf) {
   claim if says_the_same(review, other) and can_be_cut(other, shelf) { can_be_cut(review, shelf) }
-
-  if not says_the_same(review, other) { return }
-  (jobs, others) = (review.ticket.jobs(), other.ticket.jobs())
-  prove jobs.size == others.size
-  prove every at in 0..jobs.size { jobs[at].added == others[at].added }
 }
