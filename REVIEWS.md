@@ -79,3 +79,82 @@ These are gaps that README.md names, or that the rules allow. Each could cost a 
   ticket once.
 - **A replaced bench is gone after a reload,** since Undo isn't saved. Saved tickets that can't be read
   give way to the sample, with no message.
+
+## 2027-01-08, a second review, at 05641f6
+
+The code is as it was above, so bugs 1 to 4 stand, and these are numbered on from them. The notation and
+settings are the same, and every result was seen on the built page, in Chromium.
+
+**Tried.** 9,000 drawn tickets, each a sound job with at most one slip in a side, part or layer, to see
+whether the fixes undo that slip, and about 80 by hand. Typing that splits a ticket, Ctrl+Z in dialogs and
+panels, an input method, emoji, right-to-left text, tabs, a byte order mark, long ticket numbers, changing
+and forgetting phrases, and dark and high-contrast colours. Nothing panicked, and each drawn "Don't cut"
+ticket had a mark. A ticket of 200 lines took up to 3 s, and 60 tickets with a shelf of 500 sheets took 8 s.
+
+### Bugs, worst first
+
+**5. A fix evens out a difference that a `keep` line asks for.**
+
+- Input: `keep L full 3 cork / B full off 8 on 8 crepe / L full off 3 cork on 5 cork`. Accept the second
+  fix. Also `keep L full 10 eva / L full off 10 eva on 10 eva + 6 rubber`, and its second fix.
+- Right: it isn't offered, and it isn't when the ticket says `off 3 lift`. Only the left shoe has cork to
+  take off. SPEC.md and README.md both say that a suggestion never evens out an asked difference.
+- Seen: `L` becomes `B`. The ticket is "Ready to cut", and "Will stand with the left 3 mm taller at heel
+  and ball (as asked)". But each shoe is cut 8 mm of crepe and 5 mm of cork, so the pair ends level. The
+  second ticket loses all of its 10 mm. Unlike bug 1, the ticket is rightly stopped, and the fix does the
+  harm.
+
+**6. A fix takes a dropped leather lift off twice, and the ticket passes with the lift put back.**
+
+- Input: `drop L heel 4 leather / B heel off 5 on 5 rubber / L heel off 4 leather on 4 leather`. Accept
+  the only fix.
+- Right: no new removal. The `4 leather` that the `drop` names already comes off, and the slip is that
+  it goes back on. README.md says that the new line "takes off the rest of the lift", and none is left.
+  Its guard against this covers only cork and EVA.
+- Seen: the fix adds `L heel off 4 lift`. The ticket is "Ready to cut" and "Will stand level", and the
+  cutting list has the 4 mm leather heel. Cut that way, the left is still 4 mm taller. For `drop L heel 4
+  leather / L heel off 4 leather + 5 rubber on 4 leather + 5 rubber`, this fix comes before the right one.
+
+**7. A wanted lift with the wrong side stays there, and every fix builds the pair up round it.**
+
+- Input: `want L heel 6 / B heel off 5 on 5 rubber / B heel on 6 eva lift`. Also `want L heel 6 / L heel
+  off 5 on 5 rubber / R heel off 5 on 5 rubber / R heel on 6 eva lift`.
+- Right: the last line's side is underlined, and `L` is offered, which makes either ticket exact. That's
+  what the second gets if its two like-for-like lines are typed as one `B` line, for the same sums.
+  README.md says that the search can miss a fix, but here the wrong word isn't even marked.
+- Seen: no side is underlined. Both fixes leave the lift on the right heel, add 6 mm to both soles, and
+  raise the left heel by 12 mm. The ticket is then "Ready to cut", with five 6 mm pieces where one was
+  needed. The margin says that the whole pair rises only after the fix is accepted.
+
+**8. A long ticket number is cut short without a sign, so different tickets get the same number.**
+
+- Input: `#20270108-0011 / B heel off 5 on 5 rubber`, `#20270108-0012 / B heel off 5 on 9 rubber` and
+  `#20270108-0013 / B heel off 5 on 5 rubber`. Open the cutting list.
+- Right: the list names `#20270108-0011` and `#20270108-0013`, so that he knows which pairs to cut for.
+  Neither the legend nor README.md limits a number's length.
+- Seen: four heels for the one ticket `#20270108-001`, which doesn't exist. All three buttons above the
+  tickets have that number too, including the one that's "Don't cut".
+
+**9. In high-contrast colours, a mark shows only on a ticket's last line.**
+
+- Input: the sample batch, with Chromium emulating `forced-colors: active`. A real high-contrast desktop
+  wasn't tried.
+- Right: #211's `off 6 lift + 5 on 5 rubber` is underlined, as it is in light and dark colours.
+- Seen: #211 is "Don't cut" with no visible mark. #212's mark, on its last line, shows.
+
+### For the owner to decide
+
+- **A stray `#` parts a request from its work.** In `#301 / want L full 6 / #4 on the rack / L full on 6
+  eva`, the second half says that "nobody asked", and is offered `B`. Typing `#` at the start of a line
+  and then Backspace leaves the same split. Undo joins the halves.
+- **Requests add up, even where one repeats or corrects another.** `want L heel 6`, typed twice, with `L
+  heel on 6 eva lift`, is offered 12 mm and then passes "as asked". `keep L heel 6 / drop L heel 6 / L
+  heel off 6 lift` passes as 6 mm taller, though a shoe that had one such lift ends level.
+- **A `want` can be met by cutting the other shoe down.** `want L heel 3 / L heel off 5 on 5 rubber / R
+  heel off 8 on 5 rubber` passes "as asked", with no remark, and the left isn't raised.
+- **A request's material is never checked.** `keep L heel 6 cork / L heel off 6 lift + 5 on 6 cork lift +
+  11 rubber` has a second fix that leaves out the cork lift, and keeps the 11 mm of rubber.
+- **A request in a note is missed if a word comes before its thickness.** `note want L heel lift 6 / B
+  heel off 5 on 5 rubber` is "Ready to cut" and level. Without `lift`, it's queried.
+- **Forget can't be undone, and Ctrl+Z then undoes a ticket.** After accepting a fix and forgetting a
+  phrase, Ctrl+Z leaves the phrase gone and takes back the fix. It does so on a tolerance's slider too.
