@@ -1,7 +1,7 @@
 import ./drafts { Draft, Gauge, Ply, Stock, line_from, loosest, shelf_from, ticket_from }
 import ./marks { Rewording }
 import ./shelf { usual }
-import ./shoe { Material, Place, height }
+import ./shoe { Material, Place, Shoes, height }
 
 fn fixed(text: Str, limits: Tolerances = Tolerances {}, stock: Shelf = usual()) -> List<Text> {
   fixes_for(text, limits, stock).map(fix => fix.text)
@@ -483,4 +483,24 @@ test "a lift that grows, or that no keep covers, still holds back every fix" {
   )
   expect review_of(text, Tolerances {}).verdict == :faulty
   expect fixed(text) == []
+}
+
+// The sides of a ticket's lines that take something off.
+fn stripped_sides(text: Str) -> List<Shoes> {
+  read_ticket(text).jobs().filter(job => not job.removed.is_empty()).map(job => job.place.shoes)
+}
+
+test "a kept build-up isn't taken off the other shoe too, to even out a thick sheet" {
+  lead = "keep L full 3{each(" cork", "")}\nB full off 8 on 8 crepe\nL full off 3 cork on"
+  expect review_of("{lead} 5 cork", Tolerances {}).verdict == :faulty
+  offered = fixed("{lead} 5 cork")
+  expect offered.first() == "{lead} 3 cork"
+  expect review_of("{lead} 3 cork", Tolerances {}).verdict == :passes
+  expect offered.filter(text => stripped_sides(text) != [:both, :left]) == []
+}
+
+test "a kept build-up isn't taken off the other shoe too, to even out an extra layer" {
+  offered = fixed("keep L full 10{each(" eva", "")}\nL full off 10 eva on 10 eva + 6 rubber")
+  expect not offered.is_empty()
+  expect offered.filter(text => stripped_sides(text) != [:left]) == []
 }
