@@ -98,6 +98,7 @@ pub spec fn is_sound(
     and keeps_requests(read_ticket(text), read_ticket(fix.text))
     and keeps_asked_gaps(measure(read_ticket(text)), measure(read_ticket(fix.text)), limits)
     and keeps_hinted_gaps(read_ticket(text), read_ticket(fix.text), holds_gaps)
+    and takes_off_what_was_typed(read_ticket(text), read_ticket(fix.text))
     and invents_no_lift(measure(read_ticket(text)), measure(read_ticket(fix.text)))
     and repeats_no_removal(measure(read_ticket(text)), measure(read_ticket(fix.text)))
     and spreads_no_cork(measure(read_ticket(text)), measure(read_ticket(fix.text)))
@@ -133,6 +134,33 @@ spec fn keeps_hinted_gaps(before: Ticket, after: Ticket, holds_gaps: Bool) -> Bo
   if holds_gaps or (before.requests().is_empty() and not before.side_remarks.is_empty()) {
     every zone: Zone { measure(after).gap(zone) == measure(before).gap(zone) }
   }
+}
+
+// Shoes that came in with a build-up may have different layers, so one can't lose what was typed
+// for the other. Each removal stays where it is, and only the rest of a dropped lift is added.
+spec fn takes_off_what_was_typed(before: Ticket, after: Ticket) -> Bool {
+  if any request in before.requests() { request.wish is :keep | :drop } {
+    keeps_removals(before, after)
+      and (every spot: Spot { loses_only_the_drop(measure(before), measure(after), spot) })
+  }
+}
+
+spec fn keeps_removals(before: Ticket, after: Ticket) -> Bool {
+  opaque
+  (typed, fixed) = (
+    before.jobs().map(job => (job.place, job.removed)),
+    after.jobs().map(job => (job.place, job.removed)),
+  )
+
+  every removal in typed {
+    removal.1.is_empty() or fixed.count(it => it == removal) >= typed.count(it => it == removal)
+  }
+}
+
+spec fn loses_only_the_drop(before: Pair, after: Pair, spot: Spot) -> Bool {
+  (was, now) = (before.at(spot.side, spot.zone), after.at(spot.side, spot.zone))
+  extra = (now.added - now.change) - (was.added - was.change)
+  extra <= 0 or was.lift_removed + extra <= was.dropped
 }
 
 // More lift comes off than before only where the shoe came in with a build-up.

@@ -1,4 +1,6 @@
-import ./drafts { Draft, Gauge, Ply, Stock, line_from, loosest, shelf_from, ticket_from }
+import ./drafts {
+  Draft, Gauge, Plies, Ply, Stock, line_from, loosest, shelf_for, shelf_from, ticket_from,
+}
 import ./marks { Rewording }
 import ./shelf { usual }
 import ./shoe { Material, Place, Shoes, height }
@@ -503,4 +505,24 @@ test "a kept build-up isn't taken off the other shoe too, to even out an extra l
   offered = fixed("keep L full 10{each(" eva", "")}\nL full off 10 eva on 10 eva + 6 rubber")
   expect not offered.is_empty()
   expect offered.filter(text => stripped_sides(text) != [:left]) == []
+}
+
+// One shoe gets too much, so that doing the same to the other would often pass.
+test "on a ticket that lists a build-up, a line that takes anything off keeps its side" (
+  place: Place,
+  build_up: Ply,
+  worn: Plies,
+  extra: Ply,
+  others: List<Draft>,
+) {
+  request = Draft.ask(place, each(:keep, :drop), build_up)
+  work = Draft.swap(place, worn, worn.first_items(3).list() + [extra], false)
+  text = ticket_from([request, work] + others.first_items(each(0, 2)).list())
+  stock = shelf_for(text)
+  for fix in fixes_for(text, loosest, stock) {
+    (old_lines, _) = old_and_new_lines(fix, text, loosest, stock)
+    for at, job in read_ticket(text).jobs() {
+      expect job.removed.is_empty() or old_lines.jobs()[at].place == job.place
+    }
+  }
 }
