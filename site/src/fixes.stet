@@ -239,6 +239,11 @@ fn vet(proposal: Proposal, text: Str, limits: Tolerances, shelf: Shelf, holds_ga
   if not has_same_requests(before.ticket, after.ticket) { return none }
   if not can_supply(shelf, proposal.sheets, before.ticket, after.ticket) { return none }
   if needs_more_unstocked(shelf, before.ticket, after.ticket) { return none }
+  if before.ticket.lists_a_build_up() and moves_a_removal(before.ticket, after.ticket) {
+    return none
+  }
+
+  if spots.any(spot => takes_more_off(before, after.pair, spot)) { return none }
   if spots.any(spot => spreads_removal(before.pair, after.pair, spot)) { return none }
   if spots.any(spot => repeats_removal(before.pair, after.pair, spot)) { return none }
   if spots.any(spot => spreads_cork(before.pair, after.pair, spot)) { return none }
@@ -282,6 +287,22 @@ fn needs_more_unstocked(shelf: Shelf, before: Ticket, after: Ticket) -> Bool {
     not shelf.has_sheet(layer.material, layer.thickness)
       and after.pieces_of(layer) > before.pieces_of(layer)
   })
+}
+
+fn moves_a_removal(before: Ticket, after: Ticket) -> Bool {
+  claim if not result { keeps_removals(before, after) }
+
+  typed = before.jobs().map(job => (job.place, job.removed))
+  fixed = after.jobs().map(job => (job.place, job.removed))
+  typed.any(removal => {
+    not removal.1.is_empty() and fixed.count(it => it == removal) < typed.count(it => it == removal)
+  })
+}
+
+fn takes_more_off(before: Review, after: Pair, spot: Spot) -> Bool {
+  was = before.pair.at(spot.side, spot.zone)
+  extra = after.at(spot.side, spot.zone).removed() - was.removed()
+  before.ticket.lists_a_build_up() and extra > was.left_on()
 }
 
 fn spreads_removal(before: Pair, after: Pair, spot: Spot) -> Bool {

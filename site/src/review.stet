@@ -69,7 +69,7 @@ pub fn review_of(text: Str, limits: Tolerances) -> Review {
 fn unlisted_lifts(ticket: Ticket, pair: Pair) -> List<Spot> {
   claim result.is_empty() == has_lifts_to_remove(ticket, pair)
 
-  if ticket.requests().all(request => request.wish == :want) { return [] }
+  if not ticket.lists_a_build_up() { return [] }
   spots.filter(spot => {
     tally = pair.at(spot.side, spot.zone)
     tally.lift_removed > tally.had

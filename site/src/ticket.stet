@@ -68,6 +68,8 @@ pub fn Ticket.pieces_of(self, layer: Layer) -> Int {
   })
 }
 
+pub fn Ticket.lists_a_build_up(self) -> Bool { @requests().any(request => request.wish != :want) }
+
 // With no request to go by, a remark about one shoe could be the customer asking for a difference.
 pub fn Ticket.may_hide_a_wish(self) -> Bool {
   not @side_remarks.is_empty() and @requests().is_empty()
