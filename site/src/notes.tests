@@ -109,3 +109,10 @@ test "only an unread word that could be a phrase is offered for teaching" {
 
 expect said("B heel off 7 on 7 rubber\nB sole off 9 on 7 rub lift + 2.5 eva + 1 rubber")
   == ["7 mm rubber isn't on the shelf.", "2.5 mm eva isn't on the shelf."]
+
+test "a build-up that comes off by name is stripped, and a leather one is still a tread" {
+  stripped = "keep L full 6 cork\nL full off 6 cork + 8 on 8 crepe\nR full off 8 on 2 leather"
+  expect said(stripped) == ["Strips the build-up, and leaves the left shoe 6 mm short."]
+  expect said("keep L heel 5 leather\nL heel off 5 leather on 5 cork")
+    == ["The left heel would be left bare, since only cork goes on."]
+}

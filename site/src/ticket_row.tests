@@ -142,3 +142,14 @@ test "a phrase with a missing layer is underlined, and spelled out by the fix" {
   tab.click("Accept fix 1 for ticket 1")
   expect tab.value("Ticket 1") == "L/R heel off 8 on 4 rubber + 4 rubber"
 }
+
+test "a build-up that comes off both shoes by name is queried, in shorthand or in a phrase" {
+  layer = each("3 cork", "6 cork", "wedge")
+  text = "keep L heel {layer}\nB heel off {layer} + 5 on 5 rubber"
+  tab = open_with(glossary_of([("wedge", "3 cork")]))
+  tab.type("Ticket 1", text)
+  expect tab.texts(css("#ticket-1 :is(mark, .stamp, .fixes)"))
+    == ["off {layer} + 5 on 5 rubber", "Ask the counter"]
+  expect tab.has_text(css("#ticket-1 .notes"), "mm of lift comes off the right heel")
+  expect tab.value("Ticket 1") == text
+}
