@@ -526,3 +526,13 @@ test "on a ticket that lists a build-up, a line that takes anything off keeps it
     }
   }
 }
+
+test "a dropped lift that comes off by name isn't taken off again" {
+  text = "drop L heel 4 leather\nB heel off 5 on 5 rubber\nL heel off 4 leather on 4 leather"
+  expect review_of(text, Tolerances {}).verdict == :faulty
+  expect fixed(text).filter(it => it.count("off") != 2) == []
+
+  lead = "drop L heel 4 leather\nL heel off 4 leather + 5 rubber on"
+  expect fixed("{lead} 4 leather + 5 rubber").first() == "{lead} 5 rubber"
+  expect review_of("{lead} 5 rubber", Tolerances {}).verdict == :passes
+}
