@@ -73,6 +73,51 @@ fn typed(plies: [Ply]) -> Text {
     .join(" + ")
 }
 
+// The owner's rule for a build-up that comes off by name, as a change to what's typed.
+pub fn with_lifts_typed(drafts: [Draft]) -> List<Draft> {
+  drafts.map(draft => match draft {
+    :swap(place, removed, added, is_on_first) =>
+      Draft.swap(place, removed.map(ply => as_listed(ply, place, drafts)), added, is_on_first)
+    :peel(place, removed) => Draft.peel(place, removed.map(ply => as_listed(ply, place, drafts)))
+    else => draft
+  })
+}
+
+fn as_listed(ply: Ply, place: Place, drafts: [Draft]) -> Ply {
+  :named(gauge, material) = ply else return ply
+  for draft in drafts {
+    :ask(listed_at, :keep | :drop, listed) = draft else continue
+    if (listed_at.part, place.part) is (:heel, :sole) | (:sole, :heel) { continue }
+    if listed.layer().thickness == gauge.thickness() and listed.layer().material == material {
+      return :lift(gauge, material)
+    }
+  }
+
+  ply
+}
+
+// A request, and work that takes off a layer just like it. Drawn lines would seldom match by chance.
+pub data Namesake {
+  wish: Wish,
+  listed_at: Place,
+  elsewhere: Place?,
+  gauge: Gauge,
+  material: Material,
+  tread: Ply?,
+  added: Plies?,
+}
+
+pub fn Namesake.drafts(self) -> List<Draft> {
+  (layer, place) = (Ply.named(@gauge, @material), @elsewhere else @listed_at)
+  removed: Plies = if @tread is some(tread) { [layer, tread] } else { [layer] }
+  work: Draft = match @added {
+    some(added) => :swap(place, removed, added, false)
+    none => :peel(place, removed)
+  }
+
+  [:ask(@listed_at, @wish, layer), work]
+}
+
 pub type Stock = List<(Material, Gauge)> where it.size <= 30
 
 pub fn shelf_from(stock: Stock) -> Shelf {

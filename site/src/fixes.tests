@@ -1,7 +1,8 @@
 import ./drafts {
-  Draft, Gauge, Plies, Ply, Stock, line_from, loosest, shelf_for, shelf_from, ticket_from,
+  Draft, Gauge, Namesake, Plies, Ply, Stock, line_from, loosest, shelf_for, shelf_from, ticket_from,
+  with_lifts_typed,
 }
-import ./marks { Rewording }
+import ./marks { Kind, Rewording }
 import ./shelf { usual }
 import ./shoe { Material, Place, Shoes, height }
 
@@ -535,4 +536,28 @@ test "a dropped lift that comes off by name isn't taken off again" {
   lead = "drop L heel 4 leather\nL heel off 4 leather + 5 rubber on"
   expect fixed("{lead} 4 leather + 5 rubber").first() == "{lead} 5 rubber"
   expect review_of("{lead} 5 rubber", Tolerances {}).verdict == :passes
+}
+
+test "a build-up that comes off by name is judged as a lift is, but for bare places" (
+  namesake: Namesake,
+  others: List<Draft>,
+  drawn: Tolerances,
+) {
+  drafts = namesake.drafts() + others.first_items(each(0, 2)).list()
+  (text, twin) = (ticket_from(drafts), ticket_from(with_lifts_typed(drafts)))
+  limits = each(Tolerances {}, drawn)
+  (named, called) = (review_of(text, limits), review_of(twin, limits))
+  expect named.verdict != :passes or called.verdict == :passes
+  expect named.faults.filter(it => it is not :bare(_))
+    == called.faults.filter(it => it is not :bare(_))
+  if named.faults.any(it => it is :bare(_)) { return }
+
+  expect named.verdict == called.verdict
+  expect marked_words(text, named) == marked_words(twin, called)
+  expect fixed(text, limits: limits).map(it => it.replace(" lift", ""))
+    == fixed(twin, limits: limits).map(it => it.replace(" lift", ""))
+}
+
+fn marked_words(text: Str, review: Review) -> List<(Text, Kind?)> {
+  marks.cut(text, review.marks(usual())).map(piece => (piece.text.replace(" lift", ""), piece.kind))
 }

@@ -1,5 +1,5 @@
 // Adds a ticket up, at the heel and the ball of each shoe.
-import ./shoe { Place, Side, Spot, Zone, height }
+import ./shoe { Layer, Place, Side, Spot, Zone, height }
 import ./shorthand { Line }
 import ./ticket { Ticket }
 import ./words { Wish }
@@ -183,7 +183,9 @@ spec fn taken_off(lines: [Line], spot: Spot) -> Int {
 spec fn lift_taken_off(lines: [Line], spot: Spot) -> Int {
   lines.sum(line => match line {
     :job(job) if takes_in(job.place, spot) =>
-      job.removed.filter(layer => layer.is_lift).sum(layer => Int(layer.thickness))
+      job.removed
+        .filter(layer => is_build_up(layer, job.place, lines))
+        .sum(layer => Int(layer.thickness))
     else => 0
   })
 }
@@ -199,7 +201,9 @@ spec fn lift_put_on(lines: [Line], spot: Spot) -> Int {
 spec fn tread_taken_off(lines: [Line], spot: Spot) -> Int {
   lines.sum(line => match line {
     :job(job) if takes_in(job.place, spot) => job.removed
-      .filter(layer => not layer.is_lift and (layer.material is not some(:cork | :eva)))
+      .filter(layer => {
+        not is_build_up(layer, job.place, lines) and (layer.material is not some(:cork | :eva))
+      })
       .sum(layer => Int(layer.thickness))
     else => 0
   })
@@ -211,6 +215,19 @@ spec fn cork_put_on(lines: [Line], spot: Spot) -> Int {
       job.added.filter(layer => layer.material is some(:cork)).sum(layer => Int(layer.thickness))
     else => 0
   })
+}
+
+// A layer coming off `place` is typed as a lift, or else a "keep" or "drop" line gives its thickness
+// and material, and the two lines both cover a heel or both cover a ball.
+spec fn is_build_up(layer: Layer, place: Place, lines: [Line]) -> Bool {
+  layer.is_lift
+    or (any line in lines {
+      line is :request(request)
+        and (request.wish is :keep | :drop)
+        and request.layer.thickness == layer.thickness
+        and (layer.material is some(material) and request.layer.material == material)
+        and (request.place.part == place.part or request.place.part == :full or place.part == :full)
+    })
 }
 
 spec fn takes_in(place: Place, spot: Spot) -> Bool {
