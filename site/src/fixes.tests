@@ -554,8 +554,18 @@ test "a build-up that comes off by name is judged as a lift is, but for bare pla
 
   expect named.verdict == called.verdict
   expect marked_words(text, named) == marked_words(twin, called)
+
+  // Cork may be all that replaces a lift, but not a layer that's typed as a tread.
+  offered = fixes_for(twin, limits, usual())
+  treads = spots.filter(it => named.pair.at(it.side, it.zone).typed_tread_removed > 0)
+  if offered.any(fix => treads.any(it => fix.pair.at(it.side, it.zone).gets_only_cork())) { return }
   expect fixed(text, limits: limits).map(it => it.replace(" lift", ""))
-    == fixed(twin, limits: limits).map(it => it.replace(" lift", ""))
+    == offered.map(fix => fix.text.replace(" lift", ""))
+}
+
+test "a fix doesn't put only cork in place of a listed layer that may be the tread" {
+  expect fixed("keep L full 3 rubber\nL full off 3 rubber on 3 cork + 3 lift")
+    .filter(text => text.ends_with("on 3 cork")) == []
 }
 
 fn marked_words(text: Str, review: Review) -> List<(Text, Kind?)> {

@@ -15,18 +15,23 @@ pub data Tally {
   lift_added: Int,     // How much of what goes on is build-up.
   tread_removed: Int,  // How much of what comes off is neither build-up nor packing.
   cork_added: Int,     // How much of what goes on is cork.
+
+  // Whether a spot is bare goes by the words alone, since a listed layer may still be the tread.
+  typed_lift_removed: Int,
+  typed_tread_removed: Int,
 }
   where 0 <= dropped
     and had - asked <= dropped
     and 0 <= added
     and 0 <= lift_removed
+    and 0 <= typed_lift_removed
     and 0 <= cork_added
 
 pub fn Tally.standing(self) -> Int { @had + @change }
 
 pub fn Tally.removed(self) -> Int { @added - @change }
 
-// Cork or EVA comes off that isn't called a lift, and may be one by another name.
+// Cork or EVA comes off that doesn't count as a lift, and may still be one.
 pub fn Tally.loses_packing(self) -> Bool { @removed() > @lift_removed + @tread_removed }
 
 pub fn Tally.gets_only_cork(self) -> Bool { 0 < @added <= @cork_added }
@@ -79,16 +84,28 @@ fn tally(ticket: Ticket, spot: Spot) -> Tally {
   claim adds_up(result, ticket.lines, spot)
 
   var kept = 0, wanted = 0, dropped = 0, added = 0, removed = 0, lift_removed = 0, lift_added = 0
-  var tread_removed = 0, cork_added = 0
-  for line in ticket.lines {
+  var tread_removed = 0, cork_added = 0, typed_lift_removed = 0, typed_tread_removed = 0
+  requests = ticket.requests()
+  for at, line in ticket.lines {
+    invariant lift_removed == lift_taken_off(ticket.lines[..at], spot, ticket.lines)
+    invariant tread_removed == tread_taken_off(ticket.lines[..at], spot, ticket.lines)
+
     match line {
       :job(job) if job.place.covers(spot) => {
         added += height(job.added)
         removed += height(job.removed)
-        lift_removed += height(job.removed.filter(layer => layer.is_lift))
+        prove every layer: Layer {
+          job.counts_as_lift(layer, requests) == is_build_up(layer, job.place, ticket.lines)
+        }
+
+        lift_removed += height(job.removed.filter(layer => job.counts_as_lift(layer, requests)))
         lift_added += height(job.added.filter(layer => layer.is_lift))
-        tread_removed += height(job.removed.filter(layer => layer.is_tread()))
+        tread_removed += height(
+          job.removed.filter(layer => layer.is_tread() and not job.counts_as_lift(layer, requests))
+        )
         cork_added += height(job.added.filter(layer => layer.material is some(:cork)))
+        typed_lift_removed += height(job.removed.filter(layer => layer.is_lift))
+        typed_tread_removed += height(job.removed.filter(layer => layer.is_tread()))
       }
       :request(request) if request.place.covers(spot) => match request.wish {
         :keep => kept += request.layer.thickness
@@ -109,6 +126,8 @@ fn tally(ticket: Ticket, spot: Spot) -> Tally {
     lift_added,
     tread_removed,
     cork_added,
+    typed_lift_removed,
+    typed_tread_removed,
   }
 }
 
@@ -136,10 +155,12 @@ spec fn adds_up(figures: Tally, lines: [Line], spot: Spot) -> Bool {
     and figures.dropped == requested(lines, spot, :drop)
     and figures.added == put_on(lines, spot)
     and figures.change == put_on(lines, spot) - taken_off(lines, spot)
-    and figures.lift_removed == lift_taken_off(lines, spot)
+    and figures.lift_removed == lift_taken_off(lines, spot, lines)
     and figures.lift_added == lift_put_on(lines, spot)
-    and figures.tread_removed == tread_taken_off(lines, spot)
+    and figures.tread_removed == tread_taken_off(lines, spot, lines)
     and figures.cork_added == cork_put_on(lines, spot)
+    and figures.typed_lift_removed == typed_lift_taken_off(lines, spot)
+    and figures.typed_tread_removed == typed_tread_taken_off(lines, spot)
 }
 
 spec fn first_height(lines: [Line], spot: Spot) -> Int {
@@ -180,12 +201,11 @@ spec fn taken_off(lines: [Line], spot: Spot) -> Int {
   })
 }
 
-spec fn lift_taken_off(lines: [Line], spot: Spot) -> Int {
+spec fn lift_taken_off(lines: [Line], spot: Spot, whole_ticket: [Line]) -> Int {
   lines.sum(line => match line {
-    :job(job) if takes_in(job.place, spot) =>
-      job.removed
-        .filter(layer => is_build_up(layer, job.place, lines))
-        .sum(layer => Int(layer.thickness))
+    :job(job) if takes_in(job.place, spot) => job.removed
+      .filter(layer => is_build_up(layer, job.place, whole_ticket))
+      .sum(layer => Int(layer.thickness))
     else => 0
   })
 }
@@ -198,11 +218,12 @@ spec fn lift_put_on(lines: [Line], spot: Spot) -> Int {
   })
 }
 
-spec fn tread_taken_off(lines: [Line], spot: Spot) -> Int {
+spec fn tread_taken_off(lines: [Line], spot: Spot, whole_ticket: [Line]) -> Int {
   lines.sum(line => match line {
     :job(job) if takes_in(job.place, spot) => job.removed
       .filter(layer => {
-        not is_build_up(layer, job.place, lines) and (layer.material is not some(:cork | :eva))
+        not is_build_up(layer, job.place, whole_ticket)
+          and (layer.material is not some(:cork | :eva))
       })
       .sum(layer => Int(layer.thickness))
     else => 0
@@ -217,8 +238,25 @@ spec fn cork_put_on(lines: [Line], spot: Spot) -> Int {
   })
 }
 
-// A layer coming off `place` is typed as a lift, or else a "keep" or "drop" line gives its thickness
-// and material, and the two lines both cover a heel or both cover a ball.
+spec fn typed_lift_taken_off(lines: [Line], spot: Spot) -> Int {
+  lines.sum(line => match line {
+    :job(job) if takes_in(job.place, spot) =>
+      job.removed.filter(layer => layer.is_lift).sum(layer => Int(layer.thickness))
+    else => 0
+  })
+}
+
+spec fn typed_tread_taken_off(lines: [Line], spot: Spot) -> Int {
+  lines.sum(line => match line {
+    :job(job) if takes_in(job.place, spot) => job.removed
+      .filter(layer => not layer.is_lift and (layer.material is not some(:cork | :eva)))
+      .sum(layer => Int(layer.thickness))
+    else => 0
+  })
+}
+
+// A layer coming off `place` is typed as a lift, or else a "keep" or "drop" line gives its
+// thickness and material, and the two lines both cover a heel or both cover a ball.
 spec fn is_build_up(layer: Layer, place: Place, lines: [Line]) -> Bool {
   layer.is_lift
     or (any line in lines {

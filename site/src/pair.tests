@@ -1,4 +1,4 @@
-import ./drafts { Draft, Ply, ticket_from }
+import ./drafts { Draft, Namesake, Ply, ticket_from, with_lifts_typed }
 import ./shoe { Place }
 import ./ticket { read_ticket }
 
@@ -14,6 +14,8 @@ test "each line counts at just the spots that it covers" {
     lift_added: 0,
     tread_removed: 60,
     cork_added: 0,
+    typed_lift_removed: 30,
+    typed_tread_removed: 60,
   }
 
   expect (pair.left_ball.change, pair.right_heel.change, pair.right_ball.change) == (10, 10, 30)
@@ -31,6 +33,15 @@ test "a kept build-up is there already, a wanted one is to come, and a dropped o
 
 // Works out a spot's figures from the generated values, without reading any text.
 fn modelled_tally(drafts: [Draft], side: Side, zone: Zone) -> Tally {
+  as_judged = tally_as_typed(with_lifts_typed(drafts), side, zone)
+  Tally {
+    ..tally_as_typed(drafts, side, zone),
+    lift_removed: as_judged.lift_removed,
+    tread_removed: as_judged.tread_removed,
+  }
+}
+
+fn tally_as_typed(drafts: [Draft], side: Side, zone: Zone) -> Tally {
   var kept = 0, wanted = 0, dropped = 0, going_on = List<Ply>(), coming_off = List<Ply>()
   for draft in drafts {
     match draft {
@@ -47,20 +58,23 @@ fn modelled_tally(drafts: [Draft], side: Side, zone: Zone) -> Tally {
     }
   }
 
+  lift_removed = coming_off.filter(ply => ply is :lift(_, _)).sum(size_of)
+  tread_removed =
+    coming_off.filter(ply => ply is :plain(_) | :named(_, :rubber | :leather | :crepe)).sum(size_of)
   Tally {
     had: kept + dropped,
     asked: kept + wanted,
     dropped,
     added: going_on.sum(size_of),
     change: going_on.sum(size_of) - coming_off.sum(size_of),
-    lift_removed: coming_off.filter(ply => ply is :lift(_, _)).sum(size_of),
+    lift_removed,
     lift_added: going_on.filter(ply => ply is :lift(_, _)).sum(size_of),
-    tread_removed: coming_off
-      .filter(ply => ply is :plain(_) | :named(_, :rubber | :leather | :crepe))
-      .sum(size_of),
+    tread_removed,
     cork_added: going_on
       .filter(ply => ply is :named(_, :cork) | :lift(_, some(:cork)))
       .sum(size_of),
+    typed_lift_removed: lift_removed,
+    typed_tread_removed: tread_removed,
   }
 }
 
@@ -72,7 +86,13 @@ fn is_at(place: Place, side: Side, zone: Zone) -> Bool {
   is_on_shoe and is_in_zone
 }
 
-test "the sums agree with a plain model" (drafts: List<Draft>, side: Side, zone: Zone) {
+test "the sums agree with a plain model" (
+  others: List<Draft>,
+  namesakes: List<Namesake>,
+  side: Side,
+  zone: Zone,
+) {
+  drafts = others + namesakes.flat_map(it => it.drafts())
   pair = measure(read_ticket(ticket_from(drafts)))
   expect pair.at(side, zone) == modelled_tally(drafts, side, zone)
 }

@@ -1,6 +1,6 @@
 // Most drawn tickets are past mending, and offering nothing would keep every claim about fixes. So
 // these tickets are right but for one slip, and have to be mended.
-import ./drafts { Draft, Gauge, Ply, Stock, shelf_from, ticket_from }
+import ./drafts { Draft, Gauge, Ply, Stock, shelf_from, ticket_from, with_lifts_typed }
 import ./fixes { fixes_for }
 import ./review { review_of }
 import ./shelf { usual }
@@ -28,6 +28,10 @@ fn SoundWork.drafts(self) -> List<Draft> {
   }
 }
 
+// Sound work takes off all that its requests list. So if another layer is just like one of those,
+// more lift comes off than there is.
+fn has_a_namesake(drafts: [Draft]) -> Bool { with_lifts_typed(drafts) != drafts }
+
 test "a wrong sheet is caught, and is mended if the right one is on the shelf" (
   others: List<SoundWork>,
   place: Place,
@@ -40,8 +44,14 @@ test "a wrong sheet is caught, and is mended if the right one is on the shelf" (
 
   // Cork can't take the place of a tread.
   worn: Ply = if material == :cork { :named(right, :cork) } else { :plain(right) }
-  meant = ticket_from(sound + [Draft.swap(place, [worn], [:named(right, material)], false)])
+  drafts = sound + [Draft.swap(place, [worn], [:named(right, material)], false)]
+  meant = ticket_from(drafts)
   typed = ticket_from(sound + [Draft.swap(place, [worn], [:named(wrong, material)], false)])
+  if has_a_namesake(drafts) {
+    expect review_of(meant, strictest).verdict == :queried
+    return
+  }
+
   expect review_of(meant, strictest).verdict == :passes
 
   // A pair that rises or sinks as a whole may pass.
@@ -79,6 +89,11 @@ test "a wrong sheet anywhere in a stack is mended on its own line, and no other 
   request: List<Draft> = each([], [Draft.ask(place, :keep, meant[0])])
   typed = ticket_from(request + [Draft.swap(place, meant, stack, false)])
   tolerances = each(strictest, Tolerances {}, limits)
+  if not request.is_empty() and meant.count(it => it.layer() == meant[0].layer()) > 1 {
+    expect review_of(typed, tolerances).verdict == :queried
+    return
+  }
+
   if review_of(typed, tolerances).verdict == :passes { return }
 
   var stock = each(usual(), shelf_from(drawn))
@@ -108,7 +123,13 @@ test "a wrong tread is mended beside a kept lift, however much of it is put back
     ),
   ]
 
-  typed = ticket_from(others.first_items(2).flat_map(it => it.drafts()) + work)
+  drafts = others.first_items(2).flat_map(it => it.drafts()) + work
+  typed = ticket_from(drafts)
+  if has_a_namesake(drafts) {
+    expect review_of(typed, strictest).verdict == :queried
+    return
+  }
+
   stock = shelf_from([(:rubber, right)])
   expect fixes_for(typed, strictest, stock).is_empty() == (right.thickness() == wrong.thickness())
 }

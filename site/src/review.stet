@@ -94,8 +94,10 @@ pub fn Review.queried_spots(self) -> List<Spot> {
 fn Review.queried_jobs(self) -> List<Job> {
   queried = @queried_spots()
   if queried.is_empty() { return [] }
+  requests = @ticket.requests()
   @ticket.jobs().filter(job => {
-    job.removed.any(layer => layer.is_lift) and queried.any(spot => job.place.covers(spot))
+    job.removed.any(layer => job.counts_as_lift(layer, requests))
+      and queried.any(spot => job.place.covers(spot))
   })
 }
 

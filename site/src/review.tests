@@ -245,3 +245,12 @@ test "a build-up may come off by name if it's put back or dropped, and other lay
   )
   expect review_of(text, Tolerances {}).verdict == :passes
 }
+
+test "a build-up isn't known by name unless both lines give its thickness and material" {
+  text = each(
+    "keep L heel 3 cork\nB heel off 3 + 5 on 5 rubber",
+    "keep L heel 3\nB heel off 3 cork + 5 on 5 rubber",
+    "keep L heel 3 cork\nB heel off 1.5 cork + 1.5 cork + 5 on 5 rubber",
+  )
+  expect review_of(text, Tolerances {}).verdict == :passes
+}

@@ -247,7 +247,9 @@ fn layer_to_resize(layers: [Layer]) -> Int? {
 
 fn Plan.materials_for(self, job: Job, replaced: [Layer]) -> List<Material> {
   if replaced.first() is some(layer) { return like(layer) }
-  if job.added.is_empty() and job.removed.last_where(layer => not layer.is_lift) is some(worn) {
+  requests = @review.ticket.requests()
+  if job.added.is_empty()
+      and job.removed.last_where(layer => not job.counts_as_lift(layer, requests)) is some(worn) {
     return if worn.material == :cork and @bars_cork(job.place) { wearing } else { like(worn) }
   }
 
@@ -263,10 +265,12 @@ fn Plan.filling_for(self, place: Place) -> List<Material> {
     :resize | :mend => wearing
     :pack => packing
     :rebuild => {
-      asked = @review.ticket.requests().filter(it => overlap(it.place, place)).map(it => it.layer)
-      removed =
-        @review.ticket.jobs().filter(it => overlap(it.place, place)).flat_map(it => it.removed)
-      (asked + removed.filter(layer => layer.is_lift)).filter_map(layer => layer.material)
+      requests = @review.ticket.requests()
+      asked = requests.filter(it => overlap(it.place, place)).map(it => it.layer)
+      lifts = @review.ticket.jobs()
+        .filter(job => overlap(job.place, place))
+        .flat_map(job => job.removed.filter(layer => job.counts_as_lift(layer, requests)))
+      (asked + lifts).filter_map(layer => layer.material)
     }
   }
 

@@ -67,8 +67,8 @@ fn has_fault(pair: Pair, fault: Fault, limits: Tolerances) -> Bool {
     }
     :bare(spot) => {
       tally = pair.at(spot.side, spot.zone)
-      is_uncovered = tally.added == 0 or (tally.tread_removed > 0 and tally.gets_only_cork())
-      is_uncovered and tally.removed() > max(tally.lift_removed, tally.dropped)
+      is_uncovered = tally.added == 0 or (tally.typed_tread_removed > 0 and tally.gets_only_cork())
+      is_uncovered and tally.removed() > max(tally.typed_lift_removed, tally.dropped)
     }
     :uneven(zone) => pair.asked_gap(zone) == 0 and pair.gap(zone).abs() > limits.level
     :tipped(side) => pair.tip(side) > limits.forward or -pair.tip(side) > limits.back
@@ -127,12 +127,12 @@ spec fn is_drop_carried_out(tally: Tally) -> Bool {
   tally.lift_removed >= tally.dropped or 2 * (tally.standing() - tally.asked) <= tally.dropped
 }
 
-// Something goes on, and more than cork if a tread came off. Or else all that comes off is lift, or
-// could be what was dropped.
+// Something goes on, and more than cork if a tread came off. Or else all that comes off is typed
+// as lift, or could be what was dropped.
 spec fn has_tread(tally: Tally) -> Bool {
   removed = tally.had + tally.added - tally.standing()
-  cover = if tally.tread_removed > 0 { tally.added - tally.cork_added } else { tally.added }
-  cover > 0 or removed <= tally.lift_removed or removed <= tally.dropped
+  cover = if tally.typed_tread_removed > 0 { tally.added - tally.cork_added } else { tally.added }
+  cover > 0 or removed <= tally.typed_lift_removed or removed <= tally.dropped
 }
 
 spec fn has_intended_gap(pair: Pair, zone: Zone, limits: Tolerances) -> Bool {
@@ -190,5 +190,5 @@ pub proof fn exact_work_is_only_faulted_for_cork(pair: Pair, limits: Tolerances,
 }
 
 spec fn has_cork_for_tread(tally: Tally) -> Bool {
-  tally.tread_removed > 0 and tally.added > 0 and tally.cork_added >= tally.added
+  tally.typed_tread_removed > 0 and tally.added > 0 and tally.cork_added >= tally.added
 }
