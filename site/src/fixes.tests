@@ -565,9 +565,25 @@ test "a build-up that comes off by name is judged as a lift is, but for bare pla
 
 test "a fix doesn't put only cork in place of a listed layer that may be the tread" {
   expect fixed("keep L full 3 rubber\nL full off 3 rubber on 3 cork + 3 lift")
-    .filter(text => text.ends_with("on 3 cork")) == []
+      .filter(text => text.ends_with("on 3 cork"))
+    == []
 }
 
 fn marked_words(text: Str, review: Review) -> List<(Text, Kind?)> {
   marks.cut(text, review.marks(usual())).map(piece => (piece.text.replace(" lift", ""), piece.kind))
+}
+
+test "a change of side doesn't take off a tread that another line already takes off" {
+  rest = "R heel off 4 on 4 rubber\nR sole off 4 on 4 rubber"
+  offered = fixed("L full off 4 on 6 rubber\n{rest}")
+  expect offered.first() == "L full off 4 on 4 rubber\n{rest}"
+  expect offered.filter(text => stripped_sides(text) != [:left, :right, :right]) == []
+  expect fixed("L full off 3 on 6 rubber + 6 rubber\nR sole off 3 on 3 rubber")
+      .filter(text => stripped_sides(text) != [:left, :right])
+    == []
+}
+
+test "a change of side may still take a tread off a place that loses nothing else" {
+  rest = each("", "\nR sole off 4 on 4 rubber")
+  expect fixed("L heel off 4 on 6 rubber{rest}").has("B heel off 4 on 6 rubber{rest}")
 }
