@@ -99,6 +99,7 @@ pub spec fn is_sound(
     and keeps_asked_gaps(measure(read_ticket(text)), measure(read_ticket(fix.text)), limits)
     and keeps_hinted_gaps(read_ticket(text), read_ticket(fix.text), holds_gaps)
     and takes_off_what_was_typed(read_ticket(text), read_ticket(fix.text))
+    and strips_nothing_twice(measure(read_ticket(text)), measure(read_ticket(fix.text)))
     and invents_no_lift(measure(read_ticket(text)), measure(read_ticket(fix.text)))
     and repeats_no_removal(measure(read_ticket(text)), measure(read_ticket(fix.text)))
     and spreads_no_cork(measure(read_ticket(text)), measure(read_ticket(fix.text)))
@@ -154,6 +155,14 @@ spec fn keeps_removals(before: Ticket, after: Ticket) -> Bool {
 
   every removal in typed {
     removal.1.is_empty() or fixed.count(it => it == removal) >= typed.count(it => it == removal)
+  }
+}
+
+// A spot that already loses a layer loses no more, but for the rest of a dropped lift.
+spec fn strips_nothing_twice(before: Pair, after: Pair) -> Bool {
+  every spot: Spot {
+    was = before.at(spot.side, spot.zone)
+    if was.added > was.change { loses_only_the_drop(before, after, spot) }
   }
 }
 

@@ -587,3 +587,23 @@ test "a change of side may still take a tread off a place that loses nothing els
   rest = each("", "\nR sole off 4 on 4 rubber")
   expect fixed("L heel off 4 on 6 rubber{rest}").has("B heel off 4 on 6 rubber{rest}")
 }
+
+// The first line puts on too much, so that doing the same to the other shoe would often pass.
+test "a change of side takes nothing off a place that another line takes something off" (
+  place: Place,
+  worn: Plies,
+  extra: Ply,
+  renewals: List<(Place, Plies)>,
+) {
+  work = Draft.swap(place, worn, worn.first_items(3).list() + [extra], false)
+  others = renewals.first_items(each(1, 2)).map(it => Draft.swap(it.0, it.1, it.1, false))
+  text = ticket_from([work] + others)
+  (stock, typed) = (shelf_for(text), read_ticket(text).jobs())
+  for fix in fixes_for(text, loosest, stock) {
+    (old_lines, _) = old_and_new_lines(fix, text, loosest, stock)
+    for at, job in old_lines.jobs() {
+      reached = spots.filter(spot => job.place.covers(spot) and not typed[at].place.covers(spot))
+      expect not reached.any(spot => typed.any(other => other.place.covers(spot)))
+    }
+  }
+}
