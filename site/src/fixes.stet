@@ -311,7 +311,7 @@ fn moves_a_removal(before: Ticket, after: Ticket) -> Bool {
 fn takes_more_off(before: Review, after: Pair, spot: Spot) -> Bool {
   was = before.pair.at(spot.side, spot.zone)
   extra = after.at(spot.side, spot.zone).removed() - was.removed()
-  before.ticket.lists_a_build_up() and extra > was.left_on()
+  extra > was.left_on() and (was.removed() > 0 or before.ticket.lists_a_build_up())
 }
 
 fn spreads_removal(before: Pair, after: Pair, spot: Spot) -> Bool {

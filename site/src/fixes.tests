@@ -427,9 +427,10 @@ test "one fix takes the lift off one heel, and thins the other where cork comes 
     == "drop B heel 4\nR heel off 4 lift\nL heel off 4 cork + 5 on 5 rubber"
 }
 
-test "a change of side may take a tread off where cork comes off, but not a lift" {
+test "a change of side takes neither a tread nor a lift off where cork comes off" {
   lead = "B full off 2 cork on 2 eva"
-  expect fixed("{lead}\nL heel off 4 on 6 rubber").has("{lead}\nB heel off 4 on 6 rubber")
+  expect review_of("{lead}\nB heel off 4 on 6 rubber", Tolerances {}).verdict == :passes
+  expect vetted("{lead}\nL heel off 4 on 6 rubber", "L", "B") is none
 
   work = "heel off {each("4 lift", "4 cork")} on 6 rubber"
   asked = "{lead}\nkeep B heel 4\nwant L heel 2"
