@@ -608,3 +608,19 @@ test "a change of side takes nothing off a place that another line takes somethi
     }
   }
 }
+
+test "a wanted lift on the wrong side is moved, before the pair is built up round it" {
+  (lead, typed, meant, work) = each(
+    ("want L heel 6\nB heel off 5 on 5 rubber", "B", "L", "heel on 6 eva lift"),
+    (
+      "want L heel 6\nL heel off 5 on 5 rubber\nR heel off 5 on 5 rubber",
+      "R",
+      "L",
+      "heel on 6 eva lift",
+    ),
+    ("want L full 6", "B", "L", "full on 6 eva"),
+    ("want B heel 6", "L", "B", "heel on 6 eva"),
+  )
+  expect fixed("{lead}\n{typed} {work}").first() == "{lead}\n{meant} {work}"
+  expect review_of("{lead}\n{meant} {work}", Tolerances {}).verdict == :passes
+}

@@ -153,3 +153,27 @@ test "a build-up that comes off both shoes by name is queried, in shorthand or i
   expect tab.has_text(css("#ticket-1 .notes"), "mm of lift comes off the right heel")
   expect tab.value("Ticket 1") == text
 }
+
+test "a wanted lift's wrong side is underlined, and changing it leaves one lift to cut" {
+  set_time_limit(120s)
+  lead = "#501 Ito\nwant L heel 6\nB heel off 5 on 5 rubber"
+  tab = open_tab("/")
+  tab.click("Paste tickets")
+  tab.type("Tickets, as the counter typed them", "{lead}\nB heel on 6 eva lift")
+  tab.click("Replace the bench")
+  expect tab.texts(css("mark, .stamp")) == ["B", "on 6 eva lift", "Don't cut"]
+  expect tab.texts(css(".fix :is(del, ins)")) == ["B", "L"]
+
+  tab.click("Accept fix 1 for ticket 1")
+  expect tab.value("Ticket 1") == "{lead}\nL heel on 6 eva lift"
+  expect tab.texts(css("mark, .stamp")) == ["Ready to cut"]
+  tab.click("Cutting list")
+  expect tab.texts(css("td")).filter(cell => not cell.is_empty()) == [
+    "Rubber, 5 mm", "2", "0", "0", "#501",
+    "EVA, 6 mm", "1", "0", "0", "#501",
+  ]
+  tab.click("Close")
+
+  tab.click("Undo fix on ticket 1")
+  expect tab.value("Ticket 1") == "{lead}\nB heel on 6 eva lift"
+}
