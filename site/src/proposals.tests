@@ -1,10 +1,10 @@
 // Most drawn tickets are past mending, and offering nothing would keep every claim about fixes. So
 // these tickets are right but for one slip, and have to be mended.
-import ./drafts { Draft, Gauge, Ply, Stock, shelf_from, ticket_from, with_lifts_typed }
+import ./drafts { Draft, Gauge, Plies, Ply, Stock, shelf_from, ticket_from, with_lifts_typed }
 import ./fixes { fixes_for }
 import ./review { review_of }
 import ./shelf { usual }
-import ./shoe { Material, Place }
+import ./shoe { Material, Place, Shoes, spots }
 import ./stance { Tolerances }
 import ./ticket { read_ticket }
 
@@ -132,4 +132,48 @@ test "a wrong tread is mended beside a kept lift, however much of it is put back
 
   stock = shelf_from([(:rubber, right)])
   expect fixes_for(typed, strictest, stock).is_empty() == (right.thickness() == wrong.thickness())
+}
+
+test "with a want, a wrong side on a line that only adds is marked, and is mended first" (
+  others: List<SoundWork>,
+  place: Place,
+  wrong: Shoes,
+  layers: Plies,
+  tread: Gauge,
+  drawn: Tolerances,
+) {
+  // The slip is in the line for the wanted layers, or in one for a tread that's taken off above.
+  wants = layers.map(ply => Draft.ask(place, :want, ply))
+  treads: Plies = [:named(tread, :rubber)]
+  (lead, added): (List<Draft>, Plies) =
+    each((wants, layers), (wants + [Draft.add(place, layers), :peel(place, treads)], treads))
+  sound = others.first_items(2).flat_map(work => work.drafts()) + lead
+  typed = ticket_from(sound + [Draft.add(Place { ..place, shoes: wrong }, added)])
+  limits = each(strictest, drawn)
+  meant = review_of(ticket_from(sound + [Draft.add(place, added)]), limits)
+  before = review_of(typed, limits)
+  if meant.verdict != :passes or before.verdict != :faulty { return }
+
+  var stock = usual()
+  for ply in added {
+    (material, thickness) = (ply.layer().material else :rubber, ply.layer().thickness)
+    stock.restock(material, stock.thicknesses(material) + [thickness])
+  }
+
+  jobs = before.ticket.jobs()
+  expect before.marks(stock).any(mark => mark.span == jobs[jobs.size - 1].side_span)
+
+  // Another line's side may do just as well.
+  first = fixes_for(typed, limits, stock).first() else panic("there's no fix")
+  after = read_ticket(first.text).jobs()
+  expect after.map(it => (it.removed, it.added)) == jobs.map(it => (it.removed, it.added))
+  var moved = 0
+  for at, job in jobs {
+    if after[at].place == job.place { continue }
+    expect job.removed.is_empty()
+    moved += 1
+  }
+
+  expect moved == 1
+  expect spots.all(spot => first.pair.at(spot.side, spot.zone).drift() == 0)
 }
