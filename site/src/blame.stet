@@ -1,7 +1,7 @@
 // Finds the words that cause a fault.
 import ./marks { Kind, Mark }
 import ./pair { Pair }
-import ./shoe { Side, Spot, Zone, spots }
+import ./shoe { Place, Shoes, Side, Spot, Zone, spots }
 import ./shorthand { Job }
 import ./stance { Fault }
 import ./ticket { Ticket }
@@ -87,4 +87,26 @@ fn has_no_partner(job: Job, ticket: Ticket) -> Bool {
   one_sided = ticket.jobs().filter(other => other.place.shoes != :both)
   job.place.shoes != :both
     and not one_sided.any(other => other.place.part == job.place.part and other.place != job.place)
+}
+
+// A line's side, and the one that it was probably meant to have.
+pub data SideSlip { span: Span, meant: Shoes }
+
+// Where a build-up is wanted, each change of side that leaves every spot exactly as asked.
+pub fn side_slips(ticket: Ticket, pair: Pair) -> List<SideSlip> {
+  if ticket.requests().all(request => request.wish != :want) { return [] }
+  ticket.jobs().filter(job => job.removed.is_empty()).flat_map(job => {
+    Shoes.all
+      .filter(shoes => shoes != job.place.shoes and is_exact_on(shoes, job, pair))
+      .map(meant => SideSlip { span: job.side_span, meant })
+  })
+}
+
+fn is_exact_on(shoes: Shoes, job: Job, pair: Pair) -> Bool {
+  moved = Place { ..job.place, shoes }
+  spots.all(spot => {
+    lost = if job.place.covers(spot) { job.change() } else { 0 }
+    gained = if moved.covers(spot) { job.change() } else { 0 }
+    pair.at(spot.side, spot.zone).drift() - lost + gained == 0
+  })
 }

@@ -96,7 +96,8 @@ fn as_listed(ply: Ply, place: Place, drafts: [Draft]) -> Ply {
   ply
 }
 
-// A request, and work that takes off a layer just like it. Drawn lines would seldom match by chance.
+// A request, and work that takes off a layer just like it. Drawn lines would seldom match by
+// chance.
 pub data Namesake {
   wish: Wish,
   listed_at: Place,

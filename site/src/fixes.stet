@@ -20,6 +20,7 @@ pub data Fix {
   stack_swaps: List<Swap>,
   pair: Pair,
   edits: Int,
+  mends_side_slip: Bool,
 }
 
 // `holds_gaps` is for a remark that names a side only as it was typed, and not as it's spelled out.
@@ -76,7 +77,8 @@ fn shortlist(take fixes: List<Fix>, review: Review) -> List<Fix> {
     swaps = fix.stack_swaps
     liberties = (swaps.any(it => it.recuts_build_up), swaps.any(it => it.changes_material))
     is_like_for_like = swaps.any(it => it.matches_old_layer)
-    (drawbacks, fix.edits, liberties, slack(fix.pair), total_drift(fix.pair), not is_like_for_like)
+    closeness = (slack(fix.pair), total_drift(fix.pair))
+    (not fix.mends_side_slip, drawbacks, fix.edits, liberties, closeness, not is_like_for_like)
   })
 
   // A second choice is only worth reading if it's as simple as the first, or more exact.
@@ -267,6 +269,7 @@ fn vet(proposal: Proposal, text: Str, limits: Tolerances, shelf: Shelf, holds_ga
     stack_swaps: proposal.stack_swaps,
     pair: after.pair,
     edits: proposal.edits,
+    mends_side_slip: proposal.mends_side_slip,
   }
 }
 

@@ -624,3 +624,23 @@ test "a wanted lift on the wrong side is moved, before the pair is built up roun
   expect fixed("{lead}\n{typed} {work}").first() == "{lead}\n{meant} {work}"
   expect review_of("{lead}\n{meant} {work}", Tolerances {}).verdict == :passes
 }
+
+test "a wrong side comes before another exact fix, which is still offered" {
+  expect fixed("want B heel 6\nL heel on 6 eva")
+    == ["want B heel 6\nB heel on 6 eva", "want B heel 6\nR heel on 6 eva\nL heel on 6 eva"]
+
+  // A new tread that's like the old one would otherwise come first.
+  lead = "want B heel 2\nR heel off 5 on 2 eva +"
+  expect fixed("{lead} 3 rubber\nL heel on 2 eva")
+    == ["{lead} 3 rubber\nB heel on 2 eva", "{lead} 5 rubber\nL heel on 2 eva"]
+}
+
+test "a wrong side is marked but not changed, if that would break a rule for every fix" {
+  text = each(
+    "want B heel 7\nL heel on 7 eva",
+    "want L heel 6\nL sole on 3 cork lift\nL heel on 6 eva\nkeep R sole 3\nR sole off 3 lift",
+  )
+  review = review_of(text, Tolerances {})
+  expect review.marks(usual()).any(mark => mark.span == review.ticket.jobs()[0].side_span)
+  expect fixes_for(text, Tolerances {}, usual()).all(fix => not fix.sheets.is_empty())
+}

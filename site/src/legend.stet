@@ -35,7 +35,9 @@ pub view Legend() {
       <Entry word="want">"Raise it by this much more"</Entry>
       <Entry word="drop">"It has this build-up, to go"</Entry>
     </dl>
-    <p>"A layer coming off counts as a lift if it has the thickness and material of a keep or drop."</p>
+    <p>
+      "A layer coming off counts as a lift if it has the thickness and material of a keep or drop."
+    </p>
 
     <h2>"Marks"</h2>
     <ul>

@@ -22,9 +22,11 @@ pub fn proposals_for(text: Str, review: Review, shelf: Shelf) -> List<Proposal> 
     return [make_up(missing_layers(review, shelf), shelf) else return []]
   }
 
-  marked = review.marks(shelf).map(mark => mark.span)
+  marked = review.fault_marks().map(mark => mark.span)
   misplaced = review.ticket.jobs().filter(job => marked.has(job.side_span))
-  var found = misplaced.flat_map(job => side_changes(job))
+  var found = review.side_slips()
+    .map(slip => Proposal { ..side_change(slip.span, slip.meant), mends_side_slip: true })
+  found += misplaced.flat_map(job => side_changes(job))
   if review.faults.any(fault => fault is :left_on(_)) {
     found += sheet_changes(text, review, shelf, marked, removes_lifts: true)
   }
@@ -41,10 +43,11 @@ fn side_changes(job: Job) -> List<Proposal> {
   // A sound shoe is never cut down to match one that's been left too low.
   Shoes.all
     .filter(shoes => shoes != job.place.shoes and (shoes != :both or job.change() >= 0))
-    .map(shoes => Proposal {
-      rewordings: [Rewording { span: job.side_span, words: shoes.letter }],
-      edits: 1,
-    })
+    .map(shoes => side_change(job.side_span, shoes))
+}
+
+fn side_change(span: Span, shoes: Shoes) -> Proposal {
+  Proposal { rewordings: [Rewording { span, words: shoes.letter }], edits: 1 }
 }
 
 fn sheet_changes(

@@ -1,5 +1,5 @@
 // Checks a ticket from its text, and gives the verdict.
-import ./blame
+import ./blame { SideSlip, kind_of }
 import ./marks { Mark }
 import ./missing { missing_layers }
 import ./pair { Pair, Tally, is_sum_of, measure }
@@ -101,10 +101,19 @@ fn Review.queried_jobs(self) -> List<Job> {
   })
 }
 
+pub fn Review.fault_marks(self) -> List<Mark> {
+  @faults.flat_map(fault => blame.marks_for(fault, @ticket, @pair))
+}
+
+pub fn Review.side_slips(self) -> List<SideSlip> {
+  if @faults.is_empty() { [] } else { blame.side_slips(@ticket, @pair) }
+}
+
 pub fn Review.marks(self, shelf: Shelf) -> List<Mark> {
   @ticket.doubts().map(doubt => Mark { span: doubt.span, kind: :unread })
     + @queried_jobs().map(job => Mark { span: job.work_span, kind: :unread })
-    + @faults.flat_map(fault => blame.marks_for(fault, @ticket, @pair))
+    + @fault_marks()
+    + @side_slips().map(slip => Mark { span: slip.span, kind: kind_of(@faults[0]) })
     + missing_layers(self, shelf).map(it => Mark { span: it.span, kind: :missing })
 }
 

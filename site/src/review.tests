@@ -18,7 +18,11 @@ test "just the words that cause the trouble are marked" {
     "B full on 4\nB heel [off 4]",
     "keep L heel 6\nL heel [off 6 lift + 5 on 5]\nR heel off 5 on 5",
     "[want L heel 6]\nB heel off 5 on 5",
-    "want L heel 6\nB heel [on 6 cork]",
+    "want L heel 6\n[B] heel [on 6 cork]",
+    "want L heel 6\nB heel [on 5.9 cork]",
+    "[want B heel 6]\n[L] heel on 6 cork",
+    "want L heel 6\nB heel off 5 on 5 rubber\n[B] heel [on 6 eva lift]",
+    "keep L heel 6\n[L] heel [off 6 lift]\nB heel [on 6 eva]",
     "[want L heel 6]\n[R] heel [on 6 cork]",
     "want L heel 6\nL heel [off 5 on 5]\nR heel off 5 on 5",
     "keep L heel 6\nkeep R [heal] 6\nB heel off 6 lift on 6",

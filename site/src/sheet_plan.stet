@@ -33,6 +33,7 @@ pub data Proposal {
   sheets: List<Sheet> = [],
   stack_swaps: List<Swap> = [],
   edits: Int = 0,
+  mends_side_slip: Bool = false,
 }
 
 pub type Plan {
