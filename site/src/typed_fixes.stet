@@ -25,15 +25,17 @@ pub fn typed_fixes_for(
 
   reading = reading_of(typed, book, limits)
   holds_gaps = reading.review.ticket.may_hide_a_wish()
+  prove identical(reading, before)
   var offered = List<Fix>()
   for model in fixes_for(reading.spelling.spelled, limits, shelf, holds_gaps: holds_gaps) {
-    invariant every it in offered { is_sound_as_typed(it, reading, book, limits, shelf) }
+    invariant every it in offered { is_sound_as_typed(it, before, book, limits, shelf) }
     invariant if reading.review.verdict == :passes {
       every it in offered { is_made_up_as_typed(it, book, limits, shelf) }
     }
 
     fix = as_typed(model, reading, book, limits, shelf) else continue
     prove is_sound(model, reading.spelling.spelled, limits, shelf, holds_gaps)
+    prove is_sound_as_typed(fix, before, book, limits, shelf)
     offered.push(fix)
   }
 
