@@ -22,6 +22,7 @@ pub fn proposals_for(text: Str, review: Review, shelf: Shelf) -> List<Proposal> 
     return [make_up(missing_layers(review, shelf), shelf) else return []]
   }
 
+  // A side slip's mark is left out, since no new line could follow it.
   marked = review.fault_marks().map(mark => mark.span)
   misplaced = review.ticket.jobs().filter(job => marked.has(job.side_span))
   var found = review.side_slips()

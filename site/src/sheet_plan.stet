@@ -33,7 +33,7 @@ pub data Proposal {
   sheets: List<Sheet> = [],
   stack_swaps: List<Swap> = [],
   edits: Int = 0,
-  mends_side_slip: Bool = false,
+  mends_side_slip: Bool = false,  // Such a fix is offered before any other.
 }
 
 pub type Plan {
