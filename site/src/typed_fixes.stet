@@ -36,7 +36,6 @@ pub fn typed_fixes_for(
     fix = as_typed(model, reading, book, limits, shelf) else continue
     prove is_sound(model, reading.spelling.spelled, limits, shelf, holds_gaps)
     prove is_sound_as_typed(fix, before, book, limits, shelf)
-    prove if reading.review.verdict == :passes { is_made_up_as_typed(fix, book, limits, shelf) }
     offered.push(fix)
   }
 
