@@ -1,4 +1,5 @@
 import test_tabs { BoundingBox, css, open_tab, role }
+import ./page_helpers { cutting_list }
 
 with test_tabs
 
@@ -24,8 +25,7 @@ test "the cutting list has a piece for each shoe, from just the tickets that pas
     "Ticket 1",
     "#1\nL heel off 6 on 6 rubber\nR sole off 7 cork on 3.5 cork + 3.5 cork\nL full on 1",
   )
-  tab.click("Cutting list")
-  expect tab.texts(css("td")).filter(cell => not cell.is_empty()) == [
+  expect cutting_list(tab) == [
     "Rubber, 1.8 mm", "0", "2", "0", "#217",
     "Rubber, 6 mm", "5", "0", "0", "#1, #217, #220",
     "Crepe, 6 mm", "0", "0", "2", "#213",

@@ -1,4 +1,5 @@
 import test_tabs { css, open_tab }
+import ./page_helpers { add_sheet }
 
 with test_tabs
 
@@ -30,8 +31,7 @@ test "the fixes follow the shelf" {
   tab = open_tab("/")
   first_fix = css("#ticket-1 .fix:first-child small")
   tab.click("Shelf")
-  tab.type("Cork sheets", "6 mm")
-  tab.press("enter")
+  add_sheet(tab, "Cork", "6 mm")
   expect tab.texts(css(".cork .chip")) == ["1.5 ×", "3 ×", "5 ×", "6 ×"]
   expect tab.texts(first_fix) == ["From the shelf: 6 mm cork"]
 
@@ -51,8 +51,7 @@ test "the fixes follow the tolerances" {
 test "a sheet that isn't a thickness is refused, with the reason" {
   tab = open_tab("/")
   tab.click("Shelf")
-  tab.type("Cork sheets", "thick")
-  tab.press("enter")
+  add_sheet(tab, "Cork", "thick")
   expect tab.texts(css(".cork .chip")) == ["1.5 ×", "3 ×", "5 ×"]
   expect tab.is_visible("“thick” isn't a thickness from 0.1 to 99.9 mm, in tenths.")
 }
@@ -66,8 +65,7 @@ test "the legend's examples make a ticket that passes" {
 test "typing a sheet that's already on the shelf doesn't add another" {
   tab = open_tab("/")
   tab.click("Shelf")
-  tab.type("Cork sheets", "3")
-  tab.press("enter")
+  add_sheet(tab, "Cork", "3")
   expect tab.texts(css(".cork .chip")) == ["1.5 ×", "3 ×", "5 ×"]
 }
 
@@ -78,8 +76,7 @@ test "the shelf has just the thicknesses that were typed, however often" {
   for millimetres in 1..=12 {
     if not expected.has(millimetres) { expected.push(millimetres) }
     for _ in 0..2 {
-      tab.type("Crepe sheets", "{millimetres}")
-      tab.press("enter")
+      add_sheet(tab, "Crepe", "{millimetres}")
       expect tab.texts(css(".crepe .chip")) == expected.sorted().map(it => "{it} ×")
     }
   }
@@ -102,7 +99,6 @@ test "the marks and the fix for a missing sheet follow the shelf, and the stamp 
   expect tab.texts(css("#ticket-1 .fixes"))
     == ["No fix can be offered from your shelf. Choose the sheets by hand."]
 
-  tab.type("Rubber sheets", "5")
-  tab.press("enter")
+  add_sheet(tab, "Rubber", "5")
   expect tab.texts(marked) == ["Ready to cut"]
 }

@@ -1,6 +1,6 @@
 import test_tabs { css, open_tab }
 import ./glossary { counter_words, glossary_of }
-import ./words_panel { open_with }
+import ./page_helpers { cutting_list, open_with, replace_bench }
 
 with test_tabs
 
@@ -74,9 +74,7 @@ test "a missing sheet is made up for the cutting list, and Undo fix brings back 
   set_time_limit(120s)
   text = "#401 Ito\nB heel off 7 on 7 rubber"
   tab = open_tab("/")
-  tab.click("Paste tickets")
-  tab.type("Tickets, as the counter typed them", text)
-  tab.click("Replace the bench")
+  replace_bench(tab, text)
   expect tab.texts(css("mark, .stamp, .notes li, .fix small")) == [
     "7 rubber",
     "Ready to cut",
@@ -85,20 +83,15 @@ test "a missing sheet is made up for the cutting list, and Undo fix brings back 
     "From the shelf: 4 + 3 mm rubber",
   ]
 
-  tab.click("Cutting list")
-  expect tab.texts(css("td")).filter(cell => not cell.is_empty())
-    == ["Rubber, 7 mm not on the shelf", "2", "0", "0", "#401"]
-  tab.click("Close")
+  expect cutting_list(tab) == ["Rubber, 7 mm not on the shelf", "2", "0", "0", "#401"]
 
   tab.click("Accept fix 1 for ticket 1")
   expect tab.value("Ticket 1") == "#401 Ito\nB heel off 7 on 4 rubber + 3 rubber"
   expect tab.texts(css("mark, .stamp, .fixes")) == ["Ready to cut"]
-  tab.click("Cutting list")
-  expect tab.texts(css("td")).filter(cell => not cell.is_empty()) == [
+  expect cutting_list(tab) == [
     "Rubber, 3 mm", "2", "0", "0", "#401",
     "Rubber, 4 mm", "2", "0", "0", "#401",
   ]
-  tab.click("Close")
 
   tab.click("Undo fix on ticket 1")
   expect tab.value("Ticket 1") == text and tab.texts(css("mark.kind-missing")) == ["7 rubber"]
@@ -158,21 +151,17 @@ test "a wanted lift's wrong side is underlined, and changing it leaves one lift 
   set_time_limit(120s)
   lead = "#501 Ito\nwant L heel 6\nB heel off 5 on 5 rubber"
   tab = open_tab("/")
-  tab.click("Paste tickets")
-  tab.type("Tickets, as the counter typed them", "{lead}\nB heel on 6 eva lift")
-  tab.click("Replace the bench")
+  replace_bench(tab, "{lead}\nB heel on 6 eva lift")
   expect tab.texts(css("mark, .stamp")) == ["B", "on 6 eva lift", "Don't cut"]
   expect tab.texts(css(".fix :is(del, ins)")) == ["B", "L"]
 
   tab.click("Accept fix 1 for ticket 1")
   expect tab.value("Ticket 1") == "{lead}\nL heel on 6 eva lift"
   expect tab.texts(css("mark, .stamp")) == ["Ready to cut"]
-  tab.click("Cutting list")
-  expect tab.texts(css("td")).filter(cell => not cell.is_empty()) == [
+  expect cutting_list(tab) == [
     "Rubber, 5 mm", "2", "0", "0", "#501",
     "EVA, 6 mm", "1", "0", "0", "#501",
   ]
-  tab.click("Close")
 
   tab.click("Undo fix on ticket 1")
   expect tab.value("Ticket 1") == "{lead}\nB heel on 6 eva lift"

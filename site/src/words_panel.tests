@@ -1,34 +1,20 @@
-import json
-import test_tabs { BrowserTab, css, open_tab }
-import ./glossary { Glossary, counter_words, full_glossary }
+import test_tabs { css, open_tab }
+import ./glossary { counter_words, full_glossary }
+import ./page_helpers { add_phrase, cutting_list, open_with, replace_bench }
 
 with test_tabs
-
-pub fn open_with(taught: Glossary) -> BrowserTab {
-  tab = open_tab("/")
-  tab.store(:local, "words", json.encode(taught))
-  tab
-}
-
-fn add(tab: BrowserTab, phrase: Str, meaning: Str) {
-  tab.type("Phrase", phrase)
-  tab.type("Meaning", meaning)
-  tab.click("Add phrase")
-}
 
 test "phrases are added, kept, changed and forgotten, and the bench follows them" {
   text = "#301 Ito\nL/R reheel\nPR Half  Sole on TOPY\npolish"
   tab = open_tab("/")
-  tab.click("Paste tickets")
-  tab.type("Tickets, as the counter typed them", text)
-  tab.click("Replace the bench")
+  replace_bench(tab, text)
   expect tab.has_text(css(".legend"), "Words tab")
   tab.click("Words")
   expect tab.is_visible("Nothing is taught yet.")
-  add(tab, "topy", "1.8 rubber")
-  add(tab, "reheel", "heel off 5 on 5 rubber")
-  add(tab, "half sole", "sole")
-  add(tab, "L/R", "B")
+  add_phrase(tab, "topy", "1.8 rubber")
+  add_phrase(tab, "reheel", "heel off 5 on 5 rubber")
+  add_phrase(tab, "half sole", "sole")
+  add_phrase(tab, "L/R", "B")
   tab.type("Phrase", "polish")
   tab.click(css("[type=checkbox]"))
   tab.click("Add phrase")
@@ -61,14 +47,8 @@ test "phrases are added, kept, changed and forgotten, and the bench follows them
 test "the cutting list has the pieces that phrases stand for" {
   set_time_limit(120s)
   tab = open_with(counter_words())
-  tab.click("Paste tickets")
-  tab.type(
-    "Tickets, as the counter typed them",
-    "#301 Ito\nL/R reheel\nPR Half  Sole on TOPY\npolish",
-  )
-  tab.click("Replace the bench")
-  tab.click("Cutting list")
-  expect tab.texts(css("td")).filter(cell => not cell.is_empty()) == [
+  replace_bench(tab, "#301 Ito\nL/R reheel\nPR Half  Sole on TOPY\npolish")
+  expect cutting_list(tab) == [
     "Rubber, 1.8 mm", "0", "2", "0", "#301",
     "Rubber, 5 mm", "2", "0", "0", "#301",
   ]
@@ -84,13 +64,13 @@ test "a refusal gives its reason, and leaves the typing and the list as they wer
     ("grip", "topy", "“topy” isn't a built-in word"),
     ("thin", "", "Give a meaning"),
   ] {
-    add(tab, phrase, meaning)
+    add_phrase(tab, phrase, meaning)
     expect tab.has_text(css("form [role=alert]"), reason)
     expect tab.value("Phrase") == phrase and tab.value("Meaning") == meaning
     expect tab.texts(css(".taught li")) == listed
   }
 
-  add(tab, "left shoe", "L")
+  add_phrase(tab, "left shoe", "L")
   expect tab.count(css("form [role=alert]")) == 0 and tab.value("Phrase") == ""
   expect tab.is_visible("10 of 200 phrases")
 }
@@ -98,7 +78,7 @@ test "a refusal gives its reason, and leaves the typing and the list as they wer
 test "a 201st phrase is refused until another is forgotten" {
   tab = open_with(full_glossary())
   tab.click("Words")
-  add(tab, "topy", "1.8")
+  add_phrase(tab, "topy", "1.8")
   expect tab.is_visible("The list holds 200 phrases. Forget one to make room.")
   tab.click("Forget grade aa")
   tab.click("Add phrase")
@@ -110,7 +90,7 @@ test "two tabs that teach at once keep each other's phrases" {
   for tab in [one, other] { tab.click("Words") }
   other.type("Phrase", "thin")
   other.type("Meaning", "1.8")
-  add(one, "heal", "heel")
+  add_phrase(one, "heal", "heel")
   other.click("Add phrase")
   for tab in [one, other] {
     expect tab.texts(css(".taught li")) == ["heal heel", "thin 1.8"]
