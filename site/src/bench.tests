@@ -70,6 +70,35 @@ test "accepting a fix changes only the marked words, and can be undone and redon
   expect tab.value("Ticket 2") == mended_heel
 }
 
+test "a fix may lead to one for a missing layer, and Undo takes back both" {
+  text = "B sole off 7 on 7 rubber\nL heel off 6 on 6 rubber\nR heel off 6 on 4 rubber"
+  levelled = text.replace("on 4 rubber", "on 6 rubber")
+  tab = open_tab("/")
+  tab.type("Ticket 1", text)
+  tab.click("Accept fix 1 for ticket 1")
+  expect tab.value("Ticket 1") == levelled
+  expect tab.texts(css("#ticket-1 :is(mark, .stamp)")) == ["7 rubber", "Ready to cut"]
+
+  tab.click("Accept fix 1 for ticket 1")
+  expect tab.value("Ticket 1") == levelled.replace("7 rubber", "4 rubber + 3 rubber")
+  tab.click("Undo")
+  tab.click("Undo")
+  expect tab.value("Ticket 1") == text
+}
+
+test "Ctrl+Z undoes a fix from its ticket but not from the Phrase field, and Ctrl+Y redoes it" {
+  stamp = css("#ticket-2 .stamp")
+  tab = open_tab("/")
+  tab.click("Accept fix 1 for ticket 2")
+  tab.click("Words")
+  tab.press_in("Phrase", "ctrl+z")
+  expect tab.texts(stamp) == ["Ready to cut"]
+  tab.press_in("Ticket 2", "ctrl+z")
+  expect tab.texts(stamp) == ["Don't cut"]
+  tab.press("ctrl+y")
+  expect tab.texts(stamp) == ["Ready to cut"]
+}
+
 test "a dropped lift is taken off by a new line, which Undo fix removes" {
   text = "drop L heel 4\nB heel off 6 on 6 rubber"
   tab = open_tab("/")

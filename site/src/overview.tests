@@ -1,5 +1,5 @@
 import test_tabs { BoundingBox, css, open_tab, role }
-import ./page_helpers { cutting_list }
+import ./page_helpers { cutting_list, replace_bench }
 
 with test_tabs
 
@@ -31,6 +31,33 @@ test "the cutting list has a piece for each shoe, from just the tickets that pas
     "Crepe, 6 mm", "0", "0", "2", "#213",
     "Cork, 3.5 mm not on the shelf", "0", "2", "0", "#1",
     "Any sheet, 1 mm", "0", "0", "1", "#1",
+  ]
+}
+
+test "the cutting list takes in each of the sample's tickets once its first fix is accepted" {
+  set_time_limit(120s)
+  tab = open_tab("/")
+  for position in [1, 2, 4, 6, 9] { tab.click("Accept fix 1 for ticket {position}") }
+  expect cutting_list(tab) == [
+    "Rubber, 1.8 mm", "0", "2", "0", "#217",
+    "Rubber, 4 mm", "0", "2", "0", "#212",
+    "Rubber, 5 mm", "6", "0", "0", "#211, #214, #216",
+    "Rubber, 6 mm", "6", "0", "2", "#212, #217, #219, #220",
+    "Crepe, 6 mm", "0", "0", "2", "#213",
+    "EVA, 10 mm", "0", "0", "1", "#219",
+    "Cork, 3 mm", "3", "0", "0", "#211, #216",
+    "Cork, 5 mm", "1", "0", "0", "#216",
+  ]
+}
+
+test "a ticket with no heading is called “No number”, on its chip and in the cutting list" {
+  set_time_limit(120s)
+  tab = open_tab("/")
+  replace_bench(tab, "B heel off 5 on 5 rubber\n#7\nB sole off 4 on 4 rubber")
+  expect tab.texts(css("nav button")) == ["No number", "#7"]
+  expect cutting_list(tab) == [
+    "Rubber, 4 mm", "0", "2", "0", "#7",
+    "Rubber, 5 mm", "2", "0", "0", "No number",
   ]
 }
 

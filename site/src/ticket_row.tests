@@ -1,6 +1,6 @@
 import test_tabs { css, open_tab }
 import ./glossary { counter_words, glossary_of }
-import ./page_helpers { cutting_list, open_with, replace_bench }
+import ./page_helpers { add_sheet, cutting_list, open_with, replace_bench }
 
 with test_tabs
 
@@ -108,6 +108,13 @@ test "the one fix shows each line once, as it will be" {
   ]
 }
 
+test "a fix's title names each of its materials" {
+  tab = open_tab("/")
+  tab.type("Ticket 1", "B sole off 4 on 4.5 lthr\nB heel off 9 on 9 crepe")
+  expect tab.texts(css("#ticket-1 .fix small"))
+    == ["From the shelf: 5 mm leather and 6 + 3 mm crepe"]
+}
+
 test "a missing layer with no fix stays marked, and is left to be chosen by hand" {
   (lead, layer, reason) = each(
     ("B heel off 20 on", "20 leather", "No fix can be offered from your shelf."),
@@ -165,4 +172,47 @@ test "a wanted lift's wrong side is underlined, and changing it leaves one lift 
 
   tab.click("Undo fix on ticket 1")
   expect tab.value("Ticket 1") == "{lead}\nB heel on 6 eva lift"
+}
+
+test "a wrong side in a phrase is underlined, and its fix leaves the other phrases as typed" {
+  lead = "want L heel 6\nL/R heel off 5 on 5 rubber"
+  tab = open_with(glossary_of([("L/R", "B"), ("wedge", "6 eva lift")]))
+  tab.type("Ticket 1", "{lead}\nL/R heel on wedge")
+  expect tab.texts(css("#ticket-1 :is(mark, .stamp)")) == ["L/R", "on wedge", "Don't cut"]
+  expect tab.texts(css("#ticket-1 .marks > :nth-child(3)")) == ["heel"]
+
+  tab.click("Accept fix 1 for ticket 1")
+  expect tab.value("Ticket 1") == "{lead}\nL heel on wedge"
+  expect tab.texts(css("#ticket-1 .stamp")) == ["Ready to cut"]
+}
+
+test "a wrong side is changed first once its sheet is on the shelf" {
+  tab = open_tab("/")
+  tab.type("Ticket 1", "want B heel 7\nL heel on 7 eva")
+  expect tab.texts(css("#ticket-1 .fix:first-child p"))
+    == ["new line: R heel on 4 leather + 3 leather"]
+
+  tab.click("Shelf")
+  add_sheet(tab, "EVA", "7")
+  expect tab.texts(css("#ticket-1 .fix p")) == ["L B heel on 7 eva", "new line: R heel on 7 eva"]
+  tab.click("Accept fix 1 for ticket 1")
+  expect tab.value("Ticket 1") == "want B heel 7\nB heel on 7 eva"
+  expect tab.texts(css("#ticket-1 .stamp")) == ["Ready to cut"]
+}
+
+test "a ticket that can't be judged is told what to do next, and has no fixes" {
+  (text, advice) = each(
+    (
+      "B heel off 5 on 5 rubber\nsole on 2",
+      "The sums leave out each marked line, so this pair hasn't been checked.",
+    ),
+    (
+      "keep L heel 6\nB heel off 6 lift + 5 on 5 rubber",
+      "Ask what lifts the pair has. Then correct the marked words, or the “keep” and “drop” lines.",
+    ),
+    ("#1 Ito", "Add a line of work, such as “B heel off 5 on 5 rubber”."),
+  )
+  tab = open_tab("/")
+  tab.type("Ticket 1", text)
+  expect tab.texts(css("#ticket-1 :is(.aside, .fixes)")) == [advice]
 }
