@@ -73,6 +73,11 @@ fn typed(plies: [Ply]) -> Text {
     .join(" + ")
 }
 
+// Lines that put back just what they take off, so that most such tickets are ready to cut.
+pub fn like_for_like(repairs: [(Place, Plies)]) -> Text {
+  ticket_from(repairs.first_items(3).map(it => Draft.swap(it.0, it.1, it.1, false)))
+}
+
 // The owner's rule for a build-up that comes off by name, as a change to what's typed.
 pub fn with_lifts_typed(drafts: [Draft]) -> List<Draft> {
   drafts.map(draft => match draft {

@@ -2,13 +2,10 @@ import ./drafts {
   Draft, Gauge, Namesake, Plies, Ply, Stock, line_from, loosest, shelf_for, shelf_from, ticket_from,
   with_lifts_typed,
 }
+import ./helpers { fixed }
 import ./marks { Kind, Rewording }
 import ./shelf { usual }
 import ./shoe { Material, Place, Shoes, height }
-
-fn fixed(text: Str, limits: Tolerances = Tolerances {}, stock: Shelf = usual()) -> List<Text> {
-  fixes_for(text, limits, stock).map(fix => fix.text)
-}
 
 test "a thin heel gets a thicker sheet, or a slip under it" {
   expect fixed("L heel off 6 on 6\nRt heel:  OFF 6mm, on 4 rubber, \nnote é") == [

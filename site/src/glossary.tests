@@ -1,26 +1,4 @@
-pub fn glossary_of(lessons: [(Text, Text?)]) -> Glossary {
-  var taught = Glossary()
-  for (phrase, meaning) in lessons {
-    taught.teach(Entry(phrase, meaning)) catch _ { panic("the phrase was refused") }
-  }
-
-  taught
-}
-
-// What the cases of the ticket "Teach it the counter's own words" have taught.
-pub fn counter_words() -> Glossary {
-  glossary_of([
-    ("half sole", "sole"),
-    ("topy", "1.8 rubber"),
-    ("topy heavy", "4 rubber"),
-    ("reheel", "heel off 5 on 5 rubber"),
-    ("L/R", "B"),
-    ("lft", "L"),
-    ("raise", "want"),
-    ("polish", none),
-    ("restitch", none),
-  ])
-}
+import ./glossaries { counter_words, full_glossary, glossary_of }
 
 test "what breaks a rule is refused for that rule, and the list is unchanged" {
   cases: List<(Text, Text?, Refusal)> = [
@@ -81,14 +59,6 @@ test "a phrase can be changed or forgotten, but not changed into another that's 
 
   taught.forget("TOPY")
   expect taught == glossary_of([("wax", none)])
-}
-
-// The phrases are "grade aa" to "grade tj".
-pub fn full_glossary() -> Glossary {
-  letters = "abcdefghijklmnopqrst"
-  glossary_of(List.filled_by(200, at => {
-    ("grade {Char(letters[at / 10])}{Char(letters[at % 10])}", some("{1 + at % 8} rubber"))
-  }))
 }
 
 test "a 201st phrase is refused, but a full list can be changed" {

@@ -1,14 +1,11 @@
-import ./drafts { Draft, Gauge, Plies, Stock, loosest, shelf_from, ticket_from }
+import ./drafts { Gauge, Plies, Stock, like_for_like, loosest, shelf_from }
 import ./fixes { fixes_for }
+import ./helpers { fixed }
 import ./mm { Thickness }
 import ./review { review_of }
 import ./shelf { usual }
 import ./shoe { Layer, Material, Place, height }
 import ./stance { Tolerances }
-
-fn fixed(text: Str, limits: Tolerances = Tolerances {}, stock: Shelf = usual()) -> List<Text> {
-  fixes_for(text, limits, stock).map(fix => fix.text)
-}
 
 fn missing_in(text: Str, stock: Shelf = usual()) -> List<Text> {
   layers = missing_layers(review_of(text, Tolerances {}), stock)
@@ -108,11 +105,6 @@ test "a missing layer becomes the nearest stack, then the shortest, then the thi
     }
     none => { expect allowed.is_empty() }
   }
-}
-
-// Lines that put back just what they take off, so that most such tickets are ready to cut.
-pub fn like_for_like(repairs: [(Place, Plies)]) -> Text {
-  ticket_from(repairs.first_items(3).map(it => Draft.swap(it.0, it.1, it.1, false)))
 }
 
 // What a layer may become. One that's on the shelf is its own best stack.

@@ -1,13 +1,12 @@
-import ./glossary { Glossary, counter_words }
+import ./glossaries { counter_words }
+import ./glossary { Glossary }
+import ./helpers { read }
 import ./pair { measure }
-import ./phrases { Phrasebook }
-import ./reading { reading_of }
 import ./shelf { usual }
-import ./stance { Tolerances }
 import ./ticket { read_ticket }
 
 fn said(text: Str, taught: Glossary = Glossary()) -> List<Text> {
-  notes_on(reading_of(text, Phrasebook(taught), Tolerances {}), usual()).map(note => note.text)
+  notes_on(read(text, taught: taught), usual()).map(note => note.text)
 }
 
 expect said("R full on 2.5")
@@ -103,7 +102,7 @@ test "the margin quotes phrases as they were typed" {
 
 test "only an unread word that could be a phrase is offered for teaching" {
   text = "B HEAL on 5\nB sole on 1.25\nB so#le on 2\nreheel\nB reheel polish\nB h/s on 2"
-  notes = notes_on(reading_of(text, Phrasebook(counter_words()), Tolerances {}), usual())
+  notes = notes_on(read(text, taught: counter_words()), usual())
   expect notes.map(note => note.teachable else "-") == ["HEAL", "-", "-", "-", "-", "h/s"]
 }
 

@@ -1,4 +1,4 @@
-import ./glossary { glossary_of }
+import ./glossaries { glossary_of }
 
 fn book() -> Phrasebook {
   Phrasebook(glossary_of([

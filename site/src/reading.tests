@@ -1,15 +1,8 @@
 import ./drafts { Draft, Habit, in_counter_words, line_from, shelf_for, ticket_from }
-import ./glossary { Glossary, counter_words, glossary_of }
+import ./glossaries { counter_words, glossary_of }
+import ./glossary { Glossary }
+import ./helpers { marked_up, read, unmarked }
 import ./shelf { usual }
-
-fn read(typed: Str, taught: Glossary = counter_words()) -> Reading {
-  reading_of(typed, Phrasebook(taught), Tolerances {})
-}
-
-// The text, with each marked piece in brackets.
-fn marked_up(reading: Reading) -> Text {
-  reading.pieces(usual()).map(it => if it.kind is none { it.text } else { "[{it.text}]" }).join("")
-}
 
 test "a ticket is stamped by what its phrases mean, and marked as it's typed" {
   (ready, stop, ask) = ("Ready to cut", "Don't cut", "Ask the counter")
@@ -33,8 +26,9 @@ test "a ticket is stamped by what its phrases mean, and marked as it's typed" {
     ("B sole on topy\nnote topy[#]212", ask),
     ("B sole on topy\npolish\r[L heel]", ask),
   )
-  reading = read(expected.replace("[", "").replace("]", ""))
-  expect marked_up(reading) == expected and reading.review.verdict.label == stamp
+  typed = unmarked(expected)
+  expect marked_up(typed, taught: counter_words()) == expected
+  expect read(typed, taught: counter_words()).review.verdict.label == stamp
 }
 
 test "a missing layer is marked by itself, on a ticket that's ready to cut" {
@@ -50,7 +44,7 @@ test "a missing layer is marked by itself, on a ticket that's ready to cut" {
     "B heel off 7 on 7 rubber\n[sole] on 1",
     "want L heel 7 rubber\nL heel on 7",
   )
-  expect marked_up(read(expected.replace("[", "").replace("]", ""))) == expected
+  expect marked_up(unmarked(expected), taught: counter_words()) == expected
 }
 
 test "a phrase is marked whole if it has any of a missing layer" {
@@ -62,25 +56,36 @@ test "a phrase is marked whole if it has any of a missing layer" {
     "B heel off 11 on 4 [under rubber]",
     "B heel off 21 on [pack] + [7 crepe]",
   )
-  expect marked_up(read(expected.replace("[", "").replace("]", ""), taught: taught)) == expected
+  expect marked_up(unmarked(expected), taught: taught) == expected
 }
 
-expect read("B half sole off 4 on topy heavy").review.pair.left_ball.added == 40
+expect read("B half sole off 4 on topy heavy", taught: counter_words()).review.pair.left_ball.added
+  == 40
 
 test "a phrase of no height that shares a line is doubted once, and whole" {
-  reading = read("B heel grip on 2", taught: glossary_of([("heel grip", none)]))
-  expect marked_up(reading) == "B [heel grip] on 2"
-  expect reading.doubts() == [Doubt { reason: :shared_line, span: Span { start: 2, end: 11 } }]
+  (typed, taught) = ("B heel grip on 2", glossary_of([("heel grip", none)]))
+  expect marked_up(typed, taught: taught) == "B [heel grip] on 2"
+  expect read(typed, taught: taught).doubts()
+    == [Doubt { reason: :shared_line, span: Span { start: 2, end: 11 } }]
 }
 
 test "the side-word rule sees typed sides, and phrases that mean left or right" {
   sided = each("#302 Roy, lft leg is short", "note (LFT)", "note L/R differ", "note left topy")
-  expect read("polish\n{sided}\nnote topy\nL polish").review.ticket.side_remarks == [sided]
-  expect read("#1 L/R Holt\nlft reheel\nlft polish").review.ticket.side_remarks.is_empty()
+  expect read(
+    "polish\n{sided}\nnote topy\nL polish",
+    taught: counter_words(),
+  ).review.ticket.side_remarks == [sided]
+  expect read(
+    "#1 L/R Holt\nlft reheel\nlft polish",
+    taught: counter_words(),
+  ).review.ticket.side_remarks.is_empty()
 }
 
 test "the phrases that were read as shorthand are listed once each" {
-  reading = read("#1 raise\nB sole on TOPY + topy\nnote no restitch\npolish\nnote L/R (reheel)")
+  reading = read(
+    "#1 raise\nB sole on TOPY + topy\nnote no restitch\npolish\nnote L/R (reheel)",
+    taught: counter_words(),
+  )
   expect reading.entries_read().map(it => it.phrase) == ["topy", "polish", "L/R", "reheel"]
 }
 

@@ -1,13 +1,6 @@
 import ./drafts { Draft, line_from, loosest, ticket_from }
-import ./marks
-import ./shelf { usual }
+import ./helpers { marked_up, unmarked }
 import ./shoe { Spot }
-
-// The text, with each marked piece in brackets.
-fn marked_up(text: Str) -> Text {
-  pieces = marks.cut(text, review_of(text, Tolerances {}).marks(usual()))
-  pieces.map(piece => if piece.kind is none { piece.text } else { "[{piece.text}]" }).join("")
-}
 
 test "just the words that cause the trouble are marked" {
   expected = each(
@@ -28,7 +21,7 @@ test "just the words that cause the trouble are marked" {
     "keep L heel 6\nkeep R [heal] 6\nB heel off 6 lift on 6",
     "#1 Zoë\n[heel] on 9\nL [heal] on 2\nR heel on 9",
   )
-  expect marked_up(expected.replace("[", "").replace("]", "")) == expected
+  expect marked_up(unmarked(expected)) == expected
 }
 
 expect review_of(each("", "#1 Ito\nnote soon", "keep L heel 6"), Tolerances {}).verdict == :no_work
@@ -70,7 +63,7 @@ test "a lift that comes off where the ticket has none is a question for the coun
     "keep L heel 6\nwant R heel 6\nL heel off 6 lift on 6\nR heel [off 2 lift on 8]",
   )
 
-  text = expected.replace("[", "").replace("]", "")
+  text = unmarked(expected)
   expect review_of(text, Tolerances {}).verdict.label == "Ask the counter"
   expect marked_up(text) == expected
 }
@@ -109,7 +102,7 @@ test "a bare heel or ball stops the ticket at any tolerances, and what comes off
     "drop L heel 4\nL heel [off 4.1 cork]",
   )
 
-  text = expected.replace("[", "").replace("]", "")
+  text = unmarked(expected)
   expect review_of(text, each(Tolerances {}, loosest)).verdict == :faulty
   expect marked_up(text) == expected
 }
@@ -152,7 +145,7 @@ test "a request in a heading or a note isn't hidden by the punctuation round it"
     "#1 Ito (want L [full 6])\nL full on 6 eva",
   )
 
-  text = expected.replace("[", "").replace("]", "")
+  text = unmarked(expected)
   expect review_of(text, Tolerances {}).verdict == :unread
   expect marked_up(text) == expected
 }
@@ -175,7 +168,7 @@ test "more lift than the ticket lists is a question for the counter, at any tole
     "drop L full 4\nL heel off 4 lift\nL sole [off 4.1 lift]\nB sole off 3 on 3",
   )
 
-  text = expected.replace("[", "").replace("]", "")
+  text = unmarked(expected)
   expect review_of(text, each(Tolerances {}, loosest)).verdict.label == "Ask the counter"
   expect marked_up(text) == expected
 }
@@ -208,7 +201,7 @@ test "cork alone doesn't replace a tread at any tolerances, and is marked along 
     "keep L heel 5\nL heel [off 5 lift + 3 on 5 cork lift + 3 cork]",
   )
 
-  text = expected.replace("[", "").replace("]", "")
+  text = unmarked(expected)
   expect review_of(text, each(Tolerances {}, loosest)).verdict == :faulty
   expect marked_up(text) == expected
 }
@@ -232,7 +225,7 @@ test "a build-up that comes off both shoes by its thickness and material is quer
     "keep L heel 4 leather\nL full [off 4 leather on 4 leather]",
   )
 
-  text = expected.replace("[", "").replace("]", "")
+  text = unmarked(expected)
   expect review_of(text, Tolerances {}).verdict.label == "Ask the counter"
   expect marked_up(text) == expected
 }

@@ -1,4 +1,5 @@
-import ./glossary { Entry, counter_words }
+import ./glossaries { counter_words }
+import ./glossary { Entry }
 
 fn spelling_of(typed: Str) -> Spelling {
   var taught = counter_words()

@@ -1,5 +1,5 @@
 import test_tabs { css, open_tab }
-import ./glossary { counter_words, glossary_of }
+import ./glossaries { counter_words, full_glossary, glossary_of }
 import ./page_helpers { add_sheet, cutting_list, open_with, replace_bench }
 
 with test_tabs
@@ -21,7 +21,7 @@ test "words are taught from the margin, and the ticket's text is left alone" {
 
 test "Teach brings the form into sight, on a phone and under a long list" {
   set_time_limit(120s)
-  tab = open_with(glossary.full_glossary())
+  tab = open_with(full_glossary())
   tab.type("Ticket 1", "B heal on 2")
   for width in [340, 1400] {
     tab.resize(width, 700)

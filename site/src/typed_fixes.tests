@@ -1,13 +1,13 @@
-import ./drafts { Draft, Habit, Plies, in_counter_words, loosest, ticket_from }
-import ./glossary { Entry, Glossary, counter_words }
-import ./missing { like_for_like }
+import ./drafts { Draft, Habit, Plies, in_counter_words, like_for_like, loosest, ticket_from }
+import ./glossaries { counter_words }
+import ./glossary { Entry, Glossary }
 import ./sample
 import ./shelf { usual }
 import ./shoe { Place }
 import ./ticket { split_batch }
 import ./words
 
-fn fixed(typed: Str, lessons: [(Text, Text)] = []) -> List<Text> {
+fn fixed_as_typed(typed: Str, lessons: [(Text, Text)] = []) -> List<Text> {
   var taught = counter_words()
   for (phrase, meaning) in lessons { taught.teach(Entry(phrase, meaning)) }
   typed_fixes_for(typed, Phrasebook(taught), Tolerances {}, usual()).map(fix => fix.text)
@@ -15,9 +15,9 @@ fn fixed(typed: Str, lessons: [(Text, Text)] = []) -> List<Text> {
 
 test "a fix spells out the phrase that it changes, and no other" {
   lead = "L/R half sole off 4 on topy heavy\nlft heel off 6 on 6 rubber\nR heel off 6 on"
-  expect fixed("{lead} topy heavy\nL restitch")
+  expect fixed_as_typed("{lead} topy heavy\nL restitch")
     == ["{lead} 6 rubber\nL restitch", "{lead} 2 eva + topy heavy\nL restitch"]
-  expect fixed("raise lft heel 6 eva\nlft reheel\nR reheel").first()
+  expect fixed_as_typed("raise lft heel 6 eva\nlft reheel\nR reheel").first()
     == "raise lft heel 6 eva\nlft heel off 5 on 6 eva + 5 rubber\nR reheel"
 }
 
@@ -52,7 +52,7 @@ test "a phrase among the marked words stays as typed unless its meaning changes"
       "polish\nraise lft heel wedge\nL heel on 6 eva\nL/R reheel",
     ),
   )
-  expect fixed(typed, lessons: layer_words).first() == expected
+  expect fixed_as_typed(typed, lessons: layer_words).first() == expected
 }
 
 const missing_words: List<(Text, Text)> = [
@@ -75,41 +75,44 @@ test "making up a layer spells out just the phrases whose meaning it changes" {
       "B heel off 21 on 4 rubber lift + 3 vibram lift + 4 rubber lift + 3 rubber lift + 4 rubber + 3 vibram",
     ),
   )
-  expect fixed(typed, lessons: layer_words + missing_words) == [expected]
+  expect fixed_as_typed(typed, lessons: layer_words + missing_words) == [expected]
 }
 
 test "a layer isn't made up if its new words would be misread with an unmarked phrase" {
   lessons: List<(Text, Text)> = [("and", "+"), ("rubber and", "cork +")]
   typed = "B heel off 8 on 7 rub and 1"
-  expect fixed(typed, lessons: lessons[..1]) == ["B heel off 8 on 4 rubber + 3 rubber and 1"]
-  expect fixed(typed, lessons: lessons) == []
+  expect fixed_as_typed(typed, lessons: lessons[..1])
+    == ["B heel off 8 on 4 rubber + 3 rubber and 1"]
+  expect fixed_as_typed(typed, lessons: lessons) == []
 }
 
 test "a phrase for a side in a heading holds back a stack that changes the difference" {
   work = "R full off 4 on 4\nL full off 4 on"
-  expect fixed("#1 Roy\n{work} 4.5 leather") == ["#1 Roy\n{work} 5 leather"]
-  expect fixed("#1 Roy, lft leg is short\n{work} 4.5 leather") == []
+  expect fixed_as_typed("#1 Roy\n{work} 4.5 leather") == ["#1 Roy\n{work} 5 leather"]
+  expect fixed_as_typed("#1 Roy, lft leg is short\n{work} 4.5 leather") == []
 }
 
 test "the side-word rule holds back just the fixes that it would for a built-in side word" {
   remark = each("#302 Roy, lft leg is short", "note L/R differ")
-  expect fixed("{remark}\nL full on 4 rubber") == []
-  expect fixed("{remark}\nB heel off 5 on 9").first() == "{remark}\nB heel off 5 on 5 rubber"
-  expect fixed("L polish\nL full on 4 rubber")
+  expect fixed_as_typed("{remark}\nL full on 4 rubber") == []
+  expect fixed_as_typed("{remark}\nB heel off 5 on 9").first()
+    == "{remark}\nB heel off 5 on 5 rubber"
+  expect fixed_as_typed("L polish\nL full on 4 rubber")
     == ["L polish\nL full on 1 rubber", "L polish\nB full on 4 rubber"]
 }
 
 test "a phrase is spelled out if a fix's words would make it part of a longer one" {
   lessons: List<(Text, Text)> = [("five", "5"), ("five rubber", "4 rubber")]
   typed = "B heel off five on five cork"
-  expect fixed(typed, lessons: lessons[..1]).first() == "B heel off five on five rubber"
-  expect fixed(typed, lessons: lessons).first() == "B heel off five on 5 rubber"
+  expect fixed_as_typed(typed, lessons: lessons[..1]).first() == "B heel off five on five rubber"
+  expect fixed_as_typed(typed, lessons: lessons).first() == "B heel off five on 5 rubber"
 }
 
 test "a fix isn't offered if it would be misread with an unmarked phrase" {
   lessons: List<(Text, Text)> = [("foot", "full"), ("B foot", "B")]
-  expect fixed("L foot on 6", lessons: lessons[..1]) == ["L foot on 1 rubber", "B foot on 6"]
-  expect fixed("L foot on 6", lessons: lessons) == ["L foot on 1 rubber"]
+  expect fixed_as_typed("L foot on 6", lessons: lessons[..1])
+    == ["L foot on 1 rubber", "B foot on 6"]
+  expect fixed_as_typed("L foot on 6", lessons: lessons) == ["L foot on 1 rubber"]
 }
 
 test "with nothing taught, the sample and drawn tickets keep their fixes" (drafts: List<Draft>) {

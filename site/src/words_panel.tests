@@ -1,5 +1,5 @@
 import test_tabs { css, open_tab }
-import ./glossary { counter_words, full_glossary }
+import ./glossaries { counter_words, full_glossary }
 import ./page_helpers { add_phrase, cutting_list, open_with, replace_bench }
 
 with test_tabs
