@@ -4,14 +4,13 @@ import ./marks { changes_only_marked }
 import ./missing { can_be_cut, is_all_stocked, missing_layers }
 import ./pair { Pair, measure }
 import ./proposals { proposals_for }
+import ./ranking { shortlist }
 import ./review { Review, adds_unasked_lift, review_of }
 import ./shelf { Sheet, Shelf }
 import ./sheet_plan { Proposal, Swap }
 import ./shoe { Layer, Side, Spot, Zone, spots }
 import ./stance { Tolerances, honours }
 import ./ticket { Ticket, read_ticket }
-
-const noticeable_height = 20
 
 pub data Fix {
   text: Text,          // The whole ticket, as it will be.
@@ -58,34 +57,6 @@ pub spec fn most_fixes(review: Review, shelf: Shelf) -> Int {
 pub spec fn is_made_up(fix: Fix, limits: Tolerances, shelf: Shelf) -> Bool {
   opaque
   can_be_cut(review_of(fix.text, limits), shelf)
-}
-
-// The best fix, and at most one other.
-fn shortlist(take fixes: List<Fix>, review: Review) -> List<Fix> {
-  claim every fix in result {
-    any given in old fixes { identical(fix, given) }
-  }
-
-  claim result.size <= min((old fixes).size, 2)
-
-  // If changing a layer of a stack will do, that comes before raising the spots that were right.
-  can_mend_stack =
-    fixes.any(fix => not fix.stack_swaps.is_empty() and not overbuilds(review.pair, fix.pair))
-  fixes.sort_by(fix => {
-    is_needless = can_mend_stack and overbuilds(review.pair, fix.pair)
-    drawbacks = (is_needless, works_around_lift(review, fix.pair), moves_whole_pair(fix.pair))
-    swaps = fix.stack_swaps
-    liberties = (swaps.any(it => it.recuts_build_up), swaps.any(it => it.changes_material))
-    is_like_for_like = swaps.any(it => it.matches_old_layer)
-    closeness = (slack(fix.pair), total_drift(fix.pair))
-    (not fix.mends_side_slip, drawbacks, fix.edits, liberties, closeness, not is_like_for_like)
-  })
-
-  // A second choice is only worth reading if it's as simple as the first, or more exact.
-  best = fixes.first() else return []
-  worthwhile = fixes.filter(fix => fix.edits <= best.edits or slack(fix.pair) < slack(best.pair))
-  second = worthwhile.first_where(fix => fix.text != best.text) else return [best]
-  [best, second]
 }
 
 pub spec fn is_sound(
@@ -350,36 +321,4 @@ fn strays(review: Review, after: Pair, zone: Zone, holds_gaps: Bool) -> Bool {
   asked = before.asked_gap(zone)
   if after.asked_gap(zone) != asked { return true }
   asked != 0 and (after.gap(zone) - asked).abs() > (before.gap(zone) - asked).abs()
-}
-
-// How much of the tolerances a pair uses up. A gap between the shoes matters more than a tip.
-fn slack(pair: Pair) -> (Int, Int) {
-  gaps = Zone.all.sum(zone => (pair.gap(zone) - pair.asked_gap(zone)).abs())
-  (gaps, Side.all.sum(side => pair.tip(side).abs()))
-}
-
-// A thinner sheet can lose a dropped lift's height, but it's better to take the lift off. That's
-// unless it may be coming off by another name, as packing or as a layer of its thickness.
-fn works_around_lift(before: Review, after: Pair) -> Bool {
-  spots.filter(spot => before.faults.has(:left_on(spot))).any(spot => {
-    if before.pair.at(spot.side, spot.zone).loses_packing() { return false }
-    tally = after.at(spot.side, spot.zone)
-    removed =
-      before.ticket.jobs().filter(job => job.place.covers(spot)).flat_map(job => job.removed)
-    tally.lift_removed < tally.dropped and not removed.any(it => it.thickness == tally.dropped)
-  })
-}
-
-// Some spot is raised until it's further from its asked height than it was.
-fn overbuilds(before: Pair, after: Pair) -> Bool {
-  spots.any(
-    spot => after.at(spot.side, spot.zone).drift() > before.at(spot.side, spot.zone).drift().abs()
-  )
-}
-
-// Matching every other spot to a large mistake does pass, but it's a last resort.
-fn moves_whole_pair(pair: Pair) -> Bool { total_drift(pair) > noticeable_height * spots.size }
-
-fn total_drift(pair: Pair) -> Int {
-  spots.sum(spot => pair.at(spot.side, spot.zone).drift().abs())
 }

@@ -21,23 +21,6 @@ test "a stripped build-up goes back on, in its own material first" {
   ]
 }
 
-test "the first choice is the one that a cobbler would make" {
-  (text, expected) = each(
-    ("B heel on 9 rubber off 5", "B heel on 5 rubber off 5"),
-    ("L sole off 4 leather", "L sole off 4 leather on 4 leather"),
-    ("L sole on 1.8 rubber", "B sole on 1.8 rubber"),
-    ("L heel off 5 on 9\nR heel off 5 on 8", "L heel off 5 on 5 rubber\nR heel off 5 on 5 rubber"),
-    ("B heel off 5 on 4 eva + 5 rubber", "B heel off 5 on 5 rubber"),
-    ("want L heel 6\nR heel on 6 eva", "want L heel 6\nL heel on 6 eva"),
-    ("want L heel 6\nB heel off 5 on 5", "want L heel 6\nL heel on 6 eva\nB heel off 5 on 5"),
-    (
-      "want L heel 6\nB heel off 5 on 6 eva + 5",
-      "want L heel 6\nB heel off 5 on 5\nL heel on 6 eva",
-    ),
-  )
-  expect fixed(text).first() == expected
-}
-
 test "a fix doesn't cut the other shoe down to make up for a lost build-up" {
   expect fixed("keep L full 2\nL full off 2", stock: Shelf { sheets: [] }).is_empty()
 }
@@ -147,18 +130,6 @@ test "a bare heel or ball is offered a sheet" {
   expect fixed("B full off 6", limits: limits).first() == "B full off 6 on 6 rubber"
   expect fixed("B heel off 5\nB sole off 4", limits: limits).first()
     == "B heel off 5 on 5 rubber\nB sole off 4 on 4 rubber"
-}
-
-test "a fix to two lines is offered once" {
-  expect fixed("L heel off 5 on 9\nR heel off 5 on 8") == [
-    "L heel off 5 on 5 rubber\nR heel off 5 on 5 rubber",
-    "L heel off 5 on 8 crepe\nR heel off 5 on 8\nB sole on 3 rubber",
-  ]
-}
-
-test "the fixes on offer all differ" (drafts: List<Draft>, drawn: Stock) {
-  offered = fixed(ticket_from(drafts.first_items(3)), stock: each(usual(), shelf_from(drawn)))
-  expect Set.of(offered).size == offered.size
 }
 
 // A fix's text in two parts: the lines that were there before, and the lines that it adds.
@@ -452,15 +423,6 @@ test "the wrong sheet in a stack is changed, and the build-up is left as it was 
   )
   expect fixed("{lead} {typed}\n{rest}").first() == "{lead} {mended}\n{rest}"
   expect review_of("{lead} {mended}\n{rest}", Tolerances {}).verdict == :passes
-}
-
-test "a stack is mended within tolerance before sound soles are raised to match it exactly" {
-  var stock = Shelf { sheets: [] }
-  stock.restock(:rubber, [30, 50])
-  stock.restock(:leather, [18])
-  lead = "B heel off 9.2 on 6 eva +"
-  expect fixed("{lead} 5 rubber", limits: Tolerances { forward: 5 }, stock: stock)
-    == ["{lead} 3 rubber", "{lead} 5 rubber\nB sole on 1.8 leather"]
 }
 
 test "a stack is mended along with a slip on another line" {
