@@ -1,16 +1,15 @@
-// Decides which proposals are offered. Each is written into the ticket, which is then read and
-// checked again from scratch, just as it will be if the cobbler accepts it.
-import ./marks { changes_only_marked }
-import ./missing { can_be_cut, is_all_stocked, missing_layers }
+// Finds a ticket's fixes. The search makes proposals, vetting drops each one that breaks a rule,
+// and ranking picks the best of the rest.
+import ./fix_rules { is_made_up, is_sound, most_fixes }
 import ./pair { Pair, measure }
 import ./proposals { proposals_for }
 import ./ranking { shortlist }
-import ./review { Review, adds_unasked_lift, review_of }
+import ./review { adds_unasked_lift, review_of }
+import ./sheet_plan { Swap }
 import ./shelf { Sheet, Shelf }
-import ./sheet_plan { Proposal, Swap }
-import ./shoe { Layer, Side, Spot, Zone, spots }
-import ./stance { Tolerances, honours }
-import ./ticket { Ticket, read_ticket }
+import ./stance { Tolerances }
+import ./ticket { read_ticket }
+import ./vetting { vet }
 
 pub data Fix {
   text: Text,          // The whole ticket, as it will be.
@@ -43,282 +42,4 @@ pub fn fixes_for(
   fixes = proposals_for(text, review, shelf)
     .filter_map(proposal => vet(proposal, text, limits, shelf, holds_gaps))
   shortlist(fixes, review)
-}
-
-// A ticket that's ready to cut gets one fix at most, and only if it has a missing layer.
-pub spec fn most_fixes(review: Review, shelf: Shelf) -> Int {
-  match review.verdict {
-    :faulty => 2
-    :passes if not is_all_stocked(review.ticket, shelf) => 1
-    else => 0
-  }
-}
-
-pub spec fn is_made_up(fix: Fix, limits: Tolerances, shelf: Shelf) -> Bool {
-  opaque
-  can_be_cut(review_of(fix.text, limits), shelf)
-}
-
-pub spec fn is_sound(
-  fix: Fix,
-  text: Str,
-  limits: Tolerances,
-  shelf: Shelf,
-  holds_gaps: Bool,
-) -> Bool {
-  opaque
-  review_of(fix.text, limits).verdict == :passes
-    and keeps_requests(read_ticket(text), read_ticket(fix.text))
-    and keeps_asked_gaps(measure(read_ticket(text)), measure(read_ticket(fix.text)), limits)
-    and keeps_hinted_gaps(read_ticket(text), read_ticket(fix.text), holds_gaps)
-    and takes_off_what_was_typed(read_ticket(text), read_ticket(fix.text))
-    and strips_nothing_twice(measure(read_ticket(text)), measure(read_ticket(fix.text)))
-    and invents_no_lift(measure(read_ticket(text)), measure(read_ticket(fix.text)))
-    and repeats_no_removal(measure(read_ticket(text)), measure(read_ticket(fix.text)))
-    and spreads_no_cork(measure(read_ticket(text)), measure(read_ticket(fix.text)))
-    and is_from_shelf(fix.sheets, read_ticket(text), read_ticket(fix.text), shelf)
-    and cuts_no_more_unstocked(read_ticket(text), read_ticket(fix.text), shelf)
-    and changes_only_marked(marks.cut(text, review_of(text, limits).marks(shelf)), fix.pieces)
-    and fix.text == fix.pieces.join("")
-}
-
-// A request's words may be marked, but no fix adds, drops or alters a request.
-spec fn keeps_requests(before: Ticket, after: Ticket) -> Bool {
-  opaque
-  (were, are) = (before.requests(), after.requests())
-  are.size == were.size
-    and (every at, was in were {
-      are[at].wish == was.wish and are[at].place == was.place and are[at].layer == was.layer
-    })
-}
-
-// Each difference that the customer asked for is there afterward, and no further off than it was.
-spec fn keeps_asked_gaps(before: Pair, after: Pair, limits: Tolerances) -> Bool {
-  every zone: Zone {
-    asked = before.asked_gap(zone)
-    if asked != 0 {
-      honours(after.gap(zone), asked, limits)
-        and (after.gap(zone) - asked).abs() <= (before.gap(zone) - asked).abs()
-    }
-  }
-}
-
-// Where only a remark could say what the customer wants, the difference stays exactly as it was.
-spec fn keeps_hinted_gaps(before: Ticket, after: Ticket, holds_gaps: Bool) -> Bool {
-  if holds_gaps or (before.requests().is_empty() and not before.side_remarks.is_empty()) {
-    every zone: Zone { measure(after).gap(zone) == measure(before).gap(zone) }
-  }
-}
-
-// Shoes that came in with a build-up may have different layers, so one can't lose what was typed
-// for the other. Each removal stays where it is, and only the rest of a dropped lift is added.
-spec fn takes_off_what_was_typed(before: Ticket, after: Ticket) -> Bool {
-  if any request in before.requests() { request.wish is :keep | :drop } {
-    keeps_removals(before, after)
-      and (every spot: Spot { loses_only_the_drop(measure(before), measure(after), spot) })
-  }
-}
-
-spec fn keeps_removals(before: Ticket, after: Ticket) -> Bool {
-  opaque
-  (typed, fixed) = (
-    before.jobs().map(job => (job.place, job.removed)),
-    after.jobs().map(job => (job.place, job.removed)),
-  )
-
-  every removal in typed {
-    removal.1.is_empty() or fixed.count(it => it == removal) >= typed.count(it => it == removal)
-  }
-}
-
-// A spot that already loses a layer loses no more, but for the rest of a dropped lift.
-spec fn strips_nothing_twice(before: Pair, after: Pair) -> Bool {
-  every spot: Spot {
-    was = before.at(spot.side, spot.zone)
-    if was.added > was.change { loses_only_the_drop(before, after, spot) }
-  }
-}
-
-spec fn loses_only_the_drop(before: Pair, after: Pair, spot: Spot) -> Bool {
-  (was, now) = (before.at(spot.side, spot.zone), after.at(spot.side, spot.zone))
-  extra = (now.added - now.change) - (was.added - was.change)
-  extra <= 0 or was.lift_removed + extra <= was.dropped
-}
-
-// More lift comes off than before only where the shoe came in with a build-up.
-spec fn invents_no_lift(before: Pair, after: Pair) -> Bool {
-  every side: Side {
-    every zone: Zone {
-      if after.at(side, zone).lift_removed > before.at(side, zone).lift_removed {
-        before.at(side, zone).had > 0
-      }
-    }
-  }
-}
-
-// What's neither lift nor tread is cork or EVA, which may be the lift by another name. Where any
-// comes off, no more lift, cork or EVA is taken off than was typed.
-spec fn repeats_no_removal(before: Pair, after: Pair) -> Bool {
-  every spot: Spot {
-    (was, now) = (before.at(spot.side, spot.zone), after.at(spot.side, spot.zone))
-    typed = was.added - was.change - was.tread_removed
-    if typed > was.lift_removed { now.added - now.change - now.tread_removed <= typed }
-  }
-}
-
-// Cork is all that goes on a spot only if it was before, or if a build-up is kept or wanted there.
-spec fn spreads_no_cork(before: Pair, after: Pair) -> Bool {
-  every spot: Spot {
-    (was, now) = (before.at(spot.side, spot.zone), after.at(spot.side, spot.zone))
-    if now.added > 0 and now.cork_added >= now.added {
-      was.asked > 0 or (was.added > 0 and was.cork_added >= was.added)
-    }
-  }
-}
-
-// The sheets that a fix names are on the shelf, and each goes on. No other layer is written to go
-// on more often than it was.
-spec fn is_from_shelf(named: [Sheet], before: Ticket, after: Ticket, shelf: Shelf) -> Bool {
-  opaque
-  (typed, fixed) =
-    (before.jobs().flat_map(job => job.added), after.jobs().flat_map(job => job.added))
-  (every sheet in named {
-    shelf.sheets.has(sheet) and (any layer in fixed { is_cut_from(layer, sheet) })
-  })
-    and (every layer in fixed {
-      fixed.count(it => it == layer) <= typed.count(it => it == layer)
-        or (any sheet in named { is_cut_from(layer, sheet) })
-    })
-}
-
-spec fn is_cut_from(layer: Layer, sheet: Sheet) -> Bool {
-  layer.thickness == sheet.thickness and layer.material == some(sheet.material)
-}
-
-// A layer that no sheet on the shelf will make goes on no more shoes than it did.
-spec fn cuts_no_more_unstocked(before: Ticket, after: Ticket, shelf: Shelf) -> Bool {
-  opaque
-  every layer in after.jobs().flat_map(job => job.added) {
-    after.pieces_of(layer) <= before.pieces_of(layer)
-      or (any sheet in shelf.sheets {
-        is_cut_from(layer, sheet) or (layer.material is none and layer.thickness == sheet.thickness)
-      })
-  }
-}
-
-fn vet(proposal: Proposal, text: Str, limits: Tolerances, shelf: Shelf, holds_gaps: Bool) -> Fix? {
-  claim if result is some(fix) { is_sound(fix, text, limits, shelf, holds_gaps) }
-  claim if result is some(fix) and review_of(text, limits).verdict == :passes {
-    is_made_up(fix, limits, shelf)
-  }
-
-  before = review_of(text, limits)
-  pieces = marks.reword(marks.cut(text, before.marks(shelf)), proposal.rewordings)
-  fixed = pieces.join("")
-  after = review_of(fixed, limits)
-  if after.verdict != :passes { return none }
-  if before.verdict == :passes and not missing_layers(after, shelf).is_empty() { return none }
-  if not has_same_requests(before.ticket, after.ticket) { return none }
-  if not can_supply(shelf, proposal.sheets, before.ticket, after.ticket) { return none }
-  if needs_more_unstocked(shelf, before.ticket, after.ticket) { return none }
-  if before.ticket.lists_a_build_up() and moves_a_removal(before.ticket, after.ticket) {
-    return none
-  }
-
-  if spots.any(spot => takes_more_off(before, after.pair, spot)) { return none }
-  if spots.any(spot => spreads_removal(before.pair, after.pair, spot)) { return none }
-  if spots.any(spot => repeats_removal(before.pair, after.pair, spot)) { return none }
-  if spots.any(spot => spreads_cork(before.pair, after.pair, spot)) { return none }
-  if spots.any(spot => leaves_no_tread(before, after.ticket, spot)) { return none }
-  if strays(before, after.pair, :heel, holds_gaps) { return none }
-  if strays(before, after.pair, :ball, holds_gaps) { return none }
-
-  Fix {
-    text: fixed,
-    pieces,
-    sheets: proposal.sheets,
-    stack_swaps: proposal.stack_swaps,
-    pair: after.pair,
-    edits: proposal.edits,
-    mends_side_slip: proposal.mends_side_slip,
-  }
-}
-
-fn has_same_requests(before: Ticket, after: Ticket) -> Bool {
-  claim if result { keeps_requests(before, after) }
-
-  before.requests().map(it => (it.wish, it.place, it.layer))
-    == after.requests().map(it => (it.wish, it.place, it.layer))
-}
-
-fn can_supply(shelf: Shelf, named: [Sheet], before: Ticket, after: Ticket) -> Bool {
-  claim if result { is_from_shelf(named, before, after, shelf) }
-
-  typed = before.jobs().flat_map(job => job.added)
-  fixed = after.jobs().flat_map(job => job.added)
-  named.all(sheet => shelf.sheets.has(sheet) and fixed.any(layer => sheet.makes(layer)))
-    and Set.of(fixed).all(layer => {
-      named.any(sheet => sheet.makes(layer))
-        or fixed.count(it => it == layer) <= typed.count(it => it == layer)
-    })
-}
-
-fn needs_more_unstocked(shelf: Shelf, before: Ticket, after: Ticket) -> Bool {
-  claim if not result { cuts_no_more_unstocked(before, after, shelf) }
-
-  Set.of(after.jobs().flat_map(job => job.added)).any(layer => {
-    not shelf.has_sheet(layer.material, layer.thickness)
-      and after.pieces_of(layer) > before.pieces_of(layer)
-  })
-}
-
-fn moves_a_removal(before: Ticket, after: Ticket) -> Bool {
-  claim if not result { keeps_removals(before, after) }
-
-  typed = before.jobs().map(job => (job.place, job.removed))
-  fixed = after.jobs().map(job => (job.place, job.removed))
-  typed.any(removal => {
-    not removal.1.is_empty() and fixed.count(it => it == removal) < typed.count(it => it == removal)
-  })
-}
-
-fn takes_more_off(before: Review, after: Pair, spot: Spot) -> Bool {
-  was = before.pair.at(spot.side, spot.zone)
-  extra = after.at(spot.side, spot.zone).removed() - was.removed()
-  extra > was.left_on() and (was.removed() > 0 or before.ticket.lists_a_build_up())
-}
-
-fn spreads_removal(before: Pair, after: Pair, spot: Spot) -> Bool {
-  was = before.at(spot.side, spot.zone)
-  was.had <= 0 and after.at(spot.side, spot.zone).lift_removed > was.lift_removed
-}
-
-fn repeats_removal(before: Pair, after: Pair, spot: Spot) -> Bool {
-  (was, now) = (before.at(spot.side, spot.zone), after.at(spot.side, spot.zone))
-  was.loses_packing() and now.removed() - now.tread_removed > was.removed() - was.tread_removed
-}
-
-fn spreads_cork(before: Pair, after: Pair, spot: Spot) -> Bool {
-  was = before.at(spot.side, spot.zone)
-  was.asked <= 0 and not was.gets_only_cork() and after.at(spot.side, spot.zone).gets_only_cork()
-}
-
-// EVA stops a spot being bare, but a fix gives it more than packing unless that's all that came
-// off.
-fn leaves_no_tread(before: Review, after: Ticket, spot: Spot) -> Bool {
-  if not before.faults.has(:bare(spot)) { return false }
-
-  jobs = after.jobs().filter(job => job.place.covers(spot))
-  jobs.any(job => job.removed.any(layer => layer.is_tread()))
-    and jobs.all(job => job.added.all(layer => layer.is_packing()))
-}
-
-fn strays(review: Review, after: Pair, zone: Zone, holds_gaps: Bool) -> Bool {
-  before = review.pair
-  is_held = holds_gaps or review.ticket.may_hide_a_wish()
-  if is_held and after.gap(zone) != before.gap(zone) { return true }
-
-  asked = before.asked_gap(zone)
-  if after.asked_gap(zone) != asked { return true }
-  asked != 0 and (after.gap(zone) - asked).abs() > (before.gap(zone) - asked).abs()
 }

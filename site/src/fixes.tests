@@ -1,11 +1,11 @@
 import ./drafts {
-  Draft, Gauge, Namesake, Plies, Ply, Stock, line_from, loosest, shelf_for, shelf_from, ticket_from,
-  with_lifts_typed,
+  Draft, Namesake, Stock, line_from, loosest, shelf_from, ticket_from, with_lifts_typed,
 }
 import ./helpers { fixed }
-import ./marks { Kind, Rewording }
+import ./marks { Kind }
+import ./review { Review }
 import ./shelf { usual }
-import ./shoe { Material, Place, Shoes, height }
+import ./shoe { spots }
 
 test "a thin heel gets a thicker sheet, or a slip under it" {
   expect fixed("L heel off 6 on 6\nRt heel:  OFF 6mm, on 4 rubber, \nnote é") == [
@@ -36,11 +36,6 @@ test "a lift that's resized is still called a lift" {
     == "want L heel 8\nL heel on 4 eva lift + 4 eva lift"
 }
 
-test "nothing is offered that the shelf can't supply" {
-  stock = Shelf { sheets: [Sheet { material: :rubber, thickness: 100 }] }
-  expect fixed("L heel off 6 on 4 rubber\nR heel off 6 on 6", stock: stock).is_empty()
-}
-
 test "nothing is offered for a ticket that passes with no missing layer, or that can't be read" {
   expect fixed(each("B heel off 5 on 6", "L heel off 6 on 4\nwnt R heel 2")).is_empty()
 }
@@ -48,15 +43,6 @@ test "nothing is offered for a ticket that passes with no missing layer, or that
 test "a lift isn't evened out just because its request was left off" {
   expect fixed(each("L full on 6 eva lift", "keep L full 4\nL full off 4 lift on 6 eva lift"))
     .is_empty()
-}
-
-test "a loose tolerance doesn't let a fix eat into a difference that was exact" {
-  stock = Shelf { sheets: [Sheet { material: :rubber, thickness: 50 }] }
-  text = "want L heel 6\nL heel off 5 on 16\nR heel off 5 on 10"
-
-  // Heels of 5 + 5 and 5 would pass too, but would differ by only 5 mm.
-  expect fixed(text, limits: Tolerances { build_up: 100 }, stock: stock)
-    == ["{text}\nB sole on 5 rubber"]
 }
 
 test "nothing is offered when a lift comes off a shoe that has none" {
@@ -67,12 +53,6 @@ test "nothing is offered when a lift comes off a shoe that has none" {
 test "a lift with no keep line is still replaced" {
   expect fixed("L heel off 6 lift + 5 on 5 rubber\nR heel off 5 on 5 rubber").first()
     == "L heel off 6 lift + 5 on 6 eva + 5 rubber\nR heel off 5 on 5 rubber"
-}
-
-test "a fix doesn't take a lift off the other shoe" {
-  offered = fixed("R full off 10 eva lift on 4 crepe + 8 cork")
-  expect not offered.is_empty()
-  expect offered.filter(text => not text.starts_with("R full off 10 eva lift")) == []
 }
 
 test "a difference isn't evened out when a note or a heading may be asking for it" {
@@ -120,84 +100,11 @@ test "the new line takes off just what's left of the lift, and comes before any 
   expect fixed("{request}\n{work}").first() == "{request}\n{expected}"
 }
 
-test "a lift that comes off by another name isn't taken off again to make up for a thick heel" {
-  expect fixed("drop L heel 4\nL heel off 4 cork\nB heel off 5 on 9 rubber")
-    == ["drop L heel 4\nL heel off 4 cork\nB heel off 5 on 5 rubber"]
-}
-
 test "a bare heel or ball is offered a sheet" {
   limits = each(Tolerances {}, loosest)
   expect fixed("B full off 6", limits: limits).first() == "B full off 6 on 6 rubber"
   expect fixed("B heel off 5\nB sole off 4", limits: limits).first()
     == "B heel off 5 on 5 rubber\nB sole off 4 on 4 rubber"
-}
-
-// A fix's text in two parts: the lines that were there before, and the lines that it adds.
-fn old_and_new_lines(fix: Fix, text: Str, limits: Tolerances, stock: Shelf) -> (Ticket, Ticket) {
-  var old_lines = "", new_lines = ""
-  for at, piece in marks.cut(text, review_of(text, limits).marks(stock)) {
-    (first, rest) = fix.pieces[at].cut('\n')
-    old_lines.add(if piece.kind is none { fix.pieces[at][..] } else { first })
-    if piece.kind is not none and rest is some(lines) { new_lines.add("{lines}\n") }
-  }
-
-  (read_ticket(old_lines), read_ticket(new_lines))
-}
-
-test "a fix uses sheets from the shelf, keeps the requests, and only takes off a dropped lift" (
-  drafts: List<Draft>,
-  limits: Tolerances,
-  drawn: Stock,
-) {
-  stock = each(usual(), shelf_from(drawn))
-  text = ticket_from(drafts.first_items(5))
-  before = read_ticket(text)
-  for fix in fixes_for(text, limits, stock) {
-    after = read_ticket(fix.text)
-    expect after.requests().map(it => (it.wish, it.place, it.layer))
-      == before.requests().map(it => (it.wish, it.place, it.layer))
-
-    (old_lines, new_lines) = old_and_new_lines(fix, text, limits, stock)
-    expect old_lines.jobs().map(job => job.removed) == before.jobs().map(job => job.removed)
-    for spot in spots {
-      tally = measure(before).at(spot.side, spot.zone)
-      removed = new_lines.jobs().filter(job => job.place.covers(spot)).flat_map(job => job.removed)
-      expect removed.all(layer => layer.is_lift)
-      expect removed.is_empty() or height(removed) == tally.dropped - tally.lift_removed
-    }
-
-    typed = before.jobs().flat_map(job => job.added)
-    for layer in after.jobs().flat_map(job => job.added).filter(it => not typed.has(it)) {
-      sheet = Sheet {
-        material: layer.material else panic("a fix names its material"),
-        thickness: layer.thickness,
-      }
-
-      expect fix.sheets.has(sheet) and stock.sheets.has(sheet)
-    }
-  }
-}
-
-// `vet` drops a bad proposal without a word, so a slip in the search would only cost a fix.
-test "no proposal has to be dropped for its sheets or for touching a request" (
-  drafts: List<Draft>,
-  limits: Tolerances,
-  drawn: Stock,
-) {
-  stock = each(usual(), shelf_from(drawn))
-  text = ticket_from(drafts.first_items(5))
-  before = review_of(text, limits)
-  if before.verdict != :faulty { return }
-
-  for proposal in proposals_for(text, before, stock) {
-    reworded = marks.reword(marks.cut(text, before.marks(stock)), proposal.rewordings).join("")
-    expect request_rows(reworded) == request_rows(text)
-    expect can_supply(stock, proposal.sheets, before.ticket, read_ticket(reworded))
-  }
-}
-
-fn request_rows(text: Str) -> List<Str> {
-  text.lines().filter(row => row.contains("keep") or row.contains("want") or row.contains("drop"))
 }
 
 type Spelling = lower | upper | capital
@@ -232,54 +139,6 @@ test "however a remark names a side, no fix changes the difference between the s
   }
 }
 
-// What a proposal comes to, if it gets through, that puts new words in place of some marked ones.
-fn vetted(text: Str, marked: Str, words: Str, sheets: [Sheet] = []) -> Text? {
-  pieces = marks.cut(text, review_of(text, Tolerances {}).marks(usual()))
-  piece = pieces.first_where(it => it.kind is not none and it.text == marked)
-    else panic("those words aren't marked")
-  proposal = Proposal { rewordings: [Rewording { span: piece.span, words }], sheets }
-  vet(proposal, text, Tolerances {}, usual(), false)?.text
-}
-
-test "a proposal that passes by changing a request is turned down" {
-  work = "B heel off 6 on 6 rubber"
-  text = "drop L heel 4\n{work}"
-  honest = "drop L heel 4\nL heel off 4 lift"
-  expect vetted(text, "drop L heel 4", honest) == "{honest}\n{work}"
-
-  words = each(
-    "",
-    "drop L heel 2\nL heel off 2 lift",
-    "drop R heel 4\nR heel off 4 cork",
-    "{honest}\nkeep B full 3",
-  )
-  expect review_of("{words}\n{work}", Tolerances {}).verdict == :passes
-  expect vetted(text, "drop L heel 4", words) is none
-}
-
-test "a proposal is turned down unless it names just the sheets it uses, and they're in stock" {
-  lead = "L heel off 6 on 6\nR heel"
-  (marked, text) = ("off 6 on 2.9 eva", "{lead} off 6 on 2.9 eva")
-  (rubber, crepe, leather) = (six_of(:rubber), six_of(:crepe), six_of(:leather))
-  expect vetted(text, marked, "off 6 on 6 rubber", sheets: [rubber]) == "{lead} off 6 on 6 rubber"
-
-  cases: List<(Text, List<Sheet>)> = [
-    ("6 leather", [leather]),
-    ("6 leather", [rubber]),
-    ("6 rubber", []),
-    ("6 rubber", [rubber, crepe]),
-    ("6", []),
-    ("2.9 eva + 2.9 eva", []),
-  ]
-
-  for (layers, sheets) in cases {
-    expect review_of("{lead} off 6 on {layers}", Tolerances {}).verdict == :passes
-    expect vetted(text, marked, "off 6 on {layers}", sheets: sheets) is none
-  }
-}
-
-fn six_of(material: Material) -> Sheet { Sheet { material, thickness: 60 } }
-
 test "a new lift isn't evened out when thinner soles go on, or when another build-up is wanted" {
   text = each(
     "B full off 10 on 4 rubber\nL full on 6 eva lift",
@@ -298,43 +157,6 @@ test "a lift that's only put back, or that's on the wrong shoe, doesn't hold bac
     == "want L heel 6\nL heel on 6 eva lift"
 }
 
-test "work is only copied to the other shoe if its sheets are on the shelf" {
-  expect not fixed("L full on 7.3 eva").has("B full on 7.3 eva")
-  expect fixed("L full on 6 eva", stock: Shelf { sheets: [] }) == []
-  expect fixed("L full on 6").has("B full on 6")
-
-  // This asks for no more of the sheet than the counter did.
-  expect fixed("want L heel 7\nR heel on 7 eva").first() == "want L heel 7\nL heel on 7 eva"
-}
-
-test "a bare heel isn't given only cork to walk on" {
-  lead = "keep L heel 6 cork\nL heel off 6 lift"
-  offered = fixed("{lead}\nB heel off 5 rubber")
-  expect not offered.has("{lead} on 6 rubber + 5 rubber\nB heel off 5 rubber\nR heel on 5 cork")
-  expect offered.has("{lead} on 3 cork + 3 cork\nB heel off 5 rubber on 5 rubber")
-  expect fixed("B full off 6 eva").first() == "B full off 6 eva on 6 eva"
-}
-
-test "where a tread comes off and leaves a place bare, every fix gives it a tread" (
-  others: List<Draft>,
-  place: Place,
-  gauge: Gauge,
-  limits: Tolerances,
-) {
-  tread = each(Ply.plain(gauge), Ply.named(gauge, :leather))
-  text = ticket_from(others.first_items(2).list() + [Draft.peel(place, [tread])])
-  faults = review_of(text, limits).faults
-  for fix in fixes_for(text, limits, usual()) {
-    for spot in spots.filter(it => place.covers(it) and faults.has(:bare(it))) {
-      jobs = read_ticket(fix.text).jobs().filter(job => job.place.covers(spot))
-
-      // A fix that changes the line's side leaves the old tread where it is.
-      if not jobs.any(job => job.removed.has(tread.layer())) { continue }
-      expect jobs.flat_map(job => job.added).any(it => it.material is not some(:cork | :eva))
-    }
-  }
-}
-
 test "one wrong sheet is mended by itself, though sound lines are marked too" {
   sound = "want L heel 6\nwant B full 4\nL heel on 6 eva\nB full on 4 eva"
   var small = Shelf { sheets: [] }
@@ -342,24 +164,6 @@ test "one wrong sheet is mended by itself, though sound lines are marked too" {
   small.restock(:crepe, [30, 60])
   expect fixed("{sound}\nB heel off 3 on 6 crepe", stock: each(small, usual())).first()
     == "{sound}\nB heel off 3 on 3 crepe"
-}
-
-test "a fix doesn't make cork all that goes on a place with no build-up" {
-  expect not fixed("L heel on 1.5 cork").has("B heel on 1.5 cork")
-  expect fixed("B heel off 5 cork").first() == "B heel off 5 cork on 5 rubber"
-
-  var stock = Shelf { sheets: [] }
-  stock.restock(:cork, [40])
-  expect fixed("B heel off 5 on 9", stock: stock) == []
-  stock.restock(:eva, [20])
-  expect fixed("B heel off 5 on 9", stock: stock) == ["B heel off 5 on 9\nB sole on 2 eva + 2 eva"]
-}
-
-test "cork alone is still offered as a build-up, or in place of cork that was typed" {
-  expect fixed("want L heel 5 cork").first() == "want L heel 5 cork\nL heel on 5 cork"
-  expect fixed("keep L heel 5\nL heel off 5 cork").first()
-    == "keep L heel 5\nL heel off 5 cork on 5 cork"
-  expect fixed("B heel off 5 cork on 9 cork").first() == "B heel off 5 cork on 5 cork"
 }
 
 test "a place that gets only cork is offered a tread like the old one, and keeps its build-up" {
@@ -372,38 +176,6 @@ test "a place that gets only cork is offered a tread like the old one, and keeps
     ("keep L heel 6\nL heel off 6 lift + 5 on", "6 cork lift", "6 cork lift + 5 rubber"),
   )
   expect fixed("{lead} {typed}").first() == "{lead} {mended}"
-}
-
-test "a lift isn't taken off where cork or EVA already comes off" {
-  lead = "drop L heel 4\nL heel off {each("4 cork + 5", "3 eva + 6")} on"
-  offered = fixed("{lead} 9 rubber")
-  expect offered.first() == "{lead} 5 rubber"
-  expect offered.all(text => text.count("off") == 1)
-}
-
-test "a lift is still taken off a place that loses no cork or EVA" {
-  (request, removal, work) = each(
-    ("drop L heel 4", "L heel off 4 lift", "L heel off 4 rubber on 4 rubber"),
-    ("drop L heel 4", "L heel off 3 lift", "L heel off 1 cork lift"),
-    ("drop L full 4", "L sole off 4 lift", "L heel off 4 cork + 5 on 5 rubber"),
-  )
-  expect fixed("{request}\n{work}").first() == "{request}\n{removal}\n{work}"
-}
-
-test "one fix takes the lift off one heel, and thins the other where cork comes off" {
-  expect fixed("drop B heel 4\nL heel off 4 cork + 5 on 9 rubber").first()
-    == "drop B heel 4\nR heel off 4 lift\nL heel off 4 cork + 5 on 5 rubber"
-}
-
-test "a change of side takes neither a tread nor a lift off where cork comes off" {
-  lead = "B full off 2 cork on 2 eva"
-  expect review_of("{lead}\nB heel off 4 on 6 rubber", Tolerances {}).verdict == :passes
-  expect vetted("{lead}\nL heel off 4 on 6 rubber", "L", "B") is none
-
-  work = "heel off {each("4 lift", "4 cork")} on 6 rubber"
-  asked = "{lead}\nkeep B heel 4\nwant L heel 2"
-  expect review_of("{asked}\nL {work}", Tolerances {}).verdict == :passes
-  expect vetted("{asked}\nR {work}", "R", "L") is none
 }
 
 test "the wrong sheet in a stack is changed, and the build-up is left as it was asked for" {
@@ -446,46 +218,6 @@ test "a lift that grows, or that no keep covers, still holds back every fix" {
   )
   expect review_of(text, Tolerances {}).verdict == :faulty
   expect fixed(text) == []
-}
-
-// The sides of a ticket's lines that take something off.
-fn stripped_sides(text: Str) -> List<Shoes> {
-  read_ticket(text).jobs().filter(job => not job.removed.is_empty()).map(job => job.place.shoes)
-}
-
-test "a kept build-up isn't taken off the other shoe too, to even out a thick sheet" {
-  lead = "keep L full 3{each(" cork", "")}\nB full off 8 on 8 crepe\nL full off 3 cork on"
-  expect review_of("{lead} 5 cork", Tolerances {}).verdict == :faulty
-  offered = fixed("{lead} 5 cork")
-  expect offered.first() == "{lead} 3 cork"
-  expect review_of("{lead} 3 cork", Tolerances {}).verdict == :passes
-  expect offered.filter(text => stripped_sides(text) != [:both, :left]) == []
-}
-
-test "a kept build-up isn't taken off the other shoe too, to even out an extra layer" {
-  offered = fixed("keep L full 10{each(" eva", "")}\nL full off 10 eva on 10 eva + 6 rubber")
-  expect not offered.is_empty()
-  expect offered.filter(text => stripped_sides(text) != [:left]) == []
-}
-
-// One shoe gets too much, so that doing the same to the other would often pass.
-test "on a ticket that lists a build-up, a line that takes anything off keeps its side" (
-  place: Place,
-  build_up: Ply,
-  worn: Plies,
-  extra: Ply,
-  others: List<Draft>,
-) {
-  request = Draft.ask(place, each(:keep, :drop), build_up)
-  work = Draft.swap(place, worn, worn.first_items(3).list() + [extra], false)
-  text = ticket_from([request, work] + others.first_items(each(0, 2)).list())
-  stock = shelf_for(text)
-  for fix in fixes_for(text, loosest, stock) {
-    (old_lines, _) = old_and_new_lines(fix, text, loosest, stock)
-    for at, job in read_ticket(text).jobs() {
-      expect job.removed.is_empty() or old_lines.jobs()[at].place == job.place
-    }
-  }
 }
 
 test "a dropped lift that comes off by name isn't taken off again" {
@@ -531,41 +263,6 @@ test "a fix doesn't put only cork in place of a listed layer that may be the tre
 
 fn marked_words(text: Str, review: Review) -> List<(Text, Kind?)> {
   marks.cut(text, review.marks(usual())).map(piece => (piece.text.replace(" lift", ""), piece.kind))
-}
-
-test "a change of side doesn't take off a tread that another line already takes off" {
-  rest = "R heel off 4 on 4 rubber\nR sole off 4 on 4 rubber"
-  offered = fixed("L full off 4 on 6 rubber\n{rest}")
-  expect offered.first() == "L full off 4 on 4 rubber\n{rest}"
-  expect offered.filter(text => stripped_sides(text) != [:left, :right, :right]) == []
-  expect fixed("L full off 3 on 6 rubber + 6 rubber\nR sole off 3 on 3 rubber")
-      .filter(text => stripped_sides(text) != [:left, :right])
-    == []
-}
-
-test "a change of side may still take a tread off a place that loses nothing else" {
-  rest = each("", "\nR sole off 4 on 4 rubber")
-  expect fixed("L heel off 4 on 6 rubber{rest}").has("B heel off 4 on 6 rubber{rest}")
-}
-
-// The first line puts on too much, so that doing the same to the other shoe would often pass.
-test "a change of side takes nothing off a place that another line takes something off" (
-  place: Place,
-  worn: Plies,
-  extra: Ply,
-  renewals: List<(Place, Plies)>,
-) {
-  work = Draft.swap(place, worn, worn.first_items(3).list() + [extra], false)
-  others = renewals.first_items(each(1, 2)).map(it => Draft.swap(it.0, it.1, it.1, false))
-  text = ticket_from([work] + others)
-  (stock, typed) = (shelf_for(text), read_ticket(text).jobs())
-  for fix in fixes_for(text, loosest, stock) {
-    (old_lines, _) = old_and_new_lines(fix, text, loosest, stock)
-    for at, job in old_lines.jobs() {
-      reached = spots.filter(spot => job.place.covers(spot) and not typed[at].place.covers(spot))
-      expect not reached.any(spot => typed.any(other => other.place.covers(spot)))
-    }
-  }
 }
 
 test "a wanted lift on the wrong side is moved, before the pair is built up round it" {

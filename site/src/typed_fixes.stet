@@ -1,6 +1,7 @@
 // Writes a spelled-out ticket's fixes into the ticket as it was typed. Each is then read again,
 // since new words could join a phrase beside them and make a longer one.
-import ./fixes { Fix, fixes_for, is_made_up, is_sound, most_fixes }
+import ./fix_rules { is_made_up, is_sound, most_fixes }
+import ./fixes { Fix, fixes_for }
 import ./marks { changes_only_marked }
 import ./missing { can_be_cut }
 import ./phrases { Phrasebook }
