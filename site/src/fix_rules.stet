@@ -3,33 +3,30 @@
 import ./fixes { Fix }
 import ./marks { changes_only_marked }
 import ./missing { can_be_cut, is_all_stocked }
-import ./pair { Pair, measure }
+import ./pair { Pair }
+import ./reading { Reading }
 import ./review { Review, review_of }
 import ./shelf { Sheet, Shelf }
 import ./shoe { Layer, Side, Spot, Zone }
+import ./side_words { side_remarks }
 import ./stance { Tolerances, honours }
-import ./ticket { Ticket, read_ticket }
+import ./ticket { Ticket }
 
-pub spec fn is_sound(
-  fix: Fix,
-  text: Str,
-  limits: Tolerances,
-  shelf: Shelf,
-  holds_gaps: Bool,
-) -> Bool {
+pub spec fn is_sound(fix: Fix, reading: Reading, limits: Tolerances, shelf: Shelf) -> Bool {
   opaque
-  review_of(fix.text, limits).verdict == :passes
-    and keeps_requests(read_ticket(text), read_ticket(fix.text))
-    and keeps_asked_gaps(measure(read_ticket(text)), measure(read_ticket(fix.text)), limits)
-    and keeps_hinted_gaps(read_ticket(text), read_ticket(fix.text), holds_gaps)
-    and takes_off_what_was_typed(read_ticket(text), read_ticket(fix.text))
-    and strips_nothing_twice(measure(read_ticket(text)), measure(read_ticket(fix.text)))
-    and invents_no_lift(measure(read_ticket(text)), measure(read_ticket(fix.text)))
-    and repeats_no_removal(measure(read_ticket(text)), measure(read_ticket(fix.text)))
-    and spreads_no_cork(measure(read_ticket(text)), measure(read_ticket(fix.text)))
-    and is_from_shelf(fix.sheets, read_ticket(text), read_ticket(fix.text), shelf)
-    and cuts_no_more_unstocked(read_ticket(text), read_ticket(fix.text), shelf)
-    and changes_only_marked(marks.cut(text, review_of(text, limits).marks(shelf)), fix.pieces)
+  (before, after) = (reading.review, review_of(fix.text, limits))
+  after.verdict == :passes
+    and keeps_requests(before.ticket, after.ticket)
+    and keeps_asked_gaps(before.pair, after.pair, limits)
+    and keeps_hinted_gaps(reading, after.pair)
+    and takes_off_what_was_typed(before, after)
+    and strips_nothing_twice(before.pair, after.pair)
+    and invents_no_lift(before.pair, after.pair)
+    and repeats_no_removal(before.pair, after.pair)
+    and spreads_no_cork(before.pair, after.pair)
+    and is_from_shelf(fix.sheets, before.ticket, after.ticket, shelf)
+    and cuts_no_more_unstocked(before.ticket, after.ticket, shelf)
+    and changes_only_marked(marks.cut(reading.spelling.spelled, before.marks(shelf)), fix.pieces)
     and fix.text == fix.pieces.join("")
 }
 
@@ -69,18 +66,18 @@ spec fn keeps_asked_gaps(before: Pair, after: Pair, limits: Tolerances) -> Bool 
 }
 
 // Where only a remark could say what the customer wants, the difference stays exactly as it was.
-spec fn keeps_hinted_gaps(before: Ticket, after: Ticket, holds_gaps: Bool) -> Bool {
-  if holds_gaps or (before.requests().is_empty() and not before.side_remarks.is_empty()) {
-    every zone: Zone { measure(after).gap(zone) == measure(before).gap(zone) }
+spec fn keeps_hinted_gaps(before: Reading, after: Pair) -> Bool {
+  if before.review.ticket.requests().is_empty() and not side_remarks(before).is_empty() {
+    every zone: Zone { after.gap(zone) == before.review.pair.gap(zone) }
   }
 }
 
 // Shoes that came in with a build-up may have different layers, so one can't lose what was typed
 // for the other. Each removal stays where it is, and only the rest of a dropped lift is added.
-spec fn takes_off_what_was_typed(before: Ticket, after: Ticket) -> Bool {
-  if any request in before.requests() { request.wish is :keep | :drop } {
-    keeps_removals(before, after)
-      and (every spot: Spot { loses_only_the_drop(measure(before), measure(after), spot) })
+spec fn takes_off_what_was_typed(before: Review, after: Review) -> Bool {
+  if any request in before.ticket.requests() { request.wish is :keep | :drop } {
+    keeps_removals(before.ticket, after.ticket)
+      and (every spot: Spot { loses_only_the_drop(before.pair, after.pair, spot) })
   }
 }
 

@@ -1,9 +1,9 @@
 import ./drafts {
   Draft, Namesake, Stock, line_from, loosest, shelf_from, ticket_from, with_lifts_typed,
 }
-import ./helpers { fixed }
+import ./helpers { fixed, fixes_of }
 import ./marks { Kind }
-import ./review { Review }
+import ./review { Review, review_of }
 import ./shelf { usual }
 import ./shoe { spots }
 
@@ -55,29 +55,6 @@ test "a lift with no keep line is still replaced" {
     == "L heel off 6 lift + 5 on 6 eva + 5 rubber\nR heel off 5 on 5 rubber"
 }
 
-test "a difference isn't evened out when a note or a heading may be asking for it" {
-  text = each(
-    "L full on 6 eva\nnote customer wants left 6mm higher",
-    "#1 Smith wants left 6mm higher\nL full on 6 eva",
-  )
-  expect review_of(text, Tolerances {}).verdict == :faulty
-  expect fixed(text) == []
-  expect review_of("{text}\nwant L full 6", Tolerances {}).verdict == :passes
-}
-
-test "a side is a whole word, and an initial in a heading isn't one" {
-  remark =
-    each("#2 R. Wright", "#2 L Holt", "note bright, cleft, leftover", "note Noël, Noe\u{308}l")
-  expect fixed("{remark}\nL full on 6 eva").first() == "{remark}\nB full on 6 eva"
-}
-
-test "a side in a note doesn't stop a fix that keeps the difference, or that a request backs" {
-  expect fixed("B heel off 5 on 9 rubber\nnote left toe scuffed").first()
-    == "B heel off 5 on 5 rubber\nnote left toe scuffed"
-  expect fixed("want L heel 6\nR heel on 6 eva\nnote left leg").first()
-    == "want L heel 6\nL heel on 6 eva\nnote left leg"
-}
-
 test "a dropped lift that stays on gets a line to take it off" {
   text = "drop L heel 4\nB heel off 6 on 6 rubber"
   expect fixed(text, limits: each(Tolerances {}, loosest))
@@ -105,38 +82,6 @@ test "a bare heel or ball is offered a sheet" {
   expect fixed("B full off 6", limits: limits).first() == "B full off 6 on 6 rubber"
   expect fixed("B heel off 5\nB sole off 4", limits: limits).first()
     == "B heel off 5 on 5 rubber\nB sole off 4 on 4 rubber"
-}
-
-type Spelling = lower | upper | capital
-
-const side_words: List<Text> = ["left", "right", "lt", "rt", "l", "r"]
-const word_breaks: List<Text> = [" ", "(", ")", "/", "-", ".", ",", "!", "'", "’", "—", "_", "6"]
-
-test "however a remark names a side, no fix changes the difference between the shoes" (
-  drafts: List<Draft>,
-  spelling: Spelling,
-  breaks: (u8, u8),
-  is_heading: Bool,
-  limits: Tolerances,
-  drawn: Stock,
-) {
-  stock = each(usual(), shelf_from(drawn))
-  word = side_words[each(0..side_words.size)]
-  typed: Text = match spelling {
-    :lower => word
-    :upper => word.upper_ascii()
-    :capital => "{word[..1].upper_ascii()}{word[1..]}"
-  }
-
-  opening = if is_heading and word.size > 1 { "#2 Ito" } else { "note raise" }
-  (lead, tail) = (breaks.0 % word_breaks.size, breaks.1 % word_breaks.size)
-  work = drafts.filter(draft => draft is not :ask(_, _, _)).first_items(3).map(line_from)
-  text = "{opening} it{word_breaks[lead]}{typed}{word_breaks[tail]}up\n{work.join("\n")}"
-  before = measure(read_ticket(text))
-  for fix in fixes_for(text, limits, stock) {
-    after = measure(read_ticket(fix.text))
-    expect (after.gap(:heel), after.gap(:ball)) == (before.gap(:heel), before.gap(:ball))
-  }
 }
 
 test "a new lift isn't evened out when thinner soles go on, or when another build-up is wanted" {
@@ -248,7 +193,7 @@ test "a build-up that comes off by name is judged as a lift is, but for bare pla
   expect marked_words(text, named) == marked_words(twin, called)
 
   // Cork may be all that replaces a lift, but not a layer that's typed as a tread.
-  offered = fixes_for(twin, limits, usual())
+  offered = fixes_of(twin, limits, usual())
   treads = spots.filter(it => named.pair.at(it.side, it.zone).typed_tread_removed > 0)
   if offered.any(fix => treads.any(it => fix.pair.at(it.side, it.zone).gets_only_cork())) { return }
   expect fixed(text, limits: limits).map(it => it.replace(" lift", ""))
@@ -298,5 +243,5 @@ test "a wrong side is marked but not changed, if that would break a rule for eve
   )
   review = review_of(text, Tolerances {})
   expect review.marks(usual()).any(mark => mark.span == review.ticket.jobs()[0].side_span)
-  expect fixes_for(text, Tolerances {}, usual()).all(fix => not fix.sheets.is_empty())
+  expect fixes_of(text, Tolerances {}, usual()).all(fix => not fix.sheets.is_empty())
 }

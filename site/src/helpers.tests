@@ -1,10 +1,12 @@
 // Runs a ticket through the checker, for the tests to share.
-import ./fixes { fixes_for }
-import ./glossary { Glossary }
+import ./fixes { Fix, fixes_for }
+import ./glossaries { counter_words }
+import ./glossary { Entry, Glossary }
 import ./phrases { Phrasebook }
 import ./reading { Reading, reading_of }
 import ./shelf { Shelf, usual }
 import ./stance { Tolerances }
+import ./typed_fixes { typed_fixes_for }
 
 pub fn read(
   typed: Str,
@@ -14,9 +16,21 @@ pub fn read(
   reading_of(typed, Phrasebook(taught), limits)
 }
 
+// The fixes for a ticket, with nothing taught.
+pub fn fixes_of(text: Str, limits: Tolerances, stock: Shelf) -> List<Fix> {
+  fixes_for(read(text, limits: limits), limits, stock)
+}
+
 // The ticket as each of its fixes would leave it.
 pub fn fixed(text: Str, limits: Tolerances = Tolerances {}, stock: Shelf = usual()) -> List<Text> {
-  fixes_for(text, limits, stock).map(fix => fix.text)
+  fixes_of(text, limits, stock).map(fix => fix.text)
+}
+
+// The same as `fixed`, with the counter's words taught, and any other `lessons`.
+pub fn fixed_as_typed(typed: Str, lessons: [(Text, Text)] = []) -> List<Text> {
+  var taught = counter_words()
+  for (phrase, meaning) in lessons { taught.teach(Entry(phrase, meaning)) }
+  typed_fixes_for(typed, Phrasebook(taught), Tolerances {}, usual()).map(fix => fix.text)
 }
 
 // The ticket, with each marked piece in brackets.

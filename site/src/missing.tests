@@ -1,6 +1,5 @@
 import ./drafts { Gauge, Plies, Stock, like_for_like, loosest, shelf_from }
-import ./fixes { fixes_for }
-import ./helpers { fixed }
+import ./helpers { fixed, fixes_of }
 import ./mm { Thickness }
 import ./review { review_of }
 import ./shelf { usual }
@@ -122,7 +121,7 @@ test "a drawn ticket's fix changes just its missing layers, and is offered if th
   before = review_of(text, loosest)
   if before.verdict != :passes { return }
 
-  offered = fixes_for(text, loosest, stock)
+  offered = fixes_of(text, loosest, stock)
   layers = before.ticket.jobs().flat_map(job => job.added)
   absent = layers.count(layer => not stacks_for(layer, stock).has([layer]))
   expect missing_layers(before, stock).size == absent

@@ -10,6 +10,7 @@ import ./review { Review }
 import ./shelf { Shelf }
 import ./shoe { Side, Spot, Zone, spots }
 import ./shorthand { Doubt }
+import ./side_words { may_be_uneven_by_wish, side_remarks }
 import ./stance { Fault }
 import ./ticket { Ticket }
 
@@ -24,14 +25,15 @@ pub fn notes_on(reading: Reading, shelf: Shelf) -> List<Note> {
     notes.push(Note { kind: :unread, text: query_lift(removed, listed, places) })
   }
 
+  may_be_wished = may_be_uneven_by_wish(reading)
   for fault in review.faults {
     // A fault that's the same at heel and ball, or on both shoes, has one sentence for the two.
-    note = Note { kind: kind_of(fault), text: describe(fault, review) }
+    note = Note { kind: kind_of(fault), text: describe(fault, review, may_be_wished) }
     if not notes.has(note) { notes.push(note) }
   }
 
-  if review.may_be_uneven_by_wish() {
-    notes.push(Note { kind: :uneven, text: query_remarks(review.ticket) })
+  if may_be_wished {
+    notes.push(Note { kind: :uneven, text: query_remarks(reading) })
   }
 
   for sheet in Set.of(missing_layers(review, shelf).map(it => it.sheet)) {
@@ -78,12 +80,12 @@ fn query_lift(removed: Int, listed: Int, places: [Spot]) -> Text {
   "{removal}, where “keep” and “drop” lines list only {mm.plain(listed)} mm."
 }
 
-fn query_remarks(ticket: Ticket) -> Text {
-  remarks = ticket.side_remarks.map(remark => "“{remark}”").join(" and ")
+fn query_remarks(reading: Reading) -> Text {
+  remarks = side_remarks(reading).map(remark => "“{remark}”").join(" and ")
   "A side is named in {remarks}. If the customer asked for a difference, add a “want” line."
 }
 
-fn describe(fault: Fault, review: Review) -> Text {
+fn describe(fault: Fault, review: Review, may_be_wished: Bool) -> Text {
   pair = review.pair
   match fault {
     :stripped(spot) => {
@@ -111,7 +113,7 @@ fn describe(fault: Fault, review: Review) -> Text {
       "Asked for {asked} {zone_name(zone, pair)}, but gets {gap}."
     }
     :uneven(zone) => {
-      unasked = if review.ticket.may_hide_a_wish() { "" } else { ", which nobody asked for" }
+      unasked = if may_be_wished { "" } else { ", which nobody asked for" }
       "Leaves {taller(pair.gap(zone))} {zone_name(zone, pair)}{unasked}."
     }
     :tipped(side) => {

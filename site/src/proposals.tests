@@ -1,7 +1,7 @@
 // Most drawn tickets are past mending, and offering nothing would keep every claim about fixes. So
 // these tickets are right but for one slip, and have to be mended.
 import ./drafts { Draft, Gauge, Plies, Ply, Stock, shelf_from, ticket_from, with_lifts_typed }
-import ./fixes { fixes_for }
+import ./helpers { fixes_of }
 import ./review { review_of }
 import ./shelf { usual }
 import ./shoe { Material, Place, Shoes, spots }
@@ -66,7 +66,7 @@ test "a wrong sheet is caught, and is mended if the right one is on the shelf" (
 
   var stock = shelf_from(drawn)
   stock.restock(material, stock.thicknesses(material) + [right.thickness()])
-  expect not fixes_for(typed, strictest, stock).is_empty()
+  expect not fixes_of(typed, strictest, stock).is_empty()
 }
 
 type Gauges = List<(Gauge, Material)> where it.size <= 2
@@ -98,7 +98,7 @@ test "a wrong sheet anywhere in a stack is mended on its own line, and no other 
 
   var stock = each(usual(), shelf_from(drawn))
   stock.restock(material, stock.thicknesses(material) + [right.thickness()])
-  offered = fixes_for(typed, tolerances, stock)
+  offered = fixes_of(typed, tolerances, stock)
   expect not offered.is_empty()
   expect read_ticket(offered[0].text).jobs().map(job => job.place) == [place]
 }
@@ -131,7 +131,7 @@ test "a wrong tread is mended beside a kept lift, however much of it is put back
   }
 
   stock = shelf_from([(:rubber, right)])
-  expect fixes_for(typed, strictest, stock).is_empty() == (right.thickness() == wrong.thickness())
+  expect fixes_of(typed, strictest, stock).is_empty() == (right.thickness() == wrong.thickness())
 }
 
 test "with a want, a wrong side on a line that only adds is marked, and is mended first" (
@@ -164,7 +164,7 @@ test "with a want, a wrong side on a line that only adds is marked, and is mende
   expect before.marks(stock).any(mark => mark.span == jobs[jobs.size - 1].side_span)
 
   // Another line's side may do just as well.
-  first = fixes_for(typed, limits, stock).first() else panic("there's no fix")
+  first = fixes_of(typed, limits, stock).first() else panic("there's no fix")
   after = read_ticket(first.text).jobs()
   expect after.map(it => (it.removed, it.added)) == jobs.map(it => (it.removed, it.added))
   var moved = 0

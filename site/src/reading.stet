@@ -4,7 +4,7 @@ import ./marks { Mark, Piece }
 import ./phrases { Phrasebook }
 import ./review { Review, review_of }
 import ./shelf { Shelf }
-import ./shorthand { Doubt, Line, is_remark_on_a_side }
+import ./shorthand { Doubt }
 import ./spelling { Spelling, spell_out }
 import ./stance { Tolerances }
 import ./words { Span }
@@ -14,44 +14,14 @@ pub data Reading { spelling: Spelling, review: Review }
 
 pub fn reading_of(typed: Str, book: Phrasebook, limits: Tolerances) -> Reading {
   claim result.spelling == spell_out(typed, book)
-  claim is_judged_alike(result.review, review_of(result.spelling.spelled, limits))
+  claim result.review == review_of(result.spelling.spelled, limits)
   claim if result.review.verdict == :passes {
     every line in result.review.ticket.lines { line is not :doubtful(_) }
   }
 
   spelling = spell_out(typed, book)
-  var review = review_of(spelling.spelled, limits)
-  if not spelling.sightings.is_empty() {
-    review.ticket.side_remarks = side_remarks(spelling, review.ticket.lines)
-  }
-
+  review = review_of(spelling.spelled, limits)
   Reading { spelling, review }
-}
-
-// The stamp is the verdict, and the sums and the pieces to cut come from the rest.
-spec fn is_judged_alike(review: Review, other: Review) -> Bool {
-  review.verdict == other.verdict
-    and review.faults == other.faults
-    and review.pair == other.pair
-    and review.ticket.lines == other.ticket.lines
-}
-
-// Spelling out would hide the sides in "note L/R differ", and make "lft" in a heading an initial.
-fn side_remarks(spelling: Spelling, lines: [Line]) -> List<Text> {
-  sided = spelling.sightings.filter(it => it.setting == :remark and means_one_shoe(it.phrase.entry))
-  sided_rows = Set.of(sided.map(it => it.row.start))
-  var remarks = List<Text>(), offset = 0
-  for at, row in spelling.typed.split_inclusive('\n').first_items(lines.size) {
-    has_sided_phrase = (lines[at] is :heading | :note) and sided_rows.has(offset)
-    if has_sided_phrase or is_remark_on_a_side(lines[at], row) { remarks.push(row.trim()) }
-    offset += row.size
-  }
-
-  remarks
-}
-
-fn means_one_shoe(entry: Entry) -> Bool {
-  entry.meaning is some(meaning) and (words.meanings(meaning) is [:shoes(:left | :right)])
 }
 
 // The doubts, with their spans in the typed text.
@@ -67,6 +37,11 @@ pub fn Reading.doubts(self) -> List<Doubt> {
 fn Reading.stray_phrases(self) -> List<Span> {
   strays = @spelling.sightings.filter(it => it.setting == :work and it.phrase.entry.meaning is none)
   strays.map(it => it.phrase.span)
+}
+
+// The spelled-out text, cut at its marks. These are the pieces that a proposal rewords.
+pub fn Reading.spelled_pieces(self, shelf: Shelf) -> List<Piece> {
+  marks.cut(@spelling.spelled, @review.marks(shelf))
 }
 
 // The typed text, cut at its marks.

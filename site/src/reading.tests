@@ -3,6 +3,7 @@ import ./glossaries { counter_words, glossary_of }
 import ./glossary { Glossary }
 import ./helpers { marked_up, read, unmarked }
 import ./shelf { usual }
+import ./side_words { side_remarks }
 
 test "a ticket is stamped by what its phrases mean, and marked as it's typed" {
   (ready, stop, ask) = ("Ready to cut", "Don't cut", "Ask the counter")
@@ -69,18 +70,6 @@ test "a phrase of no height that shares a line is doubted once, and whole" {
     == [Doubt { reason: :shared_line, span: Span { start: 2, end: 11 } }]
 }
 
-test "the side-word rule sees typed sides, and phrases that mean left or right" {
-  sided = each("#302 Roy, lft leg is short", "note (LFT)", "note L/R differ", "note left topy")
-  expect read(
-    "polish\n{sided}\nnote topy\nL polish",
-    taught: counter_words(),
-  ).review.ticket.side_remarks == [sided]
-  expect read(
-    "#1 L/R Holt\nlft reheel\nlft polish",
-    taught: counter_words(),
-  ).review.ticket.side_remarks.is_empty()
-}
-
 test "the phrases that were read as shorthand are listed once each" {
   reading = read(
     "#1 raise\nB sole on TOPY + topy\nnote no restitch\npolish\nnote L/R (reheel)",
@@ -98,6 +87,7 @@ test "a drawn ticket is judged the same, whichever of its words are made into ph
   (typed, book) = in_counter_words(text, habits)
   (reading, plain) = (reading_of(typed, book, limits), review_of("{text}\n", limits))
   expect reading.spelling.spelled == "{text}\n" and reading.review == plain
+  expect side_remarks(reading) == side_remarks(read(text))
 
   stock = shelf_for(text)
   expect reading.pieces(stock).map(it => it.kind)
@@ -110,6 +100,7 @@ test "a ticket that has no taught phrase is judged and marked as ever" (drafts: 
   plain = review_of(text, Tolerances {})
   expect reading.review == plain
     and reading.pieces(usual()) == marks.cut(text, plain.marks(usual()))
+  expect side_remarks(reading) == side_remarks(read(text))
 }
 
 test "a line that has no side, or a word that isn't taught, stops a ticket in any phrases" (

@@ -164,7 +164,3 @@ spec fn ends_high_on_lift(ticket: Ticket, tally: Tally, spot: Spot) -> Bool {
     and (any request in ticket.requests() { request.wish == :keep and request.place.covers(spot) })
   tally.lift_added > 0 and tally.standing() > tally.asked and not is_put_back
 }
-
-pub fn Review.may_be_uneven_by_wish(self) -> Bool {
-  @ticket.may_hide_a_wish() and @faults.any(fault => fault is :uneven(_))
-}

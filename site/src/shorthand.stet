@@ -174,16 +174,6 @@ fn buried_work(text: Str, offset: Int) -> Line? {
   none
 }
 
-// A lone L or R in a heading is likely to be the customer's initial.
-pub fn is_remark_on_a_side(line: Line, text: Str) -> Bool {
-  if line is not :heading | :note { return false }
-  words.prose_words(text).any(word => match word {
-    "left" | "right" | "lt" | "rt" => true
-    "l" | "r" => line is :note
-    else => false
-  })
-}
-
 fn span_of(found: [Word]) -> Span {
   Span { start: found[0].span.start, end: found[found.size - 1].span.end }
 }

@@ -1,37 +1,29 @@
 // A ticket is the lines about one pair of shoes.
 import unicode
 import ./shoe { Layer }
-import ./shorthand {
-  Doubt, Job, Line, Request, is_heading, is_legible, is_line_break, is_remark_on_a_side, read_line,
-}
+import ./shorthand { Doubt, Job, Line, Request, is_heading, is_legible, is_line_break, read_line }
 
-// `side_remarks` are the heading and the notes that name a side, as they were typed.
-pub data Ticket { lines: List<Line>, side_remarks: List<Text> }
+pub data Ticket { lines: List<Line> }
 
 pub fn read_ticket(text: Str) -> Ticket {
   claim has_every_row(result, text)
   claim is_all_legible(text) or (any line in result.lines { line is :doubtful(_) })
 
-  var lines = List<Line>(), side_remarks = List<Text>(), offset = 0
+  var lines = List<Line>(), offset = 0
   for row in text.split_inclusive('\n') {
-    line = read_line(row, offset)
-    if is_remark_on_a_side(line, row) { side_remarks.push(row.trim()) }
-    lines.push(line)
+    lines.push(read_line(row, offset))
     offset += row.size
   }
 
-  Ticket { lines, side_remarks }
+  Ticket { lines }
 }
 
-// Each row that was typed is read, once and in its place, and none that names a side is overlooked.
+// Each row that was typed is read, once and in its place.
 pub spec fn has_every_row(ticket: Ticket, text: Str) -> Bool {
   opaque
   rows = text.split_inclusive('\n')
   ticket.lines.size == rows.size
     and (every at, row in rows { ticket.lines[at] == read_line(row, start_of(rows, at)) })
-    and (every at, row in rows {
-      if is_remark_on_a_side(ticket.lines[at], row) { not ticket.side_remarks.is_empty() }
-    })
 }
 
 // In terms of the text alone, no row has an unknown word or leaves out its side.
@@ -69,11 +61,6 @@ pub fn Ticket.pieces_of(self, layer: Layer) -> Int {
 }
 
 pub fn Ticket.lists_a_build_up(self) -> Bool { @requests().any(request => request.wish != :want) }
-
-// With no request to go by, a remark about one shoe could be the customer asking for a difference.
-pub fn Ticket.may_hide_a_wish(self) -> Bool {
-  not @side_remarks.is_empty() and @requests().is_empty()
-}
 
 // Cuts pasted text into tickets, with a new one at each heading.
 pub fn split_batch(text: Str) -> List<Text> {

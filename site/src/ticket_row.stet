@@ -11,6 +11,7 @@ import ./profile { Profile }
 import ./reading { Reading, reading_of }
 import ./review { Review }
 import ./shoe { Side }
+import ./side_words { may_be_uneven_by_wish }
 import ./sidebar
 import ./workshop
 
@@ -84,7 +85,7 @@ view Margin(slip: Slip, position: Int, reading: Reading, pieces: [Piece]) {
       :queried => <p class="aside">
         "Ask what lifts the pair has. Then correct the marked words, or the “keep” and “drop” lines."
       </p>
-      :faulty if review.may_be_uneven_by_wish() => <p class="aside">
+      :faulty if may_be_uneven_by_wish(reading) => <p class="aside">
         "No fix is offered, since it could even out what the customer wants."
       </p>
       :faulty if review.has_unasked_lift() => <p class="aside">

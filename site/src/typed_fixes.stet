@@ -25,17 +25,16 @@ pub fn typed_fixes_for(
   }
 
   reading = reading_of(typed, book, limits)
-  holds_gaps = reading.review.ticket.may_hide_a_wish()
   prove identical(reading, before)
   var offered = List<Fix>()
-  for model in fixes_for(reading.spelling.spelled, limits, shelf, holds_gaps: holds_gaps) {
+  for model in fixes_for(reading, limits, shelf) {
     invariant every it in offered { is_sound_as_typed(it, before, book, limits, shelf) }
     invariant if reading.review.verdict == :passes {
       every it in offered { is_made_up_as_typed(it, book, limits, shelf) }
     }
 
     fix = as_typed(model, reading, book, limits, shelf) else continue
-    prove is_sound(model, reading.spelling.spelled, limits, shelf, holds_gaps)
+    prove is_sound(model, reading, limits, shelf)
     prove is_sound_as_typed(fix, before, book, limits, shelf)
     offered.push(fix)
   }
@@ -55,13 +54,7 @@ spec fn is_sound_as_typed(
   opaque
   is_within_marks(fix, before, shelf)
     and (any model: Fix {
-      is_sound(
-        model,
-        before.spelling.spelled,
-        limits,
-        shelf,
-        before.review.ticket.may_hide_a_wish(),
-      ) and reads_as(fix, model, book, limits)
+      is_sound(model, before, limits, shelf) and reads_as(fix, model, book, limits)
     })
 }
 
@@ -114,7 +107,7 @@ fn as_typed(
 
 fn rephrasings_for(fix: Fix, reading: Reading, shelf: Shelf) -> List<Rephrasing> {
   var found = List<Rephrasing>()
-  for at, piece in marks.cut(reading.spelling.spelled, reading.review.marks(shelf)) {
+  for at, piece in reading.spelled_pieces(shelf) {
     if fix.pieces[at] == piece.text { continue }
     start = reading.spelling.source_of(piece.span).typed.start
     if edit found.last() is some(last) and start < last.span.end {

@@ -1,17 +1,11 @@
 import ./drafts { Draft, Habit, Plies, in_counter_words, like_for_like, loosest, ticket_from }
-import ./glossaries { counter_words }
-import ./glossary { Entry, Glossary }
+import ./glossary { Glossary }
+import ./helpers { fixed_as_typed, fixes_of }
 import ./sample
 import ./shelf { usual }
 import ./shoe { Place }
 import ./ticket { split_batch }
 import ./words
-
-fn fixed_as_typed(typed: Str, lessons: [(Text, Text)] = []) -> List<Text> {
-  var taught = counter_words()
-  for (phrase, meaning) in lessons { taught.teach(Entry(phrase, meaning)) }
-  typed_fixes_for(typed, Phrasebook(taught), Tolerances {}, usual()).map(fix => fix.text)
-}
 
 test "a fix spells out the phrase that it changes, and no other" {
   lead = "L/R half sole off 4 on topy heavy\nlft heel off 6 on 6 rubber\nR heel off 6 on"
@@ -86,21 +80,6 @@ test "a layer isn't made up if its new words would be misread with an unmarked p
   expect fixed_as_typed(typed, lessons: lessons) == []
 }
 
-test "a phrase for a side in a heading holds back a stack that changes the difference" {
-  work = "R full off 4 on 4\nL full off 4 on"
-  expect fixed_as_typed("#1 Roy\n{work} 4.5 leather") == ["#1 Roy\n{work} 5 leather"]
-  expect fixed_as_typed("#1 Roy, lft leg is short\n{work} 4.5 leather") == []
-}
-
-test "the side-word rule holds back just the fixes that it would for a built-in side word" {
-  remark = each("#302 Roy, lft leg is short", "note L/R differ")
-  expect fixed_as_typed("{remark}\nL full on 4 rubber") == []
-  expect fixed_as_typed("{remark}\nB heel off 5 on 9").first()
-    == "{remark}\nB heel off 5 on 5 rubber"
-  expect fixed_as_typed("L polish\nL full on 4 rubber")
-    == ["L polish\nL full on 1 rubber", "L polish\nB full on 4 rubber"]
-}
-
 test "a phrase is spelled out if a fix's words would make it part of a longer one" {
   lessons: List<(Text, Text)> = [("five", "5"), ("five rubber", "4 rubber")]
   typed = "B heel off five on five cork"
@@ -119,7 +98,7 @@ test "with nothing taught, the sample and drawn tickets keep their fixes" (draft
   samples = split_batch(sample.batch)
   text = each(ticket_from(drafts.first_items(3)), samples[drafts.size % samples.size])
   expect typed_fixes_for(text, Phrasebook(Glossary()), Tolerances {}, usual())
-    == fixes_for(text, Tolerances {}, usual())
+    == fixes_of(text, Tolerances {}, usual())
 }
 
 // Puts "mm" after each thickness that ends in an even figure.
@@ -137,7 +116,7 @@ test "a drawn ticket gets the same fixes, whichever of its words are made into p
   text = with_units(ticket_from(drafts.first_items(each(1, 3))))
   (typed, book) = in_counter_words(text, habits)
   (offered, plain) =
-    (typed_fixes_for(typed, book, limits, usual()), fixes_for(text, limits, usual()))
+    (typed_fixes_for(typed, book, limits, usual()), fixes_of(text, limits, usual()))
   expect offered.map(fix => gist(reading_of(fix.text, book, limits).spelling.spelled))
     == plain.map(fix => gist(fix.text))
 
@@ -160,7 +139,7 @@ test "missing layers are made up alike, whichever of a ticket's words are made i
   (typed, book) = in_counter_words(text, habits)
   offered = typed_fixes_for(typed, book, loosest, usual())
   expect offered.map(fix => gist(reading_of(fix.text, book, loosest).spelling.spelled))
-    == fixes_for(text, loosest, usual()).map(fix => gist(fix.text))
+    == fixes_of(text, loosest, usual()).map(fix => gist(fix.text))
 }
 
 fn gist(text: Str) -> List<List<words.Meaning>> {

@@ -4,10 +4,12 @@ import ./fix_rules { is_made_up, is_sound }
 import ./fixes { Fix }
 import ./missing { missing_layers }
 import ./pair { Tally }
+import ./reading { Reading }
 import ./review { Review, review_of }
 import ./sheet_plan { Proposal }
 import ./shelf { Sheet, Shelf }
 import ./shoe { Spot, Zone, spots }
+import ./side_words { may_hide_a_wish }
 import ./stance { Tolerances }
 import ./marks
 
@@ -28,31 +30,18 @@ type Rule =
   | cuts_no_more_unstocked
 
 // A ticket before and after a proposal, which says that it uses `sheets`.
-type Trial {
-  before: read Review,
-  after: read Review,
-  sheets: [Sheet],
-  shelf: read Shelf,
-  holds_gaps: Bool,
-}
+type Trial { before: read Reading, after: read Review, sheets: [Sheet], shelf: read Shelf }
 
-pub fn vet(
-  proposal: Proposal,
-  text: Str,
-  limits: Tolerances,
-  shelf: Shelf,
-  holds_gaps: Bool,
-) -> Fix? {
-  claim if result is some(fix) { is_sound(fix, text, limits, shelf, holds_gaps) }
-  claim if result is some(fix) and review_of(text, limits).verdict == :passes {
+pub fn vet(proposal: Proposal, before: Reading, limits: Tolerances, shelf: Shelf) -> Fix? {
+  claim if result is some(fix) { is_sound(fix, before, limits, shelf) }
+  claim if result is some(fix) and before.review.verdict == :passes {
     is_made_up(fix, limits, shelf)
   }
 
-  before = review_of(text, limits)
-  pieces = marks.reword(marks.cut(text, before.marks(shelf)), proposal.rewordings)
+  pieces = marks.reword(before.spelled_pieces(shelf), proposal.rewordings)
   fixed = pieces.join("")
   after = review_of(fixed, limits)
-  trial = Trial { before, after, sheets: proposal.sheets, shelf, holds_gaps }
+  trial = Trial { before, after, sheets: proposal.sheets, shelf }
   if not Rule.all.all(rule => trial.keeps(rule)) { return none }
 
   Fix {
@@ -69,10 +58,10 @@ pub fn vet(
 fn Trial.keeps(self, rule: Rule) -> Bool {
   match rule {
     :passes => @after.verdict == :passes
-    :is_made_up => @before.verdict != :passes or missing_layers(@after, @shelf).is_empty()
+    :is_made_up => @before.review.verdict != :passes or missing_layers(@after, @shelf).is_empty()
     :keeps_requests => @keeps_requests()
     :keeps_asked_gaps => Zone.all.all(zone => @keeps_asked_gap(zone))
-    :keeps_hinted_gaps => Zone.all.all(zone => @keeps_hinted_gap(zone))
+    :keeps_hinted_gaps => @keeps_hinted_gaps()
     :takes_off_what_was_typed => @takes_off_what_was_typed()
     :strips_nothing_twice => spots.all(spot => @strips_nothing_twice(spot))
     :invents_no_lift => spots.all(spot => @invents_no_lift(spot))
@@ -85,28 +74,31 @@ fn Trial.keeps(self, rule: Rule) -> Bool {
 }
 
 fn Trial.tallies(self, spot: Spot) -> (Tally, Tally) {
-  (@before.pair.at(spot.side, spot.zone), @after.pair.at(spot.side, spot.zone))
+  (@before.review.pair.at(spot.side, spot.zone), @after.pair.at(spot.side, spot.zone))
 }
 
 // What the customer asked for.
 
 fn Trial.keeps_requests(self) -> Bool {
-  claim if result { fix_rules.keeps_requests(@before.ticket, @after.ticket) }
+  claim if result {
+    fix_rules.keeps_requests(@before.review.ticket, @after.ticket)
+  }
 
-  @before.ticket.requests().map(it => (it.wish, it.place, it.layer))
+  @before.review.ticket.requests().map(it => (it.wish, it.place, it.layer))
     == @after.ticket.requests().map(it => (it.wish, it.place, it.layer))
 }
 
 // Passing isn't enough, since a loose tolerance would let a fix eat into an exact difference.
 fn Trial.keeps_asked_gap(self, zone: Zone) -> Bool {
-  asked = @before.pair.asked_gap(zone)
+  asked = @before.review.pair.asked_gap(zone)
   if @after.pair.asked_gap(zone) != asked { return false }
-  asked == 0 or (@after.pair.gap(zone) - asked).abs() <= (@before.pair.gap(zone) - asked).abs()
+  asked == 0
+    or (@after.pair.gap(zone) - asked).abs() <= (@before.review.pair.gap(zone) - asked).abs()
 }
 
-fn Trial.keeps_hinted_gap(self, zone: Zone) -> Bool {
-  @after.pair.gap(zone) == @before.pair.gap(zone)
-    or not (@holds_gaps or @before.ticket.may_hide_a_wish())
+fn Trial.keeps_hinted_gaps(self) -> Bool {
+  Zone.all.all(zone => @after.pair.gap(zone) == @before.review.pair.gap(zone))
+    or not may_hide_a_wish(@before)
 }
 
 // What comes off. These four rules overlap, so each says what the other three would let through.
@@ -114,7 +106,7 @@ fn Trial.keeps_hinted_gap(self, zone: Zone) -> Bool {
 // On a ticket that lists a build-up, this alone stops a removal reaching a spot that loses nothing,
 // as `B` would in "keep L full 10 / L full off 10 eva on 10 eva + 6".
 fn Trial.takes_off_what_was_typed(self) -> Bool {
-  if not @before.ticket.lists_a_build_up() { return true }
+  if not @before.review.ticket.lists_a_build_up() { return true }
   @keeps_removals() and spots.all(spot => @loses_only_the_drop(spot))
 }
 
@@ -140,9 +132,11 @@ fn Trial.repeats_no_removal(self, spot: Spot) -> Bool {
 }
 
 fn Trial.keeps_removals(self) -> Bool {
-  claim if result { fix_rules.keeps_removals(@before.ticket, @after.ticket) }
+  claim if result {
+    fix_rules.keeps_removals(@before.review.ticket, @after.ticket)
+  }
 
-  typed = @before.ticket.jobs().map(job => (job.place, job.removed))
+  typed = @before.review.ticket.jobs().map(job => (job.place, job.removed))
   fixed = @after.ticket.jobs().map(job => (job.place, job.removed))
   typed.all(removal => {
     removal.1.is_empty() or fixed.count(it => it == removal) >= typed.count(it => it == removal)
@@ -164,7 +158,7 @@ fn Trial.spreads_no_cork(self, spot: Spot) -> Bool {
 // EVA stops a spot being bare, but a fix gives it more than packing unless that's all that came
 // off. This rule is only tested.
 fn Trial.gives_a_tread(self, spot: Spot) -> Bool {
-  if not @before.faults.has(:bare(spot)) { return true }
+  if not @before.review.faults.has(:bare(spot)) { return true }
 
   jobs = @after.ticket.jobs().filter(job => job.place.covers(spot))
   not jobs.any(job => job.removed.any(layer => layer.is_tread()))
@@ -173,10 +167,10 @@ fn Trial.gives_a_tread(self, spot: Spot) -> Bool {
 
 fn Trial.is_from_shelf(self) -> Bool {
   claim if result {
-    fix_rules.is_from_shelf(@sheets, @before.ticket, @after.ticket, @shelf)
+    fix_rules.is_from_shelf(@sheets, @before.review.ticket, @after.ticket, @shelf)
   }
 
-  typed = @before.ticket.jobs().flat_map(job => job.added)
+  typed = @before.review.ticket.jobs().flat_map(job => job.added)
   fixed = @after.ticket.jobs().flat_map(job => job.added)
   @sheets.all(sheet => @shelf.sheets.has(sheet) and fixed.any(layer => sheet.makes(layer)))
     and Set.of(fixed).all(layer => {
@@ -187,11 +181,11 @@ fn Trial.is_from_shelf(self) -> Bool {
 
 fn Trial.cuts_no_more_unstocked(self) -> Bool {
   claim if result {
-    fix_rules.cuts_no_more_unstocked(@before.ticket, @after.ticket, @shelf)
+    fix_rules.cuts_no_more_unstocked(@before.review.ticket, @after.ticket, @shelf)
   }
 
   Set.of(@after.ticket.jobs().flat_map(job => job.added)).all(layer => {
     @shelf.has_sheet(layer.material, layer.thickness)
-      or @after.ticket.pieces_of(layer) <= @before.ticket.pieces_of(layer)
+      or @after.ticket.pieces_of(layer) <= @before.review.ticket.pieces_of(layer)
   })
 }

@@ -1,6 +1,5 @@
 import ./drafts { Draft, Gauge, Plies, Ply, Stock, loosest, shelf_for, shelf_from, ticket_from }
-import ./fixes { fixes_for }
-import ./helpers { fixed }
+import ./helpers { fixed, fixes_of, read }
 import ./marks { Rewording }
 import ./pair { measure }
 import ./proposals { proposals_for }
@@ -14,7 +13,7 @@ fn vetted(text: Str, marked: Str, words: Str, sheets: [Sheet] = []) -> Text? {
   piece = pieces.first_where(it => it.kind is not none and it.text == marked)
     else panic("those words aren't marked")
   proposal = Proposal { rewordings: [Rewording { span: piece.span, words }], sheets }
-  vet(proposal, text, Tolerances {}, usual(), false)?.text
+  vet(proposal, read(text), Tolerances {}, usual())?.text
 }
 
 // A fix's text in two parts: the lines that were there before, and the lines that it adds.
@@ -50,7 +49,7 @@ test "a fix uses sheets from the shelf, keeps the requests, and only takes off a
   stock = each(usual(), shelf_from(drawn))
   text = ticket_from(drafts.first_items(5))
   before = read_ticket(text)
-  for fix in fixes_for(text, limits, stock) {
+  for fix in fixes_of(text, limits, stock) {
     after = read_ticket(fix.text)
     expect after.requests().map(it => (it.wish, it.place, it.layer))
       == before.requests().map(it => (it.wish, it.place, it.layer))
@@ -84,14 +83,14 @@ test "no proposal has to be dropped for its sheets or for touching a request" (
 ) {
   stock = each(usual(), shelf_from(drawn))
   text = ticket_from(drafts.first_items(5))
-  before = review_of(text, limits)
-  if before.verdict != :faulty { return }
+  before = read(text, limits: limits)
+  if before.review.verdict != :faulty { return }
 
-  for proposal in proposals_for(text, before, stock) {
-    reworded = marks.reword(marks.cut(text, before.marks(stock)), proposal.rewordings).join("")
+  for proposal in proposals_for(text, before.review, stock) {
+    reworded = marks.reword(before.spelled_pieces(stock), proposal.rewordings).join("")
     expect request_rows(reworded) == request_rows(text)
     after = review_of(reworded, limits)
-    trial = Trial { before, after, sheets: proposal.sheets, shelf: stock, holds_gaps: false }
+    trial = Trial { before, after, sheets: proposal.sheets, shelf: stock }
     expect trial.keeps(:is_from_shelf)
   }
 }
@@ -152,7 +151,7 @@ test "on a ticket that lists a build-up, a line that takes anything off keeps it
   work = Draft.swap(place, worn, worn.first_items(3).list() + [extra], false)
   text = ticket_from([request, work] + others.first_items(each(0, 2)).list())
   stock = shelf_for(text)
-  for fix in fixes_for(text, loosest, stock) {
+  for fix in fixes_of(text, loosest, stock) {
     (old_lines, _) = old_and_new_lines(fix, text, loosest, stock)
     for at, job in read_ticket(text).jobs() {
       expect job.removed.is_empty() or old_lines.jobs()[at].place == job.place
@@ -188,7 +187,7 @@ test "a change of side takes nothing off a place that another line takes somethi
   others = renewals.first_items(each(1, 2)).map(it => Draft.swap(it.0, it.1, it.1, false))
   text = ticket_from([work] + others)
   (stock, typed) = (shelf_for(text), read_ticket(text).jobs())
-  for fix in fixes_for(text, loosest, stock) {
+  for fix in fixes_of(text, loosest, stock) {
     (old_lines, _) = old_and_new_lines(fix, text, loosest, stock)
     for at, job in old_lines.jobs() {
       reached = spots.filter(spot => job.place.covers(spot) and not typed[at].place.covers(spot))
@@ -283,7 +282,7 @@ test "where a tread comes off and leaves a place bare, every fix gives it a trea
   tread = each(Ply.plain(gauge), Ply.named(gauge, :leather))
   text = ticket_from(others.first_items(2).list() + [Draft.peel(place, [tread])])
   faults = review_of(text, limits).faults
-  for fix in fixes_for(text, limits, usual()) {
+  for fix in fixes_of(text, limits, usual()) {
     for spot in spots.filter(it => place.covers(it) and faults.has(:bare(it))) {
       jobs = read_ticket(fix.text).jobs().filter(job => job.place.covers(spot))
 
