@@ -111,7 +111,7 @@ fn Trial.takes_off_what_was_typed(self) -> Bool {
 }
 
 // On any other ticket, this alone stops a tread coming off twice, as `B` for the `L` would in
-// "L heel off 4 on 6 / R heel off 4 on 4".
+// "L full off 4 on 6 / R heel off 4 on 4".
 fn Trial.strips_nothing_twice(self, spot: Spot) -> Bool {
   (was, _) = @tallies(spot)
   was.removed() <= 0 or @loses_only_the_drop(spot)

@@ -7,13 +7,23 @@ import ./shelf { usual }
 import ./shoe { Material, Place, Shoes, height }
 import ./ticket { Ticket, read_ticket }
 
-// What a proposal comes to, if it gets through, that puts new words in place of some marked ones.
-fn vetted(text: Str, marked: Str, words: Str, sheets: [Sheet] = []) -> Text? {
-  pieces = marks.cut(text, review_of(text, Tolerances {}).marks(usual()))
-  piece = pieces.first_where(it => it.kind is not none and it.text == marked)
+// Puts new words in place of some marked ones.
+fn proposed(text: Str, marked: Str, words: Str, sheets: [Sheet]) -> Proposal {
+  piece = read(text).pieces(usual()).first_where(it => it.kind is not none and it.text == marked)
     else panic("those words aren't marked")
-  proposal = Proposal { rewordings: [Rewording { span: piece.span, words }], sheets }
-  vet(proposal, read(text), Tolerances {}, usual())?.text
+  Proposal { rewordings: [Rewording { span: piece.span, words }], sheets }
+}
+
+// What such a proposal comes to, if it gets through.
+fn vetted(text: Str, marked: Str, words: Str, sheets: [Sheet] = []) -> Text? {
+  vet(proposed(text, marked, words, sheets), read(text), Tolerances {}, usual())?.text
+}
+
+fn rules_broken(text: Str, marked: Str, words: Str) -> List<Rule> {
+  before = read(text)
+  pieces = marks.reword(before.pieces(usual()), proposed(text, marked, words, []).rewordings)
+  (after, shelf) = (review_of(pieces.join(""), Tolerances {}), usual())
+  Rule.all.filter(rule => not Trial { before, after, sheets: [], shelf }.keeps(rule))
 }
 
 // A fix's text in two parts: the lines that were there before, and the lines that it adds.
@@ -120,6 +130,27 @@ test "a loose tolerance doesn't let a fix eat into a difference that was exact" 
   // Heels of 5 + 5 and 5 would pass too, but would differ by only 5 mm.
   expect fixed(text, limits: Tolerances { build_up: 100 }, stock: stock)
     == ["{text}\nB sole on 5 rubber"]
+}
+
+// What comes off.
+
+test "each of the four rules on what comes off stops a proposal that no other rule does" {
+  cases: List<(Rule, Text, Text, Text)> = [
+    (:takes_off_what_was_typed, "keep L full 10\nL full off 10 eva on 10 eva + 6", "L", "B"),
+    (:strips_nothing_twice, "L full off 4 on 6\nR heel off 4 on 4", "L", "B"),
+    (:invents_no_lift, "L heel off 4 lift on 6", "L", "B"),
+    (
+      :repeats_no_removal,
+      "drop L heel 4\nL heel off 4 cork + 5 on 9",
+      "drop L heel 4",
+      "drop L heel 4\nL heel off 4 lift",
+    ),
+  ]
+
+  for (rule, text, marked, words) in cases {
+    expect rules_broken(text, marked, words) == [rule]
+    expect vetted(text, marked, words) is none
+  }
 }
 
 // A ticket that lists a build-up takes off what was typed.
