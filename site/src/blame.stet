@@ -17,10 +17,12 @@ pub fn kind_of(fault: Fault) -> Kind {
 }
 
 pub fn marks_for(fault: Fault, ticket: Ticket, pair: Pair) -> List<Mark> {
-  // A lift that comes off isn't what leaves a spot bare. Whatever goes on a bare spot is cork.
+  // A typed lift isn't what leaves a spot bare, though one that comes off by name may be the tread.
+  // Whatever goes on a bare spot is cork.
   if fault is :bare(spot) {
     jobs = ticket.jobs().filter(job => {
-      job.place.covers(spot) and (job.removed.any(it => not it.is_lift) or not job.added.is_empty())
+      job.place.covers(spot)
+        and (job.removed.any(it => not it.is_typed_lift) or not job.added.is_empty())
     })
 
     return jobs.map(job => Mark { span: job.work_span, kind: :bare })

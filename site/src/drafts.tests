@@ -31,7 +31,7 @@ pub fn Ply.layer(self) -> Layer {
   match self {
     :plain(gauge) => Layer { thickness: gauge.thickness() }
     :named(gauge, material) => Layer { thickness: gauge.thickness(), material }
-    :lift(gauge, material) => Layer { thickness: gauge.thickness(), material, is_lift: true }
+    :lift(gauge, material) => Layer { thickness: gauge.thickness(), material, is_typed_lift: true }
   }
 }
 
@@ -67,7 +67,7 @@ fn typed(plies: [Ply]) -> Text {
       var words = "{layer.thickness / 10}"
       if layer.thickness % 10 != 0 { words.add(".{layer.thickness % 10}") }
       if layer.material is some(material) { words.add(" {material.name}") }
-      if layer.is_lift { words.add(" lift") }
+      if layer.is_typed_lift { words.add(" lift") }
       words
     })
     .join(" + ")

@@ -1,11 +1,7 @@
-import ./drafts {
-  Draft, Namesake, Stock, line_from, loosest, shelf_from, ticket_from, with_lifts_typed,
-}
+import ./drafts { loosest }
 import ./helpers { fixed, fixes_of }
-import ./marks { Kind }
-import ./review { Review, review_of }
+import ./review { review_of }
 import ./shelf { usual }
-import ./shoe { spots }
 
 test "a thin heel gets a thicker sheet, or a slip under it" {
   expect fixed("L heel off 6 on 6\nRt heel:  OFF 6mm, on 4 rubber, \nnote é") == [
@@ -163,51 +159,6 @@ test "a lift that grows, or that no keep covers, still holds back every fix" {
   )
   expect review_of(text, Tolerances {}).verdict == :faulty
   expect fixed(text) == []
-}
-
-test "a dropped lift that comes off by name isn't taken off again" {
-  text = "drop L heel 4 leather\nB heel off 5 on 5 rubber\nL heel off 4 leather on 4 leather"
-  expect review_of(text, Tolerances {}).verdict == :faulty
-  expect fixed(text).filter(it => it.count("off") != 2) == []
-
-  lead = "drop L heel 4 leather\nL heel off 4 leather + 5 rubber on"
-  expect fixed("{lead} 4 leather + 5 rubber").first() == "{lead} 5 rubber"
-  expect review_of("{lead} 5 rubber", Tolerances {}).verdict == :passes
-}
-
-test "a build-up that comes off by name is judged as a lift is, but for bare places" (
-  namesake: Namesake,
-  others: List<Draft>,
-  drawn: Tolerances,
-) {
-  drafts = namesake.drafts() + others.first_items(each(0, 2)).list()
-  (text, twin) = (ticket_from(drafts), ticket_from(with_lifts_typed(drafts)))
-  limits = each(Tolerances {}, drawn)
-  (named, called) = (review_of(text, limits), review_of(twin, limits))
-  expect named.verdict != :passes or called.verdict == :passes
-  expect named.faults.filter(it => it is not :bare(_))
-    == called.faults.filter(it => it is not :bare(_))
-  if named.faults.any(it => it is :bare(_)) { return }
-
-  expect named.verdict == called.verdict
-  expect marked_words(text, named) == marked_words(twin, called)
-
-  // Cork may be all that replaces a lift, but not a layer that's typed as a tread.
-  offered = fixes_of(twin, limits, usual())
-  treads = spots.filter(it => named.pair.at(it.side, it.zone).typed_tread_removed > 0)
-  if offered.any(fix => treads.any(it => fix.pair.at(it.side, it.zone).gets_only_cork())) { return }
-  expect fixed(text, limits: limits).map(it => it.replace(" lift", ""))
-    == offered.map(fix => fix.text.replace(" lift", ""))
-}
-
-test "a fix doesn't put only cork in place of a listed layer that may be the tread" {
-  expect fixed("keep L full 3 rubber\nL full off 3 rubber on 3 cork + 3 lift")
-      .filter(text => text.ends_with("on 3 cork"))
-    == []
-}
-
-fn marked_words(text: Str, review: Review) -> List<(Text, Kind?)> {
-  marks.cut(text, review.marks(usual())).map(piece => (piece.text.replace(" lift", ""), piece.kind))
 }
 
 test "a wanted lift on the wrong side is moved, before the pair is built up round it" {

@@ -7,7 +7,7 @@ import ./ticket { Ticket }
 import ./words { Span }
 
 // A layer going on, and the sheet that it would be cut from.
-pub data Missing { span: Span, sheet: Sheet, is_lift: Bool }
+pub data Missing { span: Span, sheet: Sheet, is_typed_lift: Bool }
 
 // They're in the order that they're written. Only a ticket that's ready to cut has any.
 pub fn missing_layers(review: Review, shelf: Shelf) -> List<Missing> {
@@ -21,7 +21,7 @@ pub fn missing_layers(review: Review, shelf: Shelf) -> List<Missing> {
     for at, layer in job.added {
       sheet = Sheet { material: layer.material else continue, thickness: layer.thickness }
       if shelf.sheets.has(sheet) { continue }
-      found.push(Missing { span: job.added_spans[at], sheet, is_lift: layer.is_lift })
+      found.push(Missing { span: job.added_spans[at], sheet, is_typed_lift: layer.is_typed_lift })
     }
   }
 
@@ -58,7 +58,7 @@ pub fn make_up(layers: [Missing], shelf: Shelf) -> Proposal? {
   var proposal = Proposal { edits: layers.size }
   for layer in layers {
     stack = stacks.get(layer.sheet) else panic("each sheet has its stack")
-    words = written(layers_from(stack, layer.is_lift))
+    words = written(layers_from(stack, layer.is_typed_lift))
     proposal.rewordings.push(Rewording { span: layer.span, words })
     proposal.sheets.extend(stack)
   }

@@ -96,7 +96,7 @@ test "a missing layer becomes the nearest stack, then the shortest, then the thi
   stock.restock(material, sizes.first_items(8).map(it => it.thickness()))
   sheet = Sheet { material, thickness: gauge.thickness() }
   allowed = best_stacks(stock.thicknesses(material), sheet.thickness)
-  layer = Missing { span: Span { start: 0, end: 1 }, sheet, is_lift: false }
+  layer = Missing { span: Span { start: 0, end: 1 }, sheet, is_typed_lift: false }
   match make_up([layer], stock) {
     some(made) => {
       expect allowed.has(made.sheets.map(it => Int(it.thickness)))

@@ -11,9 +11,9 @@ pub data Tally {
   dropped: Int,        // How much of what it came in with is to go.
   added: Int,          // What goes on.
   change: Int,         // What goes on, less what comes off.
-  lift_removed: Int,   // How much of what comes off is build-up.
-  lift_added: Int,     // How much of what goes on is build-up.
-  tread_removed: Int,  // How much of what comes off is neither build-up nor packing.
+  lift_removed: Int,   // How much of what comes off counts as lift.
+  lift_added: Int,     // How much of what goes on is lift, which has to be typed as that.
+  tread_removed: Int,  // How much of what comes off counts as tread, and not as lift or packing.
   cork_added: Int,     // How much of what goes on is cork.
 
   // Whether a spot is bare goes by the words alone, since a listed layer may still be the tread.
@@ -85,7 +85,6 @@ fn tally(ticket: Ticket, spot: Spot) -> Tally {
 
   var kept = 0, wanted = 0, dropped = 0, added = 0, removed = 0, lift_removed = 0, lift_added = 0
   var tread_removed = 0, cork_added = 0, typed_lift_removed = 0, typed_tread_removed = 0
-  requests = ticket.requests()
   for at, line in ticket.lines {
     invariant lift_removed == lift_taken_off(ticket.lines[..at], spot, ticket.lines)
     invariant tread_removed == tread_taken_off(ticket.lines[..at], spot, ticket.lines)
@@ -95,17 +94,15 @@ fn tally(ticket: Ticket, spot: Spot) -> Tally {
         added += height(job.added)
         removed += height(job.removed)
         prove every layer: Layer {
-          job.counts_as_lift(layer, requests) == is_build_up(layer, job.place, ticket.lines)
+          ticket.counts_as_lift(layer, job) == is_build_up(layer, job.place, ticket.lines)
         }
 
-        lift_removed += height(job.removed.filter(layer => job.counts_as_lift(layer, requests)))
-        lift_added += height(job.added.filter(layer => layer.is_lift))
-        tread_removed += height(
-          job.removed.filter(layer => layer.is_tread() and not job.counts_as_lift(layer, requests))
-        )
+        lift_removed += height(job.removed.filter(layer => ticket.counts_as_lift(layer, job)))
+        lift_added += height(job.added.filter(layer => layer.is_typed_lift))
+        tread_removed += height(job.removed.filter(layer => ticket.counts_as_tread(layer, job)))
         cork_added += height(job.added.filter(layer => layer.material is some(:cork)))
-        typed_lift_removed += height(job.removed.filter(layer => layer.is_lift))
-        typed_tread_removed += height(job.removed.filter(layer => layer.is_tread()))
+        typed_lift_removed += height(job.removed.filter(layer => layer.is_typed_lift))
+        typed_tread_removed += height(job.removed.filter(layer => layer.is_typed_tread()))
       }
       :request(request) if request.place.covers(spot) => match request.wish {
         :keep => kept += request.layer.thickness
@@ -213,7 +210,7 @@ spec fn lift_taken_off(lines: [Line], spot: Spot, whole_ticket: [Line]) -> Int {
 spec fn lift_put_on(lines: [Line], spot: Spot) -> Int {
   lines.sum(line => match line {
     :job(job) if takes_in(job.place, spot) =>
-      job.added.filter(layer => layer.is_lift).sum(layer => Int(layer.thickness))
+      job.added.filter(layer => layer.is_typed_lift).sum(layer => Int(layer.thickness))
     else => 0
   })
 }
@@ -241,7 +238,7 @@ spec fn cork_put_on(lines: [Line], spot: Spot) -> Int {
 spec fn typed_lift_taken_off(lines: [Line], spot: Spot) -> Int {
   lines.sum(line => match line {
     :job(job) if takes_in(job.place, spot) =>
-      job.removed.filter(layer => layer.is_lift).sum(layer => Int(layer.thickness))
+      job.removed.filter(layer => layer.is_typed_lift).sum(layer => Int(layer.thickness))
     else => 0
   })
 }
@@ -249,7 +246,7 @@ spec fn typed_lift_taken_off(lines: [Line], spot: Spot) -> Int {
 spec fn typed_tread_taken_off(lines: [Line], spot: Spot) -> Int {
   lines.sum(line => match line {
     :job(job) if takes_in(job.place, spot) => job.removed
-      .filter(layer => not layer.is_lift and (layer.material is not some(:cork | :eva)))
+      .filter(layer => not layer.is_typed_lift and (layer.material is not some(:cork | :eva)))
       .sum(layer => Int(layer.thickness))
     else => 0
   })
@@ -258,7 +255,7 @@ spec fn typed_tread_taken_off(lines: [Line], spot: Spot) -> Int {
 // A layer coming off `place` is typed as a lift, or else a "keep" or "drop" line gives its
 // thickness and material, and the two lines both cover a heel or both cover a ball.
 spec fn is_build_up(layer: Layer, place: Place, lines: [Line]) -> Bool {
-  layer.is_lift
+  layer.is_typed_lift
     or (any line in lines {
       line is :request(request)
         and (request.wish is :keep | :drop)

@@ -37,10 +37,8 @@ pub fn proposals_for(text: Str, review: Review, shelf: Shelf) -> List<Proposal> 
   distinct(found + layer_changes(text, review, shelf, marked))
 }
 
+// The job is on one shoe, so a repair to both is never narrowed, which would leave one worn.
 fn side_changes(job: Job) -> List<Proposal> {
-  // Narrowing a repair to one shoe would leave the other one worn.
-  if job.place.shoes == :both and job.removed.any(layer => not layer.is_lift) { return [] }
-
   // A sound shoe is never cut down to match one that's been left too low.
   Shoes.all
     .filter(shoes => shoes != job.place.shoes and (shoes != :both or job.change() >= 0))

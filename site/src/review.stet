@@ -94,9 +94,8 @@ pub fn Review.queried_spots(self) -> List<Spot> {
 fn Review.queried_jobs(self) -> List<Job> {
   queried = @queried_spots()
   if queried.is_empty() { return [] }
-  requests = @ticket.requests()
   @ticket.jobs().filter(job => {
-    job.removed.any(layer => job.counts_as_lift(layer, requests))
+    job.removed.any(layer => @ticket.counts_as_lift(layer, job))
       and queried.any(spot => job.place.covers(spot))
   })
 }

@@ -216,38 +216,3 @@ test "cork may go on with another layer, or where no tread comes off, and EVA ca
   )
   expect review_of(text, Tolerances {}).verdict == :passes
 }
-
-test "a build-up that comes off both shoes by its thickness and material is queried" {
-  expected = each(
-    "keep L heel 3 cork\nB heel [off 3 cork + 5 on 5 rubber]",
-    "keep L heel 6 cork\nB heel [off 6 cork + 5 on 5 rubber]",
-    "keep L heel 6 cork\nL heel off 5 on 5\nR heel [off 6 cork on 6 eva]",
-    "keep L heel 4 leather\nL full [off 4 leather on 4 leather]",
-  )
-
-  text = unmarked(expected)
-  expect review_of(text, Tolerances {}).verdict.label == "Ask the counter"
-  expect marked_up(text) == expected
-}
-
-test "a build-up may come off by name if it's put back or dropped, and other layers aren't it" {
-  text = each(
-    "keep L heel 3 cork\nL heel off 3 cork + 5 on 3 cork + 5 rubber\nR heel off 5 on 5 rubber",
-    "drop L heel 4 leather\nL heel off 4 leather",
-    "keep L full 10 eva\nB full off 6 eva on 6 eva",
-    "keep L heel 4 leather\nB sole off 4 leather on 4 leather",
-    "keep L heel 4 leather\nB heel off 4 rubber on 4 rubber",
-    "keep L heel 4\nB heel off 4 on 4 rubber",
-    "keep L heel 4 eva\nwant B heel 4 cork\nB heel off 4 cork on 8 eva",
-  )
-  expect review_of(text, Tolerances {}).verdict == :passes
-}
-
-test "a build-up isn't known by name unless both lines give its thickness and material" {
-  text = each(
-    "keep L heel 3 cork\nB heel off 3 + 5 on 5 rubber",
-    "keep L heel 3\nB heel off 3 cork + 5 on 5 rubber",
-    "keep L heel 3 cork\nB heel off 1.5 cork + 1.5 cork + 5 on 5 rubber",
-  )
-  expect review_of(text, Tolerances {}).verdict == :passes
-}

@@ -116,11 +116,13 @@ fn Plan.swap_of(self, job: Job, at: Int, sheets: [Sheet]) -> Swap {
     layer.thickness == tally.asked - tally.had + tally.lift_removed
   })
 
+  // This layer goes on, so it can't be a lift by name.
+  is_build_up = layer.is_typed_lift or layer.is_packing()
   Swap {
     at,
     sheets,
     changes_material: sheets.any(sheet => not like(layer).has(sheet.material)),
-    recuts_build_up: is_as_asked and not layer.is_tread(),
+    recuts_build_up: is_as_asked and is_build_up,
     matches_old_layer: sheets.size == 1 and job.removed.any(it => it.thickness == total(sheets)),
   }
 }
@@ -137,7 +139,8 @@ fn Plan.retread(edit self, job: Job) {
   wanted = height(job.added[start..]) + need
   if wanted <= 0 { return }
 
-  materials = match job.removed.last_where(layer => layer.is_tread()) {
+  // The spot is bare by its typed tread, so that's the layer to match.
+  materials = match job.removed.last_where(layer => layer.is_typed_tread()) {
     some(worn) if @method != :pack => like(worn)
     else => wearing
   }
@@ -151,7 +154,7 @@ fn Plan.restack(edit self, job: Job, start: Int, end: Int, stack: [Sheet]) {
   @record(job.place, stack, total(stack) - height(replaced))
 
   layers = job.added[..start].list()
-    + layers_from(stack, replaced.last()?.is_lift else false)
+    + layers_from(stack, replaced.last()?.is_typed_lift else false)
     + job.added[end..].list()
   (before, after) = match job.added_span() {
     some(span) => (Text(@text[job.work_span.start..span.start]), @text[span.end..job.work_span.end])
@@ -188,7 +191,7 @@ pub fn Plan.remove_lifts(edit self) {
     if covered.any(spot => left_on.get(spot) != size) { continue }
 
     request = drops.last_where(it => overlap(it.place, place)) else panic("a drop has its line")
-    @write_line(request.span, place, "off {written([Layer { thickness, is_lift: true }])}")
+    @write_line(request.span, place, "off {written([Layer { thickness, is_typed_lift: true }])}")
     @raise(place, -thickness)
     left_on.retain((spot, _) => not place.covers(spot))
   }
@@ -243,14 +246,14 @@ fn Plan.raise(edit self, place: Place, gain: Int) {
 
 // A build-up or its packing gives way before the layer that takes the wear, which is written last.
 fn layer_to_resize(layers: [Layer]) -> Int? {
-  layers.find_min_by(layer => (not layer.is_lift, not layer.is_packing()))
+  layers.find_min_by(layer => (not layer.is_typed_lift, not layer.is_packing()))
 }
 
 fn Plan.materials_for(self, job: Job, replaced: [Layer]) -> List<Material> {
   if replaced.first() is some(layer) { return like(layer) }
-  requests = @review.ticket.requests()
   if job.added.is_empty()
-      and job.removed.last_where(layer => not job.counts_as_lift(layer, requests)) is some(worn) {
+      and job.removed.last_where(layer => not @review.ticket.counts_as_lift(layer, job))
+        is some(worn) {
     return if worn.material == :cork and @bars_cork(job.place) { wearing } else { like(worn) }
   }
 
@@ -266,11 +269,10 @@ fn Plan.filling_for(self, place: Place) -> List<Material> {
     :resize | :mend => wearing
     :pack => packing
     :rebuild => {
-      requests = @review.ticket.requests()
-      asked = requests.filter(it => overlap(it.place, place)).map(it => it.layer)
+      asked = @review.ticket.requests().filter(it => overlap(it.place, place)).map(it => it.layer)
       lifts = @review.ticket.jobs()
         .filter(job => overlap(job.place, place))
-        .flat_map(job => job.removed.filter(layer => job.counts_as_lift(layer, requests)))
+        .flat_map(job => job.removed.filter(layer => @review.ticket.counts_as_lift(layer, job)))
       (asked + lifts).filter_map(layer => layer.material)
     }
   }
@@ -290,15 +292,15 @@ fn overlap(a: Place, b: Place) -> Bool { spots.any(spot => a.covers(spot) and b.
 
 fn Plan.words_at(self, span: Span) -> Text { @text[span.start..span.end] }
 
-pub fn layers_from(stack: [Sheet], is_lift: Bool) -> List<Layer> {
-  stack.map(sheet => Layer { thickness: sheet.thickness, material: sheet.material, is_lift })
+pub fn layers_from(stack: [Sheet], is_typed_lift: Bool) -> List<Layer> {
+  stack.map(sheet => Layer { thickness: sheet.thickness, material: sheet.material, is_typed_lift })
 }
 
 pub fn written(layers: [Layer]) -> Text {
   layers
     .map(layer => {
       material = layer.material.map(it => " {it.name}") else ""
-      "{mm.plain(layer.thickness)}{material}{if layer.is_lift { " lift" } else { "" }}"
+      "{mm.plain(layer.thickness)}{material}{if layer.is_typed_lift { " lift" } else { "" }}"
     })
     .join(" + ")
 }

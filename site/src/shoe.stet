@@ -1,12 +1,13 @@
-// The places on a pair of shoes, and the layers that are found there.
+// The spots on a pair of shoes, and the layers that are found there.
 import json { Json }
 import ./mm { Thickness }
 
 pub type Side = left | right
 
-// The two places where a shoe meets the ground.
+// The two points where a shoe meets the ground.
 pub type Zone = heel | ball
 
+// One heel or ball.
 pub data Spot { side: Side, zone: Zone }
 
 pub const spots: List<Spot> = [
@@ -38,6 +39,7 @@ pub table reaches(part: Part, zone: Zone) -> Bool {
   _              | _     => false
 }
 
+// The side and the part that a line names, which cover one, two or four spots.
 pub data Place { shoes: Shoes, part: Part }
 
 pub fn Place.covers(self, spot: Spot) -> Bool {
@@ -54,11 +56,12 @@ pub table Material | label: Str {
 
 pub Material is Json
 
-// A lift is a layer that belongs to a customer's build-up.
-pub data Layer { thickness: Thickness, material: Material? = none, is_lift: Bool = false }
+// A layer as it's typed. A lift belongs to a customer's build-up, and a tread takes the wear. One
+// that comes off may be judged a lift without the word, which `Ticket.counts_as_lift` decides.
+pub data Layer { thickness: Thickness, material: Material? = none, is_typed_lift: Bool = false }
 
 pub fn Layer.is_packing(self) -> Bool { @material is some(:cork | :eva) }
 
-pub fn Layer.is_tread(self) -> Bool { not @is_lift and not @is_packing() }
+pub fn Layer.is_typed_tread(self) -> Bool { not @is_typed_lift and not @is_packing() }
 
 pub fn height(layers: [Layer]) -> Int { layers.sum(layer => Int(layer.thickness)) }

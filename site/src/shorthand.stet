@@ -5,7 +5,7 @@
 //     B heel off 5 rubber on 3 + 2 rubber
 //     note collecting Friday
 import unicode
-import ./shoe { Layer, Part, Place, Shoes, Zone, height, reaches }
+import ./shoe { Layer, Part, Place, Shoes, height }
 import ./words { Meaning, Span, Wish, Word }
 
 // Work on one place. `work_span` runs from the first "off" or "on" to the line's last word.
@@ -26,20 +26,7 @@ pub fn Job.change(self) -> Int { height(@added) - height(@removed) }
 
 pub fn Job.has_stack(self) -> Bool { @added.size > 1 }
 
-// Whether a layer that comes off is a build-up. It needn't be typed as one if a request lists it.
-pub fn Job.counts_as_lift(self, layer: Layer, requests: [Request]) -> Bool {
-  layer.is_lift or requests.any(request => request.lists(layer, @place.part))
-}
-
 pub data Request { wish: Wish, place: Place, layer: Layer, span: Span }
-
-// Either shoe will do, so that a build-up which comes off the wrong one is queried.
-fn Request.lists(self, layer: Layer, part: Part) -> Bool {
-  @wish != :want
-    and @layer.thickness == layer.thickness
-    and (layer.material is not none and @layer.material == layer.material)
-    and Zone.all.any(zone => reaches(@place.part, zone) and reaches(part, zone))
-}
 
 pub type Reason =
   | no_side
@@ -304,7 +291,7 @@ fn Reader.layer(edit self) -> Layer {
     @at += 1
   }
 
-  layer.is_lift = @skip(:lift)
+  layer.is_typed_lift = @skip(:lift)
   layer
 }
 

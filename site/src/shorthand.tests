@@ -15,7 +15,7 @@ test "a job has its place, its layers and where its words are" {
   job = job_in("L heel off 6 cork lift + 5 on 1.5 rubber")
   expect job.place == Place { shoes: :left, part: :heel }
   expect job.removed
-    == [Layer { thickness: 60, material: :cork, is_lift: true }, Layer { thickness: 50 }]
+    == [Layer { thickness: 60, material: :cork, is_typed_lift: true }, Layer { thickness: 50 }]
   expect job.added == [Layer { thickness: 15, material: :rubber }]
   expect job.change() == -95
   expect job.side_span == Span { start: 0, end: 1 }

@@ -1,9 +1,18 @@
 // A ticket is the lines about one pair of shoes.
 import unicode
-import ./shoe { Layer }
+import ./shoe { Layer, Part, Zone, reaches }
 import ./shorthand { Doubt, Job, Line, Request, is_heading, is_legible, is_line_break, read_line }
 
-pub data Ticket { lines: List<Line> }
+// `build_ups` are the "keep" and "drop" lines, which list what the pair came in with.
+pub type Ticket { pub readonly lines: List<Line>, build_ups: List<Request> }
+  claim are_build_ups_of(@build_ups, @lines)
+
+spec fn are_build_ups_of(build_ups: [Request], lines: [Line]) -> Bool {
+  opaque
+  every request: Request {
+    build_ups.has(request) == (lines.has(:request(request)) and (request.wish is :keep | :drop))
+  }
+}
 
 pub fn read_ticket(text: Str) -> Ticket {
   claim has_every_row(result, text)
@@ -15,7 +24,17 @@ pub fn read_ticket(text: Str) -> Ticket {
     offset += row.size
   }
 
-  Ticket { lines }
+  build_ups = build_ups_in(lines)
+  Ticket { lines, build_ups }
+}
+
+fn build_ups_in(lines: [Line]) -> List<Request> {
+  claim are_build_ups_of(result, lines)
+
+  lines.filter_map(line => match line {
+    :request(request) if request.wish != :want => some(request)
+    else => none
+  })
 }
 
 // Each row that was typed is read, once and in its place.
@@ -60,7 +79,24 @@ pub fn Ticket.pieces_of(self, layer: Layer) -> Int {
   })
 }
 
-pub fn Ticket.lists_a_build_up(self) -> Bool { @requests().any(request => request.wish != :want) }
+pub fn Ticket.lists_a_build_up(self) -> Bool { not @build_ups.is_empty() }
+
+// Whether a layer that `job` takes off is judged to be a lift. It is if it's typed as one, or if it
+// comes off by name. A layer going on is only ever a lift by being typed as one.
+pub fn Ticket.counts_as_lift(self, layer: Layer, job: Job) -> Bool {
+  layer.is_typed_lift or @build_ups.any(build_up => names(build_up, layer, job.place.part))
+}
+
+pub fn Ticket.counts_as_tread(self, layer: Layer, job: Job) -> Bool {
+  not layer.is_packing() and not @counts_as_lift(layer, job)
+}
+
+// Either shoe will do, so that a build-up which comes off the wrong one is queried.
+fn names(build_up: Request, layer: Layer, part: Part) -> Bool {
+  build_up.layer.thickness == layer.thickness
+    and (layer.material is not none and build_up.layer.material == layer.material)
+    and Zone.all.any(zone => reaches(build_up.place.part, zone) and reaches(part, zone))
+}
 
 // Cuts pasted text into tickets, with a new one at each heading.
 pub fn split_batch(text: Str) -> List<Text> {

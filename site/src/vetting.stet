@@ -156,12 +156,13 @@ fn Trial.spreads_no_cork(self, spot: Spot) -> Bool {
 }
 
 // EVA stops a spot being bare, but a fix gives it more than packing unless that's all that came
-// off. This rule is only tested.
+// off. As for a bare spot, a tread is one that's typed, even if it counts as a lift by name.
+// This rule is only tested.
 fn Trial.gives_a_tread(self, spot: Spot) -> Bool {
   if not @before.review.faults.has(:bare(spot)) { return true }
 
   jobs = @after.ticket.jobs().filter(job => job.place.covers(spot))
-  not jobs.any(job => job.removed.any(layer => layer.is_tread()))
+  not jobs.any(job => job.removed.any(layer => layer.is_typed_tread()))
     or jobs.any(job => job.added.any(layer => not layer.is_packing()))
 }
 

@@ -69,7 +69,7 @@ test "a fix uses sheets from the shelf, keeps the requests, and only takes off a
     for spot in spots {
       tally = measure(before).at(spot.side, spot.zone)
       removed = new_lines.jobs().filter(job => job.place.covers(spot)).flat_map(job => job.removed)
-      expect removed.all(layer => layer.is_lift)
+      expect removed.all(layer => layer.is_typed_lift)
       expect removed.is_empty() or height(removed) == tally.dropped - tally.lift_removed
     }
 
