@@ -1,9 +1,9 @@
 // States the rules that every fix keeps. Nothing here runs. The checks that do are in vetting.stet,
 // under the same names, and are proved to make these true.
-import ./fixes { Fix }
 import ./marks { changes_only_marked }
 import ./missing { can_be_cut, is_all_stocked }
 import ./pair { Pair }
+import ./proposal { Fix }
 import ./reading { Reading }
 import ./review { Review, review_of }
 import ./shelf { Sheet, Shelf }
@@ -24,7 +24,7 @@ pub spec fn is_sound(fix: Fix, reading: Reading, limits: Tolerances, shelf: Shel
     and invents_no_lift(before.pair, after.pair)
     and repeats_no_removal(before.pair, after.pair)
     and spreads_no_cork(before.pair, after.pair)
-    and is_from_shelf(fix.sheets, before.ticket, after.ticket, shelf)
+    and is_from_shelf(fix.proposal.sheets, before.ticket, after.ticket, shelf)
     and cuts_no_more_unstocked(before.ticket, after.ticket, shelf)
     and changes_only_marked(marks.cut(reading.spelling.spelled, before.marks(shelf)), fix.pieces)
     and fix.text == fix.pieces.join("")

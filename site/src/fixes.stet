@@ -1,25 +1,14 @@
 // Finds a ticket's fixes. The search makes proposals, vetting drops each one that breaks a rule,
 // and ranking picks the best of the rest.
 import ./fix_rules { is_made_up, is_sound, most_fixes }
-import ./pair { Pair }
-import ./proposals { proposals_for }
+import ./proposal { Fix }
 import ./ranking { shortlist }
 import ./reading { Reading }
 import ./review { adds_unasked_lift }
-import ./sheet_plan { Swap }
-import ./shelf { Sheet, Shelf }
+import ./search { proposals_for }
+import ./shelf { Shelf }
 import ./stance { Tolerances }
 import ./vetting { vet }
-
-pub data Fix {
-  text: Text,          // The whole ticket, as it will be.
-  pieces: List<Text>,  // The same, piece for piece with the marked-up ticket.
-  sheets: List<Sheet>,
-  stack_swaps: List<Swap>,
-  pair: Pair,
-  edits: Int,
-  mends_side_slip: Bool,
-}
 
 // These are for the spelled-out ticket, and `limits` are the ones that it was read with.
 pub fn fixes_for(reading: Reading, limits: Tolerances, shelf: Shelf) -> List<Fix> {

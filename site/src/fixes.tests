@@ -194,5 +194,5 @@ test "a wrong side is marked but not changed, if that would break a rule for eve
   )
   review = review_of(text, Tolerances {})
   expect review.marks(usual()).any(mark => mark.span == review.ticket.jobs()[0].side_span)
-  expect fixes_of(text, Tolerances {}, usual()).all(fix => not fix.sheets.is_empty())
+  expect fixes_of(text, Tolerances {}, usual()).all(fix => not fix.proposal.sheets.is_empty())
 }

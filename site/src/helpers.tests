@@ -1,8 +1,9 @@
 // Runs a ticket through the checker, for the tests to share.
-import ./fixes { Fix, fixes_for }
+import ./fixes { fixes_for }
 import ./glossaries { counter_words }
 import ./glossary { Entry, Glossary }
 import ./phrases { Phrasebook }
+import ./proposal { Fix }
 import ./reading { Reading, reading_of }
 import ./shelf { Shelf, usual }
 import ./stance { Tolerances }

@@ -1,7 +1,7 @@
 // Finds the layers that the shelf has no sheet for, and makes them up from those that it has.
 import ./marks { Rewording }
+import ./proposal { Proposal, layers_from, written }
 import ./review { Review }
-import ./sheet_plan { Proposal, layers_from, written }
 import ./shelf { Sheet, Shelf }
 import ./ticket { Ticket }
 import ./words { Span }

@@ -1,6 +1,6 @@
 // Puts the fixes that keep every rule in order, and picks the ones that are worth showing.
-import ./fixes { Fix }
 import ./pair { Pair }
+import ./proposal { Fix }
 import ./review { Review }
 import ./shoe { Side, Zone, spots }
 
@@ -34,25 +34,28 @@ pub fn shortlist(take fixes: List<Fix>, review: Review) -> List<Fix> {
 
   claim result.size <= min((old fixes).size, 2)
 
-  can_mend_stack =
-    fixes.any(fix => not fix.stack_swaps.is_empty() and not overbuilds(review.pair, fix.pair))
+  can_mend_stack = fixes.any(
+    fix => not fix.proposal.stack_swaps.is_empty() and not overbuilds(review.pair, fix.pair)
+  )
   fixes.sort_by(fix => rank_of(fix, review, can_mend_stack))
 
   // A second choice is only worth reading if it's as simple as the first, or more exact.
   best = fixes.first() else return []
-  worthwhile = fixes.filter(fix => fix.edits <= best.edits or slack(fix.pair) < slack(best.pair))
+  worthwhile = fixes.filter(
+    fix => fix.proposal.edits <= best.proposal.edits or slack(fix.pair) < slack(best.pair)
+  )
   second = worthwhile.first_where(fix => fix.text != best.text) else return [best]
   [best, second]
 }
 
 fn rank_of(fix: Fix, review: Review, can_mend_stack: Bool) -> Rank {
-  swaps = fix.stack_swaps
+  swaps = fix.proposal.stack_swaps
   Rank {
-    is_not_exact_side: not fix.mends_side_slip,
+    is_not_exact_side: not fix.proposal.mends_side_slip,
     raises_needlessly: can_mend_stack and overbuilds(review.pair, fix.pair),
     works_around_lift: works_around_lift(review, fix.pair),
     moves_whole_pair: moves_whole_pair(fix.pair),
-    edits: fix.edits,
+    edits: fix.proposal.edits,
     recuts_build_up: swaps.any(swap => swap.recuts_build_up),
     changes_material: swaps.any(swap => swap.changes_material),
     slack: slack(fix.pair),

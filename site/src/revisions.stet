@@ -1,7 +1,7 @@
 // Describes a fix, so that the cobbler sees just what it will do before he accepts it.
-import ./fixes { Fix }
 import ./marks { Piece, Rewording }
 import ./mm
+import ./proposal { Fix }
 
 // One line of the ticket, with the words that go and the words that come.
 pub data Revision {
@@ -13,10 +13,10 @@ pub data Revision {
 }
 
 pub fn title_of(fix: Fix) -> Text {
-  if fix.sheets.is_empty() { return "Reword it, with no new sheet" }
+  if fix.proposal.sheets.is_empty() { return "Reword it, with no new sheet" }
 
   // Two shoes that get the same sheet are each listed, since that's two pieces to cut.
-  groups = fix.sheets.group_by(sheet => sheet.material).map((material, sheets) => {
+  groups = fix.proposal.sheets.group_by(sheet => sheet.material).map((material, sheets) => {
     "{sheets.map(sheet => mm.plain(sheet.thickness)).join(" + ")} mm {material.name}"
   })
 

@@ -1,6 +1,7 @@
 // Works out which sheets, on which lines, would bring each spot to a chosen height.
 import ./marks { Rewording }
 import ./mm { Thickness }
+import ./proposal { Proposal, Swap, layers_from, written }
 import ./review { Review }
 import ./shelf { Sheet, Shelf, total }
 import ./shoe { Layer, Material, Part, Place, Shoes, Spot, height, spots }
@@ -18,23 +19,6 @@ pub type Method =
 
 // How far from the asked height both heels, and both balls, should end up.
 pub data Target { heel: Int, ball: Int }
-
-// Other sheets in place of a job's new layer number `at`.
-pub data Swap {
-  at: Int,
-  sheets: List<Sheet>,
-  changes_material: Bool,
-  recuts_build_up: Bool,    // The typed layer was just the build-up that has to go on.
-  matches_old_layer: Bool,  // The one new sheet is as thick as a layer that comes off.
-}
-
-pub data Proposal {
-  rewordings: List<Rewording> = [],
-  sheets: List<Sheet> = [],
-  stack_swaps: List<Swap> = [],
-  edits: Int = 0,
-  mends_side_slip: Bool = false,  // Such a fix is offered before any other.
-}
 
 pub type Plan {
   text: Str,
@@ -291,16 +275,3 @@ fn Plan.bars_cork(self, place: Place) -> Bool {
 fn overlap(a: Place, b: Place) -> Bool { spots.any(spot => a.covers(spot) and b.covers(spot)) }
 
 fn Plan.words_at(self, span: Span) -> Text { @text[span.start..span.end] }
-
-pub fn layers_from(stack: [Sheet], is_typed_lift: Bool) -> List<Layer> {
-  stack.map(sheet => Layer { thickness: sheet.thickness, material: sheet.material, is_typed_lift })
-}
-
-pub fn written(layers: [Layer]) -> Text {
-  layers
-    .map(layer => {
-      material = layer.material.map(it => " {it.name}") else ""
-      "{mm.plain(layer.thickness)}{material}{if layer.is_typed_lift { " lift" } else { "" }}"
-    })
-    .join(" + ")
-}

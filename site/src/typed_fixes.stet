@@ -1,10 +1,11 @@
 // Writes a spelled-out ticket's fixes into the ticket as it was typed. Each is then read again,
 // since new words could join a phrase beside them and make a longer one.
 import ./fix_rules { is_made_up, is_sound, most_fixes }
-import ./fixes { Fix, fixes_for }
+import ./fixes { fixes_for }
 import ./marks { changes_only_marked }
 import ./missing { can_be_cut }
 import ./phrases { Phrasebook }
+import ./proposal { Fix }
 import ./reading { Reading, reading_of }
 import ./rephrasing { Rephrasing }
 import ./review { Review, review_of }
@@ -71,7 +72,7 @@ spec fn is_within_marks(fix: Fix, reading: Reading, shelf: Shelf) -> Bool {
 
 spec fn reads_as(fix: Fix, model: Fix, book: Phrasebook, limits: Tolerances) -> Bool {
   opaque
-  fix.sheets == model.sheets
+  fix.proposal.sheets == model.proposal.sheets
     and says_the_same(reading_of(fix.text, book, limits).review, review_of(model.text, limits))
 }
 

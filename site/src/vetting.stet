@@ -1,12 +1,11 @@
 // Decides whether a proposal may be offered. It's written into the ticket, which is then read and
 // checked again from scratch, just as it will be if the cobbler accepts it.
 import ./fix_rules { is_made_up, is_sound }
-import ./fixes { Fix }
 import ./missing { missing_layers }
 import ./pair { Tally }
+import ./proposal { Fix, Proposal }
 import ./reading { Reading }
 import ./review { Review, review_of }
-import ./sheet_plan { Proposal }
 import ./shelf { Sheet, Shelf }
 import ./shoe { Spot, Zone, spots }
 import ./side_words { may_hide_a_wish }
@@ -44,15 +43,7 @@ pub fn vet(proposal: Proposal, before: Reading, limits: Tolerances, shelf: Shelf
   trial = Trial { before, after, sheets: proposal.sheets, shelf }
   if not Rule.all.all(rule => trial.keeps(rule)) { return none }
 
-  Fix {
-    text: fixed,
-    pieces,
-    sheets: proposal.sheets,
-    stack_swaps: proposal.stack_swaps,
-    pair: after.pair,
-    edits: proposal.edits,
-    mends_side_slip: proposal.mends_side_slip,
-  }
+  Fix { proposal, text: fixed, pieces, pair: after.pair }
 }
 
 fn Trial.keeps(self, rule: Rule) -> Bool {

@@ -2,7 +2,7 @@ import ./drafts { Draft, Gauge, Plies, Ply, Stock, loosest, shelf_for, shelf_fro
 import ./helpers { fixed, fixes_of, read }
 import ./marks { Rewording }
 import ./pair { measure }
-import ./proposals { proposals_for }
+import ./search { proposals_for }
 import ./shelf { usual }
 import ./shoe { Material, Place, Shoes, height }
 import ./ticket { Ticket, read_ticket }
@@ -80,7 +80,7 @@ test "a fix uses sheets from the shelf, keeps the requests, and only takes off a
         thickness: layer.thickness,
       }
 
-      expect fix.sheets.has(sheet) and stock.sheets.has(sheet)
+      expect fix.proposal.sheets.has(sheet) and stock.sheets.has(sheet)
     }
   }
 }

@@ -1,9 +1,10 @@
-// Thinks of ways to reword a ticket. None of them is trusted, since fixes.stet checks each.
+// Thinks of ways to reword a ticket. None of them is trusted, since vetting.stet checks each.
 import ./marks { Rewording }
 import ./missing { is_all_stocked, make_up, missing_layers }
 import ./pair { Pair, Tally }
+import ./proposal { Proposal }
 import ./review { Review }
-import ./sheet_plan { Method, Plan, Proposal, Target }
+import ./sheet_plan { Method, Plan, Target }
 import ./shelf { Shelf }
 import ./shoe { Shoes, Side, spots }
 import ./shorthand { Job }
@@ -29,12 +30,12 @@ pub fn proposals_for(text: Str, review: Review, shelf: Shelf) -> List<Proposal> 
     .map(slip => Proposal { ..side_change(slip.span, slip.meant), mends_side_slip: true })
   found += misplaced.flat_map(job => side_changes(job))
   if review.faults.any(fault => fault is :left_on(_)) {
-    found += sheet_changes(text, review, shelf, marked, removes_lifts: true)
+    found += rework_every_line(text, review, shelf, marked, removes_lifts: true)
   }
 
-  found += sheet_changes(text, review, shelf, marked)
-  found += lone_changes(text, review, shelf, marked)
-  distinct(found + layer_changes(text, review, shelf, marked))
+  found += rework_every_line(text, review, shelf, marked)
+  found += rework_one_line(text, review, shelf, marked)
+  distinct(found + swap_one_layer(text, review, shelf, marked))
 }
 
 // The job is on one shoe, so a repair to both is never narrowed, which would leave one worn.
@@ -49,7 +50,8 @@ fn side_change(span: Span, shoes: Shoes) -> Proposal {
   Proposal { rewordings: [Rewording { span, words: shoes.letter }], edits: 1 }
 }
 
-fn sheet_changes(
+// Reworks every marked line in turn, and then adds lines for any spots that are still too low.
+fn rework_every_line(
   text: Str,
   review: Review,
   shelf: Shelf,
@@ -81,7 +83,7 @@ fn sheet_changes(
 }
 
 // Sound lines may be marked along with a slip, so this finds the line that does best by itself.
-fn lone_changes(text: Str, review: Review, shelf: Shelf, marked: [Span]) -> List<Proposal> {
+fn rework_one_line(text: Str, review: Review, shelf: Shelf, marked: [Span]) -> List<Proposal> {
   jobs = review.ticket.jobs().filter(job => marked.has(job.work_span))
   targets_for(review.pair).filter_map(target => {
     tries = jobs.map(job => {
@@ -96,7 +98,7 @@ fn lone_changes(text: Str, review: Review, shelf: Shelf, marked: [Span]) -> List
 }
 
 // Any layer of a stack may be the slip, and its own material may not come in the right thickness.
-fn layer_changes(text: Str, review: Review, shelf: Shelf, marked: [Span]) -> List<Proposal> {
+fn swap_one_layer(text: Str, review: Review, shelf: Shelf, marked: [Span]) -> List<Proposal> {
   jobs = review.ticket.jobs().filter(job => job.has_stack() and marked.has(job.work_span))
   if jobs.is_empty() { return [] }
 
