@@ -1,7 +1,7 @@
-// Finds the words that cause a fault.
+// Finds the work and the requests that cause a fault. A line's side is left to wrong_sides.stet.
 import ./marks { Kind, Mark }
 import ./pair { Pair }
-import ./shoe { Place, Shoes, Side, Spot, Zone, spots }
+import ./shoe { Side, Spot, Zone, spots }
 import ./shorthand { Job }
 import ./stance { Fault }
 import ./ticket { Ticket }
@@ -42,10 +42,6 @@ fn spans_at(suspects: [Spot], fault: Fault, ticket: Ticket, pair: Pair) -> List<
   jobs = ticket.jobs().filter(job => suspects.any(spot => is_to_blame(job, spot, compared, pair)))
   var spans = jobs.map(job => job.work_span)
 
-  if fault is :uneven(_) | :gap_missed(_) {
-    spans += jobs.filter(job => has_no_partner(job, ticket)).map(job => job.side_span)
-  }
-
   // Where no work is to blame, the mistake is a request that nobody has acted on. The request
   // for a build-up that stays on is always marked, so that a fix can add its line there.
   neglected =
@@ -82,33 +78,4 @@ fn is_to_blame(job: Job, spot: Spot, compared: [Spot], pair: Pair) -> Bool {
 fn asked_change(pair: Pair, spot: Spot) -> Int {
   tally = pair.at(spot.side, spot.zone)
   tally.asked - tally.had
-}
-
-// Work on one shoe that the other has no line to match may have been given the wrong side.
-fn has_no_partner(job: Job, ticket: Ticket) -> Bool {
-  one_sided = ticket.jobs().filter(other => other.place.shoes != :both)
-  job.place.shoes != :both
-    and not one_sided.any(other => other.place.part == job.place.part and other.place != job.place)
-}
-
-// A line's side, and the one that it was probably meant to have.
-pub data SideSlip { span: Span, meant: Shoes }
-
-// Where a build-up is wanted, each change of side that leaves every spot exactly as asked.
-pub fn side_slips(ticket: Ticket, pair: Pair) -> List<SideSlip> {
-  if ticket.requests().all(request => request.wish != :want) { return [] }
-  ticket.jobs().filter(job => job.removed.is_empty()).flat_map(job => {
-    Shoes.all
-      .filter(shoes => shoes != job.place.shoes and is_exact_on(shoes, job, pair))
-      .map(meant => SideSlip { span: job.side_span, meant })
-  })
-}
-
-fn is_exact_on(shoes: Shoes, job: Job, pair: Pair) -> Bool {
-  moved = Place { ..job.place, shoes }
-  spots.all(spot => {
-    lost = if job.place.covers(spot) { job.change() } else { 0 }
-    gained = if moved.covers(spot) { job.change() } else { 0 }
-    pair.at(spot.side, spot.zone).drift() - lost + gained == 0
-  })
 }

@@ -11,7 +11,7 @@ pub data Proposal {
   sheets: List<Sheet> = [],
   stack_swaps: List<Swap> = [],
   edits: Int = 0,
-  mends_side_slip: Bool = false,
+  is_exact_side: Bool = false,  // It changes a side, and leaves every spot just as asked.
 }
 
 // Other sheets in place of a job's new layer number `at`.

@@ -51,7 +51,7 @@ pub fn shortlist(take fixes: List<Fix>, review: Review) -> List<Fix> {
 fn rank_of(fix: Fix, review: Review, can_mend_stack: Bool) -> Rank {
   swaps = fix.proposal.stack_swaps
   Rank {
-    is_not_exact_side: not fix.proposal.mends_side_slip,
+    is_not_exact_side: not fix.proposal.is_exact_side,
     raises_needlessly: can_mend_stack and overbuilds(review.pair, fix.pair),
     works_around_lift: works_around_lift(review, fix.pair),
     moves_whole_pair: moves_whole_pair(fix.pair),

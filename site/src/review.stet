@@ -1,5 +1,5 @@
 // Checks a ticket from its text, and gives the verdict.
-import ./blame { SideSlip, kind_of }
+import ./blame { kind_of }
 import ./marks { Mark }
 import ./missing { missing_layers }
 import ./pair { Pair, Tally, is_sum_of, measure }
@@ -8,6 +8,7 @@ import ./shoe { Spot, Zone, reaches, spots }
 import ./shorthand { Job }
 import ./stance { Fault, Tolerances, faults_of, stands_as_intended }
 import ./ticket { Ticket, has_every_row, is_all_legible, read_ticket }
+import ./wrong_sides { wrong_sides }
 
 pub table Verdict | label: Str {
   passes          | "Ready to cut"
@@ -104,15 +105,11 @@ pub fn Review.fault_marks(self) -> List<Mark> {
   @faults.flat_map(fault => blame.marks_for(fault, @ticket, @pair))
 }
 
-pub fn Review.side_slips(self) -> List<SideSlip> {
-  if @faults.is_empty() { [] } else { blame.side_slips(@ticket, @pair) }
-}
-
 pub fn Review.marks(self, shelf: Shelf) -> List<Mark> {
   @ticket.doubts().map(doubt => Mark { span: doubt.span, kind: :unread })
     + @queried_jobs().map(job => Mark { span: job.work_span, kind: :unread })
     + @fault_marks()
-    + @side_slips().map(slip => Mark { span: slip.span, kind: kind_of(@faults[0]) })
+    + wrong_sides(self).map(side => Mark { span: side.span, kind: kind_of(side.fault) })
     + missing_layers(self, shelf).map(it => Mark { span: it.span, kind: :missing })
 }
 

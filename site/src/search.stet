@@ -6,9 +6,10 @@ import ./proposal { Proposal }
 import ./review { Review }
 import ./sheet_plan { Method, Plan, Target }
 import ./shelf { Shelf }
-import ./shoe { Shoes, Side, spots }
+import ./shoe { Side, spots }
 import ./shorthand { Job }
 import ./words { Span }
+import ./wrong_sides { WrongSide, wrong_sides }
 
 // Each proposal costs a reading of the whole ticket, so only the closest swaps are put forward.
 const swaps_to_try = 4
@@ -23,12 +24,8 @@ pub fn proposals_for(text: Str, review: Review, shelf: Shelf) -> List<Proposal> 
     return [make_up(missing_layers(review, shelf), shelf) else return []]
   }
 
-  // A side slip's mark is left out, since no new line could follow it.
   marked = review.fault_marks().map(mark => mark.span)
-  misplaced = review.ticket.jobs().filter(job => marked.has(job.side_span))
-  var found = review.side_slips()
-    .map(slip => Proposal { ..side_change(slip.span, slip.meant), mends_side_slip: true })
-  found += misplaced.flat_map(job => side_changes(job))
+  var found = wrong_sides(review).flat_map(side => change_side(side))
   if review.faults.any(fault => fault is :left_on(_)) {
     found += rework_every_line(text, review, shelf, marked, removes_lifts: true)
   }
@@ -38,16 +35,12 @@ pub fn proposals_for(text: Str, review: Review, shelf: Shelf) -> List<Proposal> 
   distinct(found + swap_one_layer(text, review, shelf, marked))
 }
 
-// The job is on one shoe, so a repair to both is never narrowed, which would leave one worn.
-fn side_changes(job: Job) -> List<Proposal> {
-  // A sound shoe is never cut down to match one that's been left too low.
-  Shoes.all
-    .filter(shoes => shoes != job.place.shoes and (shoes != :both or job.change() >= 0))
-    .map(shoes => side_change(job.side_span, shoes))
-}
-
-fn side_change(span: Span, shoes: Shoes) -> Proposal {
-  Proposal { rewordings: [Rewording { span, words: shoes.letter }], edits: 1 }
+fn change_side(side: WrongSide) -> List<Proposal> {
+  side.choices.map(choice => Proposal {
+    rewordings: [Rewording { span: side.span, words: choice.shoes.letter }],
+    edits: 1,
+    is_exact_side: choice.is_exact,
+  })
 }
 
 // Reworks every marked line in turn, and then adds lines for any spots that are still too low.
