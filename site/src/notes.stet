@@ -1,12 +1,12 @@
 // Puts a review into words, for the margin.
 import ./blame { kind_of }
 import ./glossary { refusal_of_phrase }
-import ./marks { Kind }
+import ./marks { Kind, Piece }
 import ./missing { missing_layers }
 import ./mm
 import ./pair { Pair }
 import ./reading { Reading }
-import ./review { Review }
+import ./review { Review, Verdict }
 import ./shelf { Shelf }
 import ./shoe { Side, Spot, Zone, spots }
 import ./shorthand { Doubt }
@@ -126,6 +126,44 @@ fn describe(fault: Fault, review: Review, may_be_wished: Bool) -> Text {
       way = if pair.tip(side) > 0 { "forward" } else { "back" }
       "Tips {shoes} {way} by {mm.plain(pair.tip(side))} mm."
     }
+  }
+}
+
+// How the margin ends.
+pub type Advice =
+  | nothing_to_do
+  | no_fix(Text)
+  | fixes_or(Text)  // The list of fixes, which says this if it's empty.
+
+// `pieces` are the reading's own, cut at its marks.
+pub fn advice_on(reading: Reading, pieces: [Piece]) -> Advice {
+  review = reading.review
+  match review.verdict {
+    :no_work => :no_fix("Add a line of work, such as “B heel off 5 on 5 rubber”.")
+    :unread => :no_fix("The sums leave out each marked line, so this pair hasn't been checked.")
+    :queried => :no_fix(
+      "Ask what lifts the pair has. Then correct the marked words, or the “keep” and “drop” lines."
+    )
+    :passes if pieces.all(piece => piece.kind is none) => :nothing_to_do
+    :faulty if may_be_uneven_by_wish(reading) =>
+      :no_fix("No fix is offered, since it could even out what the customer wants.")
+    :faulty | :passes if review.has_unasked_lift() => advice_on_unasked_lift(review.verdict)
+    :faulty =>
+      :fixes_or("No fix was found with the sheets on your shelf. Correct the marked words by hand.")
+    :passes => :fixes_or("No fix can be offered from your shelf. Choose the sheets by hand.")
+  }
+}
+
+// On a ticket that passes, all that the lift holds back is the fix for its missing layers.
+fn advice_on_unasked_lift(verdict: Verdict) -> Advice {
+  if verdict == :passes {
+    :fixes_or(
+      "No fix is offered, since a lift goes on with no “want” line. Choose the sheets by hand."
+    )
+  } else {
+    :no_fix(
+      "The customer may have asked for this lift, so no fix is offered. If so, add a “want” line."
+    )
   }
 }
 

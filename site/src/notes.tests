@@ -9,6 +9,11 @@ fn said(text: Str, taught: Glossary = Glossary()) -> List<Text> {
   notes_on(read(text, taught: taught), usual()).map(note => note.text)
 }
 
+fn advice_for(text: Str) -> Advice {
+  reading = read(text)
+  advice_on(reading, reading.pieces(usual()))
+}
+
 expect said("R full on 2.5")
   == ["Leaves the right 2.5 mm taller at heel and ball, which nobody asked for."]
 
@@ -115,3 +120,16 @@ test "a build-up that comes off by name is stripped, and a leather one is still 
   expect said("keep L heel 5 leather\nL heel off 5 leather on 5 cork")
     == ["The left heel would be left bare, since only cork goes on."]
 }
+
+test "the margin gives the first reason that there's no fix" {
+  (text, opening) = each(
+    ("L full on 6 eva lift\nnote left leg", "No fix is offered, since it could even out"),
+    ("L full on 6 eva lift", "The customer may have asked for this lift"),
+    ("B full on 8 cork lift\nnote left leg", "No fix is offered, since a lift goes on"),
+    ("B heel off 5 on 9\nnote left leg", "No fix was found"),
+    ("B heel off 20 on 20 leather", "No fix can be offered"),
+  )
+  expect advice_for(text) is :no_fix(advice) | :fixes_or(advice) and advice.starts_with(opening)
+}
+
+expect advice_for(each("B heel off 5 on 5", "B full on 6 eva lift")) == :nothing_to_do

@@ -6,12 +6,11 @@ import ./fix_list { FixList }
 import ./glossary { Entry }
 import ./marked_field { MarkedField }
 import ./marks { Piece }
-import ./notes { Note, notes_on, outcome }
+import ./notes { Note, advice_on, notes_on, outcome }
 import ./profile { Profile }
 import ./reading { Reading, reading_of }
 import ./review { Review }
 import ./shoe { Side }
-import ./side_words { may_be_uneven_by_wish }
 import ./sidebar
 import ./workshop
 
@@ -76,40 +75,18 @@ view Margin(slip: Slip, position: Int, reading: Reading, pieces: [Piece]) {
       if review.verdict == :passes { <li>{outcome(review.pair)}</li> }
     </ul>
     <PhrasesRead entries={reading.entries_read()}/>
-    match review.verdict {
-      :passes if pieces.all(piece => piece.kind is none) => {}
-      :no_work => <p class="aside">"Add a line of work, such as “B heel off 5 on 5 rubber”."</p>
-      :unread => <p class="aside">
-        "The sums leave out each marked line, so this pair hasn't been checked."
-      </p>
-      :queried => <p class="aside">
-        "Ask what lifts the pair has. Then correct the marked words, or the “keep” and “drop” lines."
-      </p>
-      :faulty if may_be_uneven_by_wish(reading) => <p class="aside">
-        "No fix is offered, since it could even out what the customer wants."
-      </p>
-      :faulty if review.has_unasked_lift() => <p class="aside">
-        "The customer may have asked for this lift, so no fix is offered. If so, add a “want” line."
-      </p>
-      :faulty | :passes => <FixList
+    match advice_on(reading, pieces) {
+      :nothing_to_do => {}
+      :no_fix(advice) => <p class="aside">{advice}</p>
+      :fixes_or(advice) => <FixList
         text={slip.text}
         pieces={pieces}
         position={position}
-        advice={advice_without_fix(review)}
+        advice={advice}
         on.accept={bench.accept(slip, value)}
       />
     }
   </div>
-}
-
-fn advice_without_fix(review: Review) -> Text {
-  if review.verdict == :faulty {
-    "No fix was found with the sheets on your shelf. Correct the marked words by hand."
-  } else if review.has_unasked_lift() {
-    "No fix is offered, since a lift goes on with no “want” line. Choose the sheets by hand."
-  } else {
-    "No fix can be offered from your shelf. Choose the sheets by hand."
-  }
 }
 
 view MarginNote(note: Note, position: Int) {
