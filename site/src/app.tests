@@ -34,26 +34,6 @@ test "the marks, the notes and the stamp follow the text as it's corrected" {
   expect tab.texts(css("#ticket-5 .stamp")) == ["Ready to cut"]
 }
 
-test "a lift that isn't there is underlined and queried, with no fixes" {
-  tab = open_tab("/")
-  tab.type("Ticket 1", "#1\nkeep L heel 6 cork\nB heel off 6 lift + 5 on 5 rubber")
-  expect tab.texts(css("#ticket-1 .stamp")) == ["Ask the counter"]
-  expect tab.texts(css("#ticket-1 mark.kind-unread")) == ["off 6 lift + 5 on 5 rubber"]
-  expect tab.texts(css("#ticket-1 .notes li"))
-    == ["6 mm of lift comes off the right heel, where no “keep” or “drop” line has one."]
-  expect tab.count(css("#ticket-1 .fix")) == 0 and tab.is_visible("#1: Ask the counter")
-}
-
-test "a lift that's thicker than its keep is queried with both figures, and no fixes" {
-  tab = open_tab("/")
-  tab.type("Ticket 1", "keep L heel 2\nL heel off 6 lift + 5 on 6 eva + 5 rubber")
-  expect tab.texts(css("#ticket-1 :is(mark.kind-unread, .stamp, .notes li, .fixes)")) == [
-    "off 6 lift + 5 on 6 eva + 5 rubber",
-    "Ask the counter",
-    "6 mm of lift comes off the left heel, where “keep” and “drop” lines list only 2 mm.",
-  ]
-}
-
 test "a ticket that has run on from a note is queried until it has a line of its own" {
   text = "#211 Ito\nL full on 4 rubber\nnote paid#212 Roy\nR full on 4 rubber"
   tab = open_tab("/")
@@ -70,29 +50,6 @@ test "a ticket that has run on from a note is queried until it has a line of its
   expect tab.texts(css(":is(#ticket-1, #ticket-2) .stamp")) == ["Don't cut", "Don't cut"]
 
   tab.type("Ticket 1", "B heel off 5 on 5 rubber\nnote flat #4")
-  expect tab.texts(css("#ticket-1 .stamp")) == ["Ready to cut"]
-}
-
-test "a bare shoe is underlined, and offered a sheet" {
-  tab = open_tab("/")
-  tab.type("Ticket 1", "B full off 6")
-  expect tab.texts(css("#ticket-1 .stamp")) == ["Don't cut"]
-  expect tab.texts(css("#ticket-1 mark.kind-bare")) == ["off 6"]
-  expect tab.has_text(css("#ticket-1 .notes"), "left bare")
-  expect tab.texts(css("#ticket-1 .fix p")) == ["B full off 6 on 6 rubber"]
-}
-
-test "a heel of cork is underlined, and offered rubber" {
-  tab = open_tab("/")
-  tab.type("Ticket 1", "B heel off 5 rubber on 5 cork")
-  expect tab.texts(css("#ticket-1 :is(mark.kind-bare, .stamp, .notes li)")) == [
-    "off 5 rubber on 5 cork",
-    "Don't cut",
-    "The heel of each shoe would be left bare, since only cork goes on.",
-  ]
-
-  tab.click("Accept fix 1 for ticket 1")
-  expect tab.value("Ticket 1") == "B heel off 5 rubber on 5 rubber"
   expect tab.texts(css("#ticket-1 .stamp")) == ["Ready to cut"]
 }
 

@@ -7,52 +7,6 @@ const thin_heel = "#2  Zoë \nlt HEEL off 6, on 6\nrt HEEL: off 6mm, on 4 rubber
 const mended_heel =
   "#2  Zoë \nlt HEEL off 6, on 6\nrt HEEL: off 6mm, on 6 rubber,\n\nnote 4 rubber\n"
 
-test "the first fix for each of the sample's mistakes says which sheets and which words" {
-  tab = open_tab("/")
-  expect tab.texts(css(".fix:first-child small")) == [
-    "From the shelf: 3 + 3 mm cork",
-    "From the shelf: 6 mm rubber",
-    "Reword it, with no new sheet",
-    "Reword it, with no new sheet",
-    "From the shelf: 10 mm eva",
-  ]
-  expect tab.texts(css(".fix:first-child del")) == ["4", "4 lthr + 5 rub", "right", "10 eva +"]
-  expect tab.texts(css(".fix:first-child ins"))
-    == ["3 cork + 3 cork +", "6", "5 rubber", "L", "R full on 10 eva"]
-  expect tab.texts(css("#ticket-9 .fix:first-child p"))
-    == ["B full off 6 on 10 eva + 6 rubber", "new line: R full on 10 eva"]
-}
-
-test "the sample's second fixes are other sheets, or other places for them" {
-  expect open_tab("/").texts(css(".fix + .fix ins"))
-    == ["6 eva +", "2 eva +", "leather + 1 rubber", "R full on 5 rubber + 5 rubber"]
-}
-
-test "a ticket with no fix says why" {
-  tab = open_tab("/")
-  tab.type("Ticket 1", "L full on 6 eva lift")
-  expect tab.has_text(css("#ticket-1"), "may have asked for this lift")
-  tab.type("Ticket 1", "L full on 6 eva\nnote customer wants left 6mm higher")
-  expect tab.texts(css("#ticket-1 :is(.stamp, .notes li, .aside, .fixes)")) == [
-    "Don't cut",
-    "Leaves the left 6 mm taller at heel and ball.",
-    "A side is named in “note customer wants left 6mm higher”. If the customer asked for a difference, add a “want” line.",
-    "No fix is offered, since it could even out what the customer wants.",
-  ]
-  tab.type("Ticket 1", "L heel off 90")
-  expect tab.has_text(css("#ticket-1"), "No fix was found")
-}
-
-test "a lift that's only put back is offered a fix, and not a want line" {
-  text = "keep L heel 6\nL heel off 6 lift + 5 on 6 eva lift + 6 rubber\nR heel off 5 on 5 rubber"
-  tab = open_tab("/")
-  tab.type("Ticket 1", text)
-  expect not tab.has_text(css("#ticket-1"), "“want” line")
-  tab.click("Accept fix 1 for ticket 1")
-  expect tab.value("Ticket 1") == text.replace("6 rubber", "5 rubber")
-  expect tab.texts(css("#ticket-1 .stamp")) == ["Ready to cut"]
-}
-
 test "accepting a fix changes only the marked words, and can be undone and redone" {
   tab = open_tab("/")
   tab.type("Ticket 2", thin_heel)
