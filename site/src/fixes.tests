@@ -155,7 +155,7 @@ test "a bare heel or ball is offered a sheet" {
     == "B heel off 5 on 5 rubber\nB sole off 4 on 4 rubber"
 }
 
-test "a place that gets only cork is offered a tread like the old one, and keeps its build-up" {
+test "a spot that gets only cork is offered a tread like the old one, and keeps its build-up" {
   (lead, typed, mended) = each(
     ("B heel off 5 rubber on", "5 cork", "5 rubber"),
     ("B heel off 5 leather on", "3 cork", "5 leather"),

@@ -42,7 +42,7 @@ test "a build-up isn't known by name unless both lines give its thickness and ma
   expect review_of(text, Tolerances {}).verdict == :passes
 }
 
-test "a build-up that comes off by name is judged as a lift is, but for bare places" (
+test "a build-up that comes off by name is judged as a lift is, but for bare spots" (
   namesake: Namesake,
   others: List<Draft>,
   drawn: Tolerances,

@@ -20,9 +20,8 @@ pub data Note { kind: Kind, text: Text, teachable: Text? = none }
 pub fn notes_on(reading: Reading, shelf: Shelf) -> List<Note> {
   (text, review) = (reading.spelling.typed, reading.review)
   var notes = reading.doubts().map(doubt => note_on(doubt, text))
-  for (removed, listed), places in review.queried_spots()
-      .group_by(it => lifts_at(it, review.pair)) {
-    notes.push(Note { kind: :unread, text: query_lift(removed, listed, places) })
+  for (removed, listed), alike in review.queried_spots().group_by(it => lifts_at(it, review.pair)) {
+    notes.push(Note { kind: :unread, text: query_lift(removed, listed, alike) })
   }
 
   may_be_wished = may_be_uneven_by_wish(reading)
@@ -74,8 +73,8 @@ fn lifts_at(spot: Spot, pair: Pair) -> (Int, Int) {
   (tally.lift_removed, tally.had)
 }
 
-fn query_lift(removed: Int, listed: Int, places: [Spot]) -> Text {
-  removal = "{mm.plain(removed)} mm of lift comes off the {list_of(places)}"
+fn query_lift(removed: Int, listed: Int, queried: [Spot]) -> Text {
+  removal = "{mm.plain(removed)} mm of lift comes off the {list_of(queried)}"
   if listed == 0 { return "{removal}, where no “keep” or “drop” line has one." }
   "{removal}, where “keep” and “drop” lines list only {mm.plain(listed)} mm."
 }
@@ -93,8 +92,8 @@ fn describe(fault: Fault, review: Review, may_be_wished: Bool) -> Text {
       "Strips the build-up, and leaves the {spot_name(spot, pair)} {short} mm short."
     }
     :left_on(_) => {
-      places = list_of(spots.filter(spot => review.faults.has(:left_on(spot))))
-      "The build-up stays on the {places}, though the customer wants it gone."
+      names = list_of(spots.filter(spot => review.faults.has(:left_on(spot))))
+      "The build-up stays on the {names}, though the customer wants it gone."
     }
     :height_missed(spot) => {
       drift = pair.at(spot.side, spot.zone).drift()
@@ -104,9 +103,9 @@ fn describe(fault: Fault, review: Review, may_be_wished: Bool) -> Text {
     :bare(spot) => {
       has_cork = pair.at(spot.side, spot.zone).gets_only_cork()
       alike = spots.filter(it => pair.at(it.side, it.zone).gets_only_cork() == has_cork)
-      places = list_of(alike.filter(it => review.faults.has(:bare(it))))
+      names = list_of(alike.filter(it => review.faults.has(:bare(it))))
       cause = if has_cork { "since only cork goes on" } else { "with nothing to walk on" }
-      "The {places} would be left bare, {cause}."
+      "The {names} would be left bare, {cause}."
     }
     :gap_missed(zone) => {
       (asked, gap) = (taller(pair.asked_gap(zone)), taller(pair.gap(zone)))
@@ -219,16 +218,16 @@ fn taller(gap: Int) -> Text {
 }
 
 // Words to follow "the", such as "left heel and ball" or "heel of each shoe".
-fn list_of(places: [Spot]) -> Text {
-  (left, right) = (zones_on(:left, places), zones_on(:right, places))
+fn list_of(named: [Spot]) -> Text {
+  (left, right) = (zones_on(:left, named), zones_on(:right, named))
   if left == right { return "{left} of each shoe" }
   if right.is_empty() { return "left {left}" }
   if left.is_empty() { return "right {right}" }
   "left {left} and the right {right}"
 }
 
-fn zones_on(side: Side, places: [Spot]) -> Text {
-  places.filter(spot => spot.side == side).map(spot => spot.zone.name).join(" and ")
+fn zones_on(side: Side, named: [Spot]) -> Text {
+  named.filter(spot => spot.side == side).map(spot => spot.zone.name).join(" and ")
 }
 
 fn spot_name(spot: Spot, pair: Pair) -> Text {

@@ -90,7 +90,7 @@ test "a sum has a term for each layer that comes off, lift or not" {
   expect terms_at(Spot { side: :left, zone: :heel }, ticket) == "−6 −0.5 −5 +6 +5.5"
 }
 
-test "a queried lift's figures are each place's totals, and places that agree share a note" {
+test "a queried lift's figures are each spot's totals, and spots that agree share a note" {
   expect said("keep L full 2\ndrop L full 1.5\nL full off 3 lift\nB full off 1 lift") == [
     "4 mm of lift comes off the left heel and ball, where “keep” and “drop” lines list only 3.5 mm.",
     "1 mm of lift comes off the right heel and ball, where no “keep” or “drop” line has one.",

@@ -71,7 +71,7 @@ test "a wrong sheet is caught, and is mended if the right one is on the shelf" (
 
 type Gauges = List<(Gauge, Material)> where it.size <= 2
 
-test "a wrong sheet anywhere in a stack is mended on its own line, and no other place is raised" (
+test "a wrong sheet anywhere in a stack is mended on its own line, and no other spot is raised" (
   under: Gauges,
   over: Gauges,
   place: Place,

@@ -202,13 +202,13 @@ test "a change of side doesn't take off a tread that another line already takes 
     == []
 }
 
-test "a change of side may still take a tread off a place that loses nothing else" {
+test "a change of side may still take a tread off a spot that loses nothing else" {
   rest = each("", "\nR sole off 4 on 4 rubber")
   expect fixed("L heel off 4 on 6 rubber{rest}").has("B heel off 4 on 6 rubber{rest}")
 }
 
 // The first line puts on too much, so that doing the same to the other shoe would often pass.
-test "a change of side takes nothing off a place that another line takes something off" (
+test "a change of side takes nothing off a spot that another line takes something off" (
   place: Place,
   worn: Plies,
   extra: Ply,
@@ -260,7 +260,7 @@ test "a lift that comes off by another name isn't taken off again to make up for
     == ["drop L heel 4\nL heel off 4 cork\nB heel off 5 on 5 rubber"]
 }
 
-test "a lift is still taken off a place that loses no cork or EVA" {
+test "a lift is still taken off a spot that loses no cork or EVA" {
   (request, removal, work) = each(
     ("drop L heel 4", "L heel off 4 lift", "L heel off 4 rubber on 4 rubber"),
     ("drop L heel 4", "L heel off 3 lift", "L heel off 1 cork lift"),
@@ -276,7 +276,7 @@ test "one fix takes the lift off one heel, and thins the other where cork comes 
 
 // Cork doesn't spread.
 
-test "a fix doesn't make cork all that goes on a place with no build-up" {
+test "a fix doesn't make cork all that goes on a spot with no build-up" {
   expect not fixed("L heel on 1.5 cork").has("B heel on 1.5 cork")
   expect fixed("B heel off 5 cork").first() == "B heel off 5 cork on 5 rubber"
 
@@ -304,7 +304,7 @@ test "a bare heel isn't given only cork to walk on" {
   expect fixed("B full off 6 eva").first() == "B full off 6 eva on 6 eva"
 }
 
-test "where a tread comes off and leaves a place bare, every fix gives it a tread" (
+test "where a tread comes off and leaves a spot bare, every fix gives it a tread" (
   others: List<Draft>,
   place: Place,
   gauge: Gauge,
