@@ -66,15 +66,17 @@ spec fn keeps_asked_gaps(before: Pair, after: Pair, limits: Tolerances) -> Bool 
 }
 
 // Where only a remark could say what the customer wants, the difference stays exactly as it was.
-spec fn keeps_hinted_gaps(before: Reading, after: Pair) -> Bool {
-  if before.review.ticket.requests().is_empty() and not side_remarks(before).is_empty() {
-    every zone: Zone { after.gap(zone) == before.review.pair.gap(zone) }
-  }
+pub spec fn keeps_hinted_gaps(before: Reading, after: Pair) -> Bool {
+  opaque
+  (every zone: Zone { after.gap(zone) == before.review.pair.gap(zone) })
+    or not before.review.ticket.requests().is_empty()
+    or side_remarks(before).is_empty()
 }
 
 // Shoes that came in with a build-up may have different layers, so one can't lose what was typed
 // for the other. Each removal stays where it is, and only the rest of a dropped lift is added.
-spec fn takes_off_what_was_typed(before: Review, after: Review) -> Bool {
+pub spec fn takes_off_what_was_typed(before: Review, after: Review) -> Bool {
+  opaque
   if any request in before.ticket.requests() { request.wish is :keep | :drop } {
     keeps_removals(before.ticket, after.ticket)
       and (every spot: Spot { loses_only_the_drop(before.pair, after.pair, spot) })
@@ -94,7 +96,8 @@ pub spec fn keeps_removals(before: Ticket, after: Ticket) -> Bool {
 }
 
 // A spot that already loses a layer loses no more, but for the rest of a dropped lift.
-spec fn strips_nothing_twice(before: Pair, after: Pair) -> Bool {
+pub spec fn strips_nothing_twice(before: Pair, after: Pair) -> Bool {
+  opaque
   every spot: Spot {
     was = before.at(spot.side, spot.zone)
     if was.added > was.change { loses_only_the_drop(before, after, spot) }
@@ -108,7 +111,8 @@ spec fn loses_only_the_drop(before: Pair, after: Pair, spot: Spot) -> Bool {
 }
 
 // More lift comes off than before only where the shoe came in with a build-up.
-spec fn invents_no_lift(before: Pair, after: Pair) -> Bool {
+pub spec fn invents_no_lift(before: Pair, after: Pair) -> Bool {
+  opaque
   every side: Side {
     every zone: Zone {
       if after.at(side, zone).lift_removed > before.at(side, zone).lift_removed {
@@ -120,7 +124,8 @@ spec fn invents_no_lift(before: Pair, after: Pair) -> Bool {
 
 // What's neither lift nor tread is cork or EVA, which may be the lift by another name. Where any
 // comes off, no more lift, cork or EVA is taken off than was typed.
-spec fn repeats_no_removal(before: Pair, after: Pair) -> Bool {
+pub spec fn repeats_no_removal(before: Pair, after: Pair) -> Bool {
+  opaque
   every spot: Spot {
     (was, now) = (before.at(spot.side, spot.zone), after.at(spot.side, spot.zone))
     typed = was.added - was.change - was.tread_removed
@@ -129,7 +134,8 @@ spec fn repeats_no_removal(before: Pair, after: Pair) -> Bool {
 }
 
 // Cork is all that goes on a spot only if it was before, or if a build-up is kept or wanted there.
-spec fn spreads_no_cork(before: Pair, after: Pair) -> Bool {
+pub spec fn spreads_no_cork(before: Pair, after: Pair) -> Bool {
+  opaque
   every spot: Spot {
     (was, now) = (before.at(spot.side, spot.zone), after.at(spot.side, spot.zone))
     if now.added > 0 and now.cork_added >= now.added {

@@ -19,7 +19,11 @@ pub fn read_ticket(text: Str) -> Ticket {
   claim is_all_legible(text) or (any line in result.lines { line is :doubtful(_) })
 
   var lines = List<Line>(), offset = 0
-  for row in text.split_inclusive('\n') {
+  rows = text.split_inclusive('\n')
+  for at, row in rows {
+    invariant lines.size == at and offset == start_of(rows, at)
+    invariant every done in 0..at { lines[done] == read_line(rows[done], start_of(rows, done)) }
+
     lines.push(read_line(row, offset))
     offset += row.size
   }

@@ -35,7 +35,8 @@ pub fn typed_fixes_for(
     }
 
     fix = as_typed(model, reading, book, limits, shelf) else continue
-    prove is_sound(model, reading, limits, shelf)
+    prove is_within_marks(fix, before, shelf)
+    prove is_sound(model, before, limits, shelf) and reads_as(fix, model, book, limits)
     prove is_sound_as_typed(fix, before, book, limits, shelf)
     offered.push(fix)
   }

@@ -54,10 +54,10 @@ fn Trial.keeps(self, rule: Rule) -> Bool {
     :keeps_asked_gaps => Zone.all.all(zone => @keeps_asked_gap(zone))
     :keeps_hinted_gaps => @keeps_hinted_gaps()
     :takes_off_what_was_typed => @takes_off_what_was_typed()
-    :strips_nothing_twice => spots.all(spot => @strips_nothing_twice(spot))
-    :invents_no_lift => spots.all(spot => @invents_no_lift(spot))
-    :repeats_no_removal => spots.all(spot => @repeats_no_removal(spot))
-    :spreads_no_cork => spots.all(spot => @spreads_no_cork(spot))
+    :strips_nothing_twice => @strips_nothing_twice()
+    :invents_no_lift => @invents_no_lift()
+    :repeats_no_removal => @repeats_no_removal()
+    :spreads_no_cork => @spreads_no_cork()
     :gives_a_tread => spots.all(spot => @gives_a_tread(spot))
     :is_from_shelf => @is_from_shelf()
     :cuts_no_more_unstocked => @cuts_no_more_unstocked()
@@ -88,6 +88,8 @@ fn Trial.keeps_asked_gap(self, zone: Zone) -> Bool {
 }
 
 fn Trial.keeps_hinted_gaps(self) -> Bool {
+  claim if result { fix_rules.keeps_hinted_gaps(@before, @after.pair) }
+
   Zone.all.all(zone => @after.pair.gap(zone) == @before.review.pair.gap(zone))
     or not may_hide_a_wish(@before)
 }
@@ -97,29 +99,48 @@ fn Trial.keeps_hinted_gaps(self) -> Bool {
 // On a ticket that lists a build-up, this alone stops a removal reaching a spot that loses nothing,
 // as `B` would in "keep L full 10 / L full off 10 eva on 10 eva + 6".
 fn Trial.takes_off_what_was_typed(self) -> Bool {
+  claim if result { fix_rules.takes_off_what_was_typed(@before.review, @after) }
+
   if not @before.review.ticket.lists_a_build_up() { return true }
   @keeps_removals() and spots.all(spot => @loses_only_the_drop(spot))
 }
 
 // On any other ticket, this alone stops a tread coming off twice, as `B` for the `L` would in
 // "L full off 4 on 6 / R heel off 4 on 4".
-fn Trial.strips_nothing_twice(self, spot: Spot) -> Bool {
-  (was, _) = @tallies(spot)
-  was.removed() <= 0 or @loses_only_the_drop(spot)
+fn Trial.strips_nothing_twice(self) -> Bool {
+  claim if result {
+    fix_rules.strips_nothing_twice(@before.review.pair, @after.pair)
+  }
+
+  spots.all(spot => {
+    (was, _) = @tallies(spot)
+    was.removed() <= 0 or @loses_only_the_drop(spot)
+  })
 }
 
 // Where no build-up is listed, a removal may reach a spot that loses nothing. This alone stops that
 // removal being a lift, as `B` would in "L heel off 4 lift on 6".
-fn Trial.invents_no_lift(self, spot: Spot) -> Bool {
-  (was, now) = @tallies(spot)
-  was.had > 0 or now.lift_removed <= was.lift_removed
+fn Trial.invents_no_lift(self) -> Bool {
+  claim if result { fix_rules.invents_no_lift(@before.review.pair, @after.pair) }
+
+  spots.all(spot => {
+    (was, now) = @tallies(spot)
+    was.had > 0 or now.lift_removed <= was.lift_removed
+  })
 }
 
 // The other three allow a new line for a dropped lift. This alone stops it where the lift may be
 // coming off already as cork or EVA, as in "drop L heel 4 / L heel off 4 cork + 5 on 9".
-fn Trial.repeats_no_removal(self, spot: Spot) -> Bool {
-  (was, now) = @tallies(spot)
-  not was.loses_packing() or now.removed() - now.tread_removed <= was.removed() - was.tread_removed
+fn Trial.repeats_no_removal(self) -> Bool {
+  claim if result {
+    fix_rules.repeats_no_removal(@before.review.pair, @after.pair)
+  }
+
+  spots.all(spot => {
+    (was, now) = @tallies(spot)
+    not was.loses_packing()
+      or now.removed() - now.tread_removed <= was.removed() - was.tread_removed
+  })
 }
 
 fn Trial.keeps_removals(self) -> Bool {
@@ -141,9 +162,13 @@ fn Trial.loses_only_the_drop(self, spot: Spot) -> Bool {
 
 // What goes on.
 
-fn Trial.spreads_no_cork(self, spot: Spot) -> Bool {
-  (was, now) = @tallies(spot)
-  was.asked > 0 or was.gets_only_cork() or not now.gets_only_cork()
+fn Trial.spreads_no_cork(self) -> Bool {
+  claim if result { fix_rules.spreads_no_cork(@before.review.pair, @after.pair) }
+
+  spots.all(spot => {
+    (was, now) = @tallies(spot)
+    was.asked > 0 or was.gets_only_cork() or not now.gets_only_cork()
+  })
 }
 
 // EVA stops a spot being bare, but a fix gives it more than packing unless that's all that came
