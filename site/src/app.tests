@@ -1,6 +1,28 @@
 import test_tabs { css, open_tab }
+import ./page_helpers { replace_bench }
 
 with test_tabs
+
+test "README.md's example gets the stamp and the fix that it shows" {
+  text = """
+    #301 Mrs Okafor, brown brogues
+    keep L heel 6 cork
+    L heel off 6 lift + 5 on 5 rubber
+    R heel off 5 on 5 rubber
+    note collecting Friday
+    """
+
+  // README.md indents it, and it may be pasted with or without that.
+  tab = open_tab("/")
+  replace_bench(tab, each(text, "    " + text.replace("\n", "\n    ")))
+  expect tab.texts(css("mark, .stamp, .fix:first-child small"))
+    == ["off 6 lift + 5 on 5 rubber", "Don't cut", "From the shelf: 3 + 3 mm cork"]
+
+  tab.click("Accept fix 1 for ticket 1")
+  expect tab.value("Ticket 1").lines()[2].trim()
+    == "L heel off 6 lift + 5 on 3 cork + 3 cork + 5 rubber"
+  expect tab.texts(css("mark, .stamp")) == ["Ready to cut"]
+}
 
 test "the sample's mistakes are each underlined in their own way" {
   tab = open_tab("/")
